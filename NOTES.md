@@ -1,0 +1,18 @@
+# Notes
+
+## Open questions
+- **Does a tie count as a crossing?** SPEC.md doesn't say. Here it doesn't, since real tariffs often
+  start out equal and cross later. But no search in logarithmic time can allow every pattern of
+  ties: two curves could be equal everywhere except at one unknown position. So a pair may tie at
+  any number of single positions, but along only one stretch of neighboring positions. If the pair
+  also crosses, that stretch has to come first, come last, or be the crossing.
+
+## Rules that must always hold
+1. I'm never quoted more than the cheapest entry that applies at my position.
+2. The entry that I'm given is one that I inserted, applies at my position, and costs what I'm told.
+3. I'm told that nothing applies exactly when nothing does.
+4. The order in which I insert entries never changes a cost.
+5. A line's cost is exact, and nothing overflows, whatever the range, slope and intercept.
+6. My cost function is only asked about a curve at positions where that curve applies.
+7. A query or a whole-range insertion takes time logarithmic in the range's width, and inserting a
+   segment takes at most the square of that.
