@@ -20,3 +20,7 @@ pub fn Span.half(self, side: Side) -> Span {
     :right => Span { first: @middle() + 1, last: @last }
   }
 }
+
+pub fn Span.side_of(self, position: Int) -> Side {
+  if position <= @middle() { :left } else { :right }
+}
