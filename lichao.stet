@@ -36,21 +36,20 @@ pub fn Envelope.insert<Curve: Owned, Cost: Ordered>(
   take curve: Curve,
   cost_at: fn(Curve, Int) -> Cost,
 ) {
-  var at: Size = root, span = @range, challenger = take curve
-  loop {
-    edit holder = @nodes[at].curve else {
-      @nodes[at].curve = challenger
-      return
-    }
+  @sink(root, @range, curve, cost_at)
+}
 
-    outcome = duel.settle(span, position => {
-      duel.lead(cost_at(holder, position), cost_at(challenger, position))
-    })
-
-    if outcome.challenger_wins { swap(edit holder, edit challenger) }
-    side = outcome.loser_goes else return
-    at = @child_or_new(at, side)
-    span = span.half(side)
+// Adds a curve that applies only from first to last, both included. That may reach past the range.
+// The curve is copied up to twice for each level of the tree, so wrap a large one in a Frozen.
+pub fn Envelope.insert_segment<Curve: Owned + Copy, Cost: Ordered>(
+  edit self,
+  curve: Curve,
+  first: Int,
+  last: Int,
+  cost_at: fn(Curve, Int) -> Cost,
+) fails EmptyRange {
+  if checked_span(first, last).overlap(@range) is some(part) {
+    @spread(root, @range, curve, part, cost_at)
   }
 }
 
@@ -74,6 +73,60 @@ pub fn Envelope.cheapest<Curve: Owned, Cost: Ordered>(
     at = node.child(side)
     if at == no_child { return best }
     span = span.half(side)
+  }
+}
+
+// Carries a curve that applies over all of a node's span down the tree. Each node keeps one curve
+// and passes the other on, until that one finds an empty node or can't be the cheapest anywhere.
+fn Envelope.sink<Curve: Owned, Cost: Ordered>(
+  edit self,
+  top: Size,
+  top_span: Span,
+  take curve: Curve,
+  cost_at: fn(Curve, Int) -> Cost,
+) {
+  var at = top, span = top_span, challenger = take curve
+  loop {
+    edit holder = @nodes[at].curve else {
+      @nodes[at].curve = challenger
+      return
+    }
+
+    outcome = duel.settle(span, position => {
+      duel.lead(cost_at(holder, position), cost_at(challenger, position))
+    })
+
+    if outcome.challenger_wins { swap(edit holder, edit challenger) }
+    side = outcome.loser_goes else return
+    at = @child_or_new(at, side)
+    span = span.half(side)
+  }
+}
+
+// Sinks a copy of the curve from each of the largest nodes that lie within part.
+fn Envelope.spread<Curve: Owned + Copy, Cost: Ordered>(
+  edit self,
+  at: Size,
+  span: Span,
+  curve: Curve,
+  part: Span,
+  cost_at: fn(Curve, Int) -> Cost,
+) {
+  if part == span { return @sink(at, span, curve, cost_at) }
+
+  // Most segments in a full tree stop here, which saves the nodes that would lead to their ends.
+  if @nodes[at].curve is some(holder)
+      and cost_at(holder, part.first) < cost_at(curve, part.first)
+      and cost_at(holder, part.last) < cost_at(curve, part.last) {
+    return
+  }
+
+  for side in Side.all {
+    half = span.half(side)
+    if part.overlap(half) is some(piece) {
+      child = @child_or_new(at, side)
+      @spread(child, half, curve, piece, cost_at)
+    }
   }
 }
 

@@ -1,3 +1,5 @@
+import random
+
 data Tariff { name: Text, fee: Int = 0, free_units: Int = 0, rate: Int }
 
 fn price(tariff: Tariff, units: Int) -> Int {
@@ -38,6 +40,37 @@ test "a range needs a position, and one is enough" {
   expect quote(tariffs, 3) == "at 2 6"
 }
 
+test "a segment applies from its first position to its last, within the range" {
+  var tariffs = Envelope<Tariff>.new(0, 100)
+  tariffs.insert_segment(Tariff { name: "trial", rate: 1 }, -50, 10, price)
+  tariffs.insert_segment(Tariff { name: "bulk", rate: 2 }, 40, 500, price)
+  tariffs.insert_segment(Tariff { name: "lucky", rate: 0 }, 77, 77, price)
+  tariffs.insert_segment(Tariff { name: "beyond", rate: 0 }, 101, 200, price)
+  expect [-1, 10, 11, 39, 40, 76, 77, 100, 101].map(units => quote(tariffs, units)) == [
+    "nothing", "trial 10", "nothing", "nothing", "bulk 80", "bulk 152", "lucky 0", "bulk 200",
+    "nothing",
+  ]
+}
+
+test "a backward segment is refused, and changes nothing" {
+  var tariffs = Envelope<Tariff>.new(0, 100)
+  before = copy tariffs
+  expect tariffs.insert_segment(Tariff { name: "a", rate: 1 }, 9, 8, price) fails EmptyRange {
+    first: 9,
+    last: 8,
+  }
+
+  expect tariffs == before
+}
+
+test "an entry that the root's curve always beats takes no memory" {
+  var tariffs = Envelope<Tariff>.new(0, 1 << 40)
+  tariffs.insert(Tariff { name: "cheap", rate: 1 }, price)
+  tariffs.insert(Tariff { name: "dear", fee: 1, rate: 2 }, price)
+  tariffs.insert_segment(Tariff { name: "dear", fee: 1, rate: 2 }, 12_345, 1 << 39, price)
+  expect tariffs.nodes.size == 1
+}
+
 test "a cost can be any ordered value, so a tuple can break ties" {
   var tariffs = Envelope<Tariff>.new(0, 20)
   for name in each(["a", "b"], ["b", "a"]) {
@@ -68,16 +101,59 @@ fn sample_cost(shape: Shape, sample: Sample, x: Int) -> Int {
   }
 }
 
-test "it agrees with evaluating every curve" (shape: Shape, a: Small, b: Small, samples: [Sample]) {
+// A whole-range curve has no ends.
+data Entry { sample: Sample, ends: (Small, Small)? }
+
+fn Entry.applies_at(self, x: Int) -> Bool {
+  (a, b) = @ends else return true
+  min(a, b) <= x <= max(a, b)
+}
+
+fn checked_cost(shape: Shape, entry: Entry, x: Int) -> Int {
+  if not entry.applies_at(x) { panic("a curve was evaluated where it doesn't apply") }
+  sample_cost(shape, entry.sample, x)
+}
+
+fn add(edit envelope: Envelope<Entry>, shape: Shape, entry: Entry) {
+  if entry.ends is some((a, b)) {
+    envelope.insert_segment(
+      entry,
+      min(a, b),
+      max(a, b),
+      (curve, at) => checked_cost(shape, curve, at),
+    )
+  } else {
+    envelope.insert(entry, (curve, at) => checked_cost(shape, curve, at))
+  }
+}
+
+test "it agrees with evaluating every entry" (shape: Shape, a: Small, b: Small, entries: [Entry]) {
   (first, last) = (min(a, b), max(a, b))
-  var envelope = Envelope<Sample>.new(first, last)
-  for done, sample in samples {
-    envelope.insert(sample, (curve, x) => sample_cost(shape, curve, x))
-    inserted = samples[..=done]
-    for x in first..=last {
-      best = try envelope.cheapest(x, (curve, at) => sample_cost(shape, curve, at))
-      expect best.cost == inserted.map(curve => sample_cost(shape, curve, x)).min()
-      expect inserted.has(best.curve) and best.cost == sample_cost(shape, best.curve, x)
+  var envelope = Envelope<Entry>.new(first, last)
+  for done, entry in entries {
+    add(edit envelope, shape, entry)
+    for x in first - 1..=last + 1 {
+      applying = entries[..=done].filter(each => first <= x <= last and each.applies_at(x))
+      best = envelope.cheapest(x, (curve, at) => checked_cost(shape, curve, at))
+      expect best?.cost == applying.map(each => sample_cost(shape, each.sample, x)).min()
+      if best is some(found) {
+        expect applying.has(found.curve) and found.cost == checked_cost(shape, found.curve, x)
+      }
     }
   }
+}
+
+test "insertion order never changes a cost" (shape: Shape, entries: [Entry], seed: u32) {
+  var shuffled = copy entries, rng = random.new(seed)
+  rng.shuffle(edit shuffled)
+  expect lowest_costs(shape, shuffled) == lowest_costs(shape, entries)
+}
+
+fn lowest_costs(shape: Shape, entries: [Entry]) -> List<Int?> {
+  var envelope = Envelope<Entry>.new(-12, 12)
+  for entry in entries { add(edit envelope, shape, entry) }
+  List.filled_by(
+    25,
+    i => envelope.cheapest(i - 12, (curve, at) => checked_cost(shape, curve, at))?.cost,
+  )
 }

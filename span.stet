@@ -24,3 +24,8 @@ pub fn Span.half(self, side: Side) -> Span {
 pub fn Span.side_of(self, position: Int) -> Side {
   if position <= @middle() { :left } else { :right }
 }
+
+pub fn Span.overlap(self, other: Span) -> Span? {
+  (first, last) = (max(@first, other.first), min(@last, other.last))
+  if first <= last { Span { first, last } } else { none }
+}
