@@ -2,6 +2,8 @@
 
 pub module
 
+part lines
+
 import ./duel
 import ./span { Side, Span }
 

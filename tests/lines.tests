@@ -1,0 +1,102 @@
+import big
+import lichao { EmptyRange, Line, Lines }
+import random
+
+const lowest = Int.min_value()
+const highest = Int.max_value()
+
+test "the cheapest line is named by its label" {
+  var plans = Lines<Text>.new(0, 1_000_000)
+  plans.insert(Line { slope: 10, intercept: 0, label: "casual" })
+  plans.insert(Line { slope: 4, intercept: 300, label: "regular" })
+  plans.insert_segment(Line { slope: 3, intercept: 0, label: "bulk" }, 5000, 20_000)
+
+  best = try plans.cheapest(100)
+  expect best.curve.label == "regular" and best.cost == 700
+  expect plans.cheapest(5000)?.curve.label == "bulk"
+  expect plans.cheapest(-1) is none
+}
+
+test "empty ranges are refused" {
+  expect Lines<Int>.new(highest, lowest) fails EmptyRange { .. }
+  var lines = Lines<Int>.new(0, 9)
+  expect lines.insert_segment(Line { slope: 0, intercept: 0, label: 0 }, 1, 0) fails EmptyRange {
+    ..,
+  }
+}
+
+test "the most extreme costs are exact" {
+  var lines = Lines<Text>.new(lowest, highest)
+  lines.insert(Line { slope: lowest, intercept: highest, label: "falling" })
+  expect "{(try lines.cheapest(lowest)).cost}" == "85070591730234615875067023894796828671"
+  lines.insert(Line { slope: highest, intercept: lowest, label: "rising" })
+  expect "{(try lines.cheapest(lowest)).cost}" == "-85070591730234615865843651857942052864"
+  expect lines.cheapest(highest)?.curve.label == "falling"
+}
+
+// The plain version: a list that's searched in full, in numbers of any size.
+data Entry { slope: Int, intercept: Int, first: Int, last: Int }
+
+fn plain_cost(entry: Entry, position: Int) -> big.Integer? {
+  if not entry.first <= position <= entry.last { return none }
+  big.Integer.from_int(entry.slope).mul_int(position).add_int(entry.intercept)
+}
+
+fn expect_agreement(entries: [Entry], positions: [Int]) {
+  var lines = Lines<Int>.new(lowest, highest)
+  for label, entry in entries {
+    line = Line { slope: entry.slope, intercept: entry.intercept, label }
+    if entry.first == lowest and entry.last == highest {
+      lines.insert(line)
+    } else {
+      lines.insert_segment(line, entry.first, entry.last)
+    }
+  }
+
+  for position in positions {
+    var costs = entries.filter_map(entry => plain_cost(entry, position))
+    costs.sort_with((a, b) => a.compare(b) < 0)
+    expected = costs.first()
+    best = lines.cheapest(position)
+    expect best.map(found => "{found.cost}") == expected.map(cost => "{cost}")
+    if best is some(found) {
+      expect plain_cost(entries[found.curve.label], position) == expected
+    }
+  }
+}
+
+test "it agrees with the plain version on any Ints" (
+  drawn: [(Int, Int, (Int, Int)?)],
+  positions: [Int],
+) {
+  entries = drawn.map(((slope, intercept, ends)) => {
+    (a, b) = ends else (lowest, highest)
+    Entry { slope, intercept, first: min(a, b), last: max(a, b) }
+  })
+
+  edges = entries.flat_map(entry => {
+    [entry.first.checked_sub(1), entry.first, entry.last, entry.last.checked_add(1)].filter_map(
+      x => x
+    )
+  })
+
+  expect_agreement(entries, positions + edges)
+}
+
+// Each tangent of a parabola is the cheapest somewhere, so these fill many levels of the tree.
+test "it agrees with the plain version on lines that all matter" {
+  var rng = random.new(each(1, 2))
+  var entries = List.filled_by(200, i => {
+    touch = i - 100
+    (first, last) = if i % 3 == 0 {
+      (touch - rng.below(40), touch + rng.below(40))
+    } else {
+      (lowest, highest)
+    }
+
+    Entry { slope: -2 * touch, intercept: touch * touch, first, last }
+  })
+
+  rng.shuffle(edit entries)
+  expect_agreement(entries, List.filled_by(220, i => i - 110))
+}
