@@ -1,0 +1,70 @@
+// Two uses of the package: picking a tariff, and breaking a paragraph into lines.
+import lichao { Envelope, Line, Lines }
+
+// Tariffs with a fee and a price per unit are lines, so they need no cost function.
+fn print_best_tariffs() {
+  var tariffs = Lines<Text>.new(0, 1_000_000)
+  tariffs.insert(Line { slope: 10, intercept: 0, label: "casual" })
+  tariffs.insert(Line { slope: 4, intercept: 300, label: "regular" })
+  tariffs.insert_segment(Line { slope: 3, intercept: 0, label: "bulk" }, 5000, 20_000)
+
+  for units in [20, 100, 8000, 2_000_000] {
+    if tariffs.cheapest(units) is some(best) {
+      Console.print("{units} units: {best.curve.label}, for {best.cost} cents")
+    } else {
+      Console.print("{units} units: no tariff applies")
+    }
+  }
+}
+
+// A word that a row could start with, where that word is in the text, and the least that the rows
+// before it can cost.
+data Start { word: Int, offset: Int, cost_before: Int }
+
+// A row costs the square of the room that it leaves. These curves are all one parabola, moved
+// about, so any two of them cross at most once.
+fn cost_of_ending(start: Start, end_offset: Int, width: Int) -> Int {
+  room = width - (end_offset - start.offset)
+  start.cost_before + room * room
+}
+
+// Breaks the words into the most even rows. Returns none if a word is wider than a row.
+fn break_rows(words: [Str], width: Size) -> List<Text>? {
+  var starts = Envelope<Start>.new(0, words.sum(word => word.size + 1))
+  var row_starts = List<Int>(), offset = 0, cost = 0
+  for index, word in words {
+    // A row can't be wider than the page, so each start applies only to a segment of the text.
+    start = Start { word: index, offset, cost_before: cost }
+    starts.insert_segment(
+      start,
+      offset,
+      offset + width,
+      (from, end) => cost_of_ending(from, end, width),
+    )
+
+    best = try starts.cheapest(offset + word.size, (from, end) => cost_of_ending(from, end, width))
+    row_starts.push(best.curve.word)
+    cost = best.cost
+    offset += word.size + 1
+  }
+
+  var rows = List<Text>(), end_word = words.size
+  while end_word > 0 {
+    first_word = row_starts[end_word - 1]
+    rows.push(words[first_word..end_word].join(" "))
+    end_word = first_word
+  }
+
+  rows.reverse()
+  rows
+}
+
+fn main() {
+  print_best_tariffs()
+
+  text =
+    "A typesetter who fills each row in turn may leave a gap that a little foresight would avoid."
+  rows = break_rows(text.words().list(), 26) else panic("every word fits in a row")
+  Console.print("")
+  for row in rows { Console.print("|{row.pad_end(26)}|") }
+}

@@ -1,0 +1,24 @@
+import system { FakeLog, FakeStdout }
+
+test "the demo prints its tariffs and its paragraph" {
+  var stdout = FakeStdout.new()
+  code = with Console = edit stdout, Log = FakeLog.new() { main() }
+  expect code == 0
+  expect stdout.out.utf8_lossy().lines() == [
+    "20 units: casual, for 200 cents",
+    "100 units: regular, for 700 cents",
+    "8000 units: bulk, for 24000 cents",
+    "2000000 units: no tariff applies",
+    "",
+    "|A typesetter who fills    |",
+    "|each row in turn may      |",
+    "|leave a gap that a little |",
+    "|foresight would avoid.    |",
+  ]
+}
+
+// Filling each row in turn would give "aaa bb", "cc" and "ddddd".
+test "rows are evened out" {
+  expect (try break_rows(["aaa", "bb", "cc", "ddddd"], 6)) == ["aaa", "bb cc", "ddddd"]
+  expect break_rows(["a", "overlong"], 6) is none
+}
