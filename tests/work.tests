@@ -1,0 +1,50 @@
+// Counts the calls of the cost function, to check the times that README.md promises.
+import lichao { Envelope }
+import random
+
+// The distance from a point. Each of these is the cheapest at its own point, so none is dropped,
+// and points that are close together have to go all the way down the tree to be told apart.
+fn distance(point: Int, position: Int) -> i128 { (i128(position) - point).abs() }
+
+fn counted(edit calls: Int, point: Int, position: Int) -> i128 {
+  calls += 1
+  distance(point, position)
+}
+
+test "the work is bounded by the number of levels, however many curves there are" {
+  (first, last, levels) =
+    each((0, 1023, 11), (0, 999_999_999, 31), (Int.min_value(), Int.max_value(), 65))
+
+  var points = List.filled_by(300, i => i), rng = random.new(1)
+  if each(false, true) { rng.shuffle(edit points) }
+  var envelope = Envelope<Int>.new(first, last), longest_query = 0
+  for point in points {
+    var inserting = 0, segment = 0, querying = 0
+    envelope.insert(point, (curve, x) => counted(edit inserting, curve, x))
+    expect inserting <= 12 * levels
+
+    envelope.insert_segment(
+      point + 300,
+      first + 1,
+      last - 1,
+      (curve, x) => counted(edit segment, curve, x),
+    )
+    expect segment <= 12 * levels * levels
+
+    expect envelope.cheapest(point, (curve, x) => counted(edit querying, curve, x))?.cost == 0
+    expect querying <= levels
+    longest_query = max(longest_query, querying)
+  }
+
+  // The bounds would show little if the tree had stayed shallow.
+  expect longest_query >= levels - 2
+}
+
+test "inserting the same curve again stops at the root" {
+  var envelope = Envelope<Int>.new(Int.min_value(), Int.max_value()), calls = 0
+  for _ in 0..100 {
+    envelope.insert(7, (curve, x) => counted(edit calls, curve, x))
+  }
+
+  expect calls <= 12 * 100
+}
