@@ -14,6 +14,13 @@ pub fn lead<Cost: Ordered>(holder: Cost, challenger: Cost) -> Lead {
 
 // Calls lead_at at most six times, and only inside the span.
 pub fn settle(span: Span, lead_at: fn(Int) -> Lead) -> Outcome {
+  claim if span.is_single() { result.loser_goes is none }
+  claim if crosses_at_most_once(span, lead_at) {
+    every x in span.first..=span.last {
+      if lead_at(x) == result.loser() { result.loser_goes is some(side) and span.half(side).has(x) }
+    }
+  }
+
   if span.is_single() {
     return Outcome { challenger_wins: lead_at(span.first) is :challenger, loser_goes: none }
   }
@@ -60,3 +67,56 @@ table outcome(first: Lead, middle: Lead, last: Lead) -> Outcome {
 fn keep(loser_goes: Side?) -> Outcome { Outcome { challenger_wins: false, loser_goes } }
 
 fn change(loser_goes: Side?) -> Outcome { Outcome { challenger_wins: true, loser_goes } }
+
+pub spec fn Outcome.loser(self) -> Lead {
+  if @challenger_wins { :holder } else { :challenger }
+}
+
+// What the user has to ensure of any two curves, over the span where both apply.
+pub spec fn crosses_at_most_once(span: Span, lead_at: fn(Int) -> Lead) -> Bool {
+  never_crosses_back(span, lead_at)
+    and has_at_most_one_stretch(span, lead_at)
+    and has_no_stretch_away_from_crossing(span, lead_at)
+}
+
+spec fn never_crosses_back(span: Span, lead_at: fn(Int) -> Lead) -> Bool {
+  every x in span.first..=span.last {
+    every y in x..=span.last {
+      every z in y..=span.last {
+        not (are_opposed(lead_at(x), lead_at(y)) and are_opposed(lead_at(y), lead_at(z)))
+      }
+    }
+  }
+}
+
+// A stretch is two or more ties in a row.
+spec fn has_at_most_one_stretch(span: Span, lead_at: fn(Int) -> Lead) -> Bool {
+  every x in span.first..span.last {
+    every z in x..span.last {
+      if is_stretch(x, lead_at) and is_stretch(z, lead_at) {
+        every y in x..=z { lead_at(y) is :tie }
+      }
+    }
+  }
+}
+
+// If the curves differ both before and after a stretch, then they cross along it or not at all.
+spec fn has_no_stretch_away_from_crossing(span: Span, lead_at: fn(Int) -> Lead) -> Bool {
+  every stretch in span.first..span.last {
+    every x in span.first..stretch {
+      every z in stretch..=span.last {
+        if is_stretch(stretch, lead_at) and lead_at(x) is not :tie and lead_at(z) is not :tie {
+          every y in x..=z {
+            not are_opposed(lead_at(y), lead_at(if y < stretch { x } else { z }))
+          }
+        }
+      }
+    }
+  }
+}
+
+spec fn is_stretch(start: Int, lead_at: fn(Int) -> Lead) -> Bool {
+  lead_at(start) is :tie and lead_at(start + 1) is :tie
+}
+
+spec fn are_opposed(a: Lead, b: Lead) -> Bool { a != b and a != :tie and b != :tie }
