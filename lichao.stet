@@ -2,14 +2,23 @@
 
 pub module
 
-part lines
+part lines, rules
+
+must only panic explicitly
 
 import ./duel
 import ./span { Side, Span }
 
 // Holds curves of the user's own type. Every call on one Envelope has to be given the same cost
 // function, and any two curves may cross at most once.
-pub type Envelope<Curve: Owned> { range: Span, nodes: List<Node<Curve>> }
+pub type Envelope<Curve: Owned> {
+  range: Span,
+  nodes: List<Node<Curve>>,
+  spans: ProofOnly<List<Span>>,  // What each node covers. The code works this out on its way down.
+}
+  claim @spans.size > 0 and @spans[root] == @range
+  claim links_are_halves(@nodes, @spans)
+  claim spans_are_nested(@nodes, @spans)
 
 // The root covers the whole range, and each child covers half of its parent's span. The cheapest
 // curve at a position is in one of the nodes that cover it.
@@ -29,7 +38,8 @@ EmptyRange is Shown {
 
 // Makes an empty envelope for the positions from first to last, both included.
 pub fn Envelope.new(first: Int, last: Int) -> Envelope<Curve> fails EmptyRange {
-  Envelope { range: checked_span(first, last), nodes: [Node {}] }
+  range = checked_span(first, last)
+  Envelope { range, nodes: [Node {}], spans: proof_only([range]) }
 }
 
 // Adds a curve that applies over the whole range.
@@ -65,6 +75,9 @@ pub fn Envelope.cheapest<Curve: Owned, Cost: Ordered>(
   if not @range.has(position) { return none }
   var at: Size = root, span = @range, best: Cheapest<Curve, Cost>? = none
   loop {
+    invariant @has_node(at, span)
+    decreases span.last - span.first
+
     node = @nodes[at]
     if node.curve is some(curve) {
       cost = cost_at(curve, position)
@@ -87,8 +100,14 @@ fn Envelope.sink<Curve: Owned, Cost: Ordered>(
   take curve: Curve,
   cost_at: fn(Curve, Int) -> Cost,
 ) {
+  proved require @has_node(top, top_span)
+  claim @extends(old self)
+
   var at = top, span = top_span, challenger = take curve
   loop {
+    invariant @has_node(at, span) and @extends(old self)
+    decreases span.last - span.first
+
     edit holder = @nodes[at].curve else {
       @nodes[at].curve = challenger
       return
@@ -114,6 +133,10 @@ fn Envelope.spread<Curve: Owned + Copy, Cost: Ordered>(
   part: Span,
   cost_at: fn(Curve, Int) -> Cost,
 ) {
+  proved require @has_node(at, span) and span.contains(part)
+  decreases span.last - span.first
+  claim @extends(old self)
+
   if part == span { return @sink(at, span, curve, cost_at) }
 
   // Most segments in a full tree stop here, which saves the nodes that would lead to their ends.
@@ -124,6 +147,8 @@ fn Envelope.spread<Curve: Owned + Copy, Cost: Ordered>(
   }
 
   for side in Side.all {
+    invariant @extends(old self)
+
     half = span.half(side)
     if part.overlap(half) is some(piece) {
       child = @child_or_new(at, side)
@@ -142,10 +167,14 @@ fn Node.child(self, side: Side) -> Size {
 }
 
 fn Envelope.child_or_new(edit self, parent: Size, side: Side) -> Size {
+  proved require parent < @spans.size and not @spans[parent].is_single()
+  claim @extends(old self) and @has_node(result, @spans[parent].half(side))
+
   existing = @nodes[parent].child(side)
   if existing != no_child { return existing }
   added = @nodes.size
   @nodes.push(Node {})
+  @spans = proof_only(@spans + [@spans[parent].half(side)])
   if side is :left { @nodes[parent].left = added } else { @nodes[parent].right = added }
   added
 }

@@ -60,7 +60,7 @@ test "a backward segment is refused, and changes nothing" {
     last: 8,
   }
 
-  expect tariffs == before
+  expect tariffs.range == before.range and tariffs.nodes == before.nodes
 }
 
 test "an entry that the root's curve always beats takes no memory" {

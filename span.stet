@@ -29,3 +29,7 @@ pub fn Span.overlap(self, other: Span) -> Span? {
   (first, last) = (max(@first, other.first), min(@last, other.last))
   if first <= last { Span { first, last } } else { none }
 }
+
+pub spec fn Span.contains(self, other: Span) -> Bool {
+  @first <= other.first and other.last <= @last
+}
