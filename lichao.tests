@@ -102,19 +102,19 @@ fn sample_cost(shape: Shape, sample: Sample, x: Int) -> Int {
 }
 
 // A whole-range curve has no ends.
-data Entry { sample: Sample, ends: (Small, Small)? }
+data Insertion { sample: Sample, ends: (Small, Small)? }
 
-fn Entry.applies_at(self, x: Int) -> Bool {
+fn Insertion.applies_at(self, x: Int) -> Bool {
   (a, b) = @ends else return true
   min(a, b) <= x <= max(a, b)
 }
 
-fn checked_cost(shape: Shape, entry: Entry, x: Int) -> Int {
+fn checked_cost(shape: Shape, entry: Insertion, x: Int) -> Int {
   if not entry.applies_at(x) { panic("a curve was evaluated where it doesn't apply") }
   sample_cost(shape, entry.sample, x)
 }
 
-fn add(edit envelope: Envelope<Entry>, shape: Shape, entry: Entry) {
+fn add(edit envelope: Envelope<Insertion>, shape: Shape, entry: Insertion) {
   if entry.ends is some((a, b)) {
     envelope.insert_segment(
       entry,
@@ -127,9 +127,14 @@ fn add(edit envelope: Envelope<Entry>, shape: Shape, entry: Entry) {
   }
 }
 
-test "it agrees with evaluating every entry" (shape: Shape, a: Small, b: Small, entries: [Entry]) {
+test "it agrees with evaluating every entry" (
+  shape: Shape,
+  a: Small,
+  b: Small,
+  entries: [Insertion],
+) {
   (first, last) = (min(a, b), max(a, b))
-  var envelope = Envelope<Entry>.new(first, last)
+  var envelope = Envelope<Insertion>.new(first, last)
   for done, entry in entries {
     add(edit envelope, shape, entry)
     for x in first - 1..=last + 1 {
@@ -143,14 +148,14 @@ test "it agrees with evaluating every entry" (shape: Shape, a: Small, b: Small, 
   }
 }
 
-test "insertion order never changes a cost" (shape: Shape, entries: [Entry], seed: u32) {
+test "insertion order never changes a cost" (shape: Shape, entries: [Insertion], seed: u32) {
   var shuffled = copy entries, rng = random.new(seed)
   rng.shuffle(edit shuffled)
   expect lowest_costs(shape, shuffled) == lowest_costs(shape, entries)
 }
 
-fn lowest_costs(shape: Shape, entries: [Entry]) -> List<Int?> {
-  var envelope = Envelope<Entry>.new(-12, 12)
+fn lowest_costs(shape: Shape, entries: [Insertion]) -> List<Int?> {
+  var envelope = Envelope<Insertion>.new(-12, 12)
   for entry in entries { add(edit envelope, shape, entry) }
   List.filled_by(
     25,

@@ -17,14 +17,14 @@ fn print_best_tariffs() {
   }
 }
 
-// A word that a row could start with, where that word is in the text, and the least that the rows
-// before it can cost.
-data Start { word: Int, offset: Int, cost_before: Int }
+// A word that a row could start with, the offset in the text where that row would reach the margin,
+// and the least that the rows before it can cost.
+data Start { word: Int, margin: Size, cost_before: Int }
 
-// A row costs the square of the room that it leaves. These curves are all one parabola, moved
-// about, so any two of them cross at most once.
-fn cost_of_ending(start: Start, end_offset: Int, width: Int) -> Int {
-  room = width - (end_offset - start.offset)
+// A row costs the square of the room that it leaves, which an i128 keeps exact. These curves are
+// all one parabola, moved about, so any two of them cross at most once.
+fn cost_of_ending(start: Start, end_offset: Int) -> i128 {
+  room = i128(start.margin) - end_offset
   start.cost_before + room * room
 }
 
@@ -33,18 +33,13 @@ fn break_rows(words: [Str], width: Size) -> List<Text>? {
   var starts = Envelope<Start>.new(0, words.sum(word => word.size + 1))
   var row_starts = List<Int>(), offset = 0, cost = 0
   for index, word in words {
-    // A row can't be wider than the page, so each start applies only to a segment of the text.
-    start = Start { word: index, offset, cost_before: cost }
-    starts.insert_segment(
-      start,
-      offset,
-      offset + width,
-      (from, end) => cost_of_ending(from, end, width),
-    )
+    // A row can't pass the margin, so each start applies only to a segment of the text.
+    start = Start { word: index, margin: offset + width, cost_before: cost }
+    starts.insert_segment(start, offset, start.margin, cost_of_ending)
 
-    best = try starts.cheapest(offset + word.size, (from, end) => cost_of_ending(from, end, width))
+    best = try starts.cheapest(offset + word.size, cost_of_ending)
     row_starts.push(best.curve.word)
-    cost = best.cost
+    cost = Int(best.cost)
     offset += word.size + 1
   }
 

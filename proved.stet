@@ -1,0 +1,46 @@
+// This file is only here for its proofs, and the package's users can't import it.
+//
+// Generic code is proved for the types and functions that it's given. So this gives an Envelope a
+// cost function about which nothing is known, except that it always gives the same answer.
+import ./lichao { Envelope }
+
+pub port Costs {
+  at(curve: Int, position: Int) pure -> Int
+}
+
+fn any_cost(curve: Int, position: Int) -> Int { Costs.at(curve, position) }
+
+pub fn insert(edit envelope: Envelope<Int>, curve: Int) {
+  claim never panics
+  claim terminates
+
+  envelope.insert(curve, any_cost)
+}
+
+// The recursion is one call deep for each level of the tree, of which there are at most 65.
+pub fn insert_segment(edit envelope: Envelope<Int>, curve: Int, first: Int, last: Int) {
+  claim never panics except ["deep recursion"]
+  claim terminates
+
+  envelope.insert_segment(curve, first, last, any_cost)
+}
+
+pub fn lowest_cost(envelope: Envelope<Int>, position: Int) -> Int? {
+  claim never panics
+  claim terminates
+
+  envelope.cheapest(position, any_cost)?.cost
+}
+
+// Two envelopes that were given the same entries, in any order, give the same cost.
+pub proof fn order_is_ignored(a: Envelope<Int>, b: Envelope<Int>, position: Int) {
+  require a.is_complete(any_cost), b.is_complete(any_cost)
+  require has_all_that_apply(a, b, position), has_all_that_apply(b, a, position)
+  claim lowest_cost(a, position) == lowest_cost(b, position)
+}
+
+spec fn has_all_that_apply(a: Envelope<Int>, b: Envelope<Int>, position: Int) -> Bool {
+  every entry in b.entries {
+    if b.applies(entry, position) { a.entries.has(entry) and a.applies(entry, position) }
+  }
+}
