@@ -5,17 +5,40 @@ part of lichao
 pub data Line<Label: Owned> { slope: Int, intercept: Int, label: Label }
 
 // This is exact for any line and any position, since the result has twice the bits of an Int.
-pub fn Line.cost_at(self, position: Int) -> i128 { i128(@slope) * position + @intercept }
+pub fn Line.cost_at(self, position: Int) -> i128 {
+  claim never panics
+  claim result == @slope * position + @intercept
+
+  i128(@slope) * position + @intercept
+}
 
 pub type Lines<Label: Owned> { envelope: Envelope<Line<Label>> }
+  claim @envelope.is_complete(Line.cost_at)
 
 // Makes an empty envelope for the positions from first to last, both included.
 pub fn Lines.new(first: Int, last: Int) -> Lines<Label> fails EmptyRange {
+  claim never panics
+  claim fails == (first > last)
+  claim if succeeds {
+    result.envelope.range == Span { first, last } and result.envelope.entries.is_empty()
+  }
+
   Lines { envelope: Envelope.new(first, last) }
 }
 
 // Adds a line that applies over the whole range.
-pub fn Lines.insert(edit self, take line: Line<Label>) { @envelope.insert(line, Line.cost_at) }
+pub fn Lines.insert(edit self, take line: Line<Label>) {
+  spec range = old @envelope.range
+  claim never panics
+  claim @envelope.range == range
+  claim identical(
+    @envelope.entries,
+    old @envelope.entries + [Entry { curve: old line, first: range.first, last: range.last }],
+  )
+
+  @envelope.insert(line, Line.cost_at)
+  proof all_lines_cross_at_most_once(@envelope)
+}
 
 // Adds a line that applies only from first to last, both included. That may reach past the range.
 pub fn Lines.insert_segment<Label: Owned + Copy>(
@@ -24,11 +47,62 @@ pub fn Lines.insert_segment<Label: Owned + Copy>(
   first: Int,
   last: Int,
 ) fails EmptyRange {
+  claim never panics except ["deep recursion"]
+  claim fails == (first > last)
+  claim if fails { identical(self, old self) }
+  claim @envelope.range == old @envelope.range
+  claim if succeeds {
+    identical(@envelope.entries, old @envelope.entries + [Entry { curve: line, first, last }])
+  }
+
   @envelope.insert_segment(line, first, last, Line.cost_at)
+  proof all_lines_cross_at_most_once(@envelope)
 }
 
 // Returns the lowest cost at a position, and a line that has it. Returns none if no line applies
 // there, as none does outside the range.
 pub fn Lines.cheapest(self, position: Int) -> Cheapest<Line<Label>, i128>? {
+  claim never panics
+  claim if result is some(found) {
+    found.cost == found.curve.slope * position + found.curve.intercept
+      and any entry in @envelope.entries {
+        @envelope.applies(entry, position) and identical(entry.curve, found.curve)
+      }
+  }
+
+  claim every entry in @envelope.entries {
+    if @envelope.applies(entry, position) {
+      result is some(found) and found.cost <= entry.curve.slope * position + entry.curve.intercept
+    }
+  }
+
   @envelope.cheapest(position, Line.cost_at)
+}
+
+proof fn all_lines_cross_at_most_once<Label: Owned>(envelope: Envelope<Line<Label>>) {
+  claim envelope.curves_cross_at_most_once(Line.cost_at)
+
+  prove every a in envelope.entries {
+    every b in envelope.entries {
+      every span: Span {
+        duel.crosses_at_most_once(span, x => duel.lead(a.curve.cost_at(x), b.curve.cost_at(x)))
+      }
+    }
+  } by {
+    two_lines_cross_at_most_once(a.curve, b.curve, span)
+  }
+}
+
+// The gap between two lines either never changes, or always moves the same way.
+proof fn two_lines_cross_at_most_once<Label: Owned>(a: Line<Label>, b: Line<Label>, span: Span) {
+  claim duel.crosses_at_most_once(span, x => duel.lead(a.cost_at(x), b.cost_at(x)))
+
+  prove every x: Int {
+    every y: Int {
+      if x < y {
+        (a.slope < b.slope) == (a.cost_at(y) - b.cost_at(y) < a.cost_at(x) - b.cost_at(x))
+          and (a.slope > b.slope) == (a.cost_at(y) - b.cost_at(y) > a.cost_at(x) - b.cost_at(x))
+      }
+    }
+  }
 }
