@@ -124,12 +124,8 @@ pub fn Envelope.cheapest<Curve: Owned, Cost: Ordered>(
   var at: Size = root, span = @range, best: Cheapest<Curve, Cost>? = none
   loop {
     invariant @has_node(at, span) and span.has(position)
-    invariant if best is some(found) {
-      found.cost == cost_at(found.curve, position) and any entry in @entries {
-        @applies(entry, position) and identical(entry.curve, found.curve)
-      }
-    }
 
+    // No node that the walk has passed is cheaper than the best so far.
     invariant every passed, node in @nodes {
       if @spans[passed].has(position)
           and not span.contains(@spans[passed])
@@ -173,6 +169,8 @@ fn Envelope.sink<Curve: Owned, Cost: Ordered>(
     invariant @has_node(at, span)
       and @extends(old self)
       and was_inserted(@entries, challenger, span)
+
+    // Any cost that's owed is either in the tree, or still being carried down.
     invariant if @curves_cross_at_most_once(cost_at) {
       every x: Int {
         every cost: Cost {

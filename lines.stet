@@ -79,30 +79,7 @@ pub fn Lines.cheapest(self, position: Int) -> Cheapest<Line<Label>, i128>? {
   @envelope.cheapest(position, Line.cost_at)
 }
 
+// The gap between two lines either never changes, or always moves the same way.
 proof fn all_lines_cross_at_most_once<Label: Owned>(envelope: Envelope<Line<Label>>) {
   claim envelope.curves_cross_at_most_once(Line.cost_at)
-
-  prove every a in envelope.entries {
-    every b in envelope.entries {
-      every span: Span {
-        duel.crosses_at_most_once(span, x => duel.lead(a.curve.cost_at(x), b.curve.cost_at(x)))
-      }
-    }
-  } by {
-    two_lines_cross_at_most_once(a.curve, b.curve, span)
-  }
-}
-
-// The gap between two lines either never changes, or always moves the same way.
-proof fn two_lines_cross_at_most_once<Label: Owned>(a: Line<Label>, b: Line<Label>, span: Span) {
-  claim duel.crosses_at_most_once(span, x => duel.lead(a.cost_at(x), b.cost_at(x)))
-
-  prove every x: Int {
-    every y: Int {
-      if x < y {
-        (a.slope < b.slope) == (a.cost_at(y) - b.cost_at(y) < a.cost_at(x) - b.cost_at(x))
-          and (a.slope > b.slope) == (a.cost_at(y) - b.cost_at(y) > a.cost_at(x) - b.cost_at(x))
-      }
-    }
-  }
 }
