@@ -1,6 +1,11 @@
 // A pattern has a lead for each position. This says whether the package allows two curves to have
 // it.
 fn is_allowed(pattern: [Lead]) -> Bool {
+  // The condition that the proofs assume is this same one, and not something stricter.
+  tested claim if not pattern.is_empty() {
+    result == crosses_at_most_once(Span { first: 0, last: pattern.size - 1 }, x => pattern[x])
+  }
+
   crossings = count_crossings(pattern)
   stretches = find_stretches(pattern)
   if crossings > 1 or stretches.size > 1 { return false }
