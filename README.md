@@ -67,9 +67,10 @@ Every range includes both of its ends. W is the number of positions in the envel
 `new` and `insert_segment` fail with `EmptyRange` if `first > last`. If several entries tie, you get
 any one of them. Entries can't be removed.
 
-Memory depends on the entries and not on W. An `insert` adds at most one node to a growing list, so
-its time is amortized. A segment may add a few nodes for each level of the tree, and is copied into
-up to two of them, so wrap a large curve in a `Frozen`.
+Nodes are made as they're needed, so a range can be as wide as all of Int. They're kept in a list
+that grows, which makes the insertions' times amortized. An `insert` adds at most one node. A segment
+may add a few for each level of the tree, and is copied into up to two of those, so wrap a
+large curve in a `Frozen`.
 
 bench/main.stet inserts a million lines over two billion positions. On one core, an insertion or a
 query took 20 ns with random lines, and under 1 µs when every line was the cheapest somewhere. A

@@ -8,7 +8,7 @@ import ./duel
 import ./span { Side, Span }
 
 // Holds curves of the user's own type. Every call on one Envelope has to be given the same cost
-// function, and any two curves may cross at most once.
+// function, and any two curves may cross at most once. README.md says which ties are allowed.
 pub type Envelope<Curve: Owned> {
   range: Span,
   nodes: List<Node<Curve>>,

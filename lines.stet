@@ -30,6 +30,7 @@ pub fn Lines.new(first: Int, last: Int) -> Lines<Label> fails EmptyRange {
 pub fn Lines.insert(edit self, take line: Line<Label>) {
   spec range = old @envelope.range
   claim never panics
+  claim terminates
   claim @envelope.range == range
   claim identical(
     @envelope.entries,
@@ -48,6 +49,7 @@ pub fn Lines.insert_segment<Label: Owned + Copy>(
   last: Int,
 ) fails EmptyRange {
   claim never panics except ["deep recursion"]
+  claim terminates
   claim fails == (first > last)
   claim if fails { identical(self, old self) }
   claim @envelope.range == old @envelope.range
@@ -63,6 +65,7 @@ pub fn Lines.insert_segment<Label: Owned + Copy>(
 // there, as none does outside the range.
 pub fn Lines.cheapest(self, position: Int) -> Cheapest<Line<Label>, i128>? {
   claim never panics
+  claim terminates
   claim if result is some(found) {
     found.cost == found.curve.slope * position + found.curve.intercept
       and any entry in @envelope.entries {

@@ -10,6 +10,13 @@ pub port Costs {
 
 fn any_cost(curve: Int, position: Int) -> Int { Costs.at(curve, position) }
 
+pub fn new(first: Int, last: Int) -> Envelope<Int> {
+  claim never panics
+  claim if succeeds { result.is_complete(any_cost) }
+
+  Envelope.new(first, last)
+}
+
 pub fn insert(edit envelope: Envelope<Int>, curve: Int) {
   claim never panics
   claim terminates
