@@ -1,5 +1,6 @@
 // Decides which of two curves a node keeps, and where the other one could still be the cheaper.
-import ./span { Side, Span }
+import ./span { Span }
+import ./window { Side }
 
 // Which curve is cheaper at a position: the one that the node holds, or the one that has come to
 // it.
@@ -8,26 +9,28 @@ pub type Lead = holder | tie | challenger
 // Outside the half that the loser goes to, it's never cheaper than the winner.
 pub data Outcome { challenger_wins: Bool, loser_goes: Side? }
 
+// Whether the challenger is nowhere cheaper.
+pub fn Outcome.is_rout(self) -> Bool { not @challenger_wins and @loser_goes is none }
+
 pub fn lead<Cost: Ordered>(holder: Cost, challenger: Cost) -> Lead {
   if holder < challenger { :holder } else if challenger < holder { :challenger } else { :tie }
 }
 
-// Calls lead_at at most six times, and only inside the span.
-pub fn settle(span: Span, lead_at: fn(Int) -> Lead) -> Outcome {
-  claim if span.is_single() { result.loser_goes is none }
+// `middle` is the last position of the span's left half. Calls lead_at at most six times, and only
+// inside the span.
+pub fn settle(span: Span, middle: Int, lead_at: fn(Int) -> Lead) -> Outcome {
+  require span.first <= middle < span.last
   claim if crosses_at_most_once(span, lead_at) {
     every x in span.first..=span.last {
-      if lead_at(x) == result.loser() { result.loser_goes is some(side) and span.half(side).has(x) }
+      if lead_at(x) == result.loser() {
+        result.loser_goes == if x <= middle { Side.left } else { Side.right }
+      }
     }
-  }
-
-  if span.is_single() {
-    return Outcome { challenger_wins: lead_at(span.first) is :challenger, loser_goes: none }
   }
 
   outcome(
     lead_near(span.first, span.first + 1, lead_at),
-    lead_near(span.middle(), span.middle() + 1, lead_at),
+    lead_near(middle, middle + 1, lead_at),
     lead_near(span.last, span.last - 1, lead_at),
   )
 }

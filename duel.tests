@@ -36,16 +36,17 @@ fn numbered_pattern(size: Int, number: Int) -> List<Lead> {
 }
 
 test "the loser follows every position where it's cheaper, for all short patterns" {
-  size = each(1..=9)
+  size = each(2..=9)
   span = Span { first: 0, last: size - 1 }
   for number in 0..3.pow(size) {
     pattern = numbered_pattern(size, number)
     if not is_allowed(pattern) { continue }
-    result = settle(span, position => pattern[position])
-    loser: Lead = if result.challenger_wins { :holder } else { :challenger }
-    for position, leader in pattern {
-      if leader == loser {
-        expect result.loser_goes is some(side) and span.half(side).has(position)
+    for middle in 0..span.last {
+      result = settle(span, middle, position => pattern[position])
+      loser: Lead = if result.challenger_wins { :holder } else { :challenger }
+      for position, leader in pattern {
+        side: Side = if position <= middle { :left } else { :right }
+        if leader == loser { expect result.loser_goes == side }
       }
     }
   }
@@ -53,9 +54,9 @@ test "the loser follows every position where it's cheaper, for all short pattern
 
 test "a curve that's dearer everywhere, or equal everywhere, goes no further" {
   span = Span { first: Int.min_value(), last: Int.max_value() }
-  expect settle(span, _ => :holder) == keep(none)
-  expect settle(span, _ => :tie) == keep(none)
-  expect settle(span, _ => :challenger) == change(none)
+  expect settle(span, -1, _ => :holder) == keep(none)
+  expect settle(span, -1, _ => :tie) == keep(none)
+  expect settle(span, -1, _ => :challenger) == change(none)
 }
 
 expect lead(1, 2) == :holder and lead(2, 2) == :tie and lead(3, 2) == :challenger

@@ -60,15 +60,16 @@ test "a backward segment is refused, and changes nothing" {
     last: 8,
   }
 
-  expect tariffs.range == before.range and tariffs.nodes == before.nodes
+  expect tariffs.range == before.range and tariffs.tree == before.tree
 }
 
 test "an entry that the root's curve always beats takes no memory" {
   var tariffs = Envelope<Tariff>.new(0, 1 << 40)
   tariffs.insert(Tariff { name: "cheap", rate: 1 }, price)
+  before = copy tariffs
   tariffs.insert(Tariff { name: "dear", fee: 1, rate: 2 }, price)
   tariffs.insert_segment(Tariff { name: "dear", fee: 1, rate: 2 }, 12_345, 1 << 39, price)
-  expect tariffs.nodes.size == 1
+  expect tariffs.tree == before.tree
 }
 
 test "a cost can be any ordered value, so a tuple can break ties" {

@@ -13,13 +13,13 @@ pub fn Line.cost_at(self, position: Int) -> i128 {
 }
 
 pub type Lines<Label: Owned> { envelope: Envelope<Line<Label>> }
-  claim @envelope.is_complete(Line.cost_at)
+  tested claim @envelope.is_complete(Line.cost_at)
 
 // Makes an empty envelope for the positions from first to last, both included.
 pub fn Lines.new(first: Int, last: Int) -> Lines<Label> fails EmptyRange {
-  claim never panics
-  claim fails == (first > last)
-  claim if succeeds {
+  tested claim never panics
+  tested claim fails == (first > last)
+  tested claim if succeeds {
     result.envelope.range == Span { first, last } and result.envelope.entries.is_empty()
   }
 
@@ -29,10 +29,10 @@ pub fn Lines.new(first: Int, last: Int) -> Lines<Label> fails EmptyRange {
 // Adds a line that applies over the whole range.
 pub fn Lines.insert(edit self, take line: Line<Label>) {
   spec range = old @envelope.range
-  claim never panics
+  tested claim never panics
   claim terminates
-  claim @envelope.range == range
-  claim identical(
+  tested claim @envelope.range == range
+  tested claim identical(
     @envelope.entries,
     old @envelope.entries + [Entry { curve: old line, first: range.first, last: range.last }],
   )
@@ -48,12 +48,12 @@ pub fn Lines.insert_segment<Label: Owned + Copy>(
   first: Int,
   last: Int,
 ) fails EmptyRange {
-  claim never panics except ["deep recursion"]
+  tested claim never panics except ["deep recursion"]
   claim terminates
-  claim fails == (first > last)
-  claim if fails { identical(self, old self) }
-  claim @envelope.range == old @envelope.range
-  claim if succeeds {
+  tested claim fails == (first > last)
+  tested claim if fails { identical(self, old self) }
+  tested claim @envelope.range == old @envelope.range
+  tested claim if succeeds {
     identical(@envelope.entries, old @envelope.entries + [Entry { curve: line, first, last }])
   }
 
@@ -64,16 +64,16 @@ pub fn Lines.insert_segment<Label: Owned + Copy>(
 // Returns the lowest cost at a position, and a line that has it. Returns none if no line applies
 // there, as none does outside the range.
 pub fn Lines.cheapest(self, position: Int) -> Cheapest<Line<Label>, i128>? {
-  claim never panics
+  tested claim never panics
   claim terminates
-  claim if result is some(found) {
+  tested claim if result is some(found) {
     found.cost == found.curve.slope * position + found.curve.intercept
       and any entry in @envelope.entries {
         @envelope.applies(entry, position) and identical(entry.curve, found.curve)
       }
   }
 
-  claim every entry in @envelope.entries {
+  tested claim every entry in @envelope.entries {
     if @envelope.applies(entry, position) {
       result is some(found) and found.cost <= entry.curve.slope * position + entry.curve.intercept
     }
@@ -84,5 +84,5 @@ pub fn Lines.cheapest(self, position: Int) -> Cheapest<Line<Label>, i128>? {
 
 // The gap between two lines either never changes, or always moves the same way.
 proof fn all_lines_cross_at_most_once<Label: Owned>(envelope: Envelope<Line<Label>>) {
-  claim envelope.curves_cross_at_most_once(Line.cost_at)
+  tested claim envelope.curves_cross_at_most_once(Line.cost_at)
 }

@@ -11,14 +11,14 @@ pub port Costs {
 fn any_cost(curve: Int, position: Int) -> Int { Costs.at(curve, position) }
 
 pub fn new(first: Int, last: Int) -> Envelope<Int> {
-  claim never panics
-  claim if succeeds { result.is_complete(any_cost) }
+  tested claim never panics
+  tested claim if succeeds { result.is_complete(any_cost) }
 
   Envelope.new(first, last)
 }
 
 pub fn insert(edit envelope: Envelope<Int>, curve: Int) {
-  claim never panics
+  tested claim never panics
   claim terminates
 
   envelope.insert(curve, any_cost)
@@ -26,14 +26,14 @@ pub fn insert(edit envelope: Envelope<Int>, curve: Int) {
 
 // The recursion is one call deep for each level of the tree, of which there are at most 65.
 pub fn insert_segment(edit envelope: Envelope<Int>, curve: Int, first: Int, last: Int) {
-  claim never panics except ["deep recursion"]
+  tested claim never panics except ["deep recursion"]
   claim terminates
 
   envelope.insert_segment(curve, first, last, any_cost)
 }
 
 pub fn lowest_cost(envelope: Envelope<Int>, position: Int) -> Int? {
-  claim never panics
+  tested claim never panics
   claim terminates
 
   envelope.cheapest(position, any_cost)?.cost
@@ -43,7 +43,7 @@ pub fn lowest_cost(envelope: Envelope<Int>, position: Int) -> Int? {
 pub proof fn order_is_ignored(a: Envelope<Int>, b: Envelope<Int>, position: Int) {
   require a.is_complete(any_cost), b.is_complete(any_cost)
   require has_all_that_apply(a, b, position), has_all_that_apply(b, a, position)
-  claim lowest_cost(a, position) == lowest_cost(b, position)
+  tested claim lowest_cost(a, position) == lowest_cost(b, position)
 }
 
 spec fn has_all_that_apply(a: Envelope<Int>, b: Envelope<Int>, position: Int) -> Bool {

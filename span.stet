@@ -1,33 +1,32 @@
-// Runs of consecutive positions, and how the tree halves them.
+// Runs of consecutive positions.
+import ./window { Window }
 
 // Both ends are included, so that a span can reach the largest Int.
 pub data Span { first: Int, last: Int } where first <= last
-
-pub type Side = left | right
 
 pub fn Span.has(self, position: Int) -> Bool { @first <= position <= @last }
 
 pub fn Span.is_single(self) -> Bool { @first == @last }
 
-// The last position of the left half. The sum of the two ends may not fit in an Int.
-pub fn Span.middle(self) -> Int { Int((i128(@first) + @last) >> 1) }
-
-pub fn Span.half(self, side: Side) -> Span {
-  require not @is_single()
-
-  match side {
-    :left => Span { first: @first, last: @middle() }
-    :right => Span { first: @middle() + 1, last: @last }
-  }
-}
-
-pub fn Span.side_of(self, position: Int) -> Side {
-  if position <= @middle() { :left } else { :right }
-}
-
 pub fn Span.overlap(self, other: Span) -> Span? {
   (first, last) = (max(@first, other.first), min(@last, other.last))
   if first <= last { Span { first, last } } else { none }
+}
+
+pub fn Span.offset_of(self, position: Int) -> u64 {
+  require @has(position)
+
+  u64(i128(position) - @first)
+}
+
+pub fn Span.position_at(self, offset: u64) -> Int { Int(i128(@first) + offset) }
+
+pub fn Span.window_of(self, part: Span) -> Window {
+  Window { first: @offset_of(part.first), last: @offset_of(part.last) }
+}
+
+pub fn Span.part_at(self, window: Window) -> Span {
+  Span { first: @position_at(window.first), last: @position_at(window.last) }
 }
 
 pub spec fn Span.contains(self, other: Span) -> Bool {

@@ -1,11 +1,10 @@
-test "the halves share out a span evenly" (a: Int, b: Int) {
-  if a == b { return }
-  span = Span { first: min(a, b), last: max(a, b) }
-  (left, right) = (span.half(:left), span.half(:right))
-  expect left.first == span.first and left.last + 1 == right.first and right.last == span.last
-  expect 0 <= (left.last - left.first) - (right.last - right.first) <= 1
+test "a position's offset leads back to it" (a: Int, b: Int, c: Int) {
+  [first, position, last] = [a, b, c].sorted() else return
+  span = Span { first, last }
+  expect span.position_at(span.offset_of(position)) == position
+  expect span.part_at(span.window_of(span)) == span and span.offset_of(first) == 0
 }
 
-expect Span { first: Int.min_value(), last: Int.max_value() }.middle() == -1
-expect Span { first: Int.max_value() - 1, last: Int.max_value() }.middle() == Int.max_value() - 1
-expect Span { first: -2, last: -1 }.middle() == -2
+const all_ints = Span { first: Int.min_value(), last: Int.max_value() }
+
+expect all_ints.offset_of(Int.max_value()) == u64.max_value()

@@ -11,17 +11,25 @@ fn counted(edit calls: Int, point: Int, position: Int) -> i128 {
   distance(point, position)
 }
 
+// A leaf keeps a list, in which this many curves may overlap. They all go down together when it's
+// full, so one insertion may do the work that was put off by that many.
+const waiting = 33
+
 test "the work is bounded by the number of levels, however many curves there are" {
   (first, last, levels) =
     each((0, 1023, 11), (0, 999_999_999, 31), (Int.min_value(), Int.max_value(), 65))
 
   var points = List.filled_by(300, i => i), rng = random.new(1)
   if each(false, true) { rng.shuffle(edit points) }
-  var envelope = Envelope<Int>.new(first, last), longest_query = 0
-  for point in points {
+  var envelope = Envelope<Int>.new(first, last)
+  var longest_query = 0
+  var all_inserting = 0
+  var all_segments = 0
+  for done, point in points {
     var inserting = 0, segment = 0, querying = 0
     envelope.insert(point, (curve, x) => counted(edit inserting, curve, x))
-    expect inserting <= 12 * levels
+    all_inserting += inserting
+    expect inserting <= 12 * levels * (waiting + 1) and all_inserting <= 12 * levels * (done + 1)
 
     envelope.insert_segment(
       point + 300,
@@ -29,10 +37,12 @@ test "the work is bounded by the number of levels, however many curves there are
       last - 1,
       (curve, x) => counted(edit segment, curve, x),
     )
-    expect segment <= 12 * levels * levels
+    all_segments += segment
+    expect segment <= 12 * levels * (levels + waiting)
+    expect all_segments <= 12 * levels * levels * (done + 1)
 
     expect envelope.cheapest(point, (curve, x) => counted(edit querying, curve, x))?.cost == 0
-    expect querying <= levels
+    expect querying <= levels + waiting
     longest_query = max(longest_query, querying)
   }
 

@@ -1,0 +1,37 @@
+// Runs of consecutive offsets. An offset is a position's distance from the start of the range, so
+// that the tree's nodes can begin and end at round binary numbers.
+
+// Both ends are included.
+pub data Window { first: u64, last: u64 }
+
+pub type Side = left | right
+
+// A node at level n covers 2^n offsets.
+pub type Level = Int where 0 <= it <= 64
+
+pub fn Window.has(self, offset: u64) -> Bool { @first <= offset <= @last }
+
+// The level of the smallest node that covers the window.
+pub fn Window.level(self) -> Level { (@first ^ @last).bit_width() }
+
+// The node that covers an offset at a level, cut off where the range ends.
+pub fn node_around(offset: u64, level: Level, range_last: u64) -> Window {
+  mask = if level == 64 { u64.max_value() } else { (u64(1) << level) - 1 }
+  Window { first: offset & ~mask, last: min(offset | mask, range_last) }
+}
+
+// The last offset in the left half of the smallest node that covers the window.
+pub fn Window.middle(self) -> u64 {
+  require @first < @last
+
+  @first | ((u64(1) << (@level() - 1)) - 1)
+}
+
+pub fn Window.half(self, side: Side) -> Window {
+  require @first < @last
+
+  match side {
+    :left => Window { first: @first, last: @middle() }
+    :right => Window { first: @middle() + 1, last: @last }
+  }
+}
