@@ -9,9 +9,6 @@ pub type Lead = holder | tie | challenger
 // Outside the half that the loser goes to, it's never cheaper than the winner.
 pub data Outcome { challenger_wins: Bool, loser_goes: Side? }
 
-// Whether the challenger is nowhere cheaper.
-pub fn Outcome.is_rout(self) -> Bool { not @challenger_wins and @loser_goes is none }
-
 pub fn lead<Cost: Ordered>(holder: Cost, challenger: Cost) -> Lead {
   if holder < challenger { :holder } else if challenger < holder { :challenger } else { :tie }
 }

@@ -4,10 +4,10 @@ pub module
 
 part lines, rules
 
-import ./duel { Outcome }
+import ./duel
 import ./span { Span }
-import ./tree { Tree }
-import ./window { Window }
+import ./tree { Tree, Verdict }
+import ./window { Window, nowhere }
 
 // Holds curves of the user's own type. Every call on one Envelope has to be given the same cost
 // function, and any two curves may cross at most once. README.md says which ties are allowed.
@@ -56,11 +56,12 @@ pub fn Envelope.insert<Curve: Owned, Cost: Ordered>(
     @is_complete(cost_at)
   }
 
-  @entries = proof_only(@entries + [Entry { curve, first: @range.first, last: @range.last }])
   range = @range
+  @entries = proof_only(@entries + [Entry { curve, first: range.first, last: range.last }])
   @tree.insert(
     curve,
-    (holder, challenger, node) => settle(range, holder, challenger, node, cost_at),
+    range.window_of(range),
+    (holder, challenger, need) => judge_curves(range, holder, challenger, need, cost_at),
   )
 }
 
@@ -84,20 +85,18 @@ pub fn Envelope.insert_segment<Curve: Owned + Copy, Cost: Ordered>(
     @is_complete(cost_at)
   }
 
-  segment = checked_span(first, last)
-  @entries = proof_only(@entries + [Entry { curve, first, last }])
   range = @range
-  part = segment.overlap(range) else return
-  @tree.insert_segment(
+  @add_segment(
     curve,
-    range.window_of(part),
-    (holder, challenger, node) => settle(range, holder, challenger, node, cost_at),
+    first,
+    last,
+    (holder, challenger, need) => judge_curves(range, holder, challenger, need, cost_at),
   )
 }
 
 // Returns the lowest cost at a position, and a curve that has it. Returns none if no curve applies
 // there, as none does outside the range.
-pub fn Envelope.cheapest<Curve: Owned, Cost: Ordered>(
+pub simd fn Envelope.cheapest<Curve: Owned, Cost: Ordered>(
   self,
   position: Int,
   cost_at: fn(Curve, Int) -> Cost,
@@ -123,22 +122,45 @@ pub fn Envelope.cheapest<Curve: Owned, Cost: Ordered>(
   Cheapest { curve: @tree.curve_at(best), cost }
 }
 
-fn settle<Curve: Owned, Cost: Ordered>(
+inline fn Envelope.add_segment<Curve: Owned + Copy>(
+  edit self,
+  curve: Curve,
+  first: Int,
+  last: Int,
+  judge: fn(Curve, Curve, Window) -> Verdict?,
+) {
+  segment = checked_span(first, last)
+  @entries = proof_only(@entries + [Entry { curve, first, last }])
+  if segment.overlap(@range) is some(part) {
+    @tree.insert_segment(curve, @range.window_of(part), judge)
+  }
+}
+
+// Finding where two curves cross would take a search, so the winner stays needed all over its node,
+// and the loser in a whole half.
+fn judge_curves<Curve: Owned, Cost: Ordered>(
   range: Span,
   holder: Curve,
   challenger: Curve,
-  node: Window,
+  need: Window,
   cost_at: fn(Curve, Int) -> Cost,
-) -> Outcome {
-  span = range.part_at(node)
-  if span.is_single() {
+) -> Verdict? {
+  span = range.part_at(need)
+  outcome = if span.is_single() {
     challenger_wins = cost_at(challenger, span.first) < cost_at(holder, span.first)
-    return Outcome { challenger_wins, loser_goes: none }
+    duel.Outcome { challenger_wins, loser_goes: none }
+  } else {
+    duel.settle(span, range.position_at(need.middle()), position => {
+      duel.lead(cost_at(holder, position), cost_at(challenger, position))
+    })
   }
 
-  duel.settle(span, range.position_at(node.middle()), position => {
-    duel.lead(cost_at(holder, position), cost_at(challenger, position))
-  })
+  rest = if outcome.loser_goes is some(side) { need.half(side) } else { nowhere }
+  if outcome.challenger_wins {
+    Verdict { holder: rest, challenger: need }
+  } else {
+    Verdict { holder: need, challenger: rest }
+  }
 }
 
 fn checked_span(first: Int, last: Int) -> Span {

@@ -37,8 +37,15 @@ pub fn Lines.insert(edit self, take line: Line<Label>) {
     old @envelope.entries + [Entry { curve: old line, first: range.first, last: range.last }],
   )
 
-  @envelope.insert(line, Line.cost_at)
-  proof all_lines_cross_at_most_once(@envelope)
+  edit envelope = @envelope
+  whole = envelope.range
+  envelope.entries =
+    proof_only(envelope.entries + [Entry { curve: line, first: whole.first, last: whole.last }])
+  envelope.tree.insert(
+    line,
+    whole.window_of(whole),
+    (holder, challenger, _) => judge_lines(whole, holder, challenger),
+  )
 }
 
 // Adds a line that applies only from first to last, both included. That may reach past the range.
@@ -57,13 +64,18 @@ pub fn Lines.insert_segment<Label: Owned + Copy>(
     identical(@envelope.entries, old @envelope.entries + [Entry { curve: line, first, last }])
   }
 
-  @envelope.insert_segment(line, first, last, Line.cost_at)
-  proof all_lines_cross_at_most_once(@envelope)
+  range = @envelope.range
+  @envelope.add_segment(
+    line,
+    first,
+    last,
+    (holder, challenger, _) => judge_lines(range, holder, challenger),
+  )
 }
 
 // Returns the lowest cost at a position, and a line that has it. Returns none if no line applies
 // there, as none does outside the range.
-pub fn Lines.cheapest(self, position: Int) -> Cheapest<Line<Label>, i128>? {
+pub simd fn Lines.cheapest(self, position: Int) -> Cheapest<Line<Label>, i128>? {
   tested claim never panics
   claim terminates
   tested claim if result is some(found) {
@@ -79,10 +91,67 @@ pub fn Lines.cheapest(self, position: Int) -> Cheapest<Line<Label>, i128>? {
     }
   }
 
-  @envelope.cheapest(position, Line.cost_at)
+  if not @envelope.range.has(position) { return none }
+  (tree, offset) = (@envelope.tree, @envelope.range.offset_of(position))
+
+  // Most costs fit in an Int, which is about twice as quick to work out and compare.
+  found = tree.cheapest(offset, line => line.narrow_cost_at(position)) catch TooWide(_) {
+    return @envelope.cheapest(position, Line.cost_at)
+  }
+
+  (cost, best) = try found
+  Cheapest { curve: tree.curve_at(best), cost }
 }
 
-// The gap between two lines either never changes, or always moves the same way.
-proof fn all_lines_cross_at_most_once<Label: Owned>(envelope: Envelope<Line<Label>>) {
-  tested claim envelope.curves_cross_at_most_once(Line.cost_at)
+type TooWide {}
+
+fn Line.narrow_cost_at(self, position: Int) -> Int {
+  product = @slope.checked_mul(position) else fail TooWide {}
+  product.checked_add(@intercept) else fail TooWide {}
+}
+
+// Shares out the range between two lines, exactly. Where they tie, the one with the lower slope
+// wins, so that each position has one winner whatever order lines meet in. Returns none if they're
+// the same.
+inline fn judge_lines<Label: Owned>(
+  range: Span,
+  holder: Line<Label>,
+  challenger: Line<Label>,
+) -> Verdict? {
+  whole = range.window_of(range)
+  if holder.slope == challenger.slope {
+    if holder.intercept == challenger.intercept { return none }
+    return if holder.intercept < challenger.intercept {
+      Verdict { holder: whole, challenger: nowhere }
+    } else {
+      Verdict { holder: nowhere, challenger: whole }
+    }
+  }
+
+  cut = crossing(holder, challenger)
+  (left, right) = if cut <= range.first {
+    (nowhere, whole)
+  } else if cut > range.last {
+    (whole, nowhere)
+  } else {
+    offset = range.offset_of(Int(cut))
+    (Window { first: 0, last: offset - 1 }, Window { first: offset, last: whole.last })
+  }
+
+  is_steeper = holder.slope > challenger.slope
+  Verdict {
+    holder: if is_steeper { left } else { right },
+    challenger: if is_steeper { right } else { left },
+  }
+}
+
+// The first position from which the line with the lower slope is at least as cheap.
+inline fn crossing<Label: Owned>(a: Line<Label>, b: Line<Label>) -> i128 {
+  if a.slope.checked_sub(b.slope) is some(run)
+      and a.intercept.checked_sub(b.intercept) is some(rise)
+      and run != -1 {
+    return -i128(rise.floor_div(run))
+  }
+
+  -(i128(a.intercept) - b.intercept).floor_div(i128(a.slope) - b.slope)
 }

@@ -1,6 +1,7 @@
 // A page holds four levels of the tree side by side, so that a walk through them follows no links.
 // Below those, its offsets fall into sixteen slots of equal width. A slot starts out as a leaf,
 // where curves wait in a short list until there are enough of them to be worth a page of their own.
+import masks
 import ./window { Window }
 
 pub const page_levels = 4
@@ -15,13 +16,21 @@ pub type Shift = Int where 0 <= it <= 60
 // The nodes are numbered as in a heap: 1 covers the whole page, and n's halves are 2n and 2n + 1.
 pub type Node = Int where 0 <= it < slot_count
 
+// One of 65,536 equal parts of a page.
+type Grain = u16
+
+const last_grain = u16.max_value()
+
 pub type Page<Curve: Owned> {
   pub readonly shift: Shift,
   pub readonly pieces: List<Piece<Curve>> = [],  // In order of slot, and then of where they end.
   starts: [u16; slot_count + 1] = [0; slot_count + 1],  // Where each slot's pieces start.
-  slots_with_segments: u16 = 0,
+
+  // Where each node's curve is needed, rounded outward.
+  first_grains: [Grain; slot_count] = [last_grain; slot_count],
+  last_grains: [Grain; slot_count] = [0; slot_count],
   pub children: [Size; slot_count] = [no_child; slot_count],
-  pub holders: [Curve?; slot_count] = [
+  pub readonly holders: [Curve?; slot_count] = [
     none,
     none,
     none,
@@ -41,9 +50,12 @@ pub type Page<Curve: Owned> {
   ],
 }
   tested claim @starts[0] == 0 and @starts.is_sorted() and @starts[slot_count] == @pieces.size
+  tested claim every node, holder in @holders {
+    holder is not none or @first_grains[node] > @last_grains[node]
+  }
 
-// A curve that waits in a slot.
-pub data Piece<Curve: Owned> { curve: Curve, extent: Extent }
+// A curve that waits in a slot. It's needed only in its extent, and may apply nowhere else.
+pub data Piece<Curve: Owned> { curve: Curve, extent: Extent, applies_throughout: Bool }
 
 // A part of a slot, measured from the slot's start.
 pub data Extent { first: u32, last: u32 }
@@ -69,9 +81,42 @@ pub fn node_above(slot: Slot, height: Int) -> Node {
   (slot_count + slot) >> height
 }
 
+// The first shift drops the bits that say which page it is.
+fn grain_of(offset: u64, shift: Shift) -> Grain { u16((offset <<% (60 - shift)) >> 48) }
+
+// Returns a bit for each node whose curve is needed at an offset.
+pub inline fn Page.nodes_needed_at(self, offset: u64, shift: Shift) -> u16 {
+  grain = grain_of(offset, shift)
+  masks.bitmask_x16(node => (@first_grains[node] <= grain) & (grain <= @last_grains[node]))
+}
+
+// `offset` may be any that's in the page.
+pub inline fn Page.need_of(self, node: Node, offset: u64) -> Window {
+  unused_bits = 60 - @shift
+  start = offset & ~(u64.max_value() >> unused_bits)
+  (first, last) = (u64(@first_grains[node]) << 48, u64(@last_grains[node]) << 48 | ((1 << 48) - 1))
+  Window { first: start | first >> unused_bits, last: start | last >> unused_bits }
+}
+
+pub inline fn Page.hold(edit self, node: Node, take curve: Curve, need: Window) {
+  @holders[node] = curve
+  @set_need(node, need)
+}
+
+pub inline fn Page.swap_holder(edit self, node: Node, edit curve: Curve) {
+  if edit @holders[node] is some(holder) { swap(edit holder, edit curve) }
+}
+
+pub inline fn Page.set_need(edit self, node: Node, need: Window) {
+  require @holders[node] is not none
+
+  @first_grains[node] = if need.is_empty() { last_grain } else { grain_of(need.first, @shift) }
+  @last_grains[node] = if need.is_empty() { 0 } else { grain_of(need.last, @shift) }
+}
+
 // Only a whole slot reaches past what a u32 can count, so the offsets out there are all alike.
 pub fn within_slot(offset: u64, shift: Shift) -> u32 {
-  u32(min(offset & ((u64(1) << shift) - 1), whole_slot.last))
+  u32(min(offset & ((u64(1) << shift) - 1), u32.max_value()))
 }
 
 // Returns none if the slot is too wide for an extent to mark out a part of it.
@@ -90,8 +135,8 @@ pub fn Page.start(self, slot: Slot) -> Size { @starts[slot] }
 
 pub fn Page.end(self, slot: Slot) -> Size { @starts[slot + 1] }
 
-pub fn Page.first_curve(self, slot: Slot) -> edit Curve? {
-  if @start(slot) < @end(slot) { @pieces[@start(slot)].curve } else { none }
+pub fn Page.replace_curve(edit self, index: Size, take curve: Curve) {
+  @pieces[index].curve = curve
 }
 
 // Returns the index that a new piece should have, or none if its slot is full.
@@ -110,36 +155,23 @@ pub inline fn Page.find_room(self, slot: Slot, extent: Extent) -> Size? {
   index
 }
 
-// The curve has to apply all over the slot, unless `mark_segments` is called too.
 pub inline fn Page.add_piece(edit self, slot: Slot, index: Size, take piece: Piece<Curve>) {
   if index == @pieces.size { @pieces.push(piece) } else { @pieces.insert(index, piece) }
-  for later in 0..slot_count { @starts[later + 1] += u16(later >= slot) }
+  for each in 0..slot_count { @starts[each + 1] += u16(u16(each) >= u16(slot)) }
 }
 
-// Notes that some of a slot's curves may apply only within their extents.
-pub fn Page.mark_segments(edit self, slot: Slot) { @slots_with_segments |= u16(1) << slot }
-
-pub fn Page.has_segments(self, slot: Slot) -> Bool { (@slots_with_segments >> slot) & 1 == 1 }
-
-// Takes out those of a slot's pieces that are known to apply all over it.
-pub fn Page.remove_all_but_segments(edit self, slot: Slot) -> List<Piece<Curve>> {
-  has_segments = @has_segments(slot)
-  @remove_where(slot, extent => not has_segments or extent == whole_slot)
-}
-
-pub fn Page.remove_all(edit self, slot: Slot) -> List<Piece<Curve>> {
-  @slots_with_segments &= ~(u16(1) << slot)
-  @remove_where(slot, _ => true)
-}
-
-fn Page.remove_where(edit self, slot: Slot, is_wanted: fn(Extent) -> Bool) -> List<Piece<Curve>> {
+pub fn Page.remove_pieces(
+  edit self,
+  slot: Slot,
+  is_wanted: fn(Piece<Curve>) -> Bool,
+) -> List<Piece<Curve>> {
   (start, end) = (@start(slot), @end(slot))
   later_pieces = @pieces.split_off(end)
   candidates = @pieces.split_off(start)
   var removed = List<Piece<Curve>>()
   removed.reserve(candidates.size)
   for piece in take candidates {
-    if is_wanted(piece.extent) { removed.push(piece) } else { @pieces.push(piece) }
+    if is_wanted(piece) { removed.push(piece) } else { @pieces.push(piece) }
   }
 
   @pieces.append(later_pieces)
@@ -147,11 +179,12 @@ fn Page.remove_where(edit self, slot: Slot, is_wanted: fn(Extent) -> Bool) -> Li
   removed
 }
 
-// Whether a node over the offset, or a piece that has it, holds a curve that's good enough.
+// Whether a curve that's good enough is marked as needed at the offset.
 pub spec fn Page.offers(self, offset: u64, is_good: fn(Curve) -> Bool) -> Bool {
-  (slot, inside) = (slot_of(offset, @shift), within_slot(offset, @shift))
-  (any height in 1..=page_levels {
-    @holders[node_above(slot, height)] is some(curve) and is_good(curve)
+  (slot, grain, inside) =
+    (slot_of(offset, @shift), grain_of(offset, @shift), within_slot(offset, @shift))
+  (any node, holder in @holders {
+    @first_grains[node] <= grain <= @last_grains[node] and holder is some(curve) and is_good(curve)
   })
     or any index, piece in @pieces {
       @start(slot) <= index < @end(slot)

@@ -1,8 +1,9 @@
 // The Li Chao tree, over the offsets from 0 to `last`. It never evaluates a curve itself.
 //
-// A node holds at most one curve, which applies all over it. The cheapest curve at an offset is
-// held by a node that covers the offset, or is a piece in a slot that does.
-import ./duel { Outcome }
+// A node holds at most one curve, which applies all over it. Every curve has a window where it's
+// needed, which shrinks as it meets others. One of the cheapest at an offset is always needed
+// there.
+import masks
 import ./page { Page, Piece, Shift, Slot, no_child, node_above, page_levels, slot_count, slot_of }
 import ./window { Window, node_around }
 
@@ -16,6 +17,10 @@ pub type Tree<Curve: Owned> { pub readonly last: u64, pages: List<Page<Curve>> }
 
 const root = 0
 
+// Where each of two curves is still needed, now that they've met. At most one of these windows
+// crosses the middle of the node that they met in.
+pub data Verdict { holder: Window, challenger: Window }
+
 // Where a curve is: its page's index, and below that a node's number or else a piece's, counted on
 // from the nodes.
 pub type Place = Int
@@ -28,20 +33,21 @@ fn shift_for(last: u64) -> Shift { max(last.bit_width() - 1, 0).round_down(page_
 
 // Returns the lowest cost at an offset, and where its curve is. `cost_of` is only given curves that
 // apply there.
-pub inline fn Tree.cheapest<Curve: Owned, Cost: Ordered>(
+pub inline fn Tree.cheapest<Curve: Owned, Cost: Ordered, E>(
   self,
   offset: u64,
-  cost_of: fn(Curve) -> Cost,
-) -> (Cost, Place)? {
+  cost_of: fn(Curve) -> Cost fails E,
+) -> (Cost, Place)? fails E {
   var at: Size = root, shift = @pages[root].shift, lowest: Cost? = none, best: Place = 0
   loop {
     here = @pages[at]
     slot = slot_of(offset, shift)
-    for height in 1..page_levels + 1 {
-      node = node_above(slot, height)
-      if here.holders[node] is some(curve) {
-        keep_lower(edit lowest, edit best, cost_of(curve), (at << place_bits) + node)
-      }
+    var needed = u64(here.nodes_needed_at(offset, shift))
+    while needed != 0 {
+      node = masks.first_set_bit(needed)
+      needed = masks.clear_first_set_bit(needed)
+      curve = here.holders[node] else panic("a node that's needed has a curve")
+      keep_lower(edit lowest, edit best, cost_of(curve), (at << place_bits) + node)
     }
 
     inside = page.within_slot(offset, shift)
@@ -86,10 +92,17 @@ pub inline fn Tree.curve_at(self, place: Place) -> read Curve {
   here.holders[index] else panic("a place that was visited has a curve")
 }
 
-// Adds a curve that applies over the whole range. `settle` is given a node's curve, the one that
-// has come to it, and a window where both apply.
-pub fn Tree.insert(edit self, take curve: Curve, settle: fn(Curve, Curve, Window) -> Outcome) {
-  @sink(root, Window { first: 0, last: @last }, curve, settle)
+// Adds a curve that applies over the whole range, and may be the cheapest only where it's `needed`.
+//
+// `judge` is given a node's curve, the one that has come to it, and where that one is needed. It
+// returns none if they're the same curve.
+pub fn Tree.insert(
+  edit self,
+  take curve: Curve,
+  need: Window,
+  judge: fn(Curve, Curve, Window) -> Verdict?,
+) {
+  @sink(root, need, curve, judge)
 }
 
 // Adds a curve that applies only in a window.
@@ -97,58 +110,74 @@ pub fn Tree.insert_segment<Curve: Owned + Copy>(
   edit self,
   curve: Curve,
   part: Window,
-  settle: fn(Curve, Curve, Window) -> Outcome,
+  judge: fn(Curve, Curve, Window) -> Verdict?,
 ) {
   // A short segment skips the nodes above it, so it's tried against the root's curve here.
   top = node_above(0, max(@last.bit_width() - @pages[root].shift, 1))
-  if @pages[root].holders[top] is some(holder) and settle(holder, curve, part).is_rout() { return }
-  @spread(root, part, curve, settle)
+  if @pages[root].holders[top] is some(holder)
+      and judge(holder, curve, part) is some(verdict)
+      and part.overlap(verdict.challenger).is_empty() {
+    return
+  }
+
+  @spread(root, part, curve, part, judge)
 }
 
-// Carries a curve down from the smallest node that covers a window, all over which it has to apply.
-// Each node keeps one curve and passes the other on, until that one finds room or can't be the
-// cheapest anywhere.
-fn Tree.sink(
+// Carries a curve down from the smallest node that covers where it's needed, all over which it has
+// to apply. Each node keeps one curve and passes the other on, until that one finds room or isn't
+// needed.
+simd fn Tree.sink(
   edit self,
   top: Size,
-  top_window: Window,
+  top_need: Window,
   take curve: Curve,
-  settle: fn(Curve, Curve, Window) -> Outcome,
+  judge: fn(Curve, Curve, Window) -> Verdict?,
 ) {
-  var at = top, shift = @pages[top].shift, wanted = top_window, challenger = take curve
+  var at = top, shift = @pages[top].shift, need = top_need, challenger = take curve
   loop {
-    (level, slot) = (wanted.level(), slot_of(wanted.first, shift))
+    (level, slot) = (need.level(), slot_of(need.first, shift))
+    edit here = @pages[at]
     if level > shift {
       node = node_above(slot, level - shift)
-      edit holder = @pages[at].holders[node] else {
-        @pages[at].holders[node] = challenger
-        return
+      holder = here.holders[node] else return here.hold(node, challenger, need)
+      verdict = judge(holder, challenger, need)
+        else return here.set_need(node, node_around(need.first, level, @last))
+
+      old_need = here.need_of(node, need.first)
+      var holders_need = old_need.overlap(verdict.holder)
+      need = need.overlap(verdict.challenger)
+      if need.level() == level and not need.is_empty() {
+        here.swap_holder(node, edit challenger)
+        swap(edit holders_need, edit need)
       }
 
-      span = node_around(wanted.first, level, @last)
-      outcome = settle(holder, challenger, span)
-      if outcome.challenger_wins { swap(edit holder, edit challenger) }
-      side = outcome.loser_goes else return
-      wanted = span.half(side)
+      if holders_need != old_need { here.set_need(node, holders_need) }
+      if need.is_empty() { return }
       continue
     }
 
-    if @pages[at].children[slot] == no_child {
-      edit leaf = @pages[at]
-      if shift == 0 and edit leaf.first_curve(slot) is some(holder) {
-        if settle(holder, challenger, wanted).challenger_wins { holder = challenger }
+    if here.children[slot] == no_child {
+      // A single offset can't be divided, so it keeps just the cheaper curve.
+      if shift == 0 and here.start(slot) < here.end(slot) {
+        verdict = judge(here.pieces[here.start(slot)].curve, challenger, need) else return
+        if verdict.challenger.has(need.first) { here.replace_curve(here.start(slot), challenger) }
         return
       }
 
-      if leaf.find_room(slot, page.whole_slot) is some(index) {
-        return leaf.add_piece(slot, index, Piece { curve: challenger, extent: page.whole_slot })
+      extent = page.extent_of(need, shift) else page.whole_slot
+      if here.find_room(slot, extent) is some(index) {
+        return here.add_piece(slot, index, Piece {
+          curve: challenger,
+          extent,
+          applies_throughout: true,
+        })
       }
 
-      // A segment may have to be copied to go further down, so those are left for `spread`.
+      // The other pieces may have to be copied to go further down, so they're left for `spread`.
       child = @add_child(at, slot)
-      span = node_around(wanted.first, shift, @last)
-      for piece in take @pages[at].remove_all_but_segments(slot) {
-        @sink(child, piece.extent.window(span), piece.curve, settle)
+      span = node_around(need.first, shift, @last)
+      for piece in take @pages[at].remove_pieces(slot, piece => piece.applies_throughout) {
+        @sink(child, piece.extent.window(span), piece.curve, judge)
       }
     }
 
@@ -157,54 +186,51 @@ fn Tree.sink(
   }
 }
 
-// Sinks a copy of the curve from each of the largest nodes that lie within a window, and leaves its
-// ends in the slots that they fall in.
-fn Tree.spread<Curve: Owned + Copy>(
+// Divides up where a segment is needed, until each part has a node that the segment covers, and
+// sinks a copy from there. Its ends may be left in the slots that they fall in.
+simd fn Tree.spread<Curve: Owned + Copy>(
   edit self,
   top: Size,
-  top_part: Window,
+  top_need: Window,
   curve: Curve,
-  settle: fn(Curve, Curve, Window) -> Outcome,
+  segment: Window,
+  judge: fn(Curve, Curve, Window) -> Verdict?,
 ) {
-  var at = top, shift = @pages[top].shift, part = top_part
+  var at = top, shift = @pages[top].shift, need = top_need
   loop {
-    (level, slot) = (part.level(), slot_of(part.first, shift))
-    if level >= shift and part == node_around(part.first, level, @last) {
-      return @sink(at, part, curve, settle)
-    }
+    (level, slot) = (need.level(), slot_of(need.first, shift))
+    span = node_around(need.first, max(level, shift), @last)
+    if segment.contains(span) { return @sink(at, need, curve, judge) }
 
+    edit here = @pages[at]
     if level > shift {
       node = node_above(slot, level - shift)
-      if @pages[at].holders[node] is some(holder) {
-        outcome = settle(holder, curve, part)
-        if not outcome.challenger_wins {
-          part = part.half(outcome.loser_goes else return)
-          continue
-        }
+      if here.holders[node] is some(holder) {
+        verdict = judge(holder, curve, need) else return here.set_need(node, span)
+        need = need.overlap(verdict.challenger)
+        if need.is_empty() { return }
+        if need.level() < level { continue }
       }
 
-      @spread(at, part.half(:left), curve, settle)
-      part = part.half(:right)
+      @spread(at, need.half(:left), curve, segment, judge)
+      need = need.half(:right)
       continue
     }
 
-    if @pages[at].children[slot] == no_child {
-      edit leaf = @pages[at]
-      if page.extent_of(part, shift) is some(extent)
-          and leaf.find_room(slot, extent) is some(index) {
-        leaf.mark_segments(slot)
-        return leaf.add_piece(slot, index, Piece { curve, extent })
+    if here.children[slot] == no_child {
+      if page.extent_of(need, shift) is some(extent)
+          and here.find_room(slot, extent) is some(index) {
+        return here.add_piece(slot, index, Piece { curve, extent, applies_throughout: false })
       }
 
       _ = @add_child(at, slot)
-      @pages[at].mark_segments(slot)
     }
 
     child = @pages[at].children[slot]
-    if @pages[at].has_segments(slot) {
-      span = node_around(part.first, shift, @last)
-      for piece in @pages[at].remove_all(slot) {
-        @spread(child, piece.extent.window(span), piece.curve, settle)
+    if @pages[at].start(slot) < @pages[at].end(slot) {
+      for piece in @pages[at].remove_pieces(slot, _ => true) {
+        part = piece.extent.window(span)
+        @spread(child, part, piece.curve, if piece.applies_throughout { span } else { part }, judge)
       }
     }
 

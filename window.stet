@@ -1,15 +1,27 @@
 // Runs of consecutive offsets. An offset is a position's distance from the start of the range, so
 // that the tree's nodes can begin and end at round binary numbers.
 
-// Both ends are included.
+// Both ends are included. A window that ends before it starts is empty.
 pub data Window { first: u64, last: u64 }
+
+pub const nowhere = Window { first: 1, last: 0 }
 
 pub type Side = left | right
 
 // A node at level n covers 2^n offsets.
 pub type Level = Int where 0 <= it <= 64
 
+pub fn Window.is_empty(self) -> Bool { @first > @last }
+
 pub fn Window.has(self, offset: u64) -> Bool { @first <= offset <= @last }
+
+pub fn Window.contains(self, other: Window) -> Bool {
+  @first <= other.first and other.last <= @last
+}
+
+pub fn Window.overlap(self, other: Window) -> Window {
+  Window { first: max(@first, other.first), last: min(@last, other.last) }
+}
 
 // The level of the smallest node that covers the window.
 pub fn Window.level(self) -> Level { (@first ^ @last).bit_width() }

@@ -100,3 +100,16 @@ test "it agrees with the plain version on lines that all matter" {
   rng.shuffle(edit entries)
   expect_agreement(entries, List.filled_by(220, i => i - 110))
 }
+
+// Small numbers make lines tie, repeat and run parallel. A line is only kept for where it wins, so
+// a tie that each of two lines left to the other would lose the answer.
+test "it agrees with the plain version on lines that often tie" {
+  var rng = random.new(each(0..30))
+  entries = List.filled_by(60, _ => {
+    (touch, a, b) = (rng.below(24) - 12, rng.below(40) - 20, rng.below(40) - 20)
+    (first, last) = if rng.below(3) == 0 { (min(a, b), max(a, b)) } else { (lowest, highest) }
+    Entry { slope: -2 * touch, intercept: touch * touch + rng.below(2), first, last }
+  })
+
+  expect_agreement(entries, List.filled_by(44, i => i - 22))
+}
