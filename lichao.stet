@@ -60,7 +60,6 @@ pub fn Envelope.insert<Curve: Owned, Cost: Ordered>(
   @entries = proof_only(@entries + [Entry { curve, first: range.first, last: range.last }])
   @tree.insert(
     curve,
-    range.window_of(range),
     (holder, challenger, need) => judge_curves(range, holder, challenger, need, cost_at),
   )
 }

@@ -41,9 +41,8 @@ pub fn Lines.insert(edit self, take line: Line<Label>) {
   whole = envelope.range
   envelope.entries =
     proof_only(envelope.entries + [Entry { curve: line, first: whole.first, last: whole.last }])
-  envelope.tree.insert(
+  envelope.tree.insert_after_next(
     line,
-    whole.window_of(whole),
     (holder, challenger, _) => judge_lines(whole, holder, challenger),
   )
 }

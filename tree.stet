@@ -7,7 +7,11 @@ import masks
 import ./page { Page, Piece, Shift, Slot, no_child, node_above, page_levels, slot_count, slot_of }
 import ./window { Window, node_around }
 
-pub type Tree<Curve: Owned> { pub readonly last: u64, pages: List<Page<Curve>> }
+pub type Tree<Curve: Owned> {
+  pub readonly last: u64,
+  newest: Newest<Curve>? = none,
+  pages: List<Page<Curve>>,
+}
   tested claim @pages.first()?.shift == shift_for(@last)
   tested claim every parent in @pages {
     every child in parent.children {
@@ -16,6 +20,9 @@ pub type Tree<Curve: Owned> { pub readonly last: u64, pages: List<Page<Curve>> }
   }
 
 const root = 0
+
+// A whole-range curve that waits above the root.
+type Newest<Curve: Owned> { curve: Curve, need: Window }
 
 // Where each of two curves is still needed, now that they've met. At most one of these windows
 // crosses the middle of the node that they met in.
@@ -26,6 +33,7 @@ pub data Verdict { holder: Window, challenger: Window }
 pub type Place = Int
 
 const place_bits = 12
+const newest_place = -1
 
 pub fn Tree.new(last: u64) -> Tree<Curve> { Tree { last, pages: [Page.new(shift_for(last))] } }
 
@@ -39,6 +47,7 @@ pub inline fn Tree.cheapest<Curve: Owned, Cost: Ordered, E>(
   cost_of: fn(Curve) -> Cost fails E,
 ) -> (Cost, Place)? fails E {
   var at: Size = root, shift = @pages[root].shift, lowest: Cost? = none, best: Place = 0
+  if @newest is some(newest) { (lowest, best) = (cost_of(newest.curve), newest_place) }
   loop {
     here = @pages[at]
     slot = slot_of(offset, shift)
@@ -86,23 +95,41 @@ inline fn keep_lower<Cost: Ordered>(
 }
 
 pub inline fn Tree.curve_at(self, place: Place) -> read Curve {
+  if place == newest_place and @newest is some(newest) { return newest.curve }
   here = @pages[place >> place_bits]
   index = place & ((1 << place_bits) - 1)
   if index >= slot_count { return here.pieces[index - slot_count].curve }
   here.holders[index] else panic("a place that was visited has a curve")
 }
 
-// Adds a curve that applies over the whole range, and may be the cheapest only where it's `needed`.
+// Adds a curve that applies over the whole range.
 //
 // `judge` is given a node's curve, the one that has come to it, and where that one is needed. It
 // returns none if they're the same curve.
-pub fn Tree.insert(
+pub fn Tree.insert(edit self, take curve: Curve, judge: fn(Curve, Curve, Window) -> Verdict?) {
+  @sink(root, Window { first: 0, last: @last }, curve, judge)
+}
+
+// The same, for a judge that finds exactly where curves cross. Each curve waits above the root
+// until the next has come. If they come in order, its two neighbors leave it only a small window,
+// so it can skip nearly every level.
+pub inline fn Tree.insert_after_next(
   edit self,
   take curve: Curve,
-  need: Window,
   judge: fn(Curve, Curve, Window) -> Verdict?,
 ) {
-  @sink(root, need, curve, judge)
+  whole = Window { first: 0, last: @last }
+  edit newest = @newest else {
+    @newest = Newest { curve, need: whole }
+    return
+  }
+
+  verdict = judge(newest.curve, curve, whole) else return
+  if verdict.challenger.is_empty() { return }
+  need = newest.need.overlap(verdict.holder)
+  newest.need = verdict.challenger
+  previous = replace(edit newest.curve, curve)
+  if not need.is_empty() { @sink(root, need, previous, judge) }
 }
 
 // Adds a curve that applies only in a window.
@@ -248,7 +275,8 @@ fn Tree.add_child(edit self, parent: Size, slot: Slot) -> Size {
 
 // Whether one of the curves that a query at the offset would look at is good enough.
 pub spec fn Tree.offers(self, offset: u64, is_good: fn(Curve) -> Bool) -> Bool {
-  not @pages.is_empty() and @offers_from(root, offset, is_good)
+  (@newest is some(newest) and newest.need.has(offset) and is_good(newest.curve))
+    or (not @pages.is_empty() and @offers_from(root, offset, is_good))
 }
 
 spec fn Tree.offers_from(self, at: Int, offset: u64, is_good: fn(Curve) -> Bool) -> Bool {
