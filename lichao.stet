@@ -5,6 +5,7 @@ pub module
 part lines, rules
 
 import ./duel
+import ./page
 import ./span { Span }
 import ./tree { Tree, Verdict }
 import ./window { Window, nowhere }
@@ -21,7 +22,8 @@ pub type Envelope<Curve: Owned> {
 // A curve, and the positions that it was inserted for.
 pub spec data Entry<Curve: Owned> { curve: Curve, first: Int, last: Int }
 
-pub data Cheapest<Curve, Cost> { curve: read Curve, cost: Cost }
+// Has a `curve`, which is borrowed from the envelope, and its `cost`.
+pub type Cheapest<Curve, Cost> = page.Cheapest<Curve, Cost>
 
 // A range has to have at least one position.
 pub data EmptyRange { first: Int, last: Int }
@@ -42,7 +44,7 @@ pub fn Envelope.new(first: Int, last: Int) -> Envelope<Curve> fails EmptyRange {
 }
 
 // Adds a curve that applies over the whole range.
-pub fn Envelope.insert<Curve: Owned, Cost: Ordered>(
+pub simd fn Envelope.insert<Curve: Owned, Cost: Ordered>(
   edit self,
   take curve: Curve,
   cost_at: fn(Curve, Int) -> Cost,
@@ -66,7 +68,7 @@ pub fn Envelope.insert<Curve: Owned, Cost: Ordered>(
 
 // Adds a curve that applies only from first to last, both included. That may reach past the range.
 // The curve is copied up to twice for each level of the tree, so wrap a large one in a Frozen.
-pub fn Envelope.insert_segment<Curve: Owned + Copy, Cost: Ordered>(
+pub simd fn Envelope.insert_segment<Curve: Owned + Copy, Cost: Ordered>(
   edit self,
   curve: Curve,
   first: Int,
@@ -116,9 +118,7 @@ pub simd fn Envelope.cheapest<Curve: Owned, Cost: Ordered>(
     }
   }
 
-  if not @range.has(position) { return none }
-  (cost, best) = try @tree.cheapest(@range.offset_of(position), curve => cost_at(curve, position))
-  Cheapest { curve: @tree.curve_at(best), cost }
+  @tree.cheapest(try @range.find(position), curve => cost_at(curve, position))
 }
 
 inline fn Envelope.add_segment<Curve: Owned + Copy>(
@@ -130,9 +130,7 @@ inline fn Envelope.add_segment<Curve: Owned + Copy>(
 ) {
   segment = checked_span(first, last)
   @entries = proof_only(@entries + [Entry { curve, first, last }])
-  if segment.overlap(@range) is some(part) {
-    @tree.insert_segment(curve, @range.window_of(part), judge)
-  }
+  if @range.window_of(segment) is some(part) { @tree.insert_segment(curve, part, judge) }
 }
 
 // Finding where two curves cross would take a search, so the winner stays needed all over its node,

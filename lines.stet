@@ -27,7 +27,7 @@ pub fn Lines.new(first: Int, last: Int) -> Lines<Label> fails EmptyRange {
 }
 
 // Adds a line that applies over the whole range.
-pub fn Lines.insert(edit self, take line: Line<Label>) {
+pub simd fn Lines.insert(edit self, take line: Line<Label>) {
   spec range = old @envelope.range
   tested claim never panics
   claim terminates
@@ -48,7 +48,7 @@ pub fn Lines.insert(edit self, take line: Line<Label>) {
 }
 
 // Adds a line that applies only from first to last, both included. That may reach past the range.
-pub fn Lines.insert_segment<Label: Owned + Copy>(
+pub simd fn Lines.insert_segment<Label: Owned + Copy>(
   edit self,
   line: Line<Label>,
   first: Int,
@@ -90,16 +90,14 @@ pub simd fn Lines.cheapest(self, position: Int) -> Cheapest<Line<Label>, i128>? 
     }
   }
 
-  if not @envelope.range.has(position) { return none }
-  (tree, offset) = (@envelope.tree, @envelope.range.offset_of(position))
-
   // Most costs fit in an Int, which is about twice as quick to work out and compare.
-  found = tree.cheapest(offset, line => line.narrow_cost_at(position)) catch TooWide(_) {
+  offset = try @envelope.range.find(position)
+  found = @envelope.tree.cheapest(offset, line => line.narrow_cost_at(position)) catch TooWide(_) {
     return @envelope.cheapest(position, Line.cost_at)
   }
 
-  (cost, best) = try found
-  Cheapest { curve: tree.curve_at(best), cost }
+  best = try found
+  Cheapest { curve: best.curve, cost: i128(best.cost) }
 }
 
 type TooWide {}
@@ -117,7 +115,7 @@ inline fn judge_lines<Label: Owned>(
   holder: Line<Label>,
   challenger: Line<Label>,
 ) -> Verdict? {
-  whole = range.window_of(range)
+  whole = Window { first: 0, last: range.offset_of(range.last) }
   if holder.slope == challenger.slope {
     if holder.intercept == challenger.intercept { return none }
     return if holder.intercept < challenger.intercept {

@@ -2,7 +2,7 @@
 // Below those, its offsets fall into sixteen slots of equal width. A slot starts out as a leaf,
 // where curves wait in a short list until there are enough of them to be worth a page of their own.
 import masks
-import ./window { Window }
+import ./window { Window, nowhere }
 
 pub const page_levels = 4
 pub const slot_count = 16
@@ -55,13 +55,38 @@ pub type Page<Curve: Owned> {
   }
 
 // A curve that waits in a slot. It's needed only in its extent, and may apply nowhere else.
-pub data Piece<Curve: Owned> { curve: Curve, extent: Extent, applies_throughout: Bool }
+pub type Piece<Curve: Owned> {
+  pub curve: Curve,
+  // Twice the extent's first, and 1 more if the curve applies all over the slot.
+  first_and_flag: u32,
+  last: u32,
+}
+
+pub fn Piece.new(take curve: Curve, extent: Extent, applies_throughout: Bool) -> Piece<Curve> {
+  Piece { curve, first_and_flag: 2 * extent.first + u32(applies_throughout), last: extent.last }
+}
+
+fn Piece.extent(self) -> Extent { Extent { first: @first_and_flag >> 1, last: @last } }
+
+pub fn Piece.applies_throughout(self) -> Bool { @first_and_flag & 1 == 1 }
+
+fn Piece.starts_by(self, inside: Inside) -> Bool { @first_and_flag <= 2 * inside + 1 }
+
+pub fn Piece.window(self, slot: Window) -> Window {
+  extent = @extent()
+  if extent == whole_slot { return slot }
+  Window { first: slot.first + extent.first, last: slot.first + extent.last }
+}
 
 // A part of a slot, measured from the slot's start.
-pub data Extent { first: u32, last: u32 }
+pub data Extent { first: Inside, last: Inside }
+
+const inside_bits = 31
+const max_inside = (1 << inside_bits) - 1
+type Inside = u32 where it <= max_inside
 
 // This stands for all of a slot, however wide that is.
-pub const whole_slot = Extent { first: 0, last: u32.max_value() }
+pub const whole_slot = Extent { first: 0, last: max_inside }
 
 // A slot takes this many pieces in any order.
 const short_list = 16
@@ -90,6 +115,74 @@ pub inline fn Page.nodes_needed_at(self, offset: u64, shift: Shift) -> u16 {
   masks.bitmask_x16(node => (@first_grains[node] <= grain) & (grain <= @last_grains[node]))
 }
 
+// Returns the widest run that's left of a window, once each node's need has been cut from it.
+pub inline fn Page.quiet_part(self, window: Window) -> Window {
+  if window.is_empty() { return nowhere }
+  (first, last) = (grain_of(window.first, @shift), grain_of(window.last, @shift))
+  var quiet = window
+  var nodes =
+    u64(masks.bitmask_x16(node => (@first_grains[node] <= last) & (first <= @last_grains[node])))
+  while nodes != 0 {
+    quiet = quiet.without(@need_of(masks.first_set_bit(nodes), window.first))
+    nodes = masks.clear_first_set_bit(nodes)
+  }
+
+  quiet
+}
+
+pub data Cheapest<Curve, Cost> { curve: read Curve, cost: Cost }
+
+// Returns the cheapest of the page's own curves at an offset.
+pub inline fn Page.cheapest<Curve: Owned, Cost: Ordered, E>(
+  self,
+  offset: u64,
+  shift: Shift,
+  cost_of: fn(Curve) -> Cost fails E,
+) -> Cheapest<Curve, Cost>? fails E {
+  slot = slot_of(offset, shift)
+  var nodes = u64(@nodes_needed_at(offset, shift))
+  var best = cheapest_piece(@pieces[@start(slot)..@end(slot)], within_slot(offset, shift), cost_of)
+  while nodes != 0 {
+    curve = @holders[masks.first_set_bit(nodes)] else panic("a node that's needed has a curve")
+    best = lower(Cheapest { curve, cost: cost_of(curve) }, best)
+    nodes = masks.clear_first_set_bit(nodes)
+  }
+
+  best
+}
+
+inline fn cheapest_piece<Curve: Owned, Cost: Ordered, E>(
+  pieces: [Piece<Curve>],
+  inside: Inside,
+  cost_of: fn(Curve) -> Cost fails E,
+) -> Cheapest<Curve, Cost>? fails E {
+  for at, first_found in reverse pieces {
+    if first_found.last < inside { break }
+    if not first_found.starts_by(inside) { continue }
+    var lowest = cost_of(first_found.curve), best = at
+    for index, piece in reverse pieces[..at] {
+      if piece.last < inside { break }
+      if not piece.starts_by(inside) { continue }
+      cost = cost_of(piece.curve)
+
+      // Written the other way round, this compiles to twice as much for an i128.
+      if lowest < cost { continue }
+      (lowest, best) = (cost, index)
+    }
+
+    return Cheapest { curve: pieces[best].curve, cost: lowest }
+  }
+
+  none
+}
+
+pub inline fn lower<Curve, Cost: Ordered>(
+  take a: Cheapest<Curve, Cost>?,
+  take b: Cheapest<Curve, Cost>?,
+) -> Cheapest<Curve, Cost>? {
+  if b is some(known) and (a is not some(found) or known.cost < found.cost) { b } else { a }
+}
+
 // `offset` may be any that's in the page.
 pub inline fn Page.need_of(self, node: Node, offset: u64) -> Window {
   unused_bits = 60 - @shift
@@ -114,20 +207,15 @@ pub inline fn Page.set_need(edit self, node: Node, need: Window) {
   @last_grains[node] = if need.is_empty() { 0 } else { grain_of(need.last, @shift) }
 }
 
-// Only a whole slot reaches past what a u32 can count, so the offsets out there are all alike.
-pub fn within_slot(offset: u64, shift: Shift) -> u32 {
-  u32(min(offset & ((u64(1) << shift) - 1), u32.max_value()))
+// Only a whole slot reaches past what an extent can count, so the offsets out there are all alike.
+fn within_slot(offset: u64, shift: Shift) -> Inside {
+  u32(min(offset & ((u64(1) << shift) - 1), max_inside))
 }
 
 // Returns none if the slot is too wide for an extent to mark out a part of it.
 pub fn extent_of(part: Window, shift: Shift) -> Extent? {
-  if shift > 32 { return none }
+  if shift > inside_bits { return none }
   Extent { first: within_slot(part.first, shift), last: within_slot(part.last, shift) }
-}
-
-pub fn Extent.window(self, slot: Window) -> Window {
-  if self == whole_slot { return slot }
-  Window { first: slot.first + @first, last: slot.first + @last }
 }
 
 // A slot's pieces are those from its start up to its end.
@@ -143,11 +231,11 @@ pub fn Page.replace_curve(edit self, index: Size, take curve: Curve) {
 pub inline fn Page.find_room(self, slot: Slot, extent: Extent) -> Size? {
   (start, end) = (@start(slot), @end(slot))
   var index = end
-  while index > start and @pieces[index - 1].extent.last > extent.last { index -= 1 }
+  while index > start and @pieces[index - 1].last > extent.last { index -= 1 }
   if end - start < short_list { return index }
 
   overlaps_many =
-    index - start > max_neighbors and @pieces[index - max_neighbors - 1].extent.last >= extent.first
+    index - start > max_neighbors and @pieces[index - max_neighbors - 1].last >= extent.first
   if end - start >= long_list or @pieces.size - index > max_neighbors or overlaps_many {
     return none
   }
@@ -188,7 +276,7 @@ pub spec fn Page.offers(self, offset: u64, is_good: fn(Curve) -> Bool) -> Bool {
   })
     or any index, piece in @pieces {
       @start(slot) <= index < @end(slot)
-        and piece.extent.first <= inside <= piece.extent.last
+        and piece.extent().first <= inside <= piece.extent().last
         and is_good(piece.curve)
     }
 }

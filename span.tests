@@ -2,7 +2,7 @@ test "a position's offset leads back to it" (a: Int, b: Int, c: Int) {
   [first, position, last] = [a, b, c].sorted() else return
   span = Span { first, last }
   expect span.position_at(span.offset_of(position)) == position
-  expect span.part_at(span.window_of(span)) == span and span.offset_of(first) == 0
+  expect span.part_at(try span.window_of(span)) == span and span.offset_of(first) == 0
 }
 
 const all_ints = Span { first: Int.min_value(), last: Int.max_value() }

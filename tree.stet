@@ -3,16 +3,18 @@
 // A node holds at most one curve, which applies all over it. Every curve has a window where it's
 // needed, which shrinks as it meets others. One of the cheapest at an offset is always needed
 // there.
-import masks
-import ./page { Page, Piece, Shift, Slot, no_child, node_above, page_levels, slot_count, slot_of }
+import hint
+import ./page { Cheapest, Page, Piece, Shift, Slot, no_child, node_above, page_levels, slot_of }
 import ./window { Window, node_around }
 
 pub type Tree<Curve: Owned> {
   pub readonly last: u64,
   newest: Newest<Curve>? = none,
   pages: List<Page<Curve>>,
+  finger: Finger,
 }
   tested claim @pages.first()?.shift == shift_for(@last)
+  tested claim @finger.page < @pages.size and @finger.span.last <= @last
   tested claim every parent in @pages {
     every child in parent.children {
       child == no_child or @pages.get(child)?.shift == parent.shift - page_levels
@@ -24,82 +26,53 @@ const root = 0
 // A whole-range curve that waits above the root.
 type Newest<Curve: Owned> { curve: Curve, need: Window }
 
+// The page that the last insertion started from, so that calls near it can start there too. `quiet`
+// is a part of its span where no page above it has a curve that's needed.
+type Finger { page: Size, span: Window, quiet: Window }
+
 // Where each of two curves is still needed, now that they've met. At most one of these windows
 // crosses the middle of the node that they met in.
 pub data Verdict { holder: Window, challenger: Window }
 
-// Where a curve is: its page's index, and below that a node's number or else a piece's, counted on
-// from the nodes.
-pub type Place = Int
+pub fn Tree.new(last: u64) -> Tree<Curve> {
+  Tree { last, pages: [Page.new(shift_for(last))], finger: root_finger(last) }
+}
 
-const place_bits = 12
-const newest_place = -1
-
-pub fn Tree.new(last: u64) -> Tree<Curve> { Tree { last, pages: [Page.new(shift_for(last))] } }
+fn root_finger(last: u64) -> Finger {
+  whole = Window { first: 0, last }
+  Finger { page: root, span: whole, quiet: whole }
+}
 
 fn shift_for(last: u64) -> Shift { max(last.bit_width() - 1, 0).round_down(page_levels) }
 
-// Returns the lowest cost at an offset, and where its curve is. `cost_of` is only given curves that
-// apply there.
+// `cost_of` is only given curves that apply at the offset.
 pub inline fn Tree.cheapest<Curve: Owned, Cost: Ordered, E>(
   self,
   offset: u64,
   cost_of: fn(Curve) -> Cost fails E,
-) -> (Cost, Place)? fails E {
-  var at: Size = root, shift = @pages[root].shift, lowest: Cost? = none, best: Place = 0
-  if @newest is some(newest) { (lowest, best) = (cost_of(newest.curve), newest_place) }
+) -> Cheapest<Curve, Cost>? fails E {
+  var at: Size = if @finger.quiet.has(offset) { @finger.page } else { root }
+  var shift = @pages[at].shift, best: Cheapest<Curve, Cost>? = none
   loop {
     here = @pages[at]
     slot = slot_of(offset, shift)
-    var needed = u64(here.nodes_needed_at(offset, shift))
-    while needed != 0 {
-      node = masks.first_set_bit(needed)
-      needed = masks.clear_first_set_bit(needed)
-      curve = here.holders[node] else panic("a node that's needed has a curve")
-      keep_lower(edit lowest, edit best, cost_of(curve), (at << place_bits) + node)
+    child = here.children[slot]
+    if child == no_child { break }
+    if here.nodes_needed_at(offset, shift) != 0 or here.start(slot) < here.end(slot) {
+      hint.cold_path()
+      best = page.lower(here.cheapest(offset, shift, cost_of), best)
     }
 
-    inside = page.within_slot(offset, shift)
-    for index in reverse here.start(slot)..here.end(slot) {
-      piece = here.pieces[index]
-      if piece.extent.last < inside { break }
-      if piece.extent.first > inside { continue }
-      keep_lower(
-        edit lowest,
-        edit best,
-        cost_of(piece.curve),
-        (at << place_bits) + slot_count + index,
-      )
-    }
-
-    at = here.children[slot]
-    if at == no_child { return (try lowest, best) }
+    at = child
     shift -= page_levels
   }
-}
 
-// Which cost is lower can't be predicted, so this chooses values, and doesn't branch.
-inline fn keep_lower<Cost: Ordered>(
-  edit lowest: Cost?,
-  edit best: Place,
-  take cost: Cost,
-  place: Place,
-) {
-  if lowest.take() is some(known) {
-    is_lower = cost < known
-    best = if is_lower { place } else { best }
-    lowest = some(if is_lower { cost } else { known })
-  } else {
-    (lowest, best) = (cost, place)
+  if @newest is some(newest) and newest.need.has(offset) {
+    hint.cold_path()
+    best = page.lower(Cheapest { curve: newest.curve, cost: cost_of(newest.curve) }, best)
   }
-}
 
-pub inline fn Tree.curve_at(self, place: Place) -> read Curve {
-  if place == newest_place and @newest is some(newest) { return newest.curve }
-  here = @pages[place >> place_bits]
-  index = place & ((1 << place_bits) - 1)
-  if index >= slot_count { return here.pieces[index - slot_count].curve }
-  here.holders[index] else panic("a place that was visited has a curve")
+  page.lower(@pages[at].cheapest(offset, shift, cost_of), best)
 }
 
 // Adds a curve that applies over the whole range.
@@ -107,7 +80,8 @@ pub inline fn Tree.curve_at(self, place: Place) -> read Curve {
 // `judge` is given a node's curve, the one that has come to it, and where that one is needed. It
 // returns none if they're the same curve.
 pub fn Tree.insert(edit self, take curve: Curve, judge: fn(Curve, Curve, Window) -> Verdict?) {
-  @sink(root, Window { first: 0, last: @last }, curve, judge)
+  whole = Window { first: 0, last: @last }
+  @sink(@aim(whole), whole, curve, judge)
 }
 
 // The same, for a judge that finds exactly where curves cross. Each curve waits above the root
@@ -129,11 +103,11 @@ pub inline fn Tree.insert_after_next(
   need = newest.need.overlap(verdict.holder)
   newest.need = verdict.challenger
   previous = replace(edit newest.curve, curve)
-  if not need.is_empty() { @sink(root, need, previous, judge) }
+  if not need.is_empty() { @sink(@aim(need), need, previous, judge) }
 }
 
 // Adds a curve that applies only in a window.
-pub fn Tree.insert_segment<Curve: Owned + Copy>(
+pub inline fn Tree.insert_segment<Curve: Owned + Copy>(
   edit self,
   curve: Curve,
   part: Window,
@@ -147,7 +121,25 @@ pub fn Tree.insert_segment<Curve: Owned + Copy>(
     return
   }
 
-  @spread(root, part, curve, part, judge)
+  @spread(@aim(part), part, curve, part, judge)
+}
+
+// Moves the finger to the lowest page that covers a window, and returns that page. An insertion
+// that starts there changes no page above it, so the finger stays true.
+inline fn Tree.aim(edit self, need: Window) -> Size {
+  if not @finger.span.contains(need) { @finger = root_finger(@last) }
+  level = need.level()
+  loop {
+    here = @pages[@finger.page]
+    slot = slot_of(need.first, here.shift)
+    child = here.children[slot]
+    if child == no_child or level > here.shift or here.start(slot) < here.end(slot) {
+      return @finger.page
+    }
+
+    span = node_around(need.first, here.shift, @last)
+    @finger = Finger { page: child, span, quiet: here.quiet_part(@finger.quiet.overlap(span)) }
+  }
 }
 
 // Carries a curve down from the smallest node that covers where it's needed, all over which it has
@@ -193,18 +185,14 @@ simd fn Tree.sink(
 
       extent = page.extent_of(need, shift) else page.whole_slot
       if here.find_room(slot, extent) is some(index) {
-        return here.add_piece(slot, index, Piece {
-          curve: challenger,
-          extent,
-          applies_throughout: true,
-        })
+        return here.add_piece(slot, index, Piece.new(challenger, extent, applies_throughout: true))
       }
 
       // The other pieces may have to be copied to go further down, so they're left for `spread`.
       child = @add_child(at, slot)
       span = node_around(need.first, shift, @last)
-      for piece in take @pages[at].remove_pieces(slot, piece => piece.applies_throughout) {
-        @sink(child, piece.extent.window(span), piece.curve, judge)
+      for piece in take @pages[at].remove_pieces(slot, piece => piece.applies_throughout()) {
+        @sink(child, piece.window(span), piece.curve, judge)
       }
     }
 
@@ -247,7 +235,7 @@ simd fn Tree.spread<Curve: Owned + Copy>(
     if here.children[slot] == no_child {
       if page.extent_of(need, shift) is some(extent)
           and here.find_room(slot, extent) is some(index) {
-        return here.add_piece(slot, index, Piece { curve, extent, applies_throughout: false })
+        return here.add_piece(slot, index, Piece.new(curve, extent, applies_throughout: false))
       }
 
       _ = @add_child(at, slot)
@@ -256,8 +244,14 @@ simd fn Tree.spread<Curve: Owned + Copy>(
     child = @pages[at].children[slot]
     if @pages[at].start(slot) < @pages[at].end(slot) {
       for piece in @pages[at].remove_pieces(slot, _ => true) {
-        part = piece.extent.window(span)
-        @spread(child, part, piece.curve, if piece.applies_throughout { span } else { part }, judge)
+        part = piece.window(span)
+        @spread(
+          child,
+          part,
+          piece.curve,
+          if piece.applies_throughout() { span } else { part },
+          judge,
+        )
       }
     }
 
