@@ -62,10 +62,6 @@ pub type Piece<Curve: Owned> {
   last: u32,
 }
 
-pub fn Piece.new(take curve: Curve, extent: Extent, applies_throughout: Bool) -> Piece<Curve> {
-  Piece { curve, first_and_flag: 2 * extent.first + u32(applies_throughout), last: extent.last }
-}
-
 fn Piece.extent(self) -> Extent { Extent { first: @first_and_flag >> 1, last: @last } }
 
 pub fn Piece.applies_throughout(self) -> Bool { @first_and_flag & 1 == 1 }
@@ -79,14 +75,14 @@ pub fn Piece.window(self, slot: Window) -> Window {
 }
 
 // A part of a slot, measured from the slot's start.
-pub data Extent { first: Inside, last: Inside }
+data Extent { first: Inside, last: Inside }
 
 const inside_bits = 31
 const max_inside = (1 << inside_bits) - 1
 type Inside = u32 where it <= max_inside
 
 // This stands for all of a slot, however wide that is.
-pub const whole_slot = Extent { first: 0, last: max_inside }
+const whole_slot = Extent { first: 0, last: max_inside }
 
 // A slot takes this many pieces in any order.
 const short_list = 16
@@ -212,12 +208,6 @@ fn within_slot(offset: u64, shift: Shift) -> Inside {
   u32(min(offset & ((u64(1) << shift) - 1), max_inside))
 }
 
-// Returns none if the slot is too wide for an extent to mark out a part of it.
-pub fn extent_of(part: Window, shift: Shift) -> Extent? {
-  if shift > inside_bits { return none }
-  Extent { first: within_slot(part.first, shift), last: within_slot(part.last, shift) }
-}
-
 // A slot's pieces are those from its start up to its end.
 pub fn Page.start(self, slot: Slot) -> Size { @starts[slot] }
 
@@ -227,26 +217,54 @@ pub fn Page.replace_curve(edit self, index: Size, take curve: Curve) {
   @pieces[index].curve = curve
 }
 
-// Returns the index that a new piece should have, or none if its slot is full.
-pub inline fn Page.find_room(self, slot: Slot, extent: Extent) -> Size? {
-  (start, end) = (@start(slot), @end(slot))
-  var index = end
-  while index > start and @pieces[index - 1].last > extent.last { index -= 1 }
-  if end - start < short_list { return index }
+// Where a new piece should go.
+pub type Room { slot: Slot, index: Size, extent: Extent }
 
-  overlaps_many =
-    index - start > max_neighbors and @pieces[index - max_neighbors - 1].last >= extent.first
-  if end - start >= long_list or @pieces.size - index > max_neighbors or overlaps_many {
-    return none
+// Finds room for a window that lies within one leaf, unless that's full. If the slot is too wide
+// for an extent to mark out a part of it, there's only room for a curve that applies throughout.
+pub inline fn Page.find_room(self, need: Window, applies_throughout: Bool) -> Room? {
+  extent = if @shift <= inside_bits {
+    Extent { first: within_slot(need.first, @shift), last: within_slot(need.last, @shift) }
+  } else {
+    if not applies_throughout { return none }
+    whole_slot
   }
 
-  index
+  slot = slot_of(need.first, @shift)
+  (start, end) = (@start(slot), @end(slot))
+  var index = end
+  for piece in reverse @pieces[start..end] {
+    if piece.last <= extent.last { break }
+    index -= 1
+  }
+
+  if end - start >= short_list {
+    if end - start >= long_list or @pieces.size - index > max_neighbors { return none }
+    if index - start > max_neighbors and @pieces[index - max_neighbors - 1].last >= extent.first {
+      return none
+    }
+  }
+
+  Room { slot, index, extent }
 }
 
-pub inline fn Page.add_piece(edit self, slot: Slot, index: Size, take piece: Piece<Curve>) {
-  if index == @pieces.size { @pieces.push(piece) } else { @pieces.insert(index, piece) }
-  for each in 0..slot_count { @starts[each + 1] += u16(u16(each) >= u16(slot)) }
+pub inline fn Page.add_piece(edit self, room: Room, take curve: Curve, applies_throughout: Bool) {
+  piece = Piece {
+    curve,
+    first_and_flag: 2 * room.extent.first + u32(applies_throughout),
+    last: room.extent.last,
+  }
+
+  if room.index == @pieces.size { @pieces.push(piece) } else { @pieces.insert(room.index, piece) }
+  for each in 0..slot_count { @starts[each + 1] += u16(u16(each) >= u16(room.slot)) }
 }
+
+// Whether it has more pieces than would have fitted in its parent's slot.
+pub fn Page.is_crowded(self) -> Bool { @pieces.size >= long_list }
+
+pub fn Page.reserve(edit self, pieces: Size) { @pieces.reserve_exact(pieces) }
+
+pub fn Page.shrink_to_fit(edit self) { @pieces.shrink_to_fit() }
 
 pub fn Page.remove_pieces(
   edit self,

@@ -4,7 +4,7 @@
 // needed, which shrinks as it meets others. One of the cheapest at an offset is always needed
 // there.
 import hint
-import ./page { Cheapest, Page, Piece, Shift, Slot, no_child, node_above, page_levels, slot_of }
+import ./page { Cheapest, Page, Room, Shift, Slot, no_child, node_above, page_levels, slot_of }
 import ./window { Window, node_around }
 
 pub type Tree<Curve: Owned> {
@@ -103,7 +103,12 @@ pub inline fn Tree.insert_after_next(
   need = newest.need.overlap(verdict.holder)
   newest.need = verdict.challenger
   previous = replace(edit newest.curve, curve)
-  if not need.is_empty() { @sink(@aim(need), need, previous, judge) }
+  if need.is_empty() { return }
+  if @room_at_finger(need, applies_throughout: true) is some(room) {
+    return @pages[@finger.page].add_piece(room, previous, applies_throughout: true)
+  }
+
+  @sink(@aim(need), need, previous, judge)
 }
 
 // Adds a curve that applies only in a window.
@@ -121,12 +126,31 @@ pub inline fn Tree.insert_segment<Curve: Owned + Copy>(
     return
   }
 
+  if @room_at_finger(part, applies_throughout: false) is some(room) {
+    return @pages[@finger.page].add_piece(room, curve, applies_throughout: false)
+  }
+
   @spread(@aim(part), part, curve, part, judge)
+}
+
+// A shortcut for curves that come in order, most of which join a leaf in the finger's page.
+inline fn Tree.room_at_finger(self, need: Window, applies_throughout: Bool) -> Room? {
+  if not @finger.span.contains(need) { return none }
+  here = @pages[@finger.page]
+  slot = slot_of(need.first, here.shift)
+  if need.level() > here.shift
+      or here.shift == 0
+      or here.children[slot] != no_child
+      or here.start(slot) == here.end(slot) {
+    return none
+  }
+
+  here.find_room(need, applies_throughout)
 }
 
 // Moves the finger to the lowest page that covers a window, and returns that page. An insertion
 // that starts there changes no page above it, so the finger stays true.
-inline fn Tree.aim(edit self, need: Window) -> Size {
+simd fn Tree.aim(edit self, need: Window) -> Size {
   if not @finger.span.contains(need) { @finger = root_finger(@last) }
   level = need.level()
   loop {
@@ -183,9 +207,9 @@ simd fn Tree.sink(
         return
       }
 
-      extent = page.extent_of(need, shift) else page.whole_slot
-      if here.find_room(slot, extent) is some(index) {
-        return here.add_piece(slot, index, Piece.new(challenger, extent, applies_throughout: true))
+      if @follow_neighbor(at, slot) { continue }
+      if @pages[at].find_room(need, applies_throughout: true) is some(room) {
+        return @pages[at].add_piece(room, challenger, applies_throughout: true)
       }
 
       // The other pieces may have to be copied to go further down, so they're left for `spread`.
@@ -233,9 +257,9 @@ simd fn Tree.spread<Curve: Owned + Copy>(
     }
 
     if here.children[slot] == no_child {
-      if page.extent_of(need, shift) is some(extent)
-          and here.find_room(slot, extent) is some(index) {
-        return here.add_piece(slot, index, Piece.new(curve, extent, applies_throughout: false))
+      if @follow_neighbor(at, slot) { continue }
+      if @pages[at].find_room(need, applies_throughout: false) is some(room) {
+        return @pages[at].add_piece(room, curve, applies_throughout: false)
       }
 
       _ = @add_child(at, slot)
@@ -258,6 +282,23 @@ simd fn Tree.spread<Curve: Owned + Copy>(
     at = child
     shift -= page_levels
   }
+}
+
+// When curves come in order, each slot fills much as the last one did. So if an empty slot is next
+// to a crowded page, this gives it a page of that size at once, and returns true.
+inline fn Tree.follow_neighbor(edit self, parent: Size, slot: Slot) -> Bool {
+  if @pages[parent].start(slot) < @pages[parent].end(slot) { return false }
+  for beside in [slot - 1, slot + 1] {
+    neighbor = @pages[parent].children.get(beside) else continue
+    if neighbor == no_child or not @pages[neighbor].is_crowded() { continue }
+    size = @pages[neighbor].pieces.size
+    @pages[neighbor].shrink_to_fit()
+    child = @add_child(parent, slot)
+    @pages[child].reserve(size + size / 8)
+    return true
+  }
+
+  false
 }
 
 fn Tree.add_child(edit self, parent: Size, slot: Slot) -> Size {
