@@ -130,6 +130,14 @@ pub inline fn Tree.insert_segment<Curve: Owned + Copy>(
     return @pages[@finger.page].add_piece(room, curve, applies_throughout: false)
   }
 
+  // It may reach into the next leaf. Adding that half first leaves the other's room where it was.
+  if part.first < part.last
+      and @room_at_finger(part.half(:left), applies_throughout: false) is some(left)
+      and @room_at_finger(part.half(:right), applies_throughout: false) is some(right) {
+    @pages[@finger.page].add_piece(right, curve, applies_throughout: false)
+    return @pages[@finger.page].add_piece(left, curve, applies_throughout: false)
+  }
+
   @spread(@aim(part), part, curve, part, judge)
 }
 
