@@ -4,6 +4,7 @@ pub module
 
 part lines, rules
 
+import hint
 import ./duel
 import ./page
 import ./span { Span }

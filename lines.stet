@@ -28,22 +28,22 @@ pub fn Lines.new(first: Int, last: Int) -> Lines<Label> fails EmptyRange {
 
 // Adds a line that applies over the whole range.
 pub simd fn Lines.insert(edit self, take line: Line<Label>) {
-  spec range = old @envelope.range
+  spec whole = old @envelope.range
   tested claim never panics
   claim terminates
-  tested claim @envelope.range == range
+  tested claim @envelope.range == whole
   tested claim identical(
     @envelope.entries,
-    old @envelope.entries + [Entry { curve: old line, first: range.first, last: range.last }],
+    old @envelope.entries + [Entry { curve: old line, first: whole.first, last: whole.last }],
   )
 
   edit envelope = @envelope
-  whole = envelope.range
+  (range, last_offset) = (envelope.range, envelope.tree.last)
   envelope.entries =
-    proof_only(envelope.entries + [Entry { curve: line, first: whole.first, last: whole.last }])
+    proof_only(envelope.entries + [Entry { curve: line, first: range.first, last: range.last }])
   envelope.tree.insert_after_next(
     line,
-    (holder, challenger, _) => judge_lines(whole, holder, challenger),
+    (holder, challenger, _) => judge_lines(range, last_offset, holder, challenger),
   )
 }
 
@@ -63,12 +63,12 @@ pub simd fn Lines.insert_segment<Label: Owned + Copy>(
     identical(@envelope.entries, old @envelope.entries + [Entry { curve: line, first, last }])
   }
 
-  range = @envelope.range
+  (range, last_offset) = (@envelope.range, @envelope.tree.last)
   @envelope.add_segment(
     line,
     first,
     last,
-    (holder, challenger, _) => judge_lines(range, holder, challenger),
+    (holder, challenger, _) => judge_lines(range, last_offset, holder, challenger),
   )
 }
 
@@ -112,43 +112,50 @@ fn Line.narrow_cost_at(self, position: Int) -> Int {
 // the same.
 inline fn judge_lines<Label: Owned>(
   range: Span,
+  last_offset: u64,
   holder: Line<Label>,
   challenger: Line<Label>,
 ) -> Verdict? {
-  whole = Window { first: 0, last: range.offset_of(range.last) }
+  whole = Window { first: 0, last: last_offset }
   if holder.slope == challenger.slope {
     if holder.intercept == challenger.intercept { return none }
-    return if holder.intercept < challenger.intercept {
-      Verdict { holder: whole, challenger: nowhere }
-    } else {
-      Verdict { holder: nowhere, challenger: whole }
+    if holder.intercept < challenger.intercept {
+      return Verdict { holder: whole, challenger: nowhere }
     }
+
+    return Verdict { holder: nowhere, challenger: whole }
   }
 
-  cut = crossing(holder, challenger)
-  (left, right) = if cut <= range.first {
-    (nowhere, whole)
-  } else if cut > range.last {
-    (whole, nowhere)
-  } else {
-    offset = range.offset_of(Int(cut))
-    (Window { first: 0, last: offset - 1 }, Window { first: offset, last: whole.last })
-  }
-
+  // Which is steeper can't be predicted, so this chooses values, and doesn't branch.
   is_steeper = holder.slope > challenger.slope
+  (left, right) = match crossing(
+    if is_steeper { holder } else { challenger },
+    if is_steeper { challenger } else { holder },
+  ) {
+    some(cut) if cut <= range.first => (nowhere, whole)
+    some(cut) if cut <= range.last => {
+      offset = range.offset_of(cut)
+      (Window { first: 0, last: offset - 1 }, Window { first: offset, last: whole.last })
+    }
+    else => (whole, nowhere)
+  }
+
   Verdict {
     holder: if is_steeper { left } else { right },
     challenger: if is_steeper { right } else { left },
   }
 }
 
-// The first position from which the line with the lower slope is at least as cheap.
-inline fn crossing<Label: Owned>(a: Line<Label>, b: Line<Label>) -> i128 {
-  if a.slope.checked_sub(b.slope) is some(run)
-      and a.intercept.checked_sub(b.intercept) is some(rise)
-      and run != -1 {
-    return -i128(rise.floor_div(run))
+// The first Int at which the line with the lower slope is at least as cheap, if there's any.
+inline fn crossing<Label: Owned>(steep: Line<Label>, flat: Line<Label>) -> Int? {
+  if steep.slope.checked_sub(flat.slope) is some(run)
+      and flat.intercept.checked_sub(steep.intercept) is some(rise) {
+    // Division rounds toward 0, so only a positive quotient has to be rounded up.
+    is_positive = Int(rise > 0)
+    return (rise - is_positive) / run + is_positive
   }
 
-  -(i128(a.intercept) - b.intercept).floor_div(i128(a.slope) - b.slope)
+  hint.cold_path()
+  cut = -(i128(steep.intercept) - flat.intercept).floor_div(i128(steep.slope) - flat.slope)
+  Int.of(max(cut, Int.min_value()))
 }

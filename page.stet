@@ -96,6 +96,11 @@ pub fn Page.new(shift: Shift) -> Page<Curve> { Page { shift } }
 
 pub fn slot_of(offset: u64, shift: Shift) -> Slot { Int((offset >> shift) & (slot_count - 1)) }
 
+// Each node that an insertion visits decides the next, so it would wait for them one at a time.
+pub inline fn Page.prefetch_holders(self) {
+  for node in 1..slot_count by 2 { @holders.prefetch(node) }
+}
+
 pub fn node_above(slot: Slot, height: Int) -> Node {
   require 1 <= height <= page_levels
 

@@ -230,6 +230,7 @@ simd fn Tree.sink(
 
     at = @pages[at].children[slot]
     shift -= page_levels
+    @pages[at].prefetch_holders()
   }
 }
 
