@@ -2,7 +2,7 @@
 // Below those, its offsets fall into sixteen slots of equal width. A slot starts out as a leaf,
 // where curves wait in a short list until there are enough of them to be worth a page of their own.
 import masks
-import ./window { Window, nowhere }
+import ./window { Window }
 
 pub const page_levels = 4
 pub const slot_count = 16
@@ -116,15 +116,30 @@ pub inline fn Page.nodes_needed_at(self, offset: u64, shift: Shift) -> u16 {
   masks.bitmask_x16(node => (@first_grains[node] <= grain) & (grain <= @last_grains[node]))
 }
 
-// Returns the widest run that's left of a window, once each node's need has been cut from it.
-pub inline fn Page.quiet_part(self, window: Window) -> Window {
-  if window.is_empty() { return nowhere }
+// The same, for any part of a window that lies within the page.
+pub inline fn Page.nodes_needed_in(self, window: Window) -> u64 {
   (first, last) = (grain_of(window.first, @shift), grain_of(window.last, @shift))
-  var quiet = window
-  var nodes =
-    u64(masks.bitmask_x16(node => (@first_grains[node] <= last) & (first <= @last_grains[node])))
+  masks.bitmask_x16(node => (@first_grains[node] <= last) & (first <= @last_grains[node]))
+}
+
+pub inline fn Page.needed_curve(self, node: Int) -> read Curve {
+  @holders[node] else panic("a node that's needed has a curve")
+}
+
+// Widens a window until it meets a node's need, or the edge of `within`. Returns none if a node is
+// needed in the window itself.
+pub inline fn Page.quiet_around(self, window: Window, within: Window) -> Window? {
+  var quiet = within, nodes = @nodes_needed_in(within)
   while nodes != 0 {
-    quiet = quiet.without(@need_of(masks.first_set_bit(nodes), window.first))
+    need = @need_of(masks.first_set_bit(nodes), window.first)
+    if need.last < window.first {
+      quiet.first = max(quiet.first, need.last + 1)
+    } else if need.first > window.last {
+      quiet.last = min(quiet.last, need.first - 1)
+    } else {
+      return none
+    }
+
     nodes = masks.clear_first_set_bit(nodes)
   }
 
@@ -144,7 +159,7 @@ pub inline fn Page.cheapest<Curve: Owned, Cost: Ordered, E>(
   var nodes = u64(@nodes_needed_at(offset, shift))
   var best = cheapest_piece(@pieces[@start(slot)..@end(slot)], within_slot(offset, shift), cost_of)
   while nodes != 0 {
-    curve = @holders[masks.first_set_bit(nodes)] else panic("a node that's needed has a curve")
+    curve = @needed_curve(masks.first_set_bit(nodes))
     best = lower(Cheapest { curve, cost: cost_of(curve) }, best)
     nodes = masks.clear_first_set_bit(nodes)
   }

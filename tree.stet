@@ -4,6 +4,7 @@
 // needed, which shrinks as it meets others. One of the cheapest at an offset is always needed
 // there.
 import hint
+import masks
 import ./page { Cheapest, Page, Room, Shift, Slot, no_child, node_above, page_levels, slot_of }
 import ./window { Window, node_around }
 
@@ -14,7 +15,7 @@ pub type Tree<Curve: Owned> {
   finger: Finger,
 }
   tested claim @pages.first()?.shift == shift_for(@last)
-  tested claim @finger.page < @pages.size and @finger.span.last <= @last
+  tested claim @finger.page < @pages.size and @finger.quiet.last <= @last
   tested claim every parent in @pages {
     every child in parent.children {
       child == no_child or @pages.get(child)?.shift == parent.shift - page_levels
@@ -26,9 +27,9 @@ const root = 0
 // A whole-range curve that waits above the root.
 type Newest<Curve: Owned> { curve: Curve, need: Window }
 
-// The page that the last insertion started from, so that calls near it can start there too. `quiet`
-// is a part of its span where no page above it has a curve that's needed.
-type Finger { page: Size, span: Window, quiet: Window }
+// The page that the last insertion started from, and a part of it where no page above has a curve
+// that's needed. Any call within that part can start there too.
+type Finger { page: Size, quiet: Window }
 
 // Where each of two curves is still needed, now that they've met. At most one of these windows
 // crosses the middle of the node that they met in.
@@ -38,10 +39,7 @@ pub fn Tree.new(last: u64) -> Tree<Curve> {
   Tree { last, pages: [Page.new(shift_for(last))], finger: root_finger(last) }
 }
 
-fn root_finger(last: u64) -> Finger {
-  whole = Window { first: 0, last }
-  Finger { page: root, span: whole, quiet: whole }
-}
+fn root_finger(last: u64) -> Finger { Finger { page: root, quiet: Window { first: 0, last } } }
 
 fn shift_for(last: u64) -> Shift { max(last.bit_width() - 1, 0).round_down(page_levels) }
 
@@ -93,6 +91,15 @@ pub inline fn Tree.insert_after_next(
   judge: fn(Curve, Curve, Window) -> Verdict?,
 ) {
   whole = Window { first: 0, last: @last }
+
+  // When curves come in no order, the root's often beats them everywhere.
+  if @finger.page == root
+      and @root_curve() is some(holder)
+      and judge(holder, curve, whole) is some(verdict)
+      and verdict.challenger.is_empty() {
+    return
+  }
+
   edit newest = @newest else {
     @newest = Newest { curve, need: whole }
     return
@@ -111,6 +118,11 @@ pub inline fn Tree.insert_after_next(
   @sink(@aim(need), need, previous, judge)
 }
 
+// A range needn't fill its top page, so the root may be any node on that page's left edge.
+fn Tree.root_curve(self) -> read Curve? {
+  @pages[root].holders[node_above(0, max(@last.bit_width() - @pages[root].shift, 1))]
+}
+
 // Adds a curve that applies only in a window.
 pub inline fn Tree.insert_segment<Curve: Owned + Copy>(
   edit self,
@@ -118,14 +130,6 @@ pub inline fn Tree.insert_segment<Curve: Owned + Copy>(
   part: Window,
   judge: fn(Curve, Curve, Window) -> Verdict?,
 ) {
-  // A short segment skips the nodes above it, so it's tried against the root's curve here.
-  top = node_above(0, max(@last.bit_width() - @pages[root].shift, 1))
-  if @pages[root].holders[top] is some(holder)
-      and judge(holder, curve, part) is some(verdict)
-      and part.overlap(verdict.challenger).is_empty() {
-    return
-  }
-
   if @room_at_finger(part, applies_throughout: false) is some(room) {
     return @pages[@finger.page].add_piece(room, curve, applies_throughout: false)
   }
@@ -143,7 +147,7 @@ pub inline fn Tree.insert_segment<Curve: Owned + Copy>(
 
 // A shortcut for curves that come in order, most of which join a leaf in the finger's page.
 inline fn Tree.room_at_finger(self, need: Window, applies_throughout: Bool) -> Room? {
-  if not @finger.span.contains(need) { return none }
+  if not @finger.quiet.contains(need) { return none }
   here = @pages[@finger.page]
   slot = slot_of(need.first, here.shift)
   if need.level() > here.shift
@@ -156,10 +160,11 @@ inline fn Tree.room_at_finger(self, need: Window, applies_throughout: Bool) -> R
   here.find_room(need, applies_throughout)
 }
 
-// Moves the finger to the lowest page that covers a window, and returns that page. An insertion
-// that starts there changes no page above it, so the finger stays true.
+// Moves the finger down past each page that has nothing needed in a window, and returns the page
+// that it stops at. An insertion that starts there changes no page above it, so the finger stays
+// true.
 simd fn Tree.aim(edit self, need: Window) -> Size {
-  if not @finger.span.contains(need) { @finger = root_finger(@last) }
+  if not @finger.quiet.contains(need) { @finger = root_finger(@last) }
   level = need.level()
   loop {
     here = @pages[@finger.page]
@@ -169,8 +174,9 @@ simd fn Tree.aim(edit self, need: Window) -> Size {
       return @finger.page
     }
 
-    span = node_around(need.first, here.shift, @last)
-    @finger = Finger { page: child, span, quiet: here.quiet_part(@finger.quiet.overlap(span)) }
+    within = @finger.quiet.overlap(node_around(need.first, here.shift, @last))
+    quiet = here.quiet_around(need, within) else return @finger.page
+    @finger = Finger { page: child, quiet }
   }
 }
 
@@ -263,6 +269,17 @@ simd fn Tree.spread<Curve: Owned + Copy>(
       @spread(at, need.half(:left), curve, segment, judge)
       need = need.half(:right)
       continue
+    }
+
+    // A short segment skips the nodes above its slot, so it meets the curves that matter there now.
+    var nodes = here.nodes_needed_in(need)
+    while nodes != 0 {
+      if judge(here.needed_curve(masks.first_set_bit(nodes)), curve, need) is some(verdict) {
+        need = need.overlap(verdict.challenger)
+        if need.is_empty() { return }
+      }
+
+      nodes = masks.clear_first_set_bit(nodes)
     }
 
     if here.children[slot] == no_child {

@@ -23,18 +23,6 @@ pub fn Window.overlap(self, other: Window) -> Window {
   Window { first: max(@first, other.first), last: min(@last, other.last) }
 }
 
-// The wider of the parts that lie on either side of another window.
-pub fn Window.without(self, other: Window) -> Window {
-  shared = @overlap(other)
-  if shared.is_empty() { return self }
-  if shared == self { return nowhere }
-  if shared.first - @first > @last - shared.last {
-    Window { first: @first, last: shared.first - 1 }
-  } else {
-    Window { first: shared.last + 1, last: @last }
-  }
-}
-
 // The level of the smallest node that covers the window.
 pub fn Window.level(self) -> Level { (@first ^ @last).bit_width() }
 

@@ -17,19 +17,3 @@ test "the halves share out a node evenly" (offset: u64) {
 
 expect node_around(9, 3, 12) == Window { first: 8, last: 12 }
 expect Window { first: 8, last: 12 }.middle() == 11
-
-test "what's left without another window is the wider side of it" {
-  (first, last) = (u64(each(0..8)), u64(each(0..8)))
-  (window, other) = (Window { first: 2, last: 6 }, Window { first, last })
-  rest = window.without(other)
-  for offset in 0..8 {
-    if rest.has(u64(offset)) {
-      expect window.has(u64(offset)) and not other.has(u64(offset))
-    }
-  }
-
-  expect rest.is_empty() == other.contains(window)
-}
-
-expect Window { first: 2, last: 9 }.without(Window { first: 4, last: 5 })
-  == Window { first: 6, last: 9 }
