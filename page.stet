@@ -92,6 +92,10 @@ const short_list = 16
 const long_list = 96
 const max_neighbors = 32
 
+// Most pages stay small, and doubling their lists would leave a quarter of that memory unused.
+const small_page = 256
+const growth = 16
+
 pub fn Page.new(shift: Shift) -> Page<Curve> { Page { shift } }
 
 pub fn slot_of(offset: u64, shift: Shift) -> Slot { Int((offset >> shift) & (slot_count - 1)) }
@@ -275,6 +279,7 @@ pub inline fn Page.add_piece(edit self, room: Room, take curve: Curve, applies_t
     last: room.extent.last,
   }
 
+  if 0 < @pieces.size < small_page and @pieces.size % growth == 0 { @pieces.reserve_exact(growth) }
   if room.index == @pieces.size { @pieces.push(piece) } else { @pieces.insert(room.index, piece) }
   for each in 0..slot_count { @starts[each + 1] += u16(u16(each) >= u16(room.slot)) }
 }
