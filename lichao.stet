@@ -6,7 +6,7 @@ part lines, rules
 
 import hint
 import ./duel
-import ./page
+import ./piece
 import ./span { Span }
 import ./tree { Tree, Verdict }
 import ./window { Window, nowhere }
@@ -24,7 +24,7 @@ pub type Envelope<Curve: Owned> {
 pub spec data Entry<Curve: Owned> { curve: Curve, first: Int, last: Int }
 
 // Has a `curve`, which is borrowed from the envelope, and its `cost`.
-pub type Cheapest<Curve, Cost> = page.Cheapest<Curve, Cost>
+pub type Cheapest<Curve, Cost> = piece.Cheapest<Curve, Cost>
 
 // A range has to have at least one position.
 pub data EmptyRange { first: Int, last: Int }

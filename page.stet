@@ -2,6 +2,7 @@
 // Below those, its offsets fall into sixteen slots of equal width. A slot starts out as a leaf,
 // where curves wait in a short list until there are enough of them to be worth a page of their own.
 import masks
+import ./piece { Cheapest, Extent, Piece, lower, within_slot }
 import ./window { Window }
 
 pub const page_levels = 4
@@ -29,6 +30,7 @@ pub type Page<Curve: Owned> {
   // Where each node's curve is needed, rounded outward.
   first_grains: [Grain; slot_count] = [last_grain; slot_count],
   last_grains: [Grain; slot_count] = [0; slot_count],
+
   pub children: [Size; slot_count] = [no_child; slot_count],
   pub readonly holders: [Curve?; slot_count] = [
     none,
@@ -54,36 +56,6 @@ pub type Page<Curve: Owned> {
     holder is not none or @first_grains[node] > @last_grains[node]
   }
 
-// A curve that waits in a slot. It's needed only in its extent, and may apply nowhere else.
-pub type Piece<Curve: Owned> {
-  pub curve: Curve,
-  // Twice the extent's first, and 1 more if the curve applies all over the slot.
-  first_and_flag: u32,
-  last: u32,
-}
-
-fn Piece.extent(self) -> Extent { Extent { first: @first_and_flag >> 1, last: @last } }
-
-pub fn Piece.applies_throughout(self) -> Bool { @first_and_flag & 1 == 1 }
-
-fn Piece.starts_by(self, inside: Inside) -> Bool { @first_and_flag <= 2 * inside + 1 }
-
-pub fn Piece.window(self, slot: Window) -> Window {
-  extent = @extent()
-  if extent == whole_slot { return slot }
-  Window { first: slot.first + extent.first, last: slot.first + extent.last }
-}
-
-// A part of a slot, measured from the slot's start.
-data Extent { first: Inside, last: Inside }
-
-const inside_bits = 31
-const max_inside = (1 << inside_bits) - 1
-type Inside = u32 where it <= max_inside
-
-// This stands for all of a slot, however wide that is.
-const whole_slot = Extent { first: 0, last: max_inside }
-
 // A slot takes this many pieces in any order.
 const short_list = 16
 
@@ -99,11 +71,6 @@ const growth = 16
 pub fn Page.new(shift: Shift) -> Page<Curve> { Page { shift } }
 
 pub fn slot_of(offset: u64, shift: Shift) -> Slot { Int((offset >> shift) & (slot_count - 1)) }
-
-// Each node that an insertion visits decides the next, so it would wait for them one at a time.
-pub inline fn Page.prefetch_holders(self) {
-  for node in 1..slot_count by 2 { @holders.prefetch(node) }
-}
 
 pub fn node_above(slot: Slot, height: Int) -> Node {
   require 1 <= height <= page_levels
@@ -150,8 +117,6 @@ pub inline fn Page.quiet_around(self, window: Window, within: Window) -> Window?
   quiet
 }
 
-pub data Cheapest<Curve, Cost> { curve: read Curve, cost: Cost }
-
 // Returns the cheapest of the page's own curves at an offset.
 pub inline fn Page.cheapest<Curve: Owned, Cost: Ordered, E>(
   self,
@@ -161,7 +126,7 @@ pub inline fn Page.cheapest<Curve: Owned, Cost: Ordered, E>(
 ) -> Cheapest<Curve, Cost>? fails E {
   slot = slot_of(offset, shift)
   var nodes = u64(@nodes_needed_at(offset, shift))
-  var best = cheapest_piece(@pieces[@start(slot)..@end(slot)], within_slot(offset, shift), cost_of)
+  var best = piece.cheapest(@pieces[@start(slot)..@end(slot)], within_slot(offset, shift), cost_of)
   while nodes != 0 {
     curve = @needed_curve(masks.first_set_bit(nodes))
     best = lower(Cheapest { curve, cost: cost_of(curve) }, best)
@@ -171,44 +136,17 @@ pub inline fn Page.cheapest<Curve: Owned, Cost: Ordered, E>(
   best
 }
 
-inline fn cheapest_piece<Curve: Owned, Cost: Ordered, E>(
-  pieces: [Piece<Curve>],
-  inside: Inside,
-  cost_of: fn(Curve) -> Cost fails E,
-) -> Cheapest<Curve, Cost>? fails E {
-  for at, first_found in reverse pieces {
-    if first_found.last < inside { break }
-    if not first_found.starts_by(inside) { continue }
-    var lowest = cost_of(first_found.curve), best = at
-    for index, piece in reverse pieces[..at] {
-      if piece.last < inside { break }
-      if not piece.starts_by(inside) { continue }
-      cost = cost_of(piece.curve)
-
-      // Written the other way round, this compiles to twice as much for an i128.
-      if lowest < cost { continue }
-      (lowest, best) = (cost, index)
-    }
-
-    return Cheapest { curve: pieces[best].curve, cost: lowest }
-  }
-
-  none
-}
-
-pub inline fn lower<Curve, Cost: Ordered>(
-  take a: Cheapest<Curve, Cost>?,
-  take b: Cheapest<Curve, Cost>?,
-) -> Cheapest<Curve, Cost>? {
-  if b is some(known) and (a is not some(found) or known.cost < found.cost) { b } else { a }
-}
-
 // `offset` may be any that's in the page.
 pub inline fn Page.need_of(self, node: Node, offset: u64) -> Window {
   unused_bits = 60 - @shift
   start = offset & ~(u64.max_value() >> unused_bits)
   (first, last) = (u64(@first_grains[node]) << 48, u64(@last_grains[node]) << 48 | ((1 << 48) - 1))
   Window { first: start | first >> unused_bits, last: start | last >> unused_bits }
+}
+
+// Each node that an insertion visits decides the next, so it would wait for them one at a time.
+pub inline fn Page.prefetch_holders(self) {
+  for node in 1..slot_count by 2 { @holders.prefetch(node) }
 }
 
 pub inline fn Page.hold(edit self, node: Node, take curve: Curve, need: Window) {
@@ -227,11 +165,6 @@ pub inline fn Page.set_need(edit self, node: Node, need: Window) {
   @last_grains[node] = if need.is_empty() { 0 } else { grain_of(need.last, @shift) }
 }
 
-// Only a whole slot reaches past what an extent can count, so the offsets out there are all alike.
-fn within_slot(offset: u64, shift: Shift) -> Inside {
-  u32(min(offset & ((u64(1) << shift) - 1), max_inside))
-}
-
 // A slot's pieces are those from its start up to its end.
 pub fn Page.start(self, slot: Slot) -> Size { @starts[slot] }
 
@@ -244,21 +177,14 @@ pub fn Page.replace_curve(edit self, index: Size, take curve: Curve) {
 // Where a new piece should go.
 pub type Room { slot: Slot, index: Size, extent: Extent }
 
-// Finds room for a window that lies within one leaf, unless that's full. If the slot is too wide
-// for an extent to mark out a part of it, there's only room for a curve that applies throughout.
+// Finds room for a window that lies within one leaf, unless that's full.
 pub inline fn Page.find_room(self, need: Window, applies_throughout: Bool) -> Room? {
-  extent = if @shift <= inside_bits {
-    Extent { first: within_slot(need.first, @shift), last: within_slot(need.last, @shift) }
-  } else {
-    if not applies_throughout { return none }
-    whole_slot
-  }
-
+  extent = try piece.extent_of(need, @shift, applies_throughout)
   slot = slot_of(need.first, @shift)
   (start, end) = (@start(slot), @end(slot))
   var index = end
-  for piece in reverse @pieces[start..end] {
-    if piece.last <= extent.last { break }
+  for other in reverse @pieces[start..end] {
+    if other.last <= extent.last { break }
     index -= 1
   }
 
@@ -273,14 +199,9 @@ pub inline fn Page.find_room(self, need: Window, applies_throughout: Bool) -> Ro
 }
 
 pub inline fn Page.add_piece(edit self, room: Room, take curve: Curve, applies_throughout: Bool) {
-  piece = Piece {
-    curve,
-    first_and_flag: 2 * room.extent.first + u32(applies_throughout),
-    last: room.extent.last,
-  }
-
   if 0 < @pieces.size < small_page and @pieces.size % growth == 0 { @pieces.reserve_exact(growth) }
-  if room.index == @pieces.size { @pieces.push(piece) } else { @pieces.insert(room.index, piece) }
+  added = Piece.new(curve, room.extent, applies_throughout)
+  if room.index == @pieces.size { @pieces.push(added) } else { @pieces.insert(room.index, added) }
   for each in 0..slot_count { @starts[each + 1] += u16(u16(each) >= u16(room.slot)) }
 }
 
@@ -301,8 +222,8 @@ pub fn Page.remove_pieces(
   candidates = @pieces.split_off(start)
   var removed = List<Piece<Curve>>()
   removed.reserve(candidates.size)
-  for piece in take candidates {
-    if is_wanted(piece) { removed.push(piece) } else { @pieces.push(piece) }
+  for each in take candidates {
+    if is_wanted(each) { removed.push(each) } else { @pieces.push(each) }
   }
 
   @pieces.append(later_pieces)
@@ -317,9 +238,9 @@ pub spec fn Page.offers(self, offset: u64, is_good: fn(Curve) -> Bool) -> Bool {
   (any node, holder in @holders {
     @first_grains[node] <= grain <= @last_grains[node] and holder is some(curve) and is_good(curve)
   })
-    or any index, piece in @pieces {
+    or any index, each in @pieces {
       @start(slot) <= index < @end(slot)
-        and piece.extent().first <= inside <= piece.extent().last
-        and is_good(piece.curve)
+        and each.extent().first <= inside <= each.extent().last
+        and is_good(each.curve)
     }
 }

@@ -2,10 +2,11 @@
 //
 // A node holds at most one curve, which applies all over it. Every curve has a window where it's
 // needed, which shrinks as it meets others. One of the cheapest at an offset is always needed
-// there.
+// there. The nodes are stored in pages, and a leaf is a slot of a page, which holds pieces.
 import hint
 import masks
-import ./page { Cheapest, Page, Room, Shift, Slot, no_child, node_above, page_levels, slot_of }
+import ./page { Page, Room, Shift, Slot, no_child, node_above, page_levels, slot_of }
+import ./piece { Cheapest, lower }
 import ./window { Window, node_around }
 
 pub type Tree<Curve: Owned> {
@@ -58,7 +59,7 @@ pub inline fn Tree.cheapest<Curve: Owned, Cost: Ordered, E>(
     if child == no_child { break }
     if here.nodes_needed_at(offset, shift) != 0 or here.start(slot) < here.end(slot) {
       hint.cold_path()
-      best = page.lower(here.cheapest(offset, shift, cost_of), best)
+      best = lower(here.cheapest(offset, shift, cost_of), best)
     }
 
     at = child
@@ -67,10 +68,10 @@ pub inline fn Tree.cheapest<Curve: Owned, Cost: Ordered, E>(
 
   if @newest is some(newest) and newest.need.has(offset) {
     hint.cold_path()
-    best = page.lower(Cheapest { curve: newest.curve, cost: cost_of(newest.curve) }, best)
+    best = lower(Cheapest { curve: newest.curve, cost: cost_of(newest.curve) }, best)
   }
 
-  page.lower(@pages[at].cheapest(offset, shift, cost_of), best)
+  lower(@pages[at].cheapest(offset, shift, cost_of), best)
 }
 
 // Adds a curve that applies over the whole range.
@@ -229,8 +230,9 @@ simd fn Tree.sink(
       // The other pieces may have to be copied to go further down, so they're left for `spread`.
       child = @add_child(at, slot)
       span = node_around(need.first, shift, @last)
-      for piece in take @pages[at].remove_pieces(slot, piece => piece.applies_throughout()) {
-        @sink(child, piece.window(span), piece.curve, judge)
+      for moved in take @pages[at].remove_pieces(slot, each => each.applies_throughout()) {
+        // allow(may-not-terminate): each call starts a page lower, and there are at most 16.
+        @sink(child, moved.window(span), moved.curve, judge)
       }
     }
 
@@ -266,6 +268,7 @@ simd fn Tree.spread<Curve: Owned + Copy>(
         if need.level() < level { continue }
       }
 
+      // allow(may-not-terminate): each call starts a level lower, and there are at most 65.
       @spread(at, need.half(:left), curve, segment, judge)
       need = need.half(:right)
       continue
@@ -293,15 +296,10 @@ simd fn Tree.spread<Curve: Owned + Copy>(
 
     child = @pages[at].children[slot]
     if @pages[at].start(slot) < @pages[at].end(slot) {
-      for piece in @pages[at].remove_pieces(slot, _ => true) {
-        part = piece.window(span)
-        @spread(
-          child,
-          part,
-          piece.curve,
-          if piece.applies_throughout() { span } else { part },
-          judge,
-        )
+      for moved in @pages[at].remove_pieces(slot, _ => true) {
+        part = moved.window(span)
+        applies = if moved.applies_throughout() { span } else { part }
+        @spread(child, part, moved.curve, applies, judge)
       }
     }
 

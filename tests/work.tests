@@ -50,6 +50,17 @@ test "the work is bounded by the number of levels, however many curves there are
   expect longest_query >= levels - 2
 }
 
+test "a query's work is bounded however many sliding segments overlap" {
+  (width, levels) = (each(10, 70, 500), 11)
+  var envelope = Envelope<Int>.new(0, 1023)
+  for start in 0..600 {
+    var querying = 0
+    envelope.insert_segment(start + width / 2, start, start + width, distance)
+    expect envelope.cheapest(start, (curve, x) => counted(edit querying, curve, x)) is not none
+    expect querying <= levels + waiting
+  }
+}
+
 test "inserting the same curve again stops at the root" {
   var envelope = Envelope<Int>.new(Int.min_value(), Int.max_value()), calls = 0
   for _ in 0..100 {
