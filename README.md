@@ -67,26 +67,49 @@ Every range includes both of its ends. W is the number of positions in the envel
 `new` and `insert_segment` fail with `EmptyRange` if `first > last`. If several entries tie, you get
 any one of them. Entries can't be removed.
 
-Nodes are made as they're needed, so a range can be as wide as all of Int. They're kept in a list
-that grows, which makes the insertions' times amortized. An `insert` adds at most one node. A segment
-may add a few for each level of the tree, and is copied into up to two of those, so wrap a
-large curve in a `Frozen`.
+Nodes are made as they're needed, so a range can be as wide as all of Int. The insertions' times are
+amortized. A segment may be copied twice for each level of the tree, and room for curves is set
+aside sixteen at a time, so wrap a large curve in a `Frozen`.
 
-bench/main.stet inserts a million lines over two billion positions. On one core, an insertion or a
-query took 20 ns with random lines, and under 1 µs when every line was the cheapest somewhere. A
-million short segments that seldom overlap took 2 µs and 1 KB each.
+## How it's stored, and how fast it is
+- The tree is kept in pages of four levels (page.stet).
+- Curves wait in a short list at each leaf, until there are enough to divide it (piece.stet). So a
+  query may evaluate some dozens of curves besides one for each level.
+- Each curve has a window where it's still needed, and skips the levels that don't divide that
+  (tree.stet). Lines find their windows exactly, with one division for each pair that meets.
+- A call starts from the page that the last insertion did, if it can. So entries that come in order,
+  with queries near them, are the quickest.
+
+bench/jobs.stet has three jobs, and takes a number of rounds. These are the times for one round, on
+one core of a quiet machine. They nearly doubled when its neighbors were busy.
+
+| Job | Time | Memory |
+|-|-|-|
+| `book`: a million lines and segments in no order, then five million scattered queries | 1.1 s | 55 MB |
+| `search`: five million lines, each followed by a query, at rising positions | 0.22 s | 166 MB |
+| `typeset`: five million words, each with a segment of a curve and a query | 0.31 s | 1 MB |
+
+bench/main.stet times other kinds of entry. A million short segments that seldom overlap take about
+150 bytes each, but one that's alone in a range as wide as all of Int takes a few KB.
 
 ## What's proved, and what's tested
-Proved of `Lines`, for all Ints, and of `Envelope`, if you ensure the three things above:
+Proved:
+- A range is refused exactly when it's empty, and a refused segment changes nothing.
+- A line's cost is exact, and so is the position that's found for where two lines cross.
+- When two of your own curves are compared over a node, the half that's picked for the loser has
+  every position where it's cheaper, if you ensure the three things above.
+- A query never loops forever.
+
+The proofs are checked for the types and cost functions in the demo and the benchmarks, and for Int
+curves and Int costs under any cost function that always returns and has no effects (proved.stet).
+
+**That a query's answer is right is only tested.** It was proved of the plain tree that this one
+replaced. The claims that say so are still in the code, marked `tested`, but `stet test` can't check
+them, since they refer to all that was ever inserted. So the tests compare answers with a search of
+every entry, on generated lines of any Ints, on curves that often tie, and on crowds of hundreds in
+several orders. test/ runs millions through an optimized build. Between them, they check that:
 - If any entry applies at a position, a query gives an answer, and no entry there is cheaper.
 - The answer is an entry that was inserted and applies there, with that entry's exact cost.
-- So the order of insertion never changes a cost.
-- A range is refused exactly when it's empty, and a refused segment changes nothing.
-- No call panics or overflows, given stack for a recursion 65 calls deep. Insertions and queries end.
-
-The proofs are checked with Int labels, and for an `Envelope` with Int curves and Int costs, under
-any cost function that always returns and has no effects (proved.stet). Other types are only tested.
-
-Only tested: the times in the table, by counting calls of the cost function, and that the function
-is only called where a curve applies. The tests also compare answers with a search of every entry,
-and try every allowed pattern of leads and ties on up to nine positions.
+- The order of insertion never changes a cost.
+- No call panics, and insertions end.
+- The cost function is only called where a curve applies, and no more often than the table says.

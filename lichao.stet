@@ -18,7 +18,7 @@ pub type Envelope<Curve: Owned> {
   tree: Tree<Curve>,
   pub readonly entries: ProofOnly<List<Entry<Curve>>>,  // All that has ever been inserted.
 }
-  tested claim @tree.last == @range.last - @range.first
+  claim @tree.last == @range.last - @range.first
 
 // A curve, and the positions that it was inserted for.
 pub spec data Entry<Curve: Owned> { curve: Curve, first: Int, last: Int }
@@ -35,8 +35,8 @@ EmptyRange is Shown {
 
 // Makes an empty envelope for the positions from first to last, both included.
 pub fn Envelope.new(first: Int, last: Int) -> Envelope<Curve> fails EmptyRange {
-  tested claim fails == (first > last)
-  tested claim if succeeds {
+  claim fails == (first > last)
+  claim if succeeds {
     result.range == Span { first, last } and result.entries.is_empty()
   }
 
@@ -50,8 +50,8 @@ pub simd fn Envelope.insert<Curve: Owned, Cost: Ordered>(
   take curve: Curve,
   cost_at: fn(Curve, Int) -> Cost,
 ) {
-  tested claim @range == old @range
-  tested claim identical(
+  claim @range == old @range
+  claim identical(
     @entries,
     old @entries + [Entry { curve: old curve, first: @range.first, last: @range.last }],
   )
@@ -76,10 +76,10 @@ pub simd fn Envelope.insert_segment<Curve: Owned + Copy, Cost: Ordered>(
   last: Int,
   cost_at: fn(Curve, Int) -> Cost,
 ) fails EmptyRange {
-  tested claim fails == (first > last)
-  tested claim if fails { identical(self, old self) }
-  tested claim @range == old @range
-  tested claim if succeeds {
+  claim fails == (first > last)
+  claim if fails { identical(self, old self) }
+  claim @range == old @range
+  claim if succeeds {
     identical(@entries, old @entries + [Entry { curve, first, last }])
   }
 

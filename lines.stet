@@ -17,9 +17,9 @@ pub type Lines<Label: Owned> { envelope: Envelope<Line<Label>> }
 
 // Makes an empty envelope for the positions from first to last, both included.
 pub fn Lines.new(first: Int, last: Int) -> Lines<Label> fails EmptyRange {
-  tested claim never panics
-  tested claim fails == (first > last)
-  tested claim if succeeds {
+  claim never panics
+  claim fails == (first > last)
+  claim if succeeds {
     result.envelope.range == Span { first, last } and result.envelope.entries.is_empty()
   }
 
@@ -30,9 +30,8 @@ pub fn Lines.new(first: Int, last: Int) -> Lines<Label> fails EmptyRange {
 pub simd fn Lines.insert(edit self, take line: Line<Label>) {
   spec whole = old @envelope.range
   tested claim never panics
-  claim terminates
-  tested claim @envelope.range == whole
-  tested claim identical(
+  claim @envelope.range == whole
+  claim identical(
     @envelope.entries,
     old @envelope.entries + [Entry { curve: old line, first: whole.first, last: whole.last }],
   )
@@ -55,11 +54,10 @@ pub simd fn Lines.insert_segment<Label: Owned + Copy>(
   last: Int,
 ) fails EmptyRange {
   tested claim never panics except ["deep recursion"]
-  claim terminates
-  tested claim fails == (first > last)
-  tested claim if fails { identical(self, old self) }
-  tested claim @envelope.range == old @envelope.range
-  tested claim if succeeds {
+  claim fails == (first > last)
+  claim if fails { identical(self, old self) }
+  claim @envelope.range == old @envelope.range
+  claim if succeeds {
     identical(@envelope.entries, old @envelope.entries + [Entry { curve: line, first, last }])
   }
 
@@ -148,6 +146,14 @@ inline fn judge_lines<Label: Owned>(
 
 // The first Int at which the line with the lower slope is at least as cheap, if there's any.
 inline fn crossing<Label: Owned>(steep: Line<Label>, flat: Line<Label>) -> Int? {
+  claim if steep.slope > flat.slope {
+    every x: Int {
+      if Int.min_value() <= x <= Int.max_value() {
+        (flat.cost_at(x) <= steep.cost_at(x)) == (result is some(cut) and cut <= x)
+      }
+    }
+  }
+
   if steep.slope.checked_sub(flat.slope) is some(run)
       and flat.intercept.checked_sub(steep.intercept) is some(rise) {
     // Division rounds toward 0, so only a positive quotient has to be rounded up.

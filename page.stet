@@ -52,7 +52,7 @@ pub type Page<Curve: Owned> {
   ],
 }
   tested claim @starts[0] == 0 and @starts.is_sorted() and @starts[slot_count] == @pieces.size
-  tested claim every node, holder in @holders {
+  claim every node, holder in @holders {
     holder is not none or @first_grains[node] > @last_grains[node]
   }
 

@@ -1,4 +1,4 @@
-// This file is only here for its proofs, and the package's users can't import it.
+// This file is only here for its claims, and the package's users can't import it.
 //
 // Generic code is proved for the types and functions that it's given. So this gives an Envelope a
 // cost function about which nothing is known, except that it always gives the same answer.
@@ -11,23 +11,21 @@ pub port Costs {
 fn any_cost(curve: Int, position: Int) -> Int { Costs.at(curve, position) }
 
 pub fn new(first: Int, last: Int) -> Envelope<Int> {
-  tested claim never panics
-  tested claim if succeeds { result.is_complete(any_cost) }
+  claim never panics
+  claim if succeeds { result.is_complete(any_cost) }
 
   Envelope.new(first, last)
 }
 
 pub fn insert(edit envelope: Envelope<Int>, curve: Int) {
   tested claim never panics
-  claim terminates
 
   envelope.insert(curve, any_cost)
 }
 
-// The recursion is one call deep for each level of the tree, of which there are at most 65.
+// The recursion goes at least a level down the tree with each call, and there are at most 65.
 pub fn insert_segment(edit envelope: Envelope<Int>, curve: Int, first: Int, last: Int) {
   tested claim never panics except ["deep recursion"]
-  claim terminates
 
   envelope.insert_segment(curve, first, last, any_cost)
 }

@@ -15,8 +15,8 @@ pub type Tree<Curve: Owned> {
   pages: List<Page<Curve>>,
   finger: Finger,
 }
-  tested claim @pages.first()?.shift == shift_for(@last)
-  tested claim @finger.page < @pages.size and @finger.quiet.last <= @last
+  claim @pages.first()?.shift == shift_for(@last)
+  claim @finger.page < @pages.size and @finger.quiet.last <= @last
   tested claim every parent in @pages {
     every child in parent.children {
       child == no_child or @pages.get(child)?.shift == parent.shift - page_levels
