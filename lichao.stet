@@ -4,7 +4,6 @@ pub module
 
 part lines, rules
 
-import hint
 import ./duel
 import ./piece
 import ./span { Span }

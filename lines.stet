@@ -161,7 +161,6 @@ inline fn crossing<Label: Owned>(steep: Line<Label>, flat: Line<Label>) -> Int? 
     return (rise - is_positive) / run + is_positive
   }
 
-  hint.cold_path()
   cut = -(i128(steep.intercept) - flat.intercept).floor_div(i128(steep.slope) - flat.slope)
   Int.of(max(cut, Int.min_value()))
 }

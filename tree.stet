@@ -3,7 +3,6 @@
 // A node holds at most one curve, which applies all over it. Every curve has a window where it's
 // needed, which shrinks as it meets others. One of the cheapest at an offset is always needed
 // there. The nodes are stored in pages, and a leaf is a slot of a page, which holds pieces.
-import hint
 import masks
 import ./page { Page, Room, Shift, Slot, no_child, node_above, page_levels, slot_of }
 import ./piece { Cheapest, lower }
@@ -58,7 +57,6 @@ pub inline fn Tree.cheapest<Curve: Owned, Cost: Ordered, E>(
     child = here.children[slot]
     if child == no_child { break }
     if here.nodes_needed_at(offset, shift) != 0 or here.start(slot) < here.end(slot) {
-      hint.cold_path()
       best = lower(here.cheapest(offset, shift, cost_of), best)
     }
 
@@ -67,7 +65,6 @@ pub inline fn Tree.cheapest<Curve: Owned, Cost: Ordered, E>(
   }
 
   if @newest is some(newest) and newest.need.has(offset) {
-    hint.cold_path()
     best = lower(Cheapest { curve: newest.curve, cost: cost_of(newest.curve) }, best)
   }
 
