@@ -5,6 +5,7 @@ pub module
 part lines, rules
 
 import ./duel
+import ./ledger { Ledger }
 import ./piece
 import ./span { Span }
 import ./tree { Tree, Verdict }
@@ -13,14 +14,13 @@ import ./window { Window, nowhere }
 // Holds curves of the user's own type. Every call on one Envelope has to be given the same cost
 // function, and any two curves may cross at most once. README.md says which ties are allowed.
 pub type Envelope<Curve: Owned> {
-  range: Span,
   tree: Tree<Curve>,
   pub readonly entries: ProofOnly<List<Entry<Curve>>>,  // All that has ever been inserted.
 }
-  claim @tree.last == @range.last - @range.first
+  claim identical(@entries, @tree.ledger.entries)
 
-// A curve, and the positions that it was inserted for.
-pub spec data Entry<Curve: Owned> { curve: Curve, first: Int, last: Int }
+// Has a `curve`, and the `first` and `last` positions that it was inserted for.
+pub type Entry<Curve: Owned> = ledger.Entry<Curve>
 
 // Has a `curve`, which is borrowed from the envelope, and its `cost`.
 pub type Cheapest<Curve, Cost> = piece.Cheapest<Curve, Cost>
@@ -36,11 +36,10 @@ EmptyRange is Shown {
 pub fn Envelope.new(first: Int, last: Int) -> Envelope<Curve> fails EmptyRange {
   claim fails == (first > last)
   claim if succeeds {
-    result.range == Span { first, last } and result.entries.is_empty()
+    result.range() == Span { first, last } and result.entries.is_empty()
   }
 
-  range = checked_span(first, last)
-  Envelope { range, tree: Tree.new(range.offset_of(last)), entries: proof_only([]) }
+  Envelope { tree: Tree.new(checked_span(first, last)), entries: proof_only([]) }
 }
 
 // Adds a curve that applies over the whole range.
@@ -49,21 +48,20 @@ pub simd fn Envelope.insert<Curve: Owned, Cost: Ordered>(
   take curve: Curve,
   cost_at: fn(Curve, Int) -> Cost,
 ) {
-  claim @range == old @range
+  claim @range() == (old self).range()
   claim identical(
     @entries,
-    old @entries + [Entry { curve: old curve, first: @range.first, last: @range.last }],
+    old @entries + [Entry { curve: old curve, first: @range().first, last: @range().last }],
   )
   tested claim if (old self).is_complete(cost_at) and @curves_cross_at_most_once(cost_at) {
     @is_complete(cost_at)
   }
 
-  range = @range
-  @entries = proof_only(@entries + [Entry { curve, first: range.first, last: range.last }])
   @tree.insert(
     curve,
-    (holder, challenger, need) => judge_curves(range, holder, challenger, need, cost_at),
+    (told, holder, challenger, need) => judge_curves(told, holder, challenger, need, cost_at),
   )
+  @entries = proof_only(@tree.ledger.entries)
 }
 
 // Adds a curve that applies only from first to last, both included. That may reach past the range.
@@ -77,7 +75,7 @@ pub simd fn Envelope.insert_segment<Curve: Owned + Copy, Cost: Ordered>(
 ) fails EmptyRange {
   claim fails == (first > last)
   claim if fails { identical(self, old self) }
-  claim @range == old @range
+  claim @range() == (old self).range()
   claim if succeeds {
     identical(@entries, old @entries + [Entry { curve, first, last }])
   }
@@ -86,13 +84,12 @@ pub simd fn Envelope.insert_segment<Curve: Owned + Copy, Cost: Ordered>(
     @is_complete(cost_at)
   }
 
-  range = @range
-  @add_segment(
+  @tree.insert_segment(
     curve,
-    first,
-    last,
-    (holder, challenger, need) => judge_curves(range, holder, challenger, need, cost_at),
+    checked_span(first, last),
+    (told, holder, challenger, need) => judge_curves(told, holder, challenger, need, cost_at),
   )
+  @entries = proof_only(@tree.ledger.entries)
 }
 
 // Returns the lowest cost at a position, and a curve that has it. Returns none if no curve applies
@@ -118,36 +115,24 @@ pub simd fn Envelope.cheapest<Curve: Owned, Cost: Ordered>(
     }
   }
 
-  @tree.cheapest(try @range.find(position), curve => cost_at(curve, position))
-}
-
-inline fn Envelope.add_segment<Curve: Owned + Copy>(
-  edit self,
-  curve: Curve,
-  first: Int,
-  last: Int,
-  judge: fn(Curve, Curve, Window) -> Verdict?,
-) {
-  segment = checked_span(first, last)
-  @entries = proof_only(@entries + [Entry { curve, first, last }])
-  if @range.window_of(segment) is some(part) { @tree.insert_segment(curve, part, judge) }
+  @tree.cheapest(try @tree.ledger.range.find(position), curve => cost_at(curve, position))
 }
 
 // Finding where two curves cross would take a search, so the winner stays needed all over its node,
 // and the loser in a whole half.
 fn judge_curves<Curve: Owned, Cost: Ordered>(
-  range: Span,
+  told: Ledger<Curve>,
   holder: Curve,
   challenger: Curve,
   need: Window,
   cost_at: fn(Curve, Int) -> Cost,
 ) -> Verdict? {
-  span = range.part_at(need)
+  span = told.range.part_at(need)
   outcome = if span.is_single() {
     challenger_wins = cost_at(challenger, span.first) < cost_at(holder, span.first)
     duel.Outcome { challenger_wins, loser_goes: none }
   } else {
-    duel.settle(span, range.position_at(need.middle()), position => {
+    duel.settle(span, told.range.position_at(need.middle()), position => {
       duel.lead(cost_at(holder, position), cost_at(challenger, position))
     })
   }

@@ -27,7 +27,7 @@ test "tariffs that are both free at first, and cross later" {
   large = Tariff { name: "large", free_units: 130, rate: 5 }
   var tariffs = Envelope<Tariff>.new(0, each(150, 151, 199, 240, 300, 1000))
   for tariff in each([small, large], [large, small]) { tariffs.insert(tariff, price) }
-  for units in 0..=tariffs.range.last {
+  for units in 0..=tariffs.tree.ledger.range.last {
     expect tariffs.cheapest(units, price)?.cost == min(price(small, units), price(large, units))
   }
 }
@@ -60,7 +60,7 @@ test "a backward segment is refused, and changes nothing" {
     last: 8,
   }
 
-  expect tariffs.range == before.range and tariffs.tree == before.tree
+  expect tree.are_same(tariffs.tree, before.tree)
 }
 
 test "an entry that the root's curve always beats takes no memory" {
@@ -69,7 +69,7 @@ test "an entry that the root's curve always beats takes no memory" {
   before = copy tariffs
   tariffs.insert(Tariff { name: "dear", fee: 1, rate: 2 }, price)
   tariffs.insert_segment(Tariff { name: "dear", fee: 1, rate: 2 }, 12_345, 1 << 39, price)
-  expect tariffs.tree == before.tree
+  expect tree.are_same(tariffs.tree, before.tree)
 }
 
 test "a cost can be any ordered value, so a tuple can break ties" {

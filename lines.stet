@@ -12,38 +12,31 @@ pub fn Line.cost_at(self, position: Int) -> i128 {
   i128(@slope) * position + @intercept
 }
 
-pub type Lines<Label: Owned> { envelope: Envelope<Line<Label>> }
-  tested claim @envelope.is_complete(Line.cost_at)
+pub type Lines<Label: Owned> { tree: Tree<Line<Label>> }
+  tested claim is_complete(@tree, Line.cost_at)
 
 // Makes an empty envelope for the positions from first to last, both included.
 pub fn Lines.new(first: Int, last: Int) -> Lines<Label> fails EmptyRange {
   claim never panics
   claim fails == (first > last)
   claim if succeeds {
-    result.envelope.range == Span { first, last } and result.envelope.entries.is_empty()
+    result.tree.ledger.range == Span { first, last } and result.tree.ledger.entries.is_empty()
   }
 
-  Lines { envelope: Envelope.new(first, last) }
+  Lines { tree: Tree.new(checked_span(first, last)) }
 }
 
 // Adds a line that applies over the whole range.
 pub simd fn Lines.insert(edit self, take line: Line<Label>) {
-  spec whole = old @envelope.range
+  spec whole = old @tree.ledger.range
   tested claim never panics
-  claim @envelope.range == whole
+  claim @tree.ledger.range == whole
   claim identical(
-    @envelope.entries,
-    old @envelope.entries + [Entry { curve: old line, first: whole.first, last: whole.last }],
+    @tree.ledger.entries,
+    old @tree.ledger.entries + [Entry { curve: old line, first: whole.first, last: whole.last }],
   )
 
-  edit envelope = @envelope
-  (range, last_offset) = (envelope.range, envelope.tree.last)
-  envelope.entries =
-    proof_only(envelope.entries + [Entry { curve: line, first: range.first, last: range.last }])
-  envelope.tree.insert_after_next(
-    line,
-    (holder, challenger, _) => judge_lines(range, last_offset, holder, challenger),
-  )
+  @tree.insert_after_next(line, judge_lines)
 }
 
 // Adds a line that applies only from first to last, both included. That may reach past the range.
@@ -56,18 +49,12 @@ pub simd fn Lines.insert_segment<Label: Owned + Copy>(
   tested claim never panics except ["deep recursion"]
   claim fails == (first > last)
   claim if fails { identical(self, old self) }
-  claim @envelope.range == old @envelope.range
+  claim @tree.ledger.range == old @tree.ledger.range
   claim if succeeds {
-    identical(@envelope.entries, old @envelope.entries + [Entry { curve: line, first, last }])
+    identical(@tree.ledger.entries, old @tree.ledger.entries + [Entry { curve: line, first, last }])
   }
 
-  (range, last_offset) = (@envelope.range, @envelope.tree.last)
-  @envelope.add_segment(
-    line,
-    first,
-    last,
-    (holder, challenger, _) => judge_lines(range, last_offset, holder, challenger),
-  )
+  @tree.insert_segment(line, checked_span(first, last), judge_lines)
 }
 
 // Returns the lowest cost at a position, and a line that has it. Returns none if no line applies
@@ -77,25 +64,29 @@ pub simd fn Lines.cheapest(self, position: Int) -> Cheapest<Line<Label>, i128>? 
   claim terminates
   tested claim if result is some(found) {
     found.cost == found.curve.slope * position + found.curve.intercept
-      and any entry in @envelope.entries {
-        @envelope.applies(entry, position) and identical(entry.curve, found.curve)
+      and any entry in @tree.ledger.entries {
+        @tree.ledger.applies(entry, position) and identical(entry.curve, found.curve)
       }
   }
 
-  tested claim every entry in @envelope.entries {
-    if @envelope.applies(entry, position) {
+  tested claim every entry in @tree.ledger.entries {
+    if @tree.ledger.applies(entry, position) {
       result is some(found) and found.cost <= entry.curve.slope * position + entry.curve.intercept
     }
   }
 
   // Most costs fit in an Int, which is about twice as quick to work out and compare.
-  offset = try @envelope.range.find(position)
-  found = @envelope.tree.cheapest(offset, line => line.narrow_cost_at(position)) catch TooWide(_) {
-    return @envelope.cheapest(position, Line.cost_at)
+  offset = try @tree.ledger.range.find(position)
+  found = @tree.cheapest(offset, line => line.narrow_cost_at(position)) catch TooWide(_) {
+    return @wide_cheapest(offset, position)
   }
 
   best = try found
   Cheapest { curve: best.curve, cost: i128(best.cost) }
+}
+
+simd fn Lines.wide_cheapest(self, offset: u64, position: Int) -> Cheapest<Line<Label>, i128>? {
+  @tree.cheapest(offset, line => line.cost_at(position))
 }
 
 type TooWide {}
@@ -109,12 +100,12 @@ fn Line.narrow_cost_at(self, position: Int) -> Int {
 // wins, so that each position has one winner whatever order lines meet in. Returns none if they're
 // the same.
 inline fn judge_lines<Label: Owned>(
-  range: Span,
-  last_offset: u64,
+  told: Ledger<Line<Label>>,
   holder: Line<Label>,
   challenger: Line<Label>,
+  _need: Window,
 ) -> Verdict? {
-  whole = Window { first: 0, last: last_offset }
+  (range, whole) = (told.range, told.whole())
   if holder.slope == challenger.slope {
     if holder.intercept == challenger.intercept { return none }
     if holder.intercept < challenger.intercept {

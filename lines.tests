@@ -4,7 +4,8 @@ test "two lines share out a range, and each gets where it's the cheaper" (
   range: Span,
   anywhere: Int,
 ) {
-  verdict = judge_lines(range, range.offset_of(range.last), holder, challenger) else {
+  told = Ledger<Line<Bool>>.new(range)
+  verdict = judge_lines(told, holder, challenger, told.whole()) else {
     expect holder.slope == challenger.slope and holder.intercept == challenger.intercept
     return
   }

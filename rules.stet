@@ -2,8 +2,10 @@
 part of lichao
 
 pub spec fn Envelope.applies(self, entry: Entry<Curve>, position: Int) -> Bool {
-  entry.first <= position <= entry.last and @range.first <= position <= @range.last
+  @tree.ledger.applies(entry, position)
 }
+
+spec fn Envelope.range(self) -> Span { @tree.ledger.range }
 
 // What the user has to ensure: any two entries cross at most once, over any span where both apply.
 pub spec fn Envelope.curves_cross_at_most_once<Curve: Owned, Cost: Ordered>(
@@ -13,7 +15,7 @@ pub spec fn Envelope.curves_cross_at_most_once<Curve: Owned, Cost: Ordered>(
   every a in @entries {
     every b in @entries {
       every span: Span {
-        if @range.contains(span) and a.covers(span) and b.covers(span) {
+        if @range().contains(span) and covers(a, span) and covers(b, span) {
           duel.crosses_at_most_once(span, x => duel.lead(cost_at(a.curve, x), cost_at(b.curve, x)))
         }
       }
@@ -27,13 +29,25 @@ pub spec fn Envelope.is_complete<Curve: Owned, Cost: Ordered>(
   self,
   cost_at: fn(Curve, Int) -> Cost,
 ) -> Bool {
-  every entry in @entries {
+  is_complete(@tree, cost_at)
+}
+
+spec fn is_complete<Curve: Owned, Cost: Ordered>(
+  curves: Tree<Curve>,
+  cost_at: fn(Curve, Int) -> Cost,
+) -> Bool {
+  every entry in curves.ledger.entries {
     every x: Int {
-      if @applies(entry, x) {
-        @tree.offers(@range.offset_of(x), curve => cost_at(curve, x) <= cost_at(entry.curve, x))
+      if curves.ledger.applies(entry, x) {
+        curves.offers(
+          curves.ledger.range.offset_of(x),
+          curve => cost_at(curve, x) <= cost_at(entry.curve, x),
+        )
       }
     }
   }
 }
 
-spec fn Entry.covers(self, span: Span) -> Bool { @first <= span.first and span.last <= @last }
+spec fn covers<Curve: Owned>(entry: Entry<Curve>, span: Span) -> Bool {
+  entry.first <= span.first and span.last <= entry.last
+}

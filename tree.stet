@@ -1,21 +1,23 @@
-// The Li Chao tree, over the offsets from 0 to `last`. It never evaluates a curve itself.
+// The Li Chao tree, over the offsets of a range. It never evaluates a curve itself.
 //
 // A node holds at most one curve, which applies all over it. Every curve has a window where it's
 // needed, which shrinks as it meets others. One of the cheapest at an offset is always needed
 // there. The nodes are stored in pages, and a leaf is a slot of a page, which holds pieces.
 import masks
+import ./ledger { Ledger }
 import ./page { Page, Room, Shift, Slot, no_child, node_above, page_levels, slot_of }
 import ./piece { Cheapest, lower }
+import ./span { Span }
 import ./window { Window, node_around }
 
 pub type Tree<Curve: Owned> {
-  pub readonly last: u64,
+  pub readonly ledger: Ledger<Curve>,
   newest: Newest<Curve>? = none,
   pages: List<Page<Curve>>,
   finger: Finger,
 }
-  claim @pages.first()?.shift == shift_for(@last)
-  claim @finger.page < @pages.size and @finger.quiet.last <= @last
+  claim @pages.first()?.shift == shift_for(@ledger.last)
+  claim @finger.page < @pages.size and @finger.quiet.last <= @ledger.last
   tested claim every parent in @pages {
     every child in parent.children {
       child == no_child or @pages.get(child)?.shift == parent.shift - page_levels
@@ -35,8 +37,10 @@ type Finger { page: Size, quiet: Window }
 // crosses the middle of the node that they met in.
 pub data Verdict { holder: Window, challenger: Window }
 
-pub fn Tree.new(last: u64) -> Tree<Curve> {
-  Tree { last, pages: [Page.new(shift_for(last))], finger: root_finger(last) }
+pub fn Tree.new(range: Span) -> Tree<Curve> {
+  ledger = Ledger<Curve>.new(range)
+  last = ledger.last
+  Tree { ledger, pages: [Page.new(shift_for(last))], finger: root_finger(last) }
 }
 
 fn root_finger(last: u64) -> Finger { Finger { page: root, quiet: Window { first: 0, last } } }
@@ -73,10 +77,15 @@ pub inline fn Tree.cheapest<Curve: Owned, Cost: Ordered, E>(
 
 // Adds a curve that applies over the whole range.
 //
-// `judge` is given a node's curve, the one that has come to it, and where that one is needed. It
-// returns none if they're the same curve.
-pub fn Tree.insert(edit self, take curve: Curve, judge: fn(Curve, Curve, Window) -> Verdict?) {
-  whole = Window { first: 0, last: @last }
+// `judge` is given the ledger, a node's curve, the one that has come to it, and where that one is
+// needed. It returns none if they're the same curve.
+pub fn Tree.insert(
+  edit self,
+  take curve: Curve,
+  judge: fn(Ledger<Curve>, Curve, Curve, Window) -> Verdict?,
+) {
+  @ledger.record(curve, @ledger.range)
+  whole = @ledger.whole()
   @sink(@aim(whole), whole, curve, judge)
 }
 
@@ -86,14 +95,15 @@ pub fn Tree.insert(edit self, take curve: Curve, judge: fn(Curve, Curve, Window)
 pub inline fn Tree.insert_after_next(
   edit self,
   take curve: Curve,
-  judge: fn(Curve, Curve, Window) -> Verdict?,
+  judge: fn(Ledger<Curve>, Curve, Curve, Window) -> Verdict?,
 ) {
-  whole = Window { first: 0, last: @last }
+  @ledger.record(curve, @ledger.range)
+  whole = @ledger.whole()
 
   // When curves come in no order, the root's often beats them everywhere.
   if @finger.page == root
       and @root_curve() is some(holder)
-      and judge(holder, curve, whole) is some(verdict)
+      and judge(@ledger, holder, curve, whole) is some(verdict)
       and verdict.challenger.is_empty() {
     return
   }
@@ -103,7 +113,7 @@ pub inline fn Tree.insert_after_next(
     return
   }
 
-  verdict = judge(newest.curve, curve, whole) else return
+  verdict = judge(@ledger, newest.curve, curve, whole) else return
   if verdict.challenger.is_empty() { return }
   need = newest.need.overlap(verdict.holder)
   newest.need = verdict.challenger
@@ -118,16 +128,18 @@ pub inline fn Tree.insert_after_next(
 
 // A range needn't fill its top page, so the root may be any node on that page's left edge.
 fn Tree.root_curve(self) -> read Curve? {
-  @pages[root].holders[node_above(0, max(@last.bit_width() - @pages[root].shift, 1))]
+  @pages[root].holders[node_above(0, max(@ledger.last.bit_width() - @pages[root].shift, 1))]
 }
 
-// Adds a curve that applies only in a window.
+// Adds a curve that applies only in a span, which may reach past the range.
 pub inline fn Tree.insert_segment<Curve: Owned + Copy>(
   edit self,
   curve: Curve,
-  part: Window,
-  judge: fn(Curve, Curve, Window) -> Verdict?,
+  segment: Span,
+  judge: fn(Ledger<Curve>, Curve, Curve, Window) -> Verdict?,
 ) {
+  @ledger.record(curve, segment)
+  part = @ledger.range.window_of(segment) else return
   if @room_at_finger(part, applies_throughout: false) is some(room) {
     return @pages[@finger.page].add_piece(room, curve, applies_throughout: false)
   }
@@ -162,7 +174,7 @@ inline fn Tree.room_at_finger(self, need: Window, applies_throughout: Bool) -> R
 // that it stops at. An insertion that starts there changes no page above it, so the finger stays
 // true.
 simd fn Tree.aim(edit self, need: Window) -> Size {
-  if not @finger.quiet.contains(need) { @finger = root_finger(@last) }
+  if not @finger.quiet.contains(need) { @finger = root_finger(@ledger.last) }
   level = need.level()
   loop {
     here = @pages[@finger.page]
@@ -172,7 +184,7 @@ simd fn Tree.aim(edit self, need: Window) -> Size {
       return @finger.page
     }
 
-    within = @finger.quiet.overlap(node_around(need.first, here.shift, @last))
+    within = @finger.quiet.overlap(node_around(need.first, here.shift, @ledger.last))
     quiet = here.quiet_around(need, within) else return @finger.page
     @finger = Finger { page: child, quiet }
   }
@@ -186,7 +198,7 @@ simd fn Tree.sink(
   top: Size,
   top_need: Window,
   take curve: Curve,
-  judge: fn(Curve, Curve, Window) -> Verdict?,
+  judge: fn(Ledger<Curve>, Curve, Curve, Window) -> Verdict?,
 ) {
   var at = top, shift = @pages[top].shift, need = top_need, challenger = take curve
   loop {
@@ -195,8 +207,8 @@ simd fn Tree.sink(
     if level > shift {
       node = node_above(slot, level - shift)
       holder = here.holders[node] else return here.hold(node, challenger, need)
-      verdict = judge(holder, challenger, need)
-        else return here.set_need(node, node_around(need.first, level, @last))
+      verdict = judge(@ledger, holder, challenger, need)
+        else return here.set_need(node, node_around(need.first, level, @ledger.last))
 
       old_need = here.need_of(node, need.first)
       var holders_need = old_need.overlap(verdict.holder)
@@ -214,7 +226,7 @@ simd fn Tree.sink(
     if here.children[slot] == no_child {
       // A single offset can't be divided, so it keeps just the cheaper curve.
       if shift == 0 and here.start(slot) < here.end(slot) {
-        verdict = judge(here.pieces[here.start(slot)].curve, challenger, need) else return
+        verdict = judge(@ledger, here.pieces[here.start(slot)].curve, challenger, need) else return
         if verdict.challenger.has(need.first) { here.replace_curve(here.start(slot), challenger) }
         return
       }
@@ -226,7 +238,7 @@ simd fn Tree.sink(
 
       // The other pieces may have to be copied to go further down, so they're left for `spread`.
       child = @add_child(at, slot)
-      span = node_around(need.first, shift, @last)
+      span = node_around(need.first, shift, @ledger.last)
       for moved in take @pages[at].remove_pieces(slot, each => each.applies_throughout()) {
         // allow(may-not-terminate): each call starts a page lower, and there are at most 16.
         @sink(child, moved.window(span), moved.curve, judge)
@@ -247,19 +259,19 @@ simd fn Tree.spread<Curve: Owned + Copy>(
   top_need: Window,
   curve: Curve,
   segment: Window,
-  judge: fn(Curve, Curve, Window) -> Verdict?,
+  judge: fn(Ledger<Curve>, Curve, Curve, Window) -> Verdict?,
 ) {
   var at = top, shift = @pages[top].shift, need = top_need
   loop {
     (level, slot) = (need.level(), slot_of(need.first, shift))
-    span = node_around(need.first, max(level, shift), @last)
+    span = node_around(need.first, max(level, shift), @ledger.last)
     if segment.contains(span) { return @sink(at, need, curve, judge) }
 
     edit here = @pages[at]
     if level > shift {
       node = node_above(slot, level - shift)
       if here.holders[node] is some(holder) {
-        verdict = judge(holder, curve, need) else return here.set_need(node, span)
+        verdict = judge(@ledger, holder, curve, need) else return here.set_need(node, span)
         need = need.overlap(verdict.challenger)
         if need.is_empty() { return }
         if need.level() < level { continue }
@@ -274,7 +286,8 @@ simd fn Tree.spread<Curve: Owned + Copy>(
     // A short segment skips the nodes above its slot, so it meets the curves that matter there now.
     var nodes = here.nodes_needed_in(need)
     while nodes != 0 {
-      if judge(here.needed_curve(masks.first_set_bit(nodes)), curve, need) is some(verdict) {
+      if judge(@ledger, here.needed_curve(masks.first_set_bit(nodes)), curve, need)
+          is some(verdict) {
         need = need.overlap(verdict.challenger)
         if need.is_empty() { return }
       }
