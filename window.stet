@@ -1,5 +1,6 @@
 // Runs of consecutive offsets. An offset is a position's distance from the start of the range, so
 // that the tree's nodes can begin and end at round binary numbers.
+part proofs/window
 
 // Both ends are included. A window that ends before it starts is empty.
 pub data Window { first: u64, last: u64 }
@@ -28,19 +29,28 @@ pub fn Window.level(self) -> Level { (@first ^ @last).bit_width() }
 
 // The node that covers an offset at a level, cut off where the range ends.
 pub fn node_around(offset: u64, level: Level, range_last: u64) -> Window {
-  mask = if level == 64 { u64.max_value() } else { (u64(1) << level) - 1 }
+  claim result == node_at(offset, level, range_last)
+
+  mask = low_bits(level)
   Window { first: offset & ~mask, last: min(offset | mask, range_last) }
+}
+
+pub fn low_bits(level: Level) -> u64 {
+  if level == 64 { u64.max_value() } else { (u64(1) << level) - 1 }
 }
 
 // The last offset in the left half of the smallest node that covers the window.
 pub fn Window.middle(self) -> u64 {
   require @first < @last
+  claim @first <= result < @last by { middle_divides(self) }
+  claim result == last_in(@first, @level() - 1)
 
   @first | ((u64(1) << (@level() - 1)) - 1)
 }
 
 pub fn Window.half(self, side: Side) -> Window {
   require @first < @last
+  claim result.level() < @level() by { halves_are_lower(self) }
 
   match side {
     :left => Window { first: @first, last: @middle() }
