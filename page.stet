@@ -2,25 +2,11 @@
 // Below those, its offsets fall into sixteen slots of equal width. A slot starts out as a leaf,
 // where curves wait in a short list until there are enough of them to be worth a page of their own.
 import masks
+import ./grid { Grain, Node, Shift, Slot, grain_of, last_grain, slot_count, slot_of }
 import ./piece { Cheapest, Extent, Piece, lower, within_slot }
 import ./window { Window }
 
-pub const page_levels = 4
-pub const slot_count = 16
 pub const no_child = 0  // The root's page is nobody's child.
-
-pub type Slot = Int where 0 <= it < slot_count
-
-// A page's slots are 2^shift offsets wide.
-pub type Shift = Int where 0 <= it <= 60
-
-// The nodes are numbered as in a heap: 1 covers the whole page, and n's halves are 2n and 2n + 1.
-pub type Node = Int where 0 <= it < slot_count
-
-// One of 65,536 equal parts of a page.
-type Grain = u16
-
-const last_grain = u16.max_value()
 
 pub type Page<Curve: Owned> {
   pub readonly shift: Shift,
@@ -69,17 +55,6 @@ const small_page = 256
 const growth = 16
 
 pub fn Page.new(shift: Shift) -> Page<Curve> { Page { shift } }
-
-pub fn slot_of(offset: u64, shift: Shift) -> Slot { Int((offset >> shift) & (slot_count - 1)) }
-
-pub fn node_above(slot: Slot, height: Int) -> Node {
-  require 1 <= height <= page_levels
-
-  (slot_count + slot) >> height
-}
-
-// The first shift drops the bits that say which page it is.
-fn grain_of(offset: u64, shift: Shift) -> Grain { u16((offset <<% (60 - shift)) >> 48) }
 
 // Returns a bit for each node whose curve is needed at an offset.
 pub inline fn Page.nodes_needed_at(self, offset: u64, shift: Shift) -> u16 {
@@ -138,10 +113,7 @@ pub inline fn Page.cheapest<Curve: Owned, Cost: Ordered, E>(
 
 // `offset` may be any that's in the page.
 pub inline fn Page.need_of(self, node: Node, offset: u64) -> Window {
-  unused_bits = 60 - @shift
-  start = offset & ~(u64.max_value() >> unused_bits)
-  (first, last) = (u64(@first_grains[node]) << 48, u64(@last_grains[node]) << 48 | ((1 << 48) - 1))
-  Window { first: start | first >> unused_bits, last: start | last >> unused_bits }
+  grid.between(@first_grains[node], @last_grains[node], @shift, offset)
 }
 
 // Each node that an insertion visits decides the next, so it would wait for them one at a time.

@@ -4,8 +4,9 @@
 // needed, which shrinks as it meets others. One of the cheapest at an offset is always needed
 // there. The nodes are stored in pages, and a leaf is a slot of a page, which holds pieces.
 import masks
+import ./grid { Shift, Slot, node_above, page_levels, slot_of }
 import ./ledger { Ledger }
-import ./page { Page, Room, Shift, Slot, no_child, node_above, page_levels, slot_of }
+import ./page { Page, Room, no_child }
 import ./piece { Cheapest, lower }
 import ./span { Span }
 import ./window { Window, node_around }

@@ -1,0 +1,148 @@
+// What a page's shifts and masks come to, in terms of windows.
+part of grid
+
+// These four repeat the code, so that other proofs can name its results without meeting its bits.
+pub spec fn slot_at(offset: u64, shift: Shift) -> Slot {
+  opaque
+
+  Int((offset >> shift) & (slot_count - 1))
+}
+
+pub spec fn grain_at(offset: u64, shift: Shift) -> Grain {
+  opaque
+
+  u16((offset <<% (60 - shift)) >> 48)
+}
+
+pub spec fn grain_start(grain: Grain, shift: Shift, offset: u64) -> u64 {
+  opaque
+
+  (offset & ~(u64.max_value() >> (60 - shift))) | (u64(grain) << 48) >> (60 - shift)
+}
+
+pub spec fn grain_end(grain: Grain, shift: Shift, offset: u64) -> u64 {
+  opaque
+
+  (offset & ~(u64.max_value() >> (60 - shift)))
+    | (u64(grain) << 48 | ((1 << 48) - 1)) >> (60 - shift)
+}
+
+pub spec fn share_page(a: u64, b: u64, shift: Shift) -> Bool {
+  first_in(a, shift + page_levels) <= b <= last_in(a, shift + page_levels)
+}
+
+pub spec fn height_of(node: Node) -> Int {
+  if node >= 8 { 1 } else if node >= 4 { 2 } else if node >= 2 { 3 } else { 4 }
+}
+
+pub spec fn is_above(node: Node, slot: Slot) -> Bool { node == node_above(slot, height_of(node)) }
+
+// A node's first offset, in the page that has `offset`.
+pub spec fn node_start(node: Node, shift: Shift, offset: u64) -> u64 {
+  opaque
+
+  first_in(offset, shift + page_levels) | u64((node << height_of(node)) & (slot_count - 1)) << shift
+}
+
+// Whether two grains mark out nothing, or else a part of the node that starts at a whole offset.
+pub spec fn is_mark(first: Grain, last: Grain, node: Node, shift: Shift) -> Bool {
+  opaque
+
+  (first == last_grain and last == 0)
+    or (first <= last
+      and is_above(node, Int(first >> 12))
+      and is_above(node, Int(last >> 12))
+      and grain_at(grain_start(first, shift, 0), shift) == first)
+}
+
+pub proof fn same_slot(a: u64, b: u64, shift: Shift) {
+  require share_page(a, b, shift)
+  claim (slot_at(a, shift) == slot_at(b, shift))
+    == (first_in(a, shift) <= b <= last_in(a, shift)) by bits
+}
+
+pub proof fn heights_match(slot: Slot, height: Int) {
+  require 1 <= height <= page_levels
+  claim height_of(node_above(slot, height)) == height by { cases height }
+}
+
+// A node that's above an offset's slot is the one around that offset.
+pub proof fn node_is_around(node: Node, page: u64, offset: u64, shift: Shift) {
+  require share_page(page, offset, shift)
+
+  spec level = shift + height_of(node)
+  spec start = node_start(node, shift, page)
+  claim if is_above(node, slot_at(offset, shift)) { first_in(offset, level) == start } by bits
+  claim if node > 0 and first_in(start, level) <= offset <= last_in(start, level) {
+    is_above(node, slot_at(offset, shift))
+  } by bits
+}
+
+pub proof fn grains_rise(page: u64, a: u64, b: u64, shift: Shift) {
+  require share_page(page, a, shift) and share_page(page, b, shift) and a <= b
+  claim grain_at(a, shift) <= grain_at(b, shift) by { cases shift }
+}
+
+proof fn grain_is_in_slot(offset: u64, shift: Shift) {
+  claim grain_at(offset, shift) >> 12 == slot_at(offset, shift) by bits
+  claim grain_at(grain_start(grain_at(offset, shift), shift, 0), shift)
+    == grain_at(offset, shift) by bits
+}
+
+pub proof fn ends_make_a_mark(need: Window, node: Node, page: u64, shift: Shift) {
+  require share_page(page, need.first, shift)
+    and share_page(page, need.last, shift)
+    and not need.is_empty()
+  require is_above(node, slot_at(need.first, shift)) and is_above(node, slot_at(need.last, shift))
+  claim is_mark(grain_at(need.first, shift), grain_at(need.last, shift), node, shift)
+
+  grains_rise(page, need.first, need.last, shift)
+  grain_is_in_slot(need.first, shift)
+  grain_is_in_slot(need.last, shift)
+}
+
+// A mark that meets a part of a slot is on a node above that slot.
+pub proof fn mark_is_above(first: Grain, last: Grain, node: Node, shift: Shift, part: Window) {
+  require is_mark(first, last, node, shift)
+    and slot_at(part.first, shift) == slot_at(part.last, shift)
+  require first <= grain_at(part.last, shift) and grain_at(part.first, shift) <= last
+  claim first <= last and is_above(node, slot_at(part.first, shift))
+
+  grain_is_in_slot(part.first, shift)
+  grain_is_in_slot(part.last, shift)
+  prove first <= last and is_above(node, Int(first >> 12)) and is_above(node, Int(last >> 12))
+  prove first >> 12 <= slot_at(part.first, shift) <= last >> 12
+  cases height_of(node)
+}
+
+proof fn grain_ends_are_exact(grain: Grain, shift: Shift, page: u64, x: u64) {
+  claim share_page(page, grain_start(grain, shift, page), shift) by bits
+  claim share_page(page, grain_end(grain, shift, page), shift) by bits
+  claim grain_end(0, shift, page) < grain_start(last_grain, shift, page) by bits
+  claim if share_page(page, x, shift) {
+    (x <= grain_end(grain, shift, page)) == (grain_at(x, shift) <= grain)
+  } by {
+    cases shift
+  }
+
+  claim if share_page(page, x, shift) and grain_at(grain_start(grain, shift, 0), shift) == grain {
+    (grain_start(grain, shift, page) <= x) == (grain <= grain_at(x, shift))
+  } by {
+    cases shift
+  }
+}
+
+// The window between a mark's grains has just the offsets that are in those grains.
+pub proof fn mark_is_exact(first: Grain, last: Grain, node: Node, shift: Shift, page: u64, x: u64) {
+  require is_mark(first, last, node, shift)
+  claim (grain_start(first, shift, page) <= x <= grain_end(last, shift, page))
+    == (share_page(page, x, shift) and first <= grain_at(x, shift) <= last)
+
+  grain_ends_are_exact(first, shift, page, x)
+  grain_ends_are_exact(last, shift, page, x)
+}
+
+// An offset's place in its slot is what's left when the slot's start is taken away.
+pub proof fn low_bits_are_the_rest(offset: u64, shift: Shift) {
+  claim offset & ((u64(1) << shift) - 1) == offset - first_in(offset, shift) by bits
+}
