@@ -25,3 +25,21 @@ pub inline fn Ledger.record(edit self, curve: Curve, span: Span) {
 pub spec fn Ledger.applies(self, entry: Entry<Curve>, position: Int) -> Bool {
   entry.first <= position <= entry.last and @range.first <= position <= @range.last
 }
+
+// Whether this curve was inserted for all of a window.
+pub spec fn Ledger.has(self, curve: Curve, window: Window) -> Bool {
+  any entry in @entries {
+    identical(entry.curve, curve)
+      and entry.first <= @range.first + window.first
+      and @range.first + window.last <= entry.last
+  }
+}
+
+pub spec fn Ledger.has_at(self, curve: Curve, offset: u64) -> Bool {
+  offset <= @last and @has(curve, Window { first: offset, last: offset })
+}
+
+// Whether both curves apply all over a part of the range.
+pub spec fn Ledger.can_compare(self, a: Curve, b: Curve, part: Window) -> Bool {
+  part.is_within(@last) and @has(a, part) and @has(b, part)
+}

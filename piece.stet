@@ -1,5 +1,6 @@
 // The curves that wait in a leaf of the tree, and the search through them.
-import ./window { Window }
+import ./grid { Shift, Slot, slot_at }
+import ./window { Window, first_in, last_in, node_at }
 
 // A curve that waits in a slot. It's needed only in its extent, and may apply nowhere else. The
 // flag shares a word with the extent, since a field of its own would make a line's piece a quarter
@@ -7,8 +8,12 @@ import ./window { Window }
 pub type Piece<Curve: Owned> {
   pub curve: Curve,
   first_and_flag: u32,  // Twice its first, plus 1 if the curve applies all over the slot.
-  pub readonly last: u32,
+  pub readonly last: Inside,
+  pub readonly berth: ProofOnly<Berth>,
 }
+
+// What a piece's extent stands for: its slot, the slot's offsets, and those where it's needed.
+pub data Berth { slot: Slot, home: Window, need: Window }
 
 // A part of a slot, measured from the slot's start.
 pub data Extent { first: Inside, last: Inside }
@@ -22,13 +27,19 @@ const whole_slot = Extent { first: 0, last: max_inside }
 
 // Where an offset is in its slot, which is 2^shift wide. Only a whole slot reaches past what an
 // extent can count, so the offsets out there are all alike.
-pub fn within_slot(offset: u64, shift: Int) -> Inside {
+pub fn within_slot(offset: u64, shift: Shift) -> Inside {
+  claim result == min(offset - first_in(offset, shift), max_inside) by {
+    grid.low_bits_are_the_rest(offset, shift)
+  }
+
   u32(min(offset & ((u64(1) << shift) - 1), max_inside))
 }
 
 // If the slot is too wide for an extent to mark out a part of it, there's only one for a curve that
 // applies throughout.
-pub inline fn extent_of(need: Window, shift: Int, applies_throughout: Bool) -> Extent? {
+pub inline fn extent_of(need: Window, shift: Shift, applies_throughout: Bool) -> Extent? {
+  claim (result is none) == (shift > inside_bits and not applies_throughout)
+
   if shift > inside_bits {
     return if applies_throughout { whole_slot } else { none }
   }
@@ -36,8 +47,21 @@ pub inline fn extent_of(need: Window, shift: Int, applies_throughout: Bool) -> E
   Extent { first: within_slot(need.first, shift), last: within_slot(need.last, shift) }
 }
 
-pub fn Piece.new(take curve: Curve, extent: Extent, applies_throughout: Bool) -> Piece<Curve> {
-  Piece { curve, first_and_flag: 2 * extent.first + u32(applies_throughout), last: extent.last }
+pub fn Piece.new(
+  take curve: Curve,
+  extent: Extent,
+  applies_throughout: Bool,
+  berth: ProofOnly<Berth>,
+) -> Piece<Curve> {
+  claim identical(result.curve, curve) and result.berth == berth
+  claim result.extent() == extent and result.applies_throughout() == applies_throughout
+
+  Piece {
+    curve,
+    first_and_flag: 2 * extent.first + u32(applies_throughout),
+    last: extent.last,
+    berth,
+  }
 }
 
 pub fn Piece.extent(self) -> Extent { Extent { first: @first_and_flag >> 1, last: @last } }
@@ -47,6 +71,9 @@ pub fn Piece.applies_throughout(self) -> Bool { @first_and_flag & 1 == 1 }
 fn Piece.starts_by(self, inside: Inside) -> Bool { @first_and_flag <= 2 * inside + 1 }
 
 pub fn Piece.window(self, slot: Window) -> Window {
+  proved require slot == @berth.home and @berth.is_marked_by(@extent())
+  claim result == @berth.need
+
   extent = @extent()
   if extent == whole_slot { return slot }
   Window { first: slot.first + extent.first, last: slot.first + extent.last }
@@ -68,11 +95,35 @@ pub inline fn cheapest<Curve: Owned, Cost: Ordered, E>(
   inside: Inside,
   cost_of: fn(Curve) -> Cost fails E,
 ) -> Cheapest<Curve, Cost>? fails E {
+  proved require every j in 0..pieces.size {
+    every i in 0..j { pieces[i].last <= pieces[j].last }
+  }
+
+  claim if succeeds and result is some(found) {
+    found.is_exact(cost_of)
+      and any each in pieces { each.has(inside) and identical(each.curve, found.curve) }
+  }
+
+  claim if succeeds {
+    every each in pieces {
+      if each.has(inside) { is_as_low(result, each.curve, cost_of) }
+    }
+  }
+
   for at, first_found in reverse pieces {
+    invariant every i in at..pieces.size { not pieces[i].has(inside) }
+
     if first_found.last < inside { break }
     if not first_found.starts_by(inside) { continue }
     var lowest = cost_of(first_found.curve), best = at
     for index, piece in reverse pieces[..at] {
+      invariant 0 <= best <= at
+        and pieces[best].has(inside)
+        and lowest == cost_of(pieces[best].curve)
+      invariant every i in index..pieces.size {
+        if pieces[i].has(inside) { lowest <= cost_of(pieces[i].curve) }
+      }
+
       if piece.last < inside { break }
       if not piece.starts_by(inside) { continue }
       cost = cost_of(piece.curve)
@@ -86,4 +137,99 @@ pub inline fn cheapest<Curve: Owned, Cost: Ordered, E>(
   }
 
   none
+}
+
+// Whether the answer has its own curve's cost.
+pub spec fn Cheapest.is_exact<Curve, Cost: Ordered, E>(
+  self,
+  cost_of: fn(Curve) -> Cost fails E,
+) -> Bool {
+  cost = cost_of(@curve) catch _ { return false }
+  @cost == cost
+}
+
+// Whether there's an answer, and the curve isn't cheaper than it.
+pub spec fn is_as_low<Curve, Cost: Ordered, E>(
+  answer: Cheapest<Curve, Cost>?,
+  curve: Curve,
+  cost_of: fn(Curve) -> Cost fails E,
+) -> Bool {
+  cost = cost_of(curve) catch _ { return false }
+  answer is some(found) and found.cost <= cost
+}
+
+pub spec fn Piece.has(self, inside: Inside) -> Bool {
+  @first_and_flag <= 2 * inside + 1 and inside <= @last
+}
+
+pub spec fn Piece.is_placed_as(self, other: Piece<Curve>) -> Bool {
+  @first_and_flag == other.first_and_flag and @last == other.last and @berth == other.berth
+}
+
+// Where the curve is known to apply.
+pub spec fn Piece.reach(self) -> Window {
+  if @applies_throughout() { @berth.home } else { @berth.need }
+}
+
+// The berth of a curve that's needed in a window.
+pub spec fn berth_of(need: Window, shift: Shift, range_last: u64) -> Berth {
+  home = node_at(need.first, shift, range_last)
+  Berth {
+    slot: slot_at(need.first, shift),
+    home,
+    need: if shift > inside_bits { home } else { need },
+  }
+}
+
+pub spec fn Berth.is_marked_by(self, extent: Extent) -> Bool {
+  if extent == whole_slot {
+    @need == @home
+  } else {
+    @need.first == @home.first + extent.first and @need.last == @home.first + extent.last
+  }
+}
+
+// Whether it's in one of the slots of a page with this shift, and the extent says where.
+pub spec fn Berth.fits(self, extent: Extent, shift: Shift, range_last: u64) -> Bool {
+  @home.first <= @need.first <= @need.last <= @home.last
+    and @home == node_at(@home.first, shift, range_last)
+    and @slot == slot_at(@home.first, shift)
+    and @is_marked_by(extent)
+    and (shift <= inside_bits or extent == whole_slot)
+}
+
+proof fn narrow_slots_fit(offset: u64, shift: Shift) {
+  claim if shift <= inside_bits {
+    last_in(offset, shift) - first_in(offset, shift) <= max_inside
+  } by {
+    cases shift
+  }
+}
+
+pub proof fn extent_fits(need: Window, shift: Shift, applies_throughout: Bool, range_last: u64) {
+  require need.is_within(range_last) and need.level() <= shift
+  claim if extent_of(need, shift, applies_throughout) is some(extent) {
+    berth_of(need, shift, range_last).fits(extent, shift, range_last)
+  }
+
+  start = first_in(need.first, shift)
+  window.fits_node(need, shift)
+  window.same_node(need.first, need.last, shift)
+  window.same_node(need.first, start, shift)
+  window.nodes_nest(need.first, shift, shift + grid.page_levels)
+  grid.same_slot(need.first, start, shift)
+  narrow_slots_fit(need.first, shift)
+}
+
+pub proof fn extent_is_exact<Curve: Owned>(
+  piece: Piece<Curve>,
+  shift: Shift,
+  range_last: u64,
+  offset: u64,
+) {
+  require piece.berth.fits(piece.extent(), shift, range_last) and piece.berth.home.has(offset)
+  claim piece.has(within_slot(offset, shift)) == piece.berth.need.has(offset)
+
+  window.same_node(piece.berth.home.first, offset, shift)
+  narrow_slots_fit(offset, shift)
 }

@@ -4,5 +4,6 @@
 pub fn are_same<Curve: Owned + Equal>(a: Tree<Curve>, b: Tree<Curve>) -> Bool {
   (a.ledger.range, a.finger) == (b.ledger.range, b.finger)
     and a.newest == b.newest
-    and a.pages == b.pages
+    and a.pages.size == b.pages.size
+    and every at, each in a.pages { page.are_same(each, b.pages[at]) }
 }

@@ -6,7 +6,7 @@
 import masks
 import ./grid { Shift, Slot, node_above, page_levels, slot_of }
 import ./ledger { Ledger }
-import ./page { Page, Room, no_child }
+import ./page { Page, Place, Room, no_child }
 import ./piece { Cheapest, lower }
 import ./span { Span }
 import ./window { Window, node_around }
@@ -41,7 +41,16 @@ pub data Verdict { holder: Window, challenger: Window }
 pub fn Tree.new(range: Span) -> Tree<Curve> {
   ledger = Ledger<Curve>.new(range)
   last = ledger.last
-  Tree { ledger, pages: [Page.new(shift_for(last))], finger: root_finger(last) }
+  Tree {
+    ledger,
+    pages: [
+      Page.new(
+        shift_for(last),
+        proof_only(Place { area: Window { first: 0, last }, range_last: last }),
+      ),
+    ],
+    finger: root_finger(last),
+  }
 }
 
 fn root_finger(last: u64) -> Finger { Finger { page: root, quiet: Window { first: 0, last } } }
@@ -338,8 +347,8 @@ inline fn Tree.follow_neighbor(edit self, parent: Size, slot: Slot) -> Bool {
 
 fn Tree.add_child(edit self, parent: Size, slot: Slot) -> Size {
   child = @pages.size
-  @pages.push(Page.new(@pages[parent].shift - page_levels))
-  @pages[parent].children[slot] = child
+  @pages.push(Page.new(@pages[parent].shift - page_levels, @pages[parent].place))
+  @pages[parent].link(slot, child)
   child
 }
 
@@ -354,6 +363,6 @@ spec fn Tree.offers_from(self, at: Int, offset: u64, is_good: fn(Curve) -> Bool)
   decreases @pages.size - at
 
   child = @pages[at].children[slot_of(offset, @pages[at].shift)]
-  @pages[at].offers(offset, is_good)
+  (any c: Curve { @pages[at].needs(c, offset) and is_good(c) })
     or (at < child < @pages.size and @offers_from(child, offset, is_good))
 }

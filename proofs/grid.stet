@@ -89,6 +89,15 @@ proof fn grain_is_in_slot(offset: u64, shift: Shift) {
     == grain_at(offset, shift) by bits
 }
 
+pub proof fn slots_rise(page: u64, a: u64, b: u64, shift: Shift) {
+  require share_page(page, a, shift) and share_page(page, b, shift) and a <= b
+  claim slot_at(a, shift) <= slot_at(b, shift)
+
+  grains_rise(page, a, b, shift)
+  grain_is_in_slot(a, shift)
+  grain_is_in_slot(b, shift)
+}
+
 pub proof fn ends_make_a_mark(need: Window, node: Node, page: u64, shift: Shift) {
   require share_page(page, need.first, shift)
     and share_page(page, need.last, shift)

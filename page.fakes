@@ -1,0 +1,14 @@
+// Lets other modules' tests look inside a page.
+
+// A page has values that only proofs can read, so `==` can't compare it.
+pub fn are_same<Curve: Owned + Equal>(a: Page<Curve>, b: Page<Curve>) -> Bool {
+  (a.shift, a.starts, a.children) == (b.shift, b.starts, b.children)
+    and (a.first_grains, a.last_grains) == (b.first_grains, b.last_grains)
+    and a.holders == b.holders
+    and every at, each in a.pieces {
+      other = b.pieces[at]
+      each.curve == other.curve
+        and each.extent() == other.extent()
+        and each.applies_throughout() == other.applies_throughout()
+    }
+}

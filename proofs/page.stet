@@ -1,0 +1,437 @@
+// The terms that a page's claims are written in, and the lemmas that their proofs use.
+part of page
+
+pub spec fn Place.is_page(self, shift: Shift) -> Bool {
+  not @area.is_empty() and @area == node_at(@area.first, shift + page_levels, @range_last)
+}
+
+spec fn Place.has_berth(self, berth: Berth, extent: Extent, shift: Shift) -> Bool {
+  @area.contains(berth.home) and berth.fits(extent, shift, @range_last)
+}
+
+// Both halves of a segment may find room in one slot, which takes it one past a long list.
+spec fn are_starts(starts: [u16; slot_count + 1]) -> Bool {
+  starts[0] == 0
+    and (every slot in 0..slot_count { starts[slot + 1] - starts[slot] <= long_list + 1 })
+    and every high in 0..=slot_count {
+      every low in 0..high { starts[low] <= starts[high] }
+    }
+}
+
+spec fn are_in_slots<Curve: Owned>(pieces: [Piece<Curve>], starts: [u16; slot_count + 1]) -> Bool {
+  every index, each in pieces {
+    starts[each.berth.slot] <= index < starts[each.berth.slot + 1]
+  }
+}
+
+spec fn are_in_order<Curve: Owned>(pieces: [Piece<Curve>]) -> Bool {
+  every j in 0..pieces.size {
+    every i in 0..j {
+      pieces[i].berth.slot != pieces[j].berth.slot or pieces[i].last <= pieces[j].last
+    }
+  }
+}
+
+pub spec fn Page.is_blank(self) -> Bool {
+  @pieces.is_empty()
+    and (every holder in @holders { holder is none })
+    and every child in @children { child == no_child }
+}
+
+// Whether the window is a run of one or more of the page's offsets.
+pub spec fn Page.covers(self, window: Window) -> Bool {
+  not window.is_empty() and @place.area.contains(window)
+}
+
+pub spec fn Page.node_area(self, node: Node) -> Window {
+  node_at(
+    grid.node_start(node, @shift, @place.area.first),
+    @shift + grid.height_of(node),
+    @place.range_last,
+  )
+}
+
+// Whether a node's curve is needed at an offset.
+pub spec fn Page.marks(self, node: Node, offset: u64) -> Bool {
+  @place.area.has(offset) and @first_grains[node] <= grain_at(offset, @shift) <= @last_grains[node]
+}
+
+// Whether a query at the offset would look at this curve.
+pub spec fn Page.needs(self, curve: Curve, offset: u64) -> Bool {
+  opaque
+
+  claim if result { @place.area.has(offset) }
+
+  (any node in 0..slot_count { @marks(node, offset) and @holds(node, curve) })
+    or any each in @pieces { each.berth.need.has(offset) and identical(each.curve, curve) }
+}
+
+pub spec fn Page.holds(self, node: Node, curve: Curve) -> Bool {
+  @holders[node] is some(holder) and identical(holder, curve)
+}
+
+pub spec fn Page.can_mark(self, node: Node, need: Window) -> Bool {
+  node > 0 and (need.is_empty() or (@covers(need) and @node_area(node).contains(need)))
+}
+
+pub spec fn Page.marks_all(self, node: Node, window: Window) -> Bool {
+  every x: u64 {
+    if window.has(x) { @marks(node, x) }
+  }
+}
+
+pub spec fn Page.has_place_of(self, other: Page<Curve>) -> Bool {
+  @shift == other.shift and @place == other.place and @children == other.children
+}
+
+// Whether they differ at most in one node.
+pub spec fn Page.is_edit_of(self, other: Page<Curve>, node: Node) -> Bool {
+  @has_place_of(other) and identical(@pieces, other.pieces) and every each in 0..slot_count {
+    each == node
+      or (identical(@holders[each], other.holders[each])
+        and @first_grains[each] == other.first_grains[each]
+        and @last_grains[each] == other.last_grains[each])
+  }
+}
+
+// Whether they differ at most in their pieces.
+pub spec fn Page.has_nodes_of(self, other: Page<Curve>) -> Bool {
+  @has_place_of(other)
+    and identical(@holders, other.holders)
+    and @first_grains == other.first_grains
+    and @last_grains == other.last_grains
+}
+
+pub spec fn Page.has_room(self, room: Room) -> Bool {
+  opaque
+
+  (start, end) = (@starts[room.slot], @starts[room.slot + 1])
+  room.slot == room.berth.slot
+    and @place.has_berth(room.berth, room.extent, @shift)
+    and start <= room.index <= end <= min(start + long_list, @pieces.size)
+    and (every at in start..room.index { @pieces[at].last <= room.extent.last })
+    and every at in room.index..end { @pieces[at].last > room.extent.last }
+}
+
+pub spec fn Page.has_spare_room(self, slot: Slot) -> Bool { @end(slot) - @start(slot) < long_list }
+
+// Whether it has the other's pieces, and one more in the room.
+pub spec fn Page.has_added(self, other: Page<Curve>, room: Room) -> Bool {
+  @pieces.size == other.pieces.size + 1
+    and room.index < @pieces.size
+    and @pieces[room.index].berth == room.berth
+    and @pieces[room.index].last == room.extent.last
+    and identical(
+      @pieces,
+      other.pieces[..room.index] + [@pieces[room.index]] + other.pieces[room.index..],
+    )
+    and every each in 0..=slot_count { @starts[each] == other.starts[each] + Int(each > room.slot) }
+}
+
+pub spec fn is_among<Curve: Owned>(wanted: Piece<Curve>, pieces: [Piece<Curve>]) -> Bool {
+  any each in pieces { identical(each, wanted) }
+}
+
+proof fn starts_are_small(starts: [u16; slot_count + 1]) {
+  require are_starts(starts)
+  claim every start in starts { start <= slot_count * (long_list + 1) }
+
+  prove every slot in 0..=slot_count { starts[slot] <= slot * (long_list + 1) }
+}
+
+// The node that's above an offset's slot is the one around that offset.
+pub proof fn node_around_offset<Curve: Owned>(page: Page<Curve>, node: Node, offset: u64) {
+  require page.place.area.has(offset) and grid.is_above(node, slot_at(offset, page.shift))
+  claim page.node_area(node)
+    == node_at(offset, page.shift + grid.height_of(node), page.place.range_last)
+  claim node > 0 and page.place.area.contains(page.node_area(node))
+
+  level = page.shift + grid.height_of(node)
+  grid.node_is_around(node, page.place.area.first, offset, page.shift)
+  window.same_node(offset, window.first_in(offset, level), level)
+  window.same_node(page.place.area.first, offset, page.shift + page_levels)
+  window.nodes_nest(offset, level, page.shift + page_levels)
+}
+
+// A window that's no higher than a slot lies in one, and that's in the page.
+pub proof fn slot_around<Curve: Owned>(page: Page<Curve>, part: Window) {
+  require page.covers(part) and part.level() <= page.shift
+
+  spec home = node_at(part.first, page.shift, page.place.range_last)
+  claim home.contains(part) and page.place.area.contains(home)
+  claim slot_at(part.first, page.shift) == slot_at(part.last, page.shift)
+
+  window.fits_node(part, page.shift)
+  window.same_node(page.place.area.first, part.first, page.shift + page_levels)
+  window.nodes_nest(part.first, page.shift, page.shift + page_levels)
+  grid.same_slot(part.first, part.last, page.shift)
+}
+
+proof fn grains_cover<Curve: Owned>(page: Page<Curve>, part: Window) {
+  require page.covers(part)
+  claim every x: u64 {
+    if part.has(x) {
+      grain_at(part.first, page.shift) <= grain_at(x, page.shift) <= grain_at(part.last, page.shift)
+    }
+  } by {
+    grid.grains_rise(page.place.area.first, part.first, x, page.shift)
+    grid.grains_rise(page.place.area.first, x, part.last, page.shift)
+  }
+}
+
+proof fn marks_lie_above<Curve: Owned>(page: Page<Curve>, node: Node, part: Window) {
+  require page.covers(part) and part.level() <= page.shift
+
+  spec (first, last) = (page.first_grains[node], page.last_grains[node])
+  claim if first <= grain_at(part.last, page.shift) and grain_at(part.first, page.shift) <= last {
+    page.holders[node] is not none and page.node_area(node).contains(part)
+  } by {
+    slot_around(page, part)
+    grid.mark_is_above(first, last, node, page.shift, part)
+    node_around_offset(page, node, part.first)
+    window.nodes_nest(part.first, page.shift, page.shift + grid.height_of(node))
+  }
+}
+
+pub proof fn marks_are_in_node<Curve: Owned>(page: Page<Curve>, node: Node) {
+  claim every x: u64 {
+    if page.marks(node, x) {
+      page.holders[node] is not none and page.node_area(node).has(x)
+    }
+  } by {
+    marks_lie_above(page, node, Window { first: x, last: x })
+  }
+}
+
+proof fn ends_are_a_mark<Curve: Owned>(page: Page<Curve>, node: Node, need: Window) {
+  require page.can_mark(node, need) and not need.is_empty()
+  claim grid.is_mark(
+    grain_at(need.first, page.shift),
+    grain_at(need.last, page.shift),
+    node,
+    page.shift,
+  )
+  claim every x: u64 {
+    if need.has(x) {
+      grain_at(need.first, page.shift) <= grain_at(x, page.shift) <= grain_at(need.last, page.shift)
+    }
+  }
+
+  grains_cover(page, need)
+  grid.node_is_around(node, page.place.area.first, need.first, page.shift)
+  grid.node_is_around(node, page.place.area.first, need.last, page.shift)
+  grid.ends_make_a_mark(need, node, page.place.area.first, page.shift)
+}
+
+proof fn berth_is_in_page<Curve: Owned>(page: Page<Curve>, need: Window, applies_throughout: Bool) {
+  require page.covers(need) and need.level() <= page.shift
+  claim if piece.extent_of(need, page.shift, applies_throughout) is some(extent) {
+    page.place.has_berth(
+      piece.berth_of(need, page.shift, page.place.range_last),
+      extent,
+      page.shift,
+    )
+  }
+
+  slot_around(page, need)
+  piece.extent_fits(need, page.shift, applies_throughout, page.place.range_last)
+}
+
+// The pieces that are in an offset's slot are those that the slot's start and end mark out.
+pub proof fn piece_is_in_slot<Curve: Owned>(page: Page<Curve>, index: Int, offset: u64) {
+  require 0 <= index < page.pieces.size and page.place.area.has(offset)
+
+  spec (slot, berth) = (slot_at(offset, page.shift), page.pieces[index].berth)
+  claim (page.start(slot) <= index < page.end(slot)) == (berth.slot == slot)
+  claim (berth.slot == slot) == berth.home.has(offset)
+  claim if berth.slot == slot {
+    berth.home == node_at(offset, page.shift, page.place.range_last)
+  }
+
+  window.same_node(page.place.area.first, berth.home.first, page.shift + page_levels)
+  grid.same_slot(berth.home.first, offset, page.shift)
+  if berth.home.has(offset) { window.same_node(berth.home.first, offset, page.shift) }
+}
+
+proof fn pieces_are_found<Curve: Owned>(page: Page<Curve>, offset: u64) {
+  require page.place.area.has(offset)
+
+  spec slot = slot_at(offset, page.shift)
+  claim every index, each in page.pieces {
+    each.berth.need.has(offset)
+      == (page.start(slot) <= index < page.end(slot) and each.has(within_slot(offset, page.shift)))
+  } by {
+    piece_is_in_slot(page, index, offset)
+    if each.berth.home.has(offset) {
+      piece.extent_is_exact(each, page.shift, page.place.range_last, offset)
+    }
+  }
+
+  claim every index in page.start(slot)..page.end(slot) {
+    page.pieces[index].berth.slot == slot
+  } by {
+    piece_is_in_slot(page, index, offset)
+  }
+}
+
+// Each of its curves was inserted for all of the node, or the part of a slot, that it's kept for.
+pub spec fn Page.is_backed(self, told: Ledger<Curve>) -> Bool {
+  opaque
+
+  (every node in 0..slot_count {
+    if @holders[node] is some(holder) { told.has(holder, @node_area(node)) }
+  }) and every each in @pieces { told.has(each.curve, each.reach()) }
+}
+
+// Its curves are needed in whole nodes, as a halving judge leaves them.
+pub spec fn Page.is_coarse(self) -> Bool {
+  opaque
+
+  (every node in 0..slot_count { @holders[node] is none or @marks_all(node, @node_area(node)) })
+    and every each in @pieces {
+      not each.applies_throughout() or each.berth.need.is_node(@place.range_last)
+    }
+}
+
+// The node or the slot that a curve has to apply all over, if it's to sink from this page.
+pub spec fn Page.span_of(self, need: Window) -> Window {
+  node_at(need.first, max(need.level(), @shift), @place.range_last)
+}
+
+// Whether the node is the smallest that covers the window.
+pub spec fn Page.is_node_for(self, node: Node, need: Window) -> Bool {
+  @covers(need)
+    and node > 0
+    and need.level() == @shift + grid.height_of(node)
+    and @node_area(node) == @span_of(need)
+    and @node_area(node).contains(need)
+    and @place.area.contains(@node_area(node))
+}
+
+pub proof fn node_for<Curve: Owned>(page: Page<Curve>, need: Window) {
+  require page.covers(need) and need.level() > page.shift
+  claim need.level() <= page.shift + page_levels
+  claim page.is_node_for(
+    grid.node_above(slot_at(need.first, page.shift), need.level() - page.shift),
+    need,
+  )
+
+  window.part_of_node(need, page.place.area.first, page.shift + page_levels)
+  window.fits_node(need, need.level())
+  (slot, height) = (slot_at(need.first, page.shift), need.level() - page.shift)
+  grid.heights_match(slot, height)
+  node_around_offset(page, grid.node_above(slot, height), need.first)
+}
+
+pub proof fn node_was_edited<Curve: Owned>(
+  before: Page<Curve>,
+  after: Page<Curve>,
+  node: Node,
+  told: Ledger<Curve>,
+) {
+  require after.is_edit_of(before, node)
+  claim every curve: Curve {
+    every x: u64 {
+      if before.needs(curve, x) {
+        after.needs(curve, x) or (before.marks(node, x) and before.holds(node, curve))
+      }
+    }
+  }
+
+  claim if after.holders[node] is some(holder) {
+    every x: u64 {
+      if after.marks(node, x) { after.needs(holder, x) }
+    }
+  }
+
+  claim if before.is_backed(told)
+      and after.holders[node] is some(holder)
+      and told.has(holder, after.node_area(node)) {
+    after.is_backed(told)
+  }
+
+  claim if before.is_coarse() and after.marks_all(node, after.node_area(node)) { after.is_coarse() }
+}
+
+pub proof fn piece_was_added<Curve: Owned>(
+  before: Page<Curve>,
+  after: Page<Curve>,
+  room: Room,
+  told: Ledger<Curve>,
+) {
+  require after.has_nodes_of(before) and after.has_added(before, room)
+
+  spec added = after.pieces[room.index]
+  claim every curve: Curve {
+    every x: u64 {
+      if before.needs(curve, x) { after.needs(curve, x) }
+    }
+  }
+
+  claim every x: u64 {
+    if room.berth.need.has(x) { after.needs(added.curve, x) }
+  }
+
+  claim if before.is_backed(told) and told.has(added.curve, added.reach()) { after.is_backed(told) }
+  claim if before.is_coarse()
+      and (not added.applies_throughout() or room.berth.need.is_node(after.place.range_last)) {
+    after.is_coarse()
+  }
+
+  prove every at, each in before.pieces {
+    identical(after.pieces[at + Int(at >= room.index)], each)
+  }
+}
+
+// Adding a piece doesn't spoil the room for one that's needed before it.
+pub proof fn room_is_kept<Curve: Owned>(
+  before: Page<Curve>,
+  after: Page<Curve>,
+  left: Room,
+  right: Room,
+) {
+  require before.has_room(left)
+    and before.has_room(right)
+    and left.berth.need.last < right.berth.need.first
+  require before.has_spare_room(left.berth.slot)
+  require after.has_nodes_of(before) and after.has_added(before, right)
+  claim after.has_room(left)
+
+  (a, b) = (left.berth.home.first, right.berth.home.first)
+  window.same_node(before.place.area.first, a, before.shift + page_levels)
+  grid.same_slot(a, b, before.shift)
+  if a <= b {
+    grid.slots_rise(before.place.area.first, a, b, before.shift)
+  } else {
+    window.same_node(b, a, before.shift)
+  }
+
+  prove if left.slot == right.slot { left.extent.last < right.extent.last } by {
+    window.same_node(a, b, before.shift)
+  }
+}
+
+pub proof fn needed_curves_apply<Curve: Owned>(
+  page: Page<Curve>,
+  told: Ledger<Curve>,
+  curve: Curve,
+  offset: u64,
+) {
+  require page.is_backed(told) and page.needs(curve, offset) and page.place.range_last == told.last
+  claim told.has_at(curve, offset)
+
+  prove every node in 0..slot_count {
+    if page.marks(node, offset) { page.node_area(node).has(offset) }
+  } by {
+    marks_are_in_node(page, node)
+  }
+}
+
+// A page with no marks at an offset, and no pieces in its slot, has nothing for a query there.
+pub proof fn quiet_offsets<Curve: Owned>(page: Page<Curve>, offset: u64) {
+  require page.start(slot_at(offset, page.shift)) == page.end(slot_at(offset, page.shift))
+  require every node in 0..slot_count { not page.marks(node, offset) }
+  claim every curve: Curve { not page.needs(curve, offset) }
+
+  if page.place.area.has(offset) { pieces_are_found(page, offset) }
+}
