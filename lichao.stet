@@ -5,10 +5,11 @@ pub module
 part lines, rules
 
 import ./duel
+import ./judge { Verdict }
 import ./ledger { Ledger }
 import ./piece
 import ./span { Span }
-import ./tree { Tree, Verdict }
+import ./tree { Tree }
 import ./window { Window, nowhere }
 
 // Holds curves of the user's own type. Every call on one Envelope has to be given the same cost

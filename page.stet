@@ -256,6 +256,8 @@ pub fn Page.start(self, slot: Slot) -> Size { @starts[slot] }
 
 pub fn Page.end(self, slot: Slot) -> Size { @starts[slot + 1] }
 
+pub fn Page.has_pieces(self, slot: Slot) -> Bool { @start(slot) < @end(slot) }
+
 pub fn Page.replace_curve(edit self, index: Size, take curve: Curve) {
   proved require index < @pieces.size
   claim @has_nodes_of(old self) and @pieces.size == old @pieces.size

@@ -3,13 +3,16 @@
 // A node holds at most one curve, which applies all over it. Every curve has a window where it's
 // needed, which shrinks as it meets others. One of the cheapest at an offset is always needed
 // there. The nodes are stored in pages, and a leaf is a slot of a page, which holds pieces.
+part steps
+
 import masks
-import ./grid { Shift, Slot, node_above, page_levels, slot_of }
+import ./grid { Node, Shift, Slot, node_above, page_levels, slot_of }
+import ./judge { Verdict, consult }
 import ./ledger { Ledger }
 import ./page { Page, Place, Room, no_child }
-import ./piece { Cheapest, lower }
+import ./piece { Cheapest, Piece, lower }
 import ./span { Span }
-import ./window { Window, node_around }
+import ./window { Window, node_around, nowhere }
 
 pub type Tree<Curve: Owned> {
   pub readonly ledger: Ledger<Curve>,
@@ -34,23 +37,11 @@ type Newest<Curve: Owned> { curve: Curve, need: Window }
 // that's needed. Any call within that part can start there too.
 type Finger { page: Size, quiet: Window }
 
-// Where each of two curves is still needed, now that they've met. At most one of these windows
-// crosses the middle of the node that they met in.
-pub data Verdict { holder: Window, challenger: Window }
-
 pub fn Tree.new(range: Span) -> Tree<Curve> {
   ledger = Ledger<Curve>.new(range)
-  last = ledger.last
-  Tree {
-    ledger,
-    pages: [
-      Page.new(
-        shift_for(last),
-        proof_only(Place { area: Window { first: 0, last }, range_last: last }),
-      ),
-    ],
-    finger: root_finger(last),
-  }
+  place: ProofOnly<Place> = proof_only(Place { area: ledger.whole(), range_last: ledger.last })
+  (top, finger) = (Page<Curve>.new(shift_for(ledger.last), place), root_finger(ledger.last))
+  Tree { ledger, pages: [top], finger }
 }
 
 fn root_finger(last: u64) -> Finger { Finger { page: root, quiet: Window { first: 0, last } } }
@@ -70,7 +61,7 @@ pub inline fn Tree.cheapest<Curve: Owned, Cost: Ordered, E>(
     slot = slot_of(offset, shift)
     child = here.children[slot]
     if child == no_child { break }
-    if here.nodes_needed_at(offset, shift) != 0 or here.start(slot) < here.end(slot) {
+    if here.nodes_needed_at(offset, shift) != 0 or here.has_pieces(slot) {
       best = lower(here.cheapest(offset, shift, cost_of), best)
     }
 
@@ -86,9 +77,6 @@ pub inline fn Tree.cheapest<Curve: Owned, Cost: Ordered, E>(
 }
 
 // Adds a curve that applies over the whole range.
-//
-// `judge` is given the ledger, a node's curve, the one that has come to it, and where that one is
-// needed. It returns none if they're the same curve.
 pub fn Tree.insert(
   edit self,
   take curve: Curve,
@@ -113,24 +101,17 @@ pub inline fn Tree.insert_after_next(
   // When curves come in no order, the root's often beats them everywhere.
   if @finger.page == root
       and @root_curve() is some(holder)
-      and judge(@ledger, holder, curve, whole) is some(verdict)
+      and consult(@ledger, holder, curve, whole, judge) is some(verdict)
       and verdict.challenger.is_empty() {
     return
   }
 
-  edit newest = @newest else {
-    @newest = Newest { curve, need: whole }
-    return
-  }
-
-  verdict = judge(@ledger, newest.curve, curve, whole) else return
-  if verdict.challenger.is_empty() { return }
-  need = newest.need.overlap(verdict.holder)
-  newest.need = verdict.challenger
-  previous = replace(edit newest.curve, curve)
+  if @newest is none { return @wait_above_root(curve) }
+  var previous = take curve
+  need = @replace_newest(edit previous, judge)
   if need.is_empty() { return }
   if @room_at_finger(need, applies_throughout: true) is some(room) {
-    return @pages[@finger.page].add_piece(room, previous, applies_throughout: true)
+    return @add_piece(@finger.page, room, previous, applies_throughout: true)
   }
 
   @sink(@aim(need), need, previous, judge)
@@ -151,15 +132,15 @@ pub inline fn Tree.insert_segment<Curve: Owned + Copy>(
   @ledger.record(curve, segment)
   part = @ledger.range.window_of(segment) else return
   if @room_at_finger(part, applies_throughout: false) is some(room) {
-    return @pages[@finger.page].add_piece(room, curve, applies_throughout: false)
+    return @add_piece(@finger.page, room, curve, applies_throughout: false)
   }
 
   // It may reach into the next leaf. Adding that half first leaves the other's room where it was.
   if part.first < part.last
       and @room_at_finger(part.half(:left), applies_throughout: false) is some(left)
       and @room_at_finger(part.half(:right), applies_throughout: false) is some(right) {
-    @pages[@finger.page].add_piece(right, curve, applies_throughout: false)
-    return @pages[@finger.page].add_piece(left, curve, applies_throughout: false)
+    @add_piece(@finger.page, right, curve, applies_throughout: false)
+    return @add_piece(@finger.page, left, curve, applies_throughout: false)
   }
 
   @spread(@aim(part), part, curve, part, judge)
@@ -173,7 +154,7 @@ inline fn Tree.room_at_finger(self, need: Window, applies_throughout: Bool) -> R
   if need.level() > here.shift
       or here.shift == 0
       or here.children[slot] != no_child
-      or here.start(slot) == here.end(slot) {
+      or not here.has_pieces(slot) {
     return none
   }
 
@@ -190,9 +171,7 @@ simd fn Tree.aim(edit self, need: Window) -> Size {
     here = @pages[@finger.page]
     slot = slot_of(need.first, here.shift)
     child = here.children[slot]
-    if child == no_child or level > here.shift or here.start(slot) < here.end(slot) {
-      return @finger.page
-    }
+    if child == no_child or level > here.shift or here.has_pieces(slot) { return @finger.page }
 
     within = @finger.quiet.overlap(node_around(need.first, here.shift, @ledger.last))
     quiet = here.quiet_around(need, within) else return @finger.page
@@ -213,52 +192,49 @@ simd fn Tree.sink(
   var at = top, shift = @pages[top].shift, need = top_need, challenger = take curve
   loop {
     (level, slot) = (need.level(), slot_of(need.first, shift))
-    edit here = @pages[at]
     if level > shift {
       node = node_above(slot, level - shift)
-      holder = here.holders[node] else return here.hold(node, challenger, need)
-      verdict = judge(@ledger, holder, challenger, need)
-        else return here.set_need(node, node_around(need.first, level, @ledger.last))
-
-      old_need = here.need_of(node, need.first)
-      var holders_need = old_need.overlap(verdict.holder)
-      need = need.overlap(verdict.challenger)
-      if need.level() == level and not need.is_empty() {
-        here.swap_holder(node, edit challenger)
-        swap(edit holders_need, edit need)
-      }
-
-      if holders_need != old_need { here.set_need(node, holders_need) }
+      if @pages[at].holders[node] is none { return @hold(at, node, challenger, need) }
+      need = @contest(at, node, edit challenger, need, judge)
       if need.is_empty() { return }
       continue
     }
 
-    if here.children[slot] == no_child {
-      // A single offset can't be divided, so it keeps just the cheaper curve.
-      if shift == 0 and here.start(slot) < here.end(slot) {
-        verdict = judge(@ledger, here.pieces[here.start(slot)].curve, challenger, need) else return
-        if verdict.challenger.has(need.first) { here.replace_curve(here.start(slot), challenger) }
-        return
+    var child = @pages[at].children[slot]
+    if child == no_child {
+      if shift == 0 and @pages[at].has_pieces(slot) {
+        return @keep_cheaper(at, challenger, need, judge)
       }
 
-      if @follow_neighbor(at, slot) { continue }
-      if @pages[at].find_room(need, applies_throughout: true) is some(room) {
-        return @pages[at].add_piece(room, challenger, applies_throughout: true)
-      }
-
-      // The other pieces may have to be copied to go further down, so they're left for `spread`.
-      child = @add_child(at, slot)
-      span = node_around(need.first, shift, @ledger.last)
-      for moved in take @pages[at].remove_pieces(slot, each => each.applies_throughout()) {
-        // allow(may-not-terminate): each call starts a page lower, and there are at most 16.
-        @sink(child, moved.window(span), moved.curve, judge)
+      if @follow_neighbor(at, need) is some(added) {
+        child = added
+      } else if @pages[at].find_room(need, applies_throughout: true) is some(room) {
+        return @add_piece(at, room, challenger, applies_throughout: true)
+      } else {
+        child = @add_child(at, need)
+        @sink_pieces(at, child, need, judge)
       }
     }
 
-    at = @pages[at].children[slot]
+    at = child
     shift -= page_levels
     @pages[at].prefetch_holders()
   }
+}
+
+// Moves pieces down from the slot that has a window. Those that don't apply throughout may have to
+// be copied to go further, so they're left for `spread`.
+simd fn Tree.sink_pieces(
+  edit self,
+  parent: Size,
+  child: Size,
+  within: Window,
+  judge: fn(Ledger<Curve>, Curve, Curve, Window) -> Verdict?,
+) {
+  shift = @pages[parent].shift
+  span = node_around(within.first, shift, @ledger.last)
+  pieces = @remove_pieces(parent, within, only_throughout: true)
+  for moved in take pieces { @sink(child, moved.window(span), moved.curve, judge) }
 }
 
 // Divides up where a segment is needed, until each part has a node that the segment covers, and
@@ -277,79 +253,49 @@ simd fn Tree.spread<Curve: Owned + Copy>(
     span = node_around(need.first, max(level, shift), @ledger.last)
     if segment.contains(span) { return @sink(at, need, curve, judge) }
 
-    edit here = @pages[at]
     if level > shift {
-      node = node_above(slot, level - shift)
-      if here.holders[node] is some(holder) {
-        verdict = judge(@ledger, holder, curve, need) else return here.set_need(node, span)
-        need = need.overlap(verdict.challenger)
-        if need.is_empty() { return }
-        if need.level() < level { continue }
-      }
-
-      // allow(may-not-terminate): each call starts a level lower, and there are at most 65.
+      need = @pass_node(at, node_above(slot, level - shift), curve, need, judge)
+      if need.is_empty() { return }
+      if need.level() < level { continue }
       @spread(at, need.half(:left), curve, segment, judge)
       need = need.half(:right)
       continue
     }
 
-    // A short segment skips the nodes above its slot, so it meets the curves that matter there now.
-    var nodes = here.nodes_needed_in(need)
-    while nodes != 0 {
-      if judge(@ledger, here.needed_curve(masks.first_set_bit(nodes)), curve, need)
-          is some(verdict) {
-        need = need.overlap(verdict.challenger)
-        if need.is_empty() { return }
-      }
+    need = @pass_nodes_above(at, curve, need, judge)
+    if need.is_empty() { return }
 
-      nodes = masks.clear_first_set_bit(nodes)
-    }
-
-    if here.children[slot] == no_child {
-      if @follow_neighbor(at, slot) { continue }
-      if @pages[at].find_room(need, applies_throughout: false) is some(room) {
-        return @pages[at].add_piece(room, curve, applies_throughout: false)
-      }
-
-      _ = @add_child(at, slot)
-    }
-
-    child = @pages[at].children[slot]
-    if @pages[at].start(slot) < @pages[at].end(slot) {
-      for moved in @pages[at].remove_pieces(slot, _ => true) {
-        part = moved.window(span)
-        applies = if moved.applies_throughout() { span } else { part }
-        @spread(child, part, moved.curve, applies, judge)
+    var child = @pages[at].children[slot]
+    if child == no_child {
+      if @follow_neighbor(at, need) is some(added) {
+        child = added
+      } else if @pages[at].find_room(need, applies_throughout: false) is some(room) {
+        return @add_piece(at, room, curve, applies_throughout: false)
+      } else {
+        child = @add_child(at, need)
       }
     }
 
+    if @pages[at].has_pieces(slot) { @spread_pieces(at, child, need, judge) }
     at = child
     shift -= page_levels
   }
 }
 
-// When curves come in order, each slot fills much as the last one did. So if an empty slot is next
-// to a crowded page, this gives it a page of that size at once, and returns true.
-inline fn Tree.follow_neighbor(edit self, parent: Size, slot: Slot) -> Bool {
-  if @pages[parent].start(slot) < @pages[parent].end(slot) { return false }
-  for beside in [slot - 1, slot + 1] {
-    neighbor = @pages[parent].children.get(beside) else continue
-    if neighbor == no_child or not @pages[neighbor].is_crowded() { continue }
-    size = @pages[neighbor].pieces.size
-    @pages[neighbor].shrink_to_fit()
-    child = @add_child(parent, slot)
-    @pages[child].reserve(size + size / 8)
-    return true
+// Moves all the pieces down from the slot that has a window.
+simd fn Tree.spread_pieces<Curve: Owned + Copy>(
+  edit self,
+  parent: Size,
+  child: Size,
+  within: Window,
+  judge: fn(Ledger<Curve>, Curve, Curve, Window) -> Verdict?,
+) {
+  span = node_around(within.first, @pages[parent].shift, @ledger.last)
+  pieces = @remove_pieces(parent, within, only_throughout: false)
+  for moved in pieces {
+    part = moved.window(span)
+    @spread(child, part, moved.curve, if moved.applies_throughout() { span } else { part }, judge)
   }
-
-  false
-}
-
-fn Tree.add_child(edit self, parent: Size, slot: Slot) -> Size {
-  child = @pages.size
-  @pages.push(Page.new(@pages[parent].shift - page_levels, @pages[parent].place))
-  @pages[parent].link(slot, child)
-  child
 }
 
 // Whether one of the curves that a query at the offset would look at is good enough.
