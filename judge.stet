@@ -10,12 +10,24 @@ import ./window { Window }
 pub data Verdict { holder: Window, challenger: Window }
 
 // The tree never calls its judge but through this.
-pub inline fn consult<Curve: Owned>(
+internal inline fn consult<Curve: Owned>(
   told: Ledger<Curve>,
   holder: Curve,
   challenger: Curve,
   need: Window,
   judge: fn(Ledger<Curve>, Curve, Curve, Window) -> Verdict?,
 ) -> Verdict? {
+  proved require told.can_compare(holder, challenger, need)
+  claim if result is some(verdict) { verdict.is_decisive(need, told.last) }
+
   judge(told, holder, challenger, need)
+}
+
+// At most one of the curves is left crossing the middle of the node that they met in. This is why
+// an insertion ends, and it doesn't depend on what the curves cost.
+pub spec fn Verdict.is_decisive(self, need: Window, range_last: u64) -> Bool {
+  @holder.last <= range_last
+    and @challenger.last <= range_last
+    and (@holder.overlap(@challenger).is_empty()
+      or min(@holder.level(), @challenger.level()) < need.level())
 }

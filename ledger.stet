@@ -19,6 +19,8 @@ pub fn Ledger.new(range: Span) -> Ledger<Curve> {
 pub fn Ledger.whole(self) -> Window { Window { first: 0, last: @last } }
 
 pub inline fn Ledger.record(edit self, curve: Curve, span: Span) {
+  claim @follows(old self, curve, span)
+
   @entries = proof_only(@entries + [Entry { curve, first: span.first, last: span.last }])
 }
 
@@ -42,4 +44,10 @@ pub spec fn Ledger.has_at(self, curve: Curve, offset: u64) -> Bool {
 // Whether both curves apply all over a part of the range.
 pub spec fn Ledger.can_compare(self, a: Curve, b: Curve, part: Window) -> Bool {
   part.is_within(@last) and @has(a, part) and @has(b, part)
+}
+
+// Whether it's the earlier ledger with one more entry.
+pub spec fn Ledger.follows(self, earlier: Ledger<Curve>, curve: Curve, span: Span) -> Bool {
+  @range == earlier.range
+    and identical(@entries, earlier.entries + [Entry { curve, first: span.first, last: span.last }])
 }

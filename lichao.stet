@@ -101,7 +101,7 @@ pub simd fn Envelope.cheapest<Curve: Owned, Cost: Ordered>(
   cost_at: fn(Curve, Int) -> Cost,
 ) -> Cheapest<Curve, Cost>? {
   // The curve is one that was inserted, applies here, and has this cost.
-  tested claim if result is some(found) {
+  claim if result is some(found) {
     found.cost == cost_at(found.curve, position) and any entry in @entries {
       @applies(entry, position) and identical(entry.curve, found.curve)
     }
@@ -128,6 +128,9 @@ fn judge_curves<Curve: Owned, Cost: Ordered>(
   need: Window,
   cost_at: fn(Curve, Int) -> Cost,
 ) -> Verdict? {
+  proved require told.can_compare(holder, challenger, need)
+  claim result is some(verdict) and verdict.is_decisive(need, told.last)
+
   span = told.range.part_at(need)
   outcome = if span.is_single() {
     challenger_wins = cost_at(challenger, span.first) < cost_at(holder, span.first)

@@ -29,7 +29,8 @@ pub fn Lines.new(first: Int, last: Int) -> Lines<Label> fails EmptyRange {
 // Adds a line that applies over the whole range.
 pub simd fn Lines.insert(edit self, take line: Line<Label>) {
   spec whole = old @tree.ledger.range
-  tested claim never panics
+  claim never panics except ["deep recursion"]
+  claim terminates
   claim @tree.ledger.range == whole
   claim identical(
     @tree.ledger.entries,
@@ -46,7 +47,8 @@ pub simd fn Lines.insert_segment<Label: Owned + Copy>(
   first: Int,
   last: Int,
 ) fails EmptyRange {
-  tested claim never panics except ["deep recursion"]
+  claim never panics except ["deep recursion"]
+  claim terminates
   claim fails == (first > last)
   claim if fails { identical(self, old self) }
   claim @tree.ledger.range == old @tree.ledger.range
@@ -60,9 +62,9 @@ pub simd fn Lines.insert_segment<Label: Owned + Copy>(
 // Returns the lowest cost at a position, and a line that has it. Returns none if no line applies
 // there, as none does outside the range.
 pub simd fn Lines.cheapest(self, position: Int) -> Cheapest<Line<Label>, i128>? {
-  tested claim never panics
+  claim never panics
   claim terminates
-  tested claim if result is some(found) {
+  claim if result is some(found) {
     found.cost == found.curve.slope * position + found.curve.intercept
       and any entry in @tree.ledger.entries {
         @tree.ledger.applies(entry, position) and identical(entry.curve, found.curve)
@@ -86,6 +88,17 @@ pub simd fn Lines.cheapest(self, position: Int) -> Cheapest<Line<Label>, i128>? 
 }
 
 simd fn Lines.wide_cheapest(self, offset: u64, position: Int) -> Cheapest<Line<Label>, i128>? {
+  proved require offset == @tree.ledger.range.find(position)
+  claim if result is some(found) {
+    @tree.ledger.has_at(found.curve, offset) and found.cost == found.curve.cost_at(position)
+  }
+
+  claim every line: Line<Label> {
+    if @tree.needs(line, offset) {
+      result is some(found) and found.cost <= line.cost_at(position)
+    }
+  }
+
   @tree.cheapest(offset, line => line.cost_at(position))
 }
 
@@ -105,6 +118,8 @@ inline fn judge_lines<Label: Owned>(
   challenger: Line<Label>,
   _need: Window,
 ) -> Verdict? {
+  claim if result is some(verdict) { verdict.is_decisive(_need, told.last) }
+
   (range, whole) = (told.range, told.whole())
   if holder.slope == challenger.slope {
     if holder.intercept == challenger.intercept { return none }

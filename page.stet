@@ -70,7 +70,7 @@ const max_neighbors = 32
 const small_page = 256
 const growth = 16
 
-pub fn Page.new(shift: Shift, place: ProofOnly<Place>) -> Page<Curve> {
+internal fn Page.new(shift: Shift, place: ProofOnly<Place>) -> Page<Curve> {
   proved require place.is_page(shift)
   claim result.shift == shift and result.place == place and result.is_blank()
 
@@ -78,16 +78,13 @@ pub fn Page.new(shift: Shift, place: ProofOnly<Place>) -> Page<Curve> {
 }
 
 pub fn Page.link(edit self, slot: Slot, child: Size) {
-  claim identical(self, Page { ..old self, children: @children })
-  claim every each in 0..slot_count {
-    @children[each] == if each == slot { child } else { (old @children)[each] }
-  }
+  claim @has_link(old self, slot, child)
 
   @children[slot] = child
 }
 
 // Returns a bit for each node whose curve is needed at an offset.
-pub inline fn Page.nodes_needed_at(self, offset: u64, shift: Shift) -> u16 {
+internal inline fn Page.nodes_needed_at(self, offset: u64, shift: Shift) -> u16 {
   proved require shift == @shift and @place.area.has(offset)
   claim every node in 0..slot_count { has_bit(result, node) == @marks(node, offset) }
 
@@ -96,7 +93,7 @@ pub inline fn Page.nodes_needed_at(self, offset: u64, shift: Shift) -> u16 {
 }
 
 // The same, for any part of a window that lies within one slot.
-pub inline fn Page.nodes_needed_in(self, window: Window) -> u64 {
+internal inline fn Page.nodes_needed_in(self, window: Window) -> u64 {
   proved require @covers(window) and window.level() <= @shift
   claim result <= u16.max_value()
   claim every node in 0..slot_count {
@@ -118,7 +115,7 @@ pub inline fn Page.nodes_needed_in(self, window: Window) -> u64 {
   masks.bitmask_x16(node => (@first_grains[node] <= last) & (first <= @last_grains[node]))
 }
 
-pub inline fn Page.needed_curve(self, node: Int) -> read Curve {
+internal inline fn Page.needed_curve(self, node: Int) -> read Curve {
   proved require 0 <= node < slot_count and @holders[node] is not none
   claim @holds(node, result)
 
@@ -127,7 +124,7 @@ pub inline fn Page.needed_curve(self, node: Int) -> read Curve {
 
 // Widens a window until it meets a node's need, or the edge of `within`. Returns none if a node is
 // needed in the window itself.
-pub inline fn Page.quiet_around(self, window: Window, within: Window) -> Window? {
+internal inline fn Page.quiet_around(self, window: Window, within: Window) -> Window? {
   proved require @covers(window)
     and @covers(within)
     and within.level() <= @shift
@@ -163,7 +160,7 @@ pub inline fn Page.quiet_around(self, window: Window, within: Window) -> Window?
 }
 
 // Returns the cheapest of the page's own curves at an offset.
-pub inline fn Page.cheapest<Curve: Owned, Cost: Ordered, E>(
+internal inline fn Page.cheapest<Curve: Owned, Cost: Ordered, E>(
   self,
   offset: u64,
   shift: Shift,
@@ -209,7 +206,7 @@ pub inline fn Page.cheapest<Curve: Owned, Cost: Ordered, E>(
 }
 
 // `offset` may be any that's in the page.
-pub inline fn Page.need_of(self, node: Node, offset: u64) -> Window {
+internal inline fn Page.need_of(self, node: Node, offset: u64) -> Window {
   proved require @place.area.has(offset)
   claim every x: u64 {
     if x <= @place.range_last { result.has(x) == @marks(node, x) }
@@ -226,7 +223,7 @@ pub inline fn Page.prefetch_holders(self) {
   for node in 1..slot_count by 2 { @holders.prefetch(node) }
 }
 
-pub inline fn Page.hold(edit self, node: Node, take curve: Curve, need: Window) {
+internal inline fn Page.hold(edit self, node: Node, take curve: Curve, need: Window) {
   proved require @can_mark(node, need)
   claim @is_edit_of(old self, node) and @holds(node, curve) and @marks_all(node, need)
 
@@ -234,7 +231,7 @@ pub inline fn Page.hold(edit self, node: Node, take curve: Curve, need: Window) 
   @set_need(node, need)
 }
 
-pub inline fn Page.swap_holder(edit self, node: Node, edit curve: Curve) {
+internal inline fn Page.swap_holder(edit self, node: Node, edit curve: Curve) {
   proved require @holders[node] is not none
   claim @is_edit_of(old self, node) and @holds(node, old curve) and (old self).holds(node, curve)
   claim every x: u64 { @marks(node, x) == (old self).marks(node, x) }
@@ -242,7 +239,7 @@ pub inline fn Page.swap_holder(edit self, node: Node, edit curve: Curve) {
   if edit @holders[node] is some(holder) { swap(edit holder, edit curve) }
 }
 
-pub inline fn Page.set_need(edit self, node: Node, need: Window) {
+internal inline fn Page.set_need(edit self, node: Node, need: Window) {
   proved require @holders[node] is not none and @can_mark(node, need)
   claim @is_edit_of(old self, node) and identical(@holders, old @holders) and @marks_all(node, need)
 
@@ -258,7 +255,7 @@ pub fn Page.end(self, slot: Slot) -> Size { @starts[slot + 1] }
 
 pub fn Page.has_pieces(self, slot: Slot) -> Bool { @start(slot) < @end(slot) }
 
-pub fn Page.replace_curve(edit self, index: Size, take curve: Curve) {
+internal fn Page.replace_curve(edit self, index: Size, take curve: Curve) {
   proved require index < @pieces.size
   claim @has_nodes_of(old self) and @pieces.size == old @pieces.size
   claim identical(@pieces[index].curve, curve) and @pieces[index].is_placed_as((old @pieces)[index])
@@ -273,18 +270,14 @@ pub fn Page.replace_curve(edit self, index: Size, take curve: Curve) {
 pub type Room { slot: Slot, index: Size, extent: Extent, pub readonly berth: ProofOnly<Berth> }
 
 // Finds room for a window that lies within one leaf, unless that's full.
-pub inline fn Page.find_room(self, need: Window, applies_throughout: Bool) -> Room? {
+internal inline fn Page.find_room(self, need: Window, applies_throughout: Bool) -> Room? {
   proved require @covers(need) and need.level() <= @shift
-  claim if result is some(room) {
-    @has_room(room)
-      and @has_spare_room(room.berth.slot)
-      and room.berth == piece.berth_of(need, @shift, @place.range_last)
-  }
-
+  claim if result is some(room) { @is_room_for(room, need, applies_throughout) }
   claim if @shift == 0 and @start(slot_at(need.first, 0)) == @end(slot_at(need.first, 0)) {
     result is not none
   }
 
+  proof slot_around(self, need)
   proof berth_is_in_page(self, need, applies_throughout)
   extent = try piece.extent_of(need, @shift, applies_throughout)
   slot = slot_of(need.first, @shift)
@@ -308,7 +301,12 @@ pub inline fn Page.find_room(self, need: Window, applies_throughout: Bool) -> Ro
   Room { slot, index, extent, berth: proof_only(piece.berth_of(need, @shift, @place.range_last)) }
 }
 
-pub inline fn Page.add_piece(edit self, room: Room, take curve: Curve, applies_throughout: Bool) {
+internal inline fn Page.add_piece(
+  edit self,
+  room: Room,
+  take curve: Curve,
+  applies_throughout: Bool,
+) {
   proved require @has_room(room)
   claim @has_nodes_of(old self) and @has_added(old self, room)
   claim identical(@pieces[room.index].curve, curve)
@@ -360,7 +358,18 @@ pub fn Page.remove_pieces(
   claim every each in @pieces { is_among(each, old @pieces) }
   claim every each in old @pieces { is_among(each, @pieces) or is_among(each, result) }
 
-  removed = take_out(edit @pieces, @start(slot), @end(slot), is_wanted)
+  (start, end) = (@start(slot), @end(slot))
+  spec run = @pieces[start..end]
+  prove every each in run { each.berth.slot == slot }
+  removed = take_out(edit @pieces, start, end, is_wanted)
+
+  // The pieces that are left are those before the slot, some of its own, and those after it.
+  prove every at in 0..start { identical(@pieces[at], (old @pieces)[at]) }
+  prove every at in start..end - removed.size { @pieces[at].berth.slot == slot }
+  prove every at in end - removed.size..@pieces.size {
+    identical(@pieces[at], (old @pieces)[at + removed.size])
+  }
+
   count_removed(edit @starts, slot, removed.size)
   removed
 }
@@ -373,6 +382,7 @@ fn take_out<Curve: Owned>(
 ) -> List<Piece<Curve>> {
   spec run = old pieces[start..end]
   require start <= end <= pieces.size
+  claim pieces.size + result.size == old pieces.size and result.size <= end - start
   claim identical(result, run.filter(each => is_wanted(each)))
   claim identical(
     pieces,
@@ -384,6 +394,7 @@ fn take_out<Curve: Owned>(
   var removed = List<Piece<Curve>>()
   removed.reserve(candidates.size)
   for done, each in take candidates {
+    invariant pieces.size + removed.size == start + done and removed.size <= done
     invariant identical(removed, run[..done].filter(one => is_wanted(one)))
     invariant identical(pieces, old pieces[..start] + run[..done].filter(one => not is_wanted(one)))
 

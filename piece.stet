@@ -70,7 +70,7 @@ pub fn Piece.applies_throughout(self) -> Bool { @first_and_flag & 1 == 1 }
 
 fn Piece.starts_by(self, inside: Inside) -> Bool { @first_and_flag <= 2 * inside + 1 }
 
-pub fn Piece.window(self, slot: Window) -> Window {
+internal fn Piece.window(self, slot: Window) -> Window {
   proved require slot == @berth.home and @berth.is_marked_by(@extent())
   claim result == @berth.need
 
@@ -90,7 +90,7 @@ pub inline fn lower<Curve, Cost: Ordered>(
 
 // The pieces have to be in order of where they end. The outer loop finds the first that's needed,
 // so that the inner one always has a cost to beat.
-pub inline fn cheapest<Curve: Owned, Cost: Ordered, E>(
+internal inline fn cheapest<Curve: Owned, Cost: Ordered, E>(
   pieces: [Piece<Curve>],
   inside: Inside,
   cost_of: fn(Curve) -> Cost fails E,

@@ -2,7 +2,7 @@
 //
 // Generic code is proved for the types and functions that it's given. So this gives an Envelope a
 // cost function about which nothing is known, except that it always gives the same answer.
-import ./lichao { Envelope }
+import ./lichao { Envelope, Line, Lines }
 
 pub port Costs {
   at(curve: Int, position: Int) pure -> Int
@@ -18,20 +18,22 @@ pub fn new(first: Int, last: Int) -> Envelope<Int> {
 }
 
 pub fn insert(edit envelope: Envelope<Int>, curve: Int) {
-  tested claim never panics
+  claim never panics except ["deep recursion"]
+  claim terminates
 
   envelope.insert(curve, any_cost)
 }
 
 // The recursion goes at least a level down the tree with each call, and there are at most 65.
 pub fn insert_segment(edit envelope: Envelope<Int>, curve: Int, first: Int, last: Int) {
-  tested claim never panics except ["deep recursion"]
+  claim never panics except ["deep recursion"]
+  claim terminates
 
   envelope.insert_segment(curve, first, last, any_cost)
 }
 
 pub fn lowest_cost(envelope: Envelope<Int>, position: Int) -> Int? {
-  tested claim never panics
+  claim never panics
   claim terminates
 
   envelope.cheapest(position, any_cost)?.cost
@@ -48,4 +50,12 @@ spec fn has_all_that_apply(a: Envelope<Int>, b: Envelope<Int>, position: Int) ->
   every entry in b.entries {
     if b.applies(entry, position) { a.entries.has(entry) and a.applies(entry, position) }
   }
+}
+
+// Has the claims of Lines proved here too, and not only for the demo and the benchmarks.
+pub fn use_lines(first: Int, last: Int, line: Line<Int>, position: Int) -> i128? {
+  var lines = Lines<Int>.new(first, last)
+  lines.insert(line)
+  lines.insert_segment(line, first, last)
+  lines.cheapest(position)?.cost
 }

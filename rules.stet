@@ -39,10 +39,10 @@ spec fn is_complete<Curve: Owned, Cost: Ordered>(
   every entry in curves.ledger.entries {
     every x: Int {
       if curves.ledger.applies(entry, x) {
-        curves.offers(
-          curves.ledger.range.offset_of(x),
-          curve => cost_at(curve, x) <= cost_at(entry.curve, x),
-        )
+        any curve: Curve {
+          curves.needs(curve, curves.ledger.range.offset_of(x))
+            and cost_at(curve, x) <= cost_at(entry.curve, x)
+        }
       }
     }
   }

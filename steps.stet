@@ -1,7 +1,20 @@
 // The single steps that the tree's insertions are made of. No other code changes a page.
 part of tree
 
+inline fn Tree.record(edit self, curve: Curve, span: Span) {
+  claim @ledger.follows(old @ledger, curve, span)
+    and identical(self, Tree { ..old self, ledger: @ledger })
+
+  @ledger.record(curve, span)
+  prove every each in @pages { each.is_backed(@ledger) } by {
+    page.backing_grows(each, old @ledger, @ledger)
+  }
+}
+
 inline fn Tree.wait_above_root(edit self, take curve: Curve) {
+  proved require @newest is none and @ledger.has(curve, @ledger.whole())
+  claim @extends(old self)
+
   @newest = Newest { curve, need: @ledger.whole() }
 }
 
@@ -12,6 +25,9 @@ inline fn Tree.replace_newest(
   edit curve: Curve,
   judge: fn(Ledger<Curve>, Curve, Curve, Window) -> Verdict?,
 ) -> Window {
+  proved require @newest is not none and @ledger.has(curve, @ledger.whole())
+  claim @extends(old self) and result.last <= @ledger.last and @ledger.has(curve, @ledger.whole())
+
   edit newest = @newest else never
   verdict = consult(@ledger, newest.curve, curve, @ledger.whole(), judge) else return nowhere
   if verdict.challenger.is_empty() { return nowhere }
@@ -22,7 +38,13 @@ inline fn Tree.replace_newest(
 }
 
 inline fn Tree.hold(edit self, at: Size, node: Node, take curve: Curve, need: Window) {
+  proved require @can_start(at, need) and @pages[at].is_node_for(node, need)
+  proved require @pages[at].holders[node] is none and @ledger.has(curve, @pages[at].span_of(need))
+  claim @extends(old self)
+
   @pages[at].hold(node, curve, need)
+  proof page.node_was_edited((old @pages)[at], @pages[at], node, @ledger)
+  proof shape_is_kept(old @pages, @pages, at, @finger)
 }
 
 // A curve meets a node's holder. Whichever is needed across the middle stays. The other is left in
@@ -35,6 +57,15 @@ inline fn Tree.contest(
   need: Window,
   judge: fn(Ledger<Curve>, Curve, Curve, Window) -> Verdict?,
 ) -> Window {
+  proved require @can_start(at, need) and @pages[at].is_node_for(node, need)
+  proved require @pages[at].holders[node] is not none
+    and @ledger.has(challenger, @pages[at].span_of(need))
+  claim @extends(old self)
+  claim result.is_empty()
+    or (@can_start(at, result)
+      and result.level() < need.level()
+      and @ledger.has(challenger, @pages[at].span_of(result)))
+
   verdict = consult(@ledger, @pages[at].needed_curve(node), challenger, need, judge) else {
     @widen(at, node, need)
     return nowhere
@@ -43,19 +74,30 @@ inline fn Tree.contest(
   edit here = @pages[at]
   old_need = here.need_of(node, need.first)
   var stays = old_need.overlap(verdict.holder), goes = need.overlap(verdict.challenger)
+  proof page.marks_are_in_node(here, node)
+  prove stays.is_empty() or (here.marks(node, stays.first) and here.marks(node, stays.last))
+  proof judge_decides(verdict, stays, goes, need, here.shift, @ledger.last)
   if goes.level() == need.level() and not goes.is_empty() {
     here.swap_holder(node, edit challenger)
     swap(edit stays, edit goes)
   }
 
   if stays != old_need { here.set_need(node, stays) }
+  proof page.node_was_edited((old @pages)[at], @pages[at], node, @ledger)
+  proof shape_is_kept(old @pages, @pages, at, @finger)
   goes
 }
 
 // When a curve comes to a node that has the same one, the holder stands for both, all over the
 // node.
 inline fn Tree.widen(edit self, at: Size, node: Node, need: Window) {
+  proved require @can_start(at, need) and @pages[at].is_node_for(node, need)
+  proved require @pages[at].holders[node] is not none
+  claim @extends(old self)
+
   @pages[at].set_need(node, node_around(need.first, need.level(), @ledger.last))
+  proof page.node_was_edited((old @pages)[at], @pages[at], node, @ledger)
+  proof shape_is_kept(old @pages, @pages, at, @finger)
 }
 
 // A single offset can't be divided, so its slot keeps just the cheaper curve.
@@ -66,10 +108,22 @@ inline fn Tree.keep_cheaper(
   need: Window,
   judge: fn(Ledger<Curve>, Curve, Curve, Window) -> Verdict?,
 ) {
+  proved require @can_enter(at, need)
+    and @pages[at].shift == 0
+    and @pages[at].has_pieces(slot_at(need.first, 0))
+  proved require @ledger.has(curve, need)
+  claim @extends(old self)
+
   edit here = @pages[at]
   index = here.start(slot_of(need.first, 0))
+  proof window.lowest_nodes_are_single(need.first)
+  proof page.piece_is_in_slot(here, index, need.first)
+  proof window.fits_node(need, 0)
+  prove here.pieces[index].berth.need == need and here.pieces[index].reach() == need
+  prove @ledger.has(here.pieces[index].curve, need)
   verdict = consult(@ledger, here.pieces[index].curve, curve, need, judge) else return
   if verdict.challenger.has(need.first) { here.replace_curve(index, curve) }
+  proof shape_is_kept(old @pages, @pages, at, @finger)
 }
 
 // A segment meets the holder of a node that it doesn't cover. Returns where it's still needed.
@@ -81,13 +135,20 @@ inline fn Tree.pass_node(
   need: Window,
   judge: fn(Ledger<Curve>, Curve, Curve, Window) -> Verdict?,
 ) -> Window {
+  proved require @can_start(at, need) and @pages[at].is_node_for(node, need)
+  proved require @ledger.has(curve, need)
+  claim @extends(old self)
+  claim result.is_empty() or (need.contains(result) and result.level() <= need.level())
+
   holder = @pages[at].holders[node] else return need
   verdict = consult(@ledger, holder, curve, need, judge) else {
     @widen(at, node, need)
     return nowhere
   }
 
-  need.overlap(verdict.challenger)
+  rest = need.overlap(verdict.challenger)
+  proof if not rest.is_empty() { window.parts_are_lower(rest, need) }
+  rest
 }
 
 // A short segment skips the nodes above its slot, so it meets the curves that matter there at once.
@@ -98,18 +159,29 @@ inline fn Tree.pass_nodes_above(
   need: Window,
   judge: fn(Ledger<Curve>, Curve, Curve, Window) -> Verdict?,
 ) -> Window {
+  proved require @can_enter(at, need) and @ledger.has(curve, need)
+  claim result.is_empty() or (need.contains(result) and result.level() <= need.level())
+
   here = @pages[at]
   var rest = need, nodes = here.nodes_needed_in(need)
   while nodes != 0 {
+    invariant need.contains(rest) and not rest.is_empty() and nodes <= u16.max_value()
+    invariant every node in 0..grid.slot_count {
+      if has_bit(nodes, node) {
+        here.holders[node] is not none and here.node_area(node).contains(need)
+      }
+    }
+
     holder = here.needed_curve(masks.first_set_bit(nodes))
     if consult(@ledger, holder, curve, rest, judge) is some(verdict) {
       rest = rest.overlap(verdict.challenger)
-      if rest.is_empty() { break }
+      if rest.is_empty() { return rest }
     }
 
     nodes = masks.clear_first_set_bit(nodes)
   }
 
+  proof window.parts_are_lower(rest, need)
   rest
 }
 
@@ -120,7 +192,19 @@ inline fn Tree.add_piece(
   take curve: Curve,
   applies_throughout: Bool,
 ) {
+  proved require at < @pages.size
+    and @pages[at].shift <= @pages[@finger.page].shift
+    and @pages[at].has_room(room)
+  proved require @ledger.has(
+    curve,
+    if applies_throughout { room.berth.home } else { room.berth.need },
+  )
+  claim @extends(old self)
+  claim @pages[at].has_nodes_of((old @pages)[at]) and @pages[at].has_added((old @pages)[at], room)
+
   @pages[at].add_piece(room, curve, applies_throughout)
+  proof page.piece_was_added((old @pages)[at], @pages[at], room, @ledger)
+  proof shape_is_kept(old @pages, @pages, at, @finger)
 }
 
 // Takes pieces out of the slot that has a window.
@@ -130,16 +214,44 @@ inline fn Tree.remove_pieces(
   within: Window,
   only_throughout: Bool,
 ) -> List<Piece<Curve>> {
+  proved require @can_enter(at, within)
+  claim @extends(old self)
+  claim every each in result {
+    @is_loose(each, node_at(within.first, @pages[at].shift, @ledger.last))
+      and (each.applies_throughout() or not only_throughout)
+  }
+
   slot = slot_of(within.first, @pages[at].shift)
-  @pages[at].remove_pieces(slot, each => each.applies_throughout() or not only_throughout)
+  removed = @pages[at].remove_pieces(slot, each => each.applies_throughout() or not only_throughout)
+  spec before = (old @pages)[at]
+  prove every index, each in before.pieces {
+    if each.berth.slot == slot {
+      each.berth.home == node_at(within.first, before.shift, @ledger.last)
+    }
+  } by {
+    page.piece_is_in_slot(before, index, within.first)
+  }
+
+  proof shape_is_kept(old @pages, @pages, at, @finger)
+  removed
 }
 
 // When curves come in order, each slot fills much as the last one did. So if the slot that has a
 // window is empty, and next to a crowded page, this gives it a page of that size at once.
 inline fn Tree.follow_neighbor(edit self, parent: Size, within: Window) -> Size? {
+  proved require @can_enter(parent, within) and @pages[parent].child_at(within.first) == no_child
+  claim @extends(old self)
+  claim if result is some(child) {
+    @is_child(parent, child, within) and @pages[child].covers(within)
+  } else {
+    identical(self, old self)
+  }
+
   slot = slot_of(within.first, @pages[parent].shift)
   if @pages[parent].has_pieces(slot) { return none }
   for beside in [slot - 1, slot + 1] {
+    invariant identical(self, old self)
+
     neighbor = @pages[parent].children.get(beside) else continue
     if neighbor == no_child or not @pages[neighbor].is_crowded() { continue }
     size = @pages[neighbor].pieces.size
@@ -154,9 +266,16 @@ inline fn Tree.follow_neighbor(edit self, parent: Size, within: Window) -> Size?
 
 // Gives a page to the slot that has a window.
 fn Tree.add_child(edit self, parent: Size, within: Window) -> Size {
+  proved require @can_enter(parent, within) and @pages[parent].child_at(within.first) == no_child
+  proved require @pages[parent].shift > 0
+  claim @extends(old self) and @is_child(parent, result, within) and @pages[result].covers(within)
+
   (child, shift) = (@pages.size, @pages[parent].shift)
   area = node_around(within.first, shift, @ledger.last)
+  proof page.slot_around(@pages[parent], within)
+  proof page.slot_offsets(@pages[parent], within.first)
   @pages.push(Page.new(shift - page_levels, proof_only(Place { area, range_last: @ledger.last })))
   @pages[parent].link(slot_of(within.first, shift), child)
+  proof child_was_added(old @pages, @pages, parent, within.first, @finger)
   child
 }

@@ -3,16 +3,16 @@
 // A node holds at most one curve, which applies all over it. Every curve has a window where it's
 // needed, which shrinks as it meets others. One of the cheapest at an offset is always needed
 // there. The nodes are stored in pages, and a leaf is a slot of a page, which holds pieces.
-part steps
+part steps, proofs/tree
 
 import masks
-import ./grid { Node, Shift, Slot, node_above, page_levels, slot_of }
+import ./grid { Node, Shift, Slot, node_above, page_levels, slot_at, slot_of }
 import ./judge { Verdict, consult }
-import ./ledger { Ledger }
+import ./ledger { Entry, Ledger }
 import ./page { Page, Place, Room, no_child }
 import ./piece { Cheapest, Piece, lower }
 import ./span { Span }
-import ./window { Window, node_around, nowhere }
+import ./window { Window, node_around, node_at, nowhere }
 
 pub type Tree<Curve: Owned> {
   pub readonly ledger: Ledger<Curve>,
@@ -20,12 +20,17 @@ pub type Tree<Curve: Owned> {
   pages: List<Page<Curve>>,
   finger: Finger,
 }
-  claim @pages.first()?.shift == shift_for(@ledger.last)
-  claim @finger.page < @pages.size and @finger.quiet.last <= @ledger.last
-  tested claim every parent in @pages {
-    every child in parent.children {
-      child == no_child or @pages.get(child)?.shift == parent.shift - page_levels
-    }
+  claim has_root(@pages, @ledger.last)
+  claim links_are_slots(@pages)
+  claim pages_are_nested(@pages)
+  claim @finger.page < @pages.size
+    and @pages[@finger.page].covers(@finger.quiet)
+    and @finger.is_true(@pages)
+
+  // Each curve was inserted for all the offsets that it's kept for.
+  claim every each in @pages { each.is_backed(@ledger) }
+  claim if @newest is some(newest) {
+    newest.need.last <= @ledger.last and @ledger.has(newest.curve, @ledger.whole())
   }
 
 const root = 0
@@ -38,7 +43,10 @@ type Newest<Curve: Owned> { curve: Curve, need: Window }
 type Finger { page: Size, quiet: Window }
 
 pub fn Tree.new(range: Span) -> Tree<Curve> {
+  claim result.ledger.range == range and result.ledger.entries.is_empty()
+
   ledger = Ledger<Curve>.new(range)
+  proof root_covers_range(ledger.last)
   place: ProofOnly<Place> = proof_only(Place { area: ledger.whole(), range_last: ledger.last })
   (top, finger) = (Page<Curve>.new(shift_for(ledger.last), place), root_finger(ledger.last))
   Tree { ledger, pages: [top], finger }
@@ -49,20 +57,50 @@ fn root_finger(last: u64) -> Finger { Finger { page: root, quiet: Window { first
 fn shift_for(last: u64) -> Shift { max(last.bit_width() - 1, 0).round_down(page_levels) }
 
 // `cost_of` is only given curves that apply at the offset.
-pub inline fn Tree.cheapest<Curve: Owned, Cost: Ordered, E>(
+internal inline fn Tree.cheapest<Curve: Owned, Cost: Ordered, E>(
   self,
   offset: u64,
   cost_of: fn(Curve) -> Cost fails E,
 ) -> Cheapest<Curve, Cost>? fails E {
+  proved require offset <= @ledger.last
+  claim if succeeds and result is some(found) {
+    @ledger.has_at(found.curve, offset) and found.is_exact(cost_of)
+  }
+
+  claim if succeeds {
+    every curve: Curve {
+      if @needs(curve, offset) { piece.is_as_low(result, curve, cost_of) }
+    }
+  }
+
+  proof needed_curves_apply(self, offset)
   var at: Size = if @finger.quiet.has(offset) { @finger.page } else { root }
   var shift = @pages[at].shift, best: Cheapest<Curve, Cost>? = none
   loop {
+    invariant at < @pages.size and shift == @pages[at].shift and @pages[at].place.area.has(offset)
+    invariant if best is some(found) { @needs(found.curve, offset) and found.is_exact(cost_of) }
+
+    // No page that the walk has passed, or skipped, has a cheaper curve than the best so far.
+    invariant every above in @pages {
+      every curve: Curve {
+        if above.shift > shift and above.needs(curve, offset) {
+          piece.is_as_low(best, curve, cost_of)
+        }
+      }
+    }
+
+    decreases shift
+
+    proof pages_at(self, at, offset)
+    proof follow_link(self, at, Window { first: offset, last: offset })
     here = @pages[at]
     slot = slot_of(offset, shift)
     child = here.children[slot]
     if child == no_child { break }
     if here.nodes_needed_at(offset, shift) != 0 or here.has_pieces(slot) {
       best = lower(here.cheapest(offset, shift, cost_of), best)
+    } else {
+      proof page.quiet_offsets(here, offset)
     }
 
     at = child
@@ -77,12 +115,14 @@ pub inline fn Tree.cheapest<Curve: Owned, Cost: Ordered, E>(
 }
 
 // Adds a curve that applies over the whole range.
-pub fn Tree.insert(
+internal fn Tree.insert(
   edit self,
   take curve: Curve,
   judge: fn(Ledger<Curve>, Curve, Curve, Window) -> Verdict?,
 ) {
-  @ledger.record(curve, @ledger.range)
+  claim @ledger.follows(old @ledger, old curve, old @ledger.range)
+
+  @record(curve, @ledger.range)
   whole = @ledger.whole()
   @sink(@aim(whole), whole, curve, judge)
 }
@@ -90,12 +130,14 @@ pub fn Tree.insert(
 // The same, for a judge that finds exactly where curves cross. Each curve waits above the root
 // until the next has come. If they come in order, its two neighbors leave it only a small window,
 // so it can skip nearly every level.
-pub inline fn Tree.insert_after_next(
+internal inline fn Tree.insert_after_next(
   edit self,
   take curve: Curve,
   judge: fn(Ledger<Curve>, Curve, Curve, Window) -> Verdict?,
 ) {
-  @ledger.record(curve, @ledger.range)
+  claim @ledger.follows(old @ledger, old curve, old @ledger.range)
+
+  @record(curve, @ledger.range)
   whole = @ledger.whole()
 
   // When curves come in no order, the root's often beats them everywhere.
@@ -119,17 +161,22 @@ pub inline fn Tree.insert_after_next(
 
 // A range needn't fill its top page, so the root may be any node on that page's left edge.
 fn Tree.root_curve(self) -> read Curve? {
+  claim if result is some(holder) { @ledger.has(holder, @ledger.whole()) }
+
+  proof top_node_is_whole(self)
   @pages[root].holders[node_above(0, max(@ledger.last.bit_width() - @pages[root].shift, 1))]
 }
 
 // Adds a curve that applies only in a span, which may reach past the range.
-pub inline fn Tree.insert_segment<Curve: Owned + Copy>(
+internal inline fn Tree.insert_segment<Curve: Owned + Copy>(
   edit self,
   curve: Curve,
   segment: Span,
   judge: fn(Ledger<Curve>, Curve, Curve, Window) -> Verdict?,
 ) {
-  @ledger.record(curve, segment)
+  claim @ledger.follows(old @ledger, curve, segment)
+
+  @record(curve, segment)
   part = @ledger.range.window_of(segment) else return
   if @room_at_finger(part, applies_throughout: false) is some(room) {
     return @add_piece(@finger.page, room, curve, applies_throughout: false)
@@ -139,7 +186,9 @@ pub inline fn Tree.insert_segment<Curve: Owned + Copy>(
   if part.first < part.last
       and @room_at_finger(part.half(:left), applies_throughout: false) is some(left)
       and @room_at_finger(part.half(:right), applies_throughout: false) is some(right) {
+    spec before = @pages[@finger.page]
     @add_piece(@finger.page, right, curve, applies_throughout: false)
+    proof page.room_is_kept(before, @pages[@finger.page], left, right)
     return @add_piece(@finger.page, left, curve, applies_throughout: false)
   }
 
@@ -148,6 +197,12 @@ pub inline fn Tree.insert_segment<Curve: Owned + Copy>(
 
 // A shortcut for curves that come in order, most of which join a leaf in the finger's page.
 inline fn Tree.room_at_finger(self, need: Window, applies_throughout: Bool) -> Room? {
+  proved require not need.is_empty()
+  claim if result is some(room) {
+    @can_enter(@finger.page, need)
+      and @pages[@finger.page].is_room_for(room, need, applies_throughout)
+  }
+
   if not @finger.quiet.contains(need) { return none }
   here = @pages[@finger.page]
   slot = slot_of(need.first, here.shift)
@@ -165,16 +220,29 @@ inline fn Tree.room_at_finger(self, need: Window, applies_throughout: Bool) -> R
 // that it stops at. An insertion that starts there changes no page above it, so the finger stays
 // true.
 simd fn Tree.aim(edit self, need: Window) -> Size {
+  proved require need.is_within(@ledger.last)
+  claim identical(self, Tree { ..old self, finger: @finger }) and @can_start(result, need)
+
   if not @finger.quiet.contains(need) { @finger = root_finger(@ledger.last) }
   level = need.level()
   loop {
+    invariant identical(@pages, old @pages) and @finger.page < @pages.size
+    invariant @pages[@finger.page].covers(@finger.quiet)
+      and @finger.quiet.contains(need)
+      and @finger.is_true(@pages)
+    decreases @pages[@finger.page].shift
+
     here = @pages[@finger.page]
     slot = slot_of(need.first, here.shift)
     child = here.children[slot]
     if child == no_child or level > here.shift or here.has_pieces(slot) { return @finger.page }
 
+    proof follow_link(self, @finger.page, need)
+    proof page.slot_offsets(here, need.first)
     within = @finger.quiet.overlap(node_around(need.first, here.shift, @ledger.last))
+    proof window.parts_are_lower(within, node_at(need.first, here.shift, @ledger.last))
     quiet = here.quiet_around(need, within) else return @finger.page
+    proof finger_moves_down(self, Finger { page: child, quiet })
     @finger = Finger { page: child, quiet }
   }
 }
@@ -189,10 +257,21 @@ simd fn Tree.sink(
   take curve: Curve,
   judge: fn(Ledger<Curve>, Curve, Curve, Window) -> Verdict?,
 ) {
+  proved require @can_start(top, top_need) and @ledger.has(curve, @pages[top].span_of(top_need))
+  decreases 2 * @pages[top].shift
+  claim @extends(old self)
+
   var at = top, shift = @pages[top].shift, need = top_need, challenger = take curve
   loop {
+    invariant @extends(old self)
+      and @can_start(at, need)
+      and shift == @pages[at].shift <= @pages[top].shift
+    invariant @ledger.has(challenger, @pages[at].span_of(need))
+    decreases shift + need.level()
+
     (level, slot) = (need.level(), slot_of(need.first, shift))
     if level > shift {
+      proof page.node_for(@pages[at], need)
       node = node_above(slot, level - shift)
       if @pages[at].holders[node] is none { return @hold(at, node, challenger, need) }
       need = @contest(at, node, edit challenger, need, judge)
@@ -200,6 +279,7 @@ simd fn Tree.sink(
       continue
     }
 
+    proof follow_link(self, at, need)
     var child = @pages[at].children[slot]
     if child == no_child {
       if shift == 0 and @pages[at].has_pieces(slot) {
@@ -216,6 +296,7 @@ simd fn Tree.sink(
       }
     }
 
+    proof window.spans_nest(need, shift - page_levels, need, shift, @ledger.last)
     at = child
     shift -= page_levels
     @pages[at].prefetch_holders()
@@ -231,10 +312,24 @@ simd fn Tree.sink_pieces(
   within: Window,
   judge: fn(Ledger<Curve>, Curve, Curve, Window) -> Verdict?,
 ) {
+  proved require @can_enter(parent, within) and @is_child(parent, child, within)
+  decreases 2 * @pages[parent].shift - 1
+  claim @extends(old self)
+
   shift = @pages[parent].shift
   span = node_around(within.first, shift, @ledger.last)
   pieces = @remove_pieces(parent, within, only_throughout: true)
-  for moved in take pieces { @sink(child, moved.window(span), moved.curve, judge) }
+  for moved in take pieces {
+    invariant @extends(old self)
+
+    proof window.part_of_node(moved.berth.need, within.first, shift)
+    proof window.nodes_nest(
+      moved.berth.need.first,
+      max(moved.berth.need.level(), shift - page_levels),
+      shift,
+    )
+    @sink(child, moved.window(span), moved.curve, judge)
+  }
 }
 
 // Divides up where a segment is needed, until each part has a node that the segment covers, and
@@ -247,13 +342,26 @@ simd fn Tree.spread<Curve: Owned + Copy>(
   segment: Window,
   judge: fn(Ledger<Curve>, Curve, Curve, Window) -> Verdict?,
 ) {
+  proved require @can_start(top, top_need)
+    and segment.contains(top_need)
+    and @ledger.has(curve, segment)
+  decreases @pages[top].shift + max(top_need.level(), @pages[top].shift)
+  claim @extends(old self)
+
   var at = top, shift = @pages[top].shift, need = top_need
   loop {
+    invariant @extends(old self)
+      and @can_start(at, need)
+      and shift == @pages[at].shift <= @pages[top].shift
+    invariant segment.contains(need) and need.level() <= top_need.level()
+    decreases shift + need.level()
+
     (level, slot) = (need.level(), slot_of(need.first, shift))
     span = node_around(need.first, max(level, shift), @ledger.last)
     if segment.contains(span) { return @sink(at, need, curve, judge) }
 
     if level > shift {
+      proof page.node_for(@pages[at], need)
       need = @pass_node(at, node_above(slot, level - shift), curve, need, judge)
       if need.is_empty() { return }
       if need.level() < level { continue }
@@ -262,9 +370,13 @@ simd fn Tree.spread<Curve: Owned + Copy>(
       continue
     }
 
+    proof window.lowest_nodes_are_single(need.first)
+    proof page.slot_offsets(@pages[at], need.first)
+    proof page.slot_around(@pages[at], need)
     need = @pass_nodes_above(at, curve, need, judge)
     if need.is_empty() { return }
 
+    proof follow_link(self, at, need)
     var child = @pages[at].children[slot]
     if child == no_child {
       if @follow_neighbor(at, need) is some(added) {
@@ -290,25 +402,17 @@ simd fn Tree.spread_pieces<Curve: Owned + Copy>(
   within: Window,
   judge: fn(Ledger<Curve>, Curve, Curve, Window) -> Verdict?,
 ) {
+  proved require @can_enter(parent, within) and @is_child(parent, child, within)
+  decreases 2 * @pages[parent].shift - 1
+  claim @extends(old self)
+
   span = node_around(within.first, @pages[parent].shift, @ledger.last)
   pieces = @remove_pieces(parent, within, only_throughout: false)
   for moved in pieces {
+    invariant @extends(old self)
+
+    proof window.part_of_node(moved.berth.need, within.first, @pages[parent].shift)
     part = moved.window(span)
     @spread(child, part, moved.curve, if moved.applies_throughout() { span } else { part }, judge)
   }
-}
-
-// Whether one of the curves that a query at the offset would look at is good enough.
-pub spec fn Tree.offers(self, offset: u64, is_good: fn(Curve) -> Bool) -> Bool {
-  (@newest is some(newest) and newest.need.has(offset) and is_good(newest.curve))
-    or (not @pages.is_empty() and @offers_from(root, offset, is_good))
-}
-
-spec fn Tree.offers_from(self, at: Int, offset: u64, is_good: fn(Curve) -> Bool) -> Bool {
-  require 0 <= at < @pages.size
-  decreases @pages.size - at
-
-  child = @pages[at].children[slot_of(offset, @pages[at].shift)]
-  (any c: Curve { @pages[at].needs(c, offset) and is_good(c) })
-    or (at < child < @pages.size and @offers_from(child, offset, is_good))
 }

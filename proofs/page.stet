@@ -43,6 +43,8 @@ pub spec fn Page.covers(self, window: Window) -> Bool {
   not window.is_empty() and @place.area.contains(window)
 }
 
+pub spec fn Page.child_at(self, offset: u64) -> Size { @children[slot_at(offset, @shift)] }
+
 pub spec fn Page.node_area(self, node: Node) -> Window {
   node_at(
     grid.node_start(node, @shift, @place.area.first),
@@ -111,6 +113,16 @@ pub spec fn Page.has_room(self, room: Room) -> Bool {
     and start <= room.index <= end <= min(start + long_list, @pieces.size)
     and (every at in start..room.index { @pieces[at].last <= room.extent.last })
     and every at in room.index..end { @pieces[at].last > room.extent.last }
+}
+
+// What `find_room` gives. Only a curve that applies throughout is ever kept for more than its need.
+pub spec fn Page.is_room_for(self, room: Room, need: Window, applies_throughout: Bool) -> Bool {
+  home = node_at(need.first, @shift, @place.range_last)
+  @has_room(room)
+    and @has_spare_room(room.berth.slot)
+    and room.berth.home == home
+    and home.contains(need)
+    and (room.berth.need == need or (applies_throughout and room.berth.need == home))
 }
 
 pub spec fn Page.has_spare_room(self, slot: Slot) -> Bool { @end(slot) - @start(slot) < long_list }
@@ -434,4 +446,49 @@ pub proof fn quiet_offsets<Curve: Owned>(page: Page<Curve>, offset: u64) {
   claim every curve: Curve { not page.needs(curve, offset) }
 
   if page.place.area.has(offset) { pieces_are_found(page, offset) }
+}
+
+// Whether they differ only in that this one has a child at the slot.
+pub spec fn Page.has_link(self, other: Page<Curve>, slot: Slot, child: Size) -> Bool {
+  identical(self, Page { ..other, children: @children }) and every each in 0..slot_count {
+    @children[each] == if each == slot { child } else { other.children[each] }
+  }
+}
+
+// The offsets that share a slot are those of one node.
+pub proof fn slot_offsets<Curve: Owned>(page: Page<Curve>, offset: u64) {
+  require page.place.area.has(offset)
+
+  spec home = node_at(offset, page.shift, page.place.range_last)
+  claim page.covers(home)
+    and home.level() <= page.shift
+    and home == node_at(home.first, page.shift, page.place.range_last)
+  claim every x: u64 {
+    home.has(x)
+      == (page.place.area.has(x) and slot_at(x, page.shift) == slot_at(offset, page.shift))
+  } by {
+    if page.place.area.has(x) { grid.same_slot(offset, x, page.shift) }
+  }
+
+  claim every x: u64 {
+    if home.has(x) { node_at(x, page.shift, page.place.range_last) == home }
+  } by {
+    window.same_node(offset, x, page.shift)
+  }
+
+  slot_around(page, Window { first: offset, last: offset })
+  window.same_node(page.place.area.first, offset, page.shift + page_levels)
+  window.part_of_node(home, offset, page.shift)
+}
+
+pub proof fn backing_grows<Curve: Owned>(
+  page: Page<Curve>,
+  earlier: Ledger<Curve>,
+  later: Ledger<Curve>,
+) {
+  require page.is_backed(earlier)
+    and later.range == earlier.range
+    and earlier.entries.size <= later.entries.size
+  require every at, entry in earlier.entries { identical(later.entries[at], entry) }
+  claim page.is_backed(later)
 }

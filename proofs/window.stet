@@ -145,3 +145,21 @@ pub proof fn nodes_are_nodes(offset: u64, level: Level, range_last: u64) {
   fits_node(node, node.level())
   nodes_nest(node.first, node.level(), level)
 }
+
+pub proof fn lowest_nodes_are_single(offset: u64) {
+  claim first_in(offset, 0) == offset and last_in(offset, 0) == offset
+}
+
+// The node around a window, at some level or higher, only shrinks as they do.
+pub proof fn spans_nest(part: Window, low: Level, whole: Window, high: Level, range_last: u64) {
+  require whole.contains(part) and not part.is_empty() and low <= high
+  claim part.level() <= whole.level()
+  claim node_at(whole.first, max(whole.level(), high), range_last)
+    .contains(node_at(part.first, max(part.level(), low), range_last))
+
+  level = max(whole.level(), high)
+  parts_are_lower(part, whole)
+  fits_node(whole, level)
+  same_node(whole.first, part.first, level)
+  nodes_nest(part.first, max(part.level(), low), level)
+}
