@@ -19,6 +19,16 @@ internal inline fn consult<Curve: Owned>(
 ) -> Verdict? {
   proved require told.can_compare(holder, challenger, need)
   claim if result is some(verdict) { verdict.is_decisive(need, told.last) }
+  claim if is_exact(told, judge) { keeps_each_best(result, told, holder, challenger, judge) }
+  claim if is_halving(told, judge) {
+    keeps_one_best(result, told, holder, challenger, need, judge)
+  }
+
+  claim if need.first == need.last
+      and is_best(told, holder, need.first, judge)
+      and result is some(verdict) {
+    not verdict.challenger.has(need.first)
+  }
 
   judge(told, holder, challenger, need)
 }
@@ -30,4 +40,124 @@ pub spec fn Verdict.is_decisive(self, need: Window, range_last: u64) -> Bool {
     and @challenger.last <= range_last
     and (@holder.overlap(@challenger).is_empty()
       or min(@holder.level(), @challenger.level()) < need.level())
+}
+
+// Whether the curve applies at an offset, and no entry beats it there.
+pub spec fn is_best<Curve: Owned>(
+  told: Ledger<Curve>,
+  curve: Curve,
+  offset: u64,
+  judge: fn(Ledger<Curve>, Curve, Curve, Window) -> Verdict?,
+) -> Bool {
+  opaque
+
+  claim if result { told.has_at(curve, offset) }
+
+  told.has_at(curve, offset) and every entry in told.entries {
+    if told.applies(entry, told.range.first + offset) {
+      not beats(told, entry.curve, curve, offset, judge)
+    }
+  }
+}
+
+pub spec fn beats<Curve: Owned>(
+  told: Ledger<Curve>,
+  winner: Curve,
+  loser: Curve,
+  offset: u64,
+  judge: fn(Ledger<Curve>, Curve, Curve, Window) -> Verdict?,
+) -> Bool {
+  require told.has_at(winner, offset) and told.has_at(loser, offset)
+
+  judge(told, loser, winner, Window { first: offset, last: offset }) is some(verdict)
+    and verdict.challenger.has(offset)
+}
+
+pub spec fn is_exact<Curve: Owned>(
+  told: Ledger<Curve>,
+  judge: fn(Ledger<Curve>, Curve, Curve, Window) -> Verdict?,
+) -> Bool {
+  opaque
+
+  every holder: Curve {
+    every challenger: Curve {
+      every need: Window {
+        if told.can_compare(holder, challenger, need) {
+          keeps_each_best(judge(told, holder, challenger, need), told, holder, challenger, judge)
+        }
+      }
+    }
+  }
+}
+
+pub spec fn is_halving<Curve: Owned>(
+  told: Ledger<Curve>,
+  judge: fn(Ledger<Curve>, Curve, Curve, Window) -> Verdict?,
+) -> Bool {
+  opaque
+
+  every holder: Curve {
+    every challenger: Curve {
+      every need: Window {
+        if told.can_compare(holder, challenger, need) {
+          keeps_one_best(
+            judge(told, holder, challenger, need),
+            told,
+            holder,
+            challenger,
+            need,
+            judge,
+          )
+        }
+      }
+    }
+  }
+}
+
+// Wherever both apply, a curve only loses the offsets where it isn't the best.
+pub spec fn keeps_each_best<Curve: Owned>(
+  answer: Verdict?,
+  told: Ledger<Curve>,
+  holder: Curve,
+  challenger: Curve,
+  judge: fn(Ledger<Curve>, Curve, Curve, Window) -> Verdict?,
+) -> Bool {
+  every x: u64 {
+    if told.has_at(holder, x) and told.has_at(challenger, x) {
+      if answer is some(verdict) {
+        (verdict.holder.has(x) or not is_best(told, holder, x, judge))
+          and (verdict.challenger.has(x) or not is_best(told, challenger, x, judge))
+      } else {
+        is_best(told, holder, x, judge) == is_best(told, challenger, x, judge)
+      }
+    }
+  }
+}
+
+// One curve keeps the whole window, and the other at most a half. Where they're both the best, one
+// of them may lose the offset.
+pub spec fn keeps_one_best<Curve: Owned>(
+  answer: Verdict?,
+  told: Ledger<Curve>,
+  holder: Curve,
+  challenger: Curve,
+  need: Window,
+  judge: fn(Ledger<Curve>, Curve, Curve, Window) -> Verdict?,
+) -> Bool {
+  answer is some(verdict) and verdict.halves(need) and every x: u64 {
+    if need.has(x) and (is_best(told, holder, x, judge) or is_best(told, challenger, x, judge)) {
+      (verdict.holder.has(x) and is_best(told, holder, x, judge))
+        or (verdict.challenger.has(x) and is_best(told, challenger, x, judge))
+    }
+  }
+}
+
+pub spec fn Verdict.halves(self, need: Window) -> Bool {
+  (@holder == need and is_half_or_less(@challenger, need))
+    or (@challenger == need and is_half_or_less(@holder, need))
+}
+
+spec fn is_half_or_less(part: Window, whole: Window) -> Bool {
+  part == window.nowhere
+    or (whole.first < whole.last and (part == whole.half(:left) or part == whole.half(:right)))
 }

@@ -4,6 +4,7 @@ part of tree
 inline fn Tree.record(edit self, curve: Curve, span: Span) {
   claim @ledger.follows(old @ledger, curve, span)
     and identical(self, Tree { ..old self, ledger: @ledger })
+  claim @keeps(old self) and @is_coarse() == (old self).is_coarse()
 
   @ledger.record(curve, span)
   prove every each in @pages { each.is_backed(@ledger) } by {
@@ -14,6 +15,10 @@ inline fn Tree.record(edit self, curve: Curve, span: Span) {
 inline fn Tree.wait_above_root(edit self, take curve: Curve) {
   proved require @newest is none and @ledger.has(curve, @ledger.whole())
   claim @extends(old self)
+  claim @keeps(old self)
+  claim every x: u64 {
+    if @ledger.whole().has(x) { @needs(old curve, x) }
+  }
 
   @newest = Newest { curve, need: @ledger.whole() }
 }
@@ -27,13 +32,33 @@ inline fn Tree.replace_newest(
 ) -> Window {
   proved require @newest is not none and @ledger.has(curve, @ledger.whole())
   claim @extends(old self) and result.last <= @ledger.last and @ledger.has(curve, @ledger.whole())
+  claim if is_exact(@ledger, judge) and (old self).serves_newest(@ledger, judge) {
+    @passes_on(old self, old curve, @ledger.whole(), curve, result, judge)
+  }
 
   edit newest = @newest else never
+  spec (waiting, was_needed) = (newest.curve, newest.need)
+  prove every x: u64 {
+    if x <= @ledger.last { @ledger.has_at(waiting, x) and @ledger.has_at(curve, x) }
+  }
+
   verdict = consult(@ledger, newest.curve, curve, @ledger.whole(), judge) else return nowhere
   if verdict.challenger.is_empty() { return nowhere }
   need = newest.need.overlap(verdict.holder)
   newest.need = verdict.challenger
   swap(edit newest.curve, edit curve)
+  prove every other: Curve {
+    every x: u64 {
+      if (old self).needs(other, x) {
+        @needs(other, x) or (was_needed.has(x) and identical(other, waiting))
+      }
+    }
+  }
+
+  prove every x: u64 {
+    if verdict.challenger.has(x) { @needs(old curve, x) }
+  }
+
   need
 }
 
@@ -41,6 +66,12 @@ inline fn Tree.hold(edit self, at: Size, node: Node, take curve: Curve, need: Wi
   proved require @can_start(at, need) and @pages[at].is_node_for(node, need)
   proved require @pages[at].holders[node] is none and @ledger.has(curve, @pages[at].span_of(need))
   claim @extends(old self)
+  claim @keeps(old self)
+  claim every x: u64 {
+    if need.has(x) { @needs(old curve, x) }
+  }
+
+  claim if (old self).is_coarse() and need.is_node(@ledger.last) { @is_coarse() }
 
   @pages[at].hold(node, curve, need)
   proof page.node_was_edited((old @pages)[at], @pages[at], node, @ledger)
@@ -57,24 +88,81 @@ inline fn Tree.contest(
   need: Window,
   judge: fn(Ledger<Curve>, Curve, Curve, Window) -> Verdict?,
 ) -> Window {
-  proved require @can_start(at, need) and @pages[at].is_node_for(node, need)
-  proved require @pages[at].holders[node] is not none
-    and @ledger.has(challenger, @pages[at].span_of(need))
-  claim @extends(old self)
-  claim result.is_empty()
-    or (@can_start(at, result)
-      and result.level() < need.level()
-      and @ledger.has(challenger, @pages[at].span_of(result)))
+  proved require @can_contest(at, node, challenger, need)
+  claim @extends(old self) and @can_go_on(at, challenger, result, need)
+  claim if (old self).can_halve(need.is_node(@ledger.last), judge) {
+    @is_coarse() and (result.is_empty() or result.is_node(@ledger.last))
+  }
 
-  verdict = consult(@ledger, @pages[at].needed_curve(node), challenger, need, judge) else {
+  claim if (old self).can_trust(need.is_node(@ledger.last), judge) {
+    @passes_on(old self, old challenger, need, challenger, result, judge)
+  }
+
+  holder = @pages[at].needed_curve(node)
+  prove @ledger.has(holder, @pages[at].node_area(node))
+  prove if @is_coarse() { @pages[at].marks_all(node, need) }
+  verdict = consult(@ledger, holder, challenger, need, judge) else {
     @widen(at, node, need)
     return nowhere
+  }
+
+  prove every x: u64 {
+    if @pages[at].marks(node, x) or need.has(x) {
+      @pages[at].node_area(node).has(x)
+        and @ledger.has_at(holder, x)
+        and @ledger.has_at(challenger, x)
+    }
+  } by {
+    page.marks_are_in_node(@pages[at], node)
+  }
+
+  @carry_out(verdict, at, node, edit challenger, need)
+}
+
+inline fn Tree.carry_out(
+  edit self,
+  verdict: Verdict,
+  at: Size,
+  node: Node,
+  edit challenger: Curve,
+  need: Window,
+) -> Window {
+  spec before = (old @pages)[at]
+  proved require @can_contest(at, node, challenger, need)
+    and verdict.is_decisive(need, @ledger.last)
+  claim @extends(old self) and @can_go_on(at, challenger, result, need)
+  claim if (old self).is_coarse() and need.is_node(@ledger.last) and verdict.halves(need) {
+    @is_coarse() and (result.is_empty() or result.is_node(@ledger.last))
+  }
+
+  // The holder only loses what the verdict takes from it, and the same goes for the challenger.
+  claim every curve: Curve {
+    every x: u64 {
+      if (old self).needs(curve, x) {
+        @needs(curve, x)
+          or (result.has(x) and identical(challenger, curve))
+          or (before.marks(node, x) and before.holds(node, curve) and not verdict.holder.has(x))
+      }
+    }
+  }
+
+  claim every x: u64 {
+    if before.marks(node, x) and verdict.holder.has(x) and before.holders[node] is some(holder) {
+      @needs(holder, x) or (result.has(x) and identical(challenger, holder))
+    }
+  }
+
+  claim every x: u64 {
+    if need.has(x) and verdict.challenger.has(x) {
+      @needs(old challenger, x) or (result.has(x) and identical(challenger, old challenger))
+    }
   }
 
   edit here = @pages[at]
   old_need = here.need_of(node, need.first)
   var stays = old_need.overlap(verdict.holder), goes = need.overlap(verdict.challenger)
   proof page.marks_are_in_node(here, node)
+  proof window.halves_are_nodes(need, @ledger.last)
   prove stays.is_empty() or (here.marks(node, stays.first) and here.marks(node, stays.last))
   proof judge_decides(verdict, stays, goes, need, here.shift, @ledger.last)
   if goes.level() == need.level() and not goes.is_empty() {
@@ -83,6 +171,7 @@ inline fn Tree.contest(
   }
 
   if stays != old_need { here.set_need(node, stays) }
+  prove here.is_edit_of(before, node) and here.marks_all(node, stays)
   proof page.node_was_edited((old @pages)[at], @pages[at], node, @ledger)
   proof shape_is_kept(old @pages, @pages, at, @finger)
   goes
@@ -94,7 +183,15 @@ inline fn Tree.widen(edit self, at: Size, node: Node, need: Window) {
   proved require @can_start(at, need) and @pages[at].is_node_for(node, need)
   proved require @pages[at].holders[node] is not none
   claim @extends(old self)
+  claim @keeps(old self)
+  claim if (old self).is_coarse() { @is_coarse() }
+  claim if (old @pages)[at].holders[node] is some(holder) {
+    every x: u64 {
+      if need.has(x) { @needs(holder, x) }
+    }
+  }
 
+  proof page.marks_are_in_node(@pages[at], node)
   @pages[at].set_need(node, node_around(need.first, need.level(), @ledger.last))
   proof page.node_was_edited((old @pages)[at], @pages[at], node, @ledger)
   proof shape_is_kept(old @pages, @pages, at, @finger)
@@ -113,16 +210,41 @@ inline fn Tree.keep_cheaper(
     and @pages[at].has_pieces(slot_at(need.first, 0))
   proved require @ledger.has(curve, need)
   claim @extends(old self)
+  claim if (old self).is_coarse() { @is_coarse() }
+  claim if (old self).can_trust(true, judge) { @takes_in(old self, old curve, need, judge) }
 
-  edit here = @pages[at]
+  here = @pages[at]
   index = here.start(slot_of(need.first, 0))
   proof window.lowest_nodes_are_single(need.first)
   proof page.piece_is_in_slot(here, index, need.first)
   proof window.fits_node(need, 0)
   prove here.pieces[index].berth.need == need and here.pieces[index].reach() == need
   prove @ledger.has(here.pieces[index].curve, need)
+  prove here.needs(here.pieces[index].curve, need.first)
+  prove @needs(here.pieces[index].curve, need.first)
   verdict = consult(@ledger, here.pieces[index].curve, curve, need, judge) else return
-  if verdict.challenger.has(need.first) { here.replace_curve(index, curve) }
+  if verdict.challenger.has(need.first) { @replace_curve(at, index, curve) }
+}
+
+inline fn Tree.replace_curve(edit self, at: Size, index: Size, take curve: Curve) {
+  spec replaced = (old @pages)[at].pieces[index]
+  proved require at < @pages.size and @pages[at].shift <= @pages[@finger.page].shift
+  proved require index < @pages[at].pieces.size and @ledger.has(curve, replaced.reach())
+  claim @extends(old self)
+  claim if (old self).is_coarse() { @is_coarse() }
+  claim every x: u64 {
+    if replaced.berth.need.has(x) { @needs(old curve, x) }
+  }
+
+  claim every other: Curve {
+    every x: u64 {
+      if (old self).needs(other, x) {
+        @needs(other, x) or (replaced.berth.need.has(x) and identical(other, replaced.curve))
+      }
+    }
+  }
+
+  @pages[at].replace_curve(index, curve)
   proof shape_is_kept(old @pages, @pages, at, @finger)
 }
 
@@ -139,8 +261,15 @@ inline fn Tree.pass_node(
   proved require @ledger.has(curve, need)
   claim @extends(old self)
   claim result.is_empty() or (need.contains(result) and result.level() <= need.level())
+  claim if (old self).is_coarse() { @is_coarse() }
+  claim if is_halving(@ledger, judge) { result.is_empty() or result.fills_as(need, @ledger.last) }
+  claim if (old self).can_trust(true, judge) {
+    @passes_on(old self, curve, need, curve, result, judge)
+  }
 
   holder = @pages[at].holders[node] else return need
+  proof holder_is_needed(self, at, node)
+  proof window.halves_fill_as(need, @ledger.last)
   verdict = consult(@ledger, holder, curve, need, judge) else {
     @widen(at, node, need)
     return nowhere
@@ -161,6 +290,8 @@ inline fn Tree.pass_nodes_above(
 ) -> Window {
   proved require @can_enter(at, need) and @ledger.has(curve, need)
   claim result.is_empty() or (need.contains(result) and result.level() <= need.level())
+  claim if is_halving(@ledger, judge) { result.is_empty() or result.fills_as(need, @ledger.last) }
+  claim if @can_trust(true, judge) { @passes_on(self, curve, need, curve, result, judge) }
 
   here = @pages[at]
   var rest = need, nodes = here.nodes_needed_in(need)
@@ -172,6 +303,11 @@ inline fn Tree.pass_nodes_above(
       }
     }
 
+    invariant if is_halving(@ledger, judge) { rest.fills_as(need, @ledger.last) }
+    invariant if @can_trust(true, judge) { @passes_on(self, curve, need, curve, rest, judge) }
+
+    proof holder_is_needed(self, at, masks.first_set_bit(nodes))
+    proof window.halves_fill_as(rest, @ledger.last)
     holder = here.needed_curve(masks.first_set_bit(nodes))
     if consult(@ledger, holder, curve, rest, judge) is some(verdict) {
       rest = rest.overlap(verdict.challenger)
@@ -201,6 +337,15 @@ inline fn Tree.add_piece(
   )
   claim @extends(old self)
   claim @pages[at].has_nodes_of((old @pages)[at]) and @pages[at].has_added((old @pages)[at], room)
+  claim @keeps(old self)
+  claim every x: u64 {
+    if room.berth.need.has(x) { @needs(old curve, x) }
+  }
+
+  claim if (old self).is_coarse()
+      and (not applies_throughout or room.berth.need.is_node(@ledger.last)) {
+    @is_coarse()
+  }
 
   @pages[at].add_piece(room, curve, applies_throughout)
   proof page.piece_was_added((old @pages)[at], @pages[at], room, @ledger)
@@ -219,6 +364,21 @@ inline fn Tree.remove_pieces(
   claim every each in result {
     @is_loose(each, node_at(within.first, @pages[at].shift, @ledger.last))
       and (each.applies_throughout() or not only_throughout)
+  }
+
+  claim every curve: Curve {
+    every x: u64 {
+      if (old self).needs(curve, x) {
+        @needs(curve, x)
+          or any each in result { each.berth.need.has(x) and identical(each.curve, curve) }
+      }
+    }
+  }
+
+  claim if (old self).is_coarse() {
+    @is_coarse() and every each in result {
+      not each.applies_throughout() or each.berth.need.is_node(@ledger.last)
+    }
   }
 
   slot = slot_of(within.first, @pages[at].shift)
@@ -247,6 +407,9 @@ inline fn Tree.follow_neighbor(edit self, parent: Size, within: Window) -> Size?
     identical(self, old self)
   }
 
+  claim @keeps(old self)
+  claim if (old self).is_coarse() { @is_coarse() }
+
   slot = slot_of(within.first, @pages[parent].shift)
   if @pages[parent].has_pieces(slot) { return none }
   for beside in [slot - 1, slot + 1] {
@@ -269,6 +432,8 @@ fn Tree.add_child(edit self, parent: Size, within: Window) -> Size {
   proved require @can_enter(parent, within) and @pages[parent].child_at(within.first) == no_child
   proved require @pages[parent].shift > 0
   claim @extends(old self) and @is_child(parent, result, within) and @pages[result].covers(within)
+  claim @keeps(old self)
+  claim if (old self).is_coarse() { @is_coarse() }
 
   (child, shift) = (@pages.size, @pages[parent].shift)
   area = node_around(within.first, shift, @ledger.last)

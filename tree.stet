@@ -7,7 +7,7 @@ part steps, proofs/tree
 
 import masks
 import ./grid { Node, Shift, Slot, node_above, page_levels, slot_at, slot_of }
-import ./judge { Verdict, consult }
+import ./judge { Verdict, consult, is_best, is_exact, is_halving }
 import ./ledger { Entry, Ledger }
 import ./page { Page, Place, Room, no_child }
 import ./piece { Cheapest, Piece, lower }
@@ -44,6 +44,7 @@ type Finger { page: Size, quiet: Window }
 
 pub fn Tree.new(range: Span) -> Tree<Curve> {
   claim result.ledger.range == range and result.ledger.entries.is_empty()
+  claim result.is_coarse()
 
   ledger = Ledger<Curve>.new(range)
   proof root_covers_range(ledger.last)
@@ -121,9 +122,13 @@ internal fn Tree.insert(
   judge: fn(Ledger<Curve>, Curve, Curve, Window) -> Verdict?,
 ) {
   claim @ledger.follows(old @ledger, old curve, old @ledger.range)
+  claim if is_halving(@ledger, judge) and (old self).is_coarse() {
+    @is_coarse() and @takes_in(old self, old curve, @ledger.whole(), judge)
+  }
 
   @record(curve, @ledger.range)
   whole = @ledger.whole()
+  proof window.fits_node(whole, whole.level())
   @sink(@aim(whole), whole, curve, judge)
 }
 
@@ -136,6 +141,9 @@ internal inline fn Tree.insert_after_next(
   judge: fn(Ledger<Curve>, Curve, Curve, Window) -> Verdict?,
 ) {
   claim @ledger.follows(old @ledger, old curve, old @ledger.range)
+  claim if is_exact(@ledger, judge) and (old self).serves_newest(@ledger, judge) {
+    @takes_in(old self, old curve, @ledger.whole(), judge)
+  }
 
   @record(curve, @ledger.range)
   whole = @ledger.whole()
@@ -175,9 +183,14 @@ internal inline fn Tree.insert_segment<Curve: Owned + Copy>(
   judge: fn(Ledger<Curve>, Curve, Curve, Window) -> Verdict?,
 ) {
   claim @ledger.follows(old @ledger, curve, segment)
+  claim if is_halving(@ledger, judge) and (old self).is_coarse() { @is_coarse() }
+  claim if is_exact(@ledger, judge) or (is_halving(@ledger, judge) and (old self).is_coarse()) {
+    @takes_in(old self, curve, @ledger.range.window_of(segment) else nowhere, judge)
+  }
 
   @record(curve, segment)
   part = @ledger.range.window_of(segment) else return
+  proof window.fits_node(part, part.level())
   if @room_at_finger(part, applies_throughout: false) is some(room) {
     return @add_piece(@finger.page, room, curve, applies_throughout: false)
   }
@@ -222,6 +235,7 @@ inline fn Tree.room_at_finger(self, need: Window, applies_throughout: Bool) -> R
 simd fn Tree.aim(edit self, need: Window) -> Size {
   proved require need.is_within(@ledger.last)
   claim identical(self, Tree { ..old self, finger: @finger }) and @can_start(result, need)
+  claim @keeps(old self) and @is_coarse() == (old self).is_coarse()
 
   if not @finger.quiet.contains(need) { @finger = root_finger(@ledger.last) }
   level = need.level()
@@ -257,9 +271,14 @@ simd fn Tree.sink(
   take curve: Curve,
   judge: fn(Ledger<Curve>, Curve, Curve, Window) -> Verdict?,
 ) {
+  spec is_aligned = top_need.is_node(old @ledger.last)
   proved require @can_start(top, top_need) and @ledger.has(curve, @pages[top].span_of(top_need))
   decreases 2 * @pages[top].shift
   claim @extends(old self)
+  claim if (old self).can_halve(is_aligned, judge) { @is_coarse() }
+  claim if (old self).can_trust(is_aligned, judge) {
+    @takes_in(old self, old curve, top_need, judge)
+  }
 
   var at = top, shift = @pages[top].shift, need = top_need, challenger = take curve
   loop {
@@ -267,6 +286,15 @@ simd fn Tree.sink(
       and @can_start(at, need)
       and shift == @pages[at].shift <= @pages[top].shift
     invariant @ledger.has(challenger, @pages[at].span_of(need))
+    invariant if (old self).can_halve(is_aligned, judge) {
+      @is_coarse() and need.is_node(@ledger.last)
+    }
+
+    // The best curve at each offset is either in the tree, or still being carried down.
+    invariant if (old self).can_trust(is_aligned, judge) {
+      @passes_on(old self, old curve, top_need, challenger, need, judge)
+    }
+
     decreases shift + need.level()
 
     (level, slot) = (need.level(), slot_of(need.first, shift))
@@ -289,6 +317,7 @@ simd fn Tree.sink(
       if @follow_neighbor(at, need) is some(added) {
         child = added
       } else if @pages[at].find_room(need, applies_throughout: true) is some(room) {
+        proof window.nodes_are_nodes(need.first, shift, @ledger.last)
         return @add_piece(at, room, challenger, applies_throughout: true)
       } else {
         child = @add_child(at, need)
@@ -315,12 +344,17 @@ simd fn Tree.sink_pieces(
   proved require @can_enter(parent, within) and @is_child(parent, child, within)
   decreases 2 * @pages[parent].shift - 1
   claim @extends(old self)
+  claim if (old self).can_halve(true, judge) { @is_coarse() }
+  claim if (old self).can_trust(true, judge) { @serves_as(old self, judge) }
 
   shift = @pages[parent].shift
   span = node_around(within.first, shift, @ledger.last)
   pieces = @remove_pieces(parent, within, only_throughout: true)
-  for moved in take pieces {
+  spec waiting = pieces
+  for done, moved in take pieces {
     invariant @extends(old self)
+    invariant if (old self).can_halve(true, judge) { @is_coarse() }
+    invariant if (old self).can_trust(true, judge) { @awaits(old self, waiting, done, judge) }
 
     proof window.part_of_node(moved.berth.need, within.first, shift)
     proof window.nodes_nest(
@@ -342,11 +376,14 @@ simd fn Tree.spread<Curve: Owned + Copy>(
   segment: Window,
   judge: fn(Ledger<Curve>, Curve, Curve, Window) -> Verdict?,
 ) {
+  spec is_aligned = top_need.fills(segment, old @ledger.last)
   proved require @can_start(top, top_need)
     and segment.contains(top_need)
     and @ledger.has(curve, segment)
   decreases @pages[top].shift + max(top_need.level(), @pages[top].shift)
   claim @extends(old self)
+  claim if (old self).can_halve(is_aligned, judge) { @is_coarse() }
+  claim if (old self).can_trust(is_aligned, judge) { @takes_in(old self, curve, top_need, judge) }
 
   var at = top, shift = @pages[top].shift, need = top_need
   loop {
@@ -354,10 +391,19 @@ simd fn Tree.spread<Curve: Owned + Copy>(
       and @can_start(at, need)
       and shift == @pages[at].shift <= @pages[top].shift
     invariant segment.contains(need) and need.level() <= top_need.level()
+    invariant if (old self).can_halve(is_aligned, judge) {
+      @is_coarse() and need.fills(segment, @ledger.last)
+    }
+
+    invariant if (old self).can_trust(is_aligned, judge) {
+      @passes_on(old self, curve, top_need, curve, need, judge)
+    }
+
     decreases shift + need.level()
 
     (level, slot) = (need.level(), slot_of(need.first, shift))
     span = node_around(need.first, max(level, shift), @ledger.last)
+    proof window.nodes_nest(need.first, level, max(level, shift))
     if segment.contains(span) { return @sink(at, need, curve, judge) }
 
     if level > shift {
@@ -365,6 +411,7 @@ simd fn Tree.spread<Curve: Owned + Copy>(
       need = @pass_node(at, node_above(slot, level - shift), curve, need, judge)
       if need.is_empty() { return }
       if need.level() < level { continue }
+      proof window.halves_fill_as(need, @ledger.last)
       @spread(at, need.half(:left), curve, segment, judge)
       need = need.half(:right)
       continue
@@ -405,14 +452,19 @@ simd fn Tree.spread_pieces<Curve: Owned + Copy>(
   proved require @can_enter(parent, within) and @is_child(parent, child, within)
   decreases 2 * @pages[parent].shift - 1
   claim @extends(old self)
+  claim if (old self).can_halve(true, judge) { @is_coarse() }
+  claim if (old self).can_trust(true, judge) { @serves_as(old self, judge) }
 
   span = node_around(within.first, @pages[parent].shift, @ledger.last)
   pieces = @remove_pieces(parent, within, only_throughout: false)
-  for moved in pieces {
+  for done, moved in pieces {
     invariant @extends(old self)
+    invariant if (old self).can_halve(true, judge) { @is_coarse() }
+    invariant if (old self).can_trust(true, judge) { @awaits(old self, pieces, done, judge) }
 
     proof window.part_of_node(moved.berth.need, within.first, @pages[parent].shift)
     part = moved.window(span)
+    proof window.fits_node(part, part.level())
     @spread(child, part, moved.curve, if moved.applies_throughout() { span } else { part }, judge)
   }
 }

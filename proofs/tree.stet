@@ -71,6 +71,21 @@ spec fn Tree.can_enter(self, at: Size, need: Window) -> Bool {
   @can_start(at, need) and need.level() <= @pages[at].shift
 }
 
+spec fn Tree.can_contest(self, at: Size, node: Node, challenger: Curve, need: Window) -> Bool {
+  @can_start(at, need)
+    and @pages[at].is_node_for(node, need)
+    and @pages[at].holders[node] is not none
+    and @ledger.has(challenger, @pages[at].span_of(need))
+}
+
+// The curve that has lost a contest is either done with, or can sink from a lower node.
+spec fn Tree.can_go_on(self, at: Size, loser: Curve, rest: Window, need: Window) -> Bool {
+  rest.is_empty()
+    or (@can_start(at, rest)
+      and rest.level() < need.level()
+      and @ledger.has(loser, @pages[at].span_of(rest)))
+}
+
 spec fn Tree.is_child(self, parent: Size, child: Size, within: Window) -> Bool {
   parent < @pages.size
     and child < @pages.size
@@ -103,6 +118,129 @@ pub spec fn Tree.needs(self, curve: Curve, offset: u64) -> Bool {
 
   (@newest is some(newest) and newest.need.has(offset) and identical(newest.curve, curve))
     or any each in @pages { each.needs(curve, offset) }
+}
+
+// Whether a query at the offset would look at a curve that none of the ledger's entries beats.
+pub spec fn Tree.serves(
+  self,
+  told: Ledger<Curve>,
+  offset: u64,
+  judge: fn(Ledger<Curve>, Curve, Curve, Window) -> Verdict?,
+) -> Bool {
+  any curve: Curve {
+    @needs(curve, offset) and is_best(told, curve, offset, judge)
+  }
+}
+
+// Wherever the curve above the root is the best, a query would find it or one that's as good.
+pub spec fn Tree.serves_newest(
+  self,
+  told: Ledger<Curve>,
+  judge: fn(Ledger<Curve>, Curve, Curve, Window) -> Verdict?,
+) -> Bool {
+  every x: u64 {
+    if @newest is some(newest) and is_best(told, newest.curve, x, judge) { @serves(told, x, judge) }
+  }
+}
+
+// Whether it serves an offset, counting a curve that's on its way down.
+spec fn Tree.serves_with(
+  self,
+  curve: Curve,
+  need: Window,
+  offset: u64,
+  judge: fn(Ledger<Curve>, Curve, Curve, Window) -> Verdict?,
+) -> Bool {
+  @serves(@ledger, offset, judge) or (need.has(offset) and is_best(@ledger, curve, offset, judge))
+}
+
+// Wherever the best curve was in the earlier tree, or was the new one, this tree has one as good.
+pub spec fn Tree.takes_in(
+  self,
+  earlier: Tree<Curve>,
+  curve: Curve,
+  need: Window,
+  judge: fn(Ledger<Curve>, Curve, Curve, Window) -> Verdict?,
+) -> Bool {
+  @passes_on(earlier, curve, need, curve, nowhere, judge)
+}
+
+// The same, unless that's the curve that has yet to be placed.
+spec fn Tree.passes_on(
+  self,
+  earlier: Tree<Curve>,
+  came: Curve,
+  need: Window,
+  goes: Curve,
+  rest: Window,
+  judge: fn(Ledger<Curve>, Curve, Curve, Window) -> Verdict?,
+) -> Bool {
+  every x: u64 {
+    if earlier.serves(@ledger, x, judge) or (need.has(x) and is_best(@ledger, came, x, judge)) {
+      @serves_with(goes, rest, x, judge)
+    }
+  }
+}
+
+// The same, unless it's in one of the pieces that have yet to be put back.
+spec fn Tree.awaits(
+  self,
+  earlier: Tree<Curve>,
+  pieces: [Piece<Curve>],
+  done: Int,
+  judge: fn(Ledger<Curve>, Curve, Curve, Window) -> Verdict?,
+) -> Bool {
+  every x: u64 {
+    if earlier.serves(@ledger, x, judge) {
+      @serves(@ledger, x, judge) or any at, each in pieces {
+        at >= done and each.berth.need.has(x) and is_best(@ledger, each.curve, x, judge)
+      }
+    }
+  }
+}
+
+// No offset has lost its best curve.
+spec fn Tree.serves_as(
+  self,
+  earlier: Tree<Curve>,
+  judge: fn(Ledger<Curve>, Curve, Curve, Window) -> Verdict?,
+) -> Bool {
+  every x: u64 {
+    if earlier.serves(@ledger, x, judge) { @serves(@ledger, x, judge) }
+  }
+}
+
+// Every curve is still needed wherever it was.
+spec fn Tree.keeps(self, earlier: Tree<Curve>) -> Bool {
+  every curve: Curve {
+    every x: u64 {
+      if earlier.needs(curve, x) { @needs(curve, x) }
+    }
+  }
+}
+
+pub spec fn Tree.is_coarse(self) -> Bool {
+  opaque
+
+  every each in @pages { each.is_coarse() }
+}
+
+// A halving judge only speaks for the window that it's given, and lets a tie go either way. That's
+// safe so long as every holder is needed all over its node, and so is each curve that comes to it.
+spec fn Tree.can_halve(
+  self,
+  is_aligned: Bool,
+  judge: fn(Ledger<Curve>, Curve, Curve, Window) -> Verdict?,
+) -> Bool {
+  is_halving(@ledger, judge) and @is_coarse() and is_aligned
+}
+
+spec fn Tree.can_trust(
+  self,
+  is_aligned: Bool,
+  judge: fn(Ledger<Curve>, Curve, Curve, Window) -> Verdict?,
+) -> Bool {
+  is_exact(@ledger, judge) or @can_halve(is_aligned, judge)
 }
 
 proof fn root_covers_range(last: u64) {
@@ -274,5 +412,21 @@ proof fn judge_decides(
       and goes.first < goes.last
       and stays.level() == goes.level() == need.level() {
     window.crossers_overlap(stays, goes)
+  }
+}
+
+proof fn holder_is_needed<Curve: Owned>(curves: Tree<Curve>, at: Size, node: Node) {
+  require at < curves.pages.size
+
+  spec here = curves.pages[at]
+  claim if curves.is_coarse() and here.holders[node] is some(holder) {
+    every x: u64 {
+      if here.node_area(node).has(x) { curves.needs(holder, x) }
+    }
+  }
+
+  if curves.is_coarse() and here.holders[node] is some(holder) {
+    prove here.is_coarse() and here.marks_all(node, here.node_area(node))
+    page.node_was_edited(here, here, node, curves.ledger)
   }
 }

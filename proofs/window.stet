@@ -30,6 +30,13 @@ pub spec fn Window.fills(self, segment: Window, range_last: u64) -> Bool {
   self == segment.overlap(node_at(@first, @level(), range_last))
 }
 
+// Whether it's all that another window has of some node.
+pub spec fn Window.fills_as(self, whole: Window, range_last: u64) -> Bool {
+  every segment: Window {
+    if whole.fills(segment, range_last) { @fills(segment, range_last) }
+  }
+}
+
 pub spec fn Window.is_node(self, range_last: u64) -> Bool {
   self == node_at(@first, @level(), range_last)
 }
@@ -162,4 +169,28 @@ pub proof fn spans_nest(part: Window, low: Level, whole: Window, high: Level, ra
   fits_node(whole, level)
   same_node(whole.first, part.first, level)
   nodes_nest(part.first, max(part.level(), low), level)
+}
+
+pub proof fn halves_fill_as(window: Window, range_last: u64) {
+  claim if window.first < window.last <= range_last {
+    window.half(:left).fills_as(window, range_last)
+      and window.half(:right).fills_as(window, range_last)
+  } by {
+    prove every segment: Window {
+      if window.fills(segment, range_last) {
+        window.half(:left).fills(segment, range_last)
+          and window.half(:right).fills(segment, range_last)
+      }
+    } by {
+      halves_fill(window, segment, range_last)
+    }
+  }
+}
+
+pub proof fn halves_are_nodes(window: Window, range_last: u64) {
+  claim if window.first < window.last and window.is_node(range_last) {
+    window.half(:left).is_node(range_last) and window.half(:right).is_node(range_last)
+  } by {
+    halves_fill(window, Window { first: 0, last: range_last }, range_last)
+  }
 }
