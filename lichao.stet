@@ -2,10 +2,10 @@
 
 pub module
 
-part lines, rules
+part lines, rules, proofs/lichao
 
 import ./duel
-import ./judge { Verdict }
+import ./judge { Verdict, is_best }
 import ./ledger { Ledger }
 import ./piece
 import ./span { Span }

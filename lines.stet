@@ -13,7 +13,7 @@ pub fn Line.cost_at(self, position: Int) -> i128 {
 }
 
 pub type Lines<Label: Owned> { tree: Tree<Line<Label>> }
-  tested claim is_complete(@tree, Line.cost_at)
+  claim has_cheapest(@tree, Line.rank_at)
 
 // Makes an empty envelope for the positions from first to last, both included.
 pub fn Lines.new(first: Int, last: Int) -> Lines<Label> fails EmptyRange {
@@ -38,6 +38,9 @@ pub simd fn Lines.insert(edit self, take line: Line<Label>) {
   )
 
   @tree.insert_after_next(line, judge_lines)
+  proof lines_are_judged_exactly(@tree.ledger)
+  proof newest_is_served(old @tree, @tree.ledger, old line)
+  proof stays_complete(old @tree, @tree, old line, whole, judge_lines, Line.rank_at)
 }
 
 // Adds a line that applies only from first to last, both included. That may reach past the range.
@@ -57,6 +60,8 @@ pub simd fn Lines.insert_segment<Label: Owned + Copy>(
   }
 
   @tree.insert_segment(line, checked_span(first, last), judge_lines)
+  proof lines_are_judged_exactly(@tree.ledger)
+  proof stays_complete(old @tree, @tree, line, Span { first, last }, judge_lines, Line.rank_at)
 }
 
 // Returns the lowest cost at a position, and a line that has it. Returns none if no line applies
@@ -71,7 +76,7 @@ pub simd fn Lines.cheapest(self, position: Int) -> Cheapest<Line<Label>, i128>? 
       }
   }
 
-  tested claim every entry in @tree.ledger.entries {
+  claim every entry in @tree.ledger.entries {
     if @tree.ledger.applies(entry, position) {
       result is some(found) and found.cost <= entry.curve.slope * position + entry.curve.intercept
     }
@@ -119,6 +124,17 @@ inline fn judge_lines<Label: Owned>(
   _need: Window,
 ) -> Verdict? {
   claim if result is some(verdict) { verdict.is_decisive(_need, told.last) }
+  claim (result is none)
+    == (holder.slope == challenger.slope and holder.intercept == challenger.intercept)
+  claim if result is some(verdict) {
+    every x: u64 {
+      if x <= told.last {
+        position = told.range.position_at(x)
+        verdict.holder.has(x) == (holder.rank_at(position) < challenger.rank_at(position))
+          and verdict.challenger.has(x) == (challenger.rank_at(position) < holder.rank_at(position))
+      }
+    }
+  }
 
   (range, whole) = (told.range, told.whole())
   if holder.slope == challenger.slope {

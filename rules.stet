@@ -23,30 +23,47 @@ pub spec fn Envelope.curves_cross_at_most_once<Curve: Owned, Cost: Ordered>(
   }
 }
 
-// Nothing that matters has been dropped: wherever an entry applies, the tree has a curve that's as
-// cheap.
+// Nothing that matters has been dropped. A new envelope is complete, and each insertion keeps it
+// so.
 pub spec fn Envelope.is_complete<Curve: Owned, Cost: Ordered>(
   self,
   cost_at: fn(Curve, Int) -> Cost,
 ) -> Bool {
-  is_complete(@tree, cost_at)
+  has_cheapest(@tree, cost_at) and @tree.is_coarse()
 }
 
-spec fn is_complete<Curve: Owned, Cost: Ordered>(
+// Wherever an entry applies, a query would look at a curve that no entry there is cheaper than.
+spec fn has_cheapest<Curve: Owned, Cost: Ordered>(
   curves: Tree<Curve>,
   cost_at: fn(Curve, Int) -> Cost,
 ) -> Bool {
-  every entry in curves.ledger.entries {
-    every x: Int {
-      if curves.ledger.applies(entry, x) {
-        any curve: Curve {
-          curves.needs(curve, curves.ledger.range.offset_of(x))
-            and cost_at(curve, x) <= cost_at(entry.curve, x)
-        }
+  told = curves.ledger
+  every x: u64 {
+    if x <= told.last and has_entry_at(told, told.range.position_at(x)) {
+      any curve: Curve {
+        curves.needs(curve, x) and is_lowest(told, curve, told.range.position_at(x), cost_at)
       }
     }
   }
 }
+
+spec fn has_entry_at<Curve: Owned>(told: Ledger<Curve>, position: Int) -> Bool {
+  any entry in told.entries { told.applies(entry, position) }
+}
+
+spec fn is_lowest<Curve: Owned, Cost: Ordered>(
+  told: Ledger<Curve>,
+  curve: Curve,
+  position: Int,
+  cost_at: fn(Curve, Int) -> Cost,
+) -> Bool {
+  every entry in told.entries {
+    if told.applies(entry, position) { cost_at(curve, position) <= cost_at(entry.curve, position) }
+  }
+}
+
+// Lines are ranked by cost, and then by slope, so that each position has one winner.
+spec fn Line.rank_at(self, position: Int) -> (i128, Int) { (@cost_at(position), @slope) }
 
 spec fn covers<Curve: Owned>(entry: Entry<Curve>, span: Span) -> Bool {
   entry.first <= span.first and span.last <= entry.last

@@ -141,7 +141,7 @@ internal inline fn Tree.insert_after_next(
   judge: fn(Ledger<Curve>, Curve, Curve, Window) -> Verdict?,
 ) {
   claim @ledger.follows(old @ledger, old curve, old @ledger.range)
-  claim if is_exact(@ledger, judge) and (old self).serves_newest(@ledger, judge) {
+  claim if is_exact(@ledger, judge) and (old self).serves_own(@ledger, judge) {
     @takes_in(old self, old curve, @ledger.whole(), judge)
   }
 

@@ -132,8 +132,21 @@ pub spec fn Tree.serves(
   }
 }
 
-// Wherever the curve above the root is the best, a query would find it or one that's as good.
-pub spec fn Tree.serves_newest(
+// Wherever one of its own entries is the best, a query would find it or one that's as good.
+pub spec fn Tree.serves_own(
+  self,
+  told: Ledger<Curve>,
+  judge: fn(Ledger<Curve>, Curve, Curve, Window) -> Verdict?,
+) -> Bool {
+  every x: u64 {
+    every curve: Curve {
+      if @ledger.has_at(curve, x) and is_best(told, curve, x, judge) { @serves(told, x, judge) }
+    }
+  }
+}
+
+// The same, of just the curve that waits above the root.
+spec fn Tree.serves_newest(
   self,
   told: Ledger<Curve>,
   judge: fn(Ledger<Curve>, Curve, Curve, Window) -> Verdict?,
@@ -290,7 +303,7 @@ proof fn pages_at<Curve: Owned>(curves: Tree<Curve>, at: Size, offset: u64) {
   }
 }
 
-proof fn needed_curves_apply<Curve: Owned>(curves: Tree<Curve>, offset: u64) {
+pub proof fn needed_curves_apply<Curve: Owned>(curves: Tree<Curve>, offset: u64) {
   claim every curve: Curve {
     if curves.needs(curve, offset) { curves.ledger.has_at(curve, offset) }
   } by {

@@ -1,0 +1,105 @@
+// Ties what the tree proves about its judge to what the curves cost.
+part of lichao
+
+// Whether the judge takes a curve for the best just where it costs the least.
+spec fn goes_by<Curve: Owned, Cost: Ordered>(
+  told: Ledger<Curve>,
+  judge: fn(Ledger<Curve>, Curve, Curve, Window) -> Verdict?,
+  cost_at: fn(Curve, Int) -> Cost,
+) -> Bool {
+  every curve: Curve {
+    every x: u64 {
+      if told.has_at(curve, x) {
+        is_best(told, curve, x, judge) == is_lowest(told, curve, told.range.position_at(x), cost_at)
+      }
+    }
+  }
+}
+
+// The cheapest entry at a position is either the new one, or the one that was the cheapest before.
+proof fn stays_complete<Curve: Owned, Cost: Ordered>(
+  before: Tree<Curve>,
+  after: Tree<Curve>,
+  curve: Curve,
+  span: Span,
+  judge: fn(Ledger<Curve>, Curve, Curve, Window) -> Verdict?,
+  cost_at: fn(Curve, Int) -> Cost,
+) {
+  spec told = after.ledger
+
+  require told.follows(before.ledger, curve, span) and has_cheapest(before, cost_at)
+  require goes_by(told, judge, cost_at)
+  require after.takes_in(before, curve, told.range.window_of(span) else nowhere, judge)
+
+  claim has_cheapest(after, cost_at)
+
+  prove every x: u64 {
+    if x <= told.last and has_entry_at(told, told.range.position_at(x)) {
+      after.serves(told, x, judge)
+    }
+  } by {
+    position = told.range.position_at(x)
+    tree.needed_curves_apply(before, x)
+    lowest_of_one_more(before.ledger, told, curve, span, position, cost_at)
+    prove if span.has(position) { told.has_at(curve, x) }
+    prove every other: Curve {
+      if before.needs(other, x) { told.has_at(other, x) }
+    }
+  }
+}
+
+proof fn lowest_of_one_more<Curve: Owned, Cost: Ordered>(
+  before: Ledger<Curve>,
+  after: Ledger<Curve>,
+  curve: Curve,
+  span: Span,
+  position: Int,
+  cost_at: fn(Curve, Int) -> Cost,
+) {
+  require after.follows(before, curve, span) and before.range.has(position)
+  claim has_entry_at(after, position) == (has_entry_at(before, position) or span.has(position))
+  claim every other: Curve {
+    is_lowest(after, other, position, cost_at)
+      == (is_lowest(before, other, position, cost_at)
+        and (not span.has(position) or cost_at(other, position) <= cost_at(curve, position)))
+  }
+}
+
+proof fn lines_are_judged_exactly<Label: Owned>(told: Ledger<Line<Label>>) {
+  claim goes_by(told, judge_lines, Line.rank_at)
+  claim judge.is_exact(told, judge_lines)
+}
+
+// The line that waits above the root is an entry, so wherever it's the best, so is one in the tree.
+proof fn newest_is_served<Label: Owned>(
+  before: Tree<Line<Label>>,
+  told: Ledger<Line<Label>>,
+  line: Line<Label>,
+) {
+  require told.follows(before.ledger, line, told.range) and has_cheapest(before, Line.rank_at)
+  require goes_by(told, judge_lines, Line.rank_at)
+  claim before.serves_own(told, judge_lines)
+
+  prove every x: u64 {
+    every waiting: Line<Label> {
+      if before.ledger.has_at(waiting, x) and is_best(told, waiting, x, judge_lines) {
+        before.serves(told, x, judge_lines)
+      }
+    }
+  } by {
+    if x <= told.last {
+      tree.needed_curves_apply(before, x)
+      lowest_of_one_more(
+        before.ledger,
+        told,
+        line,
+        told.range,
+        told.range.position_at(x),
+        Line.rank_at,
+      )
+      prove every other: Line<Label> {
+        if before.needs(other, x) { told.has_at(other, x) }
+      }
+    }
+  }
+}
