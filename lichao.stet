@@ -5,7 +5,7 @@ pub module
 part lines, rules, proofs/lichao
 
 import ./duel
-import ./judge { Verdict, is_best }
+import ./judge { Verdict, is_best, is_exact, is_halving, keeps_one_best }
 import ./ledger { Ledger }
 import ./piece
 import ./span { Span }
@@ -54,7 +54,7 @@ pub simd fn Envelope.insert<Curve: Owned, Cost: Ordered>(
     @entries,
     old @entries + [Entry { curve: old curve, first: @range().first, last: @range().last }],
   )
-  tested claim if (old self).is_complete(cost_at) and @curves_cross_at_most_once(cost_at) {
+  claim if (old self).is_complete(cost_at) and @curves_cross_at_most_once(cost_at) {
     @is_complete(cost_at)
   }
 
@@ -63,6 +63,16 @@ pub simd fn Envelope.insert<Curve: Owned, Cost: Ordered>(
     (told, holder, challenger, need) => judge_curves(told, holder, challenger, need, cost_at),
   )
   @entries = proof_only(@tree.ledger.entries)
+  proof if (old self).is_complete(cost_at) and @curves_cross_at_most_once(cost_at) {
+    curves_stay_complete(
+      old @tree,
+      @tree,
+      old curve,
+      @range(),
+      (told, holder, challenger, need) => judge_curves(told, holder, challenger, need, cost_at),
+      cost_at,
+    )
+  }
 }
 
 // Adds a curve that applies only from first to last, both included. That may reach past the range.
@@ -81,7 +91,7 @@ pub simd fn Envelope.insert_segment<Curve: Owned + Copy, Cost: Ordered>(
     identical(@entries, old @entries + [Entry { curve, first, last }])
   }
 
-  tested claim if (old self).is_complete(cost_at) and @curves_cross_at_most_once(cost_at) {
+  claim if (old self).is_complete(cost_at) and @curves_cross_at_most_once(cost_at) {
     @is_complete(cost_at)
   }
 
@@ -91,6 +101,16 @@ pub simd fn Envelope.insert_segment<Curve: Owned + Copy, Cost: Ordered>(
     (told, holder, challenger, need) => judge_curves(told, holder, challenger, need, cost_at),
   )
   @entries = proof_only(@tree.ledger.entries)
+  proof if (old self).is_complete(cost_at) and @curves_cross_at_most_once(cost_at) {
+    curves_stay_complete(
+      old @tree,
+      @tree,
+      curve,
+      Span { first, last },
+      (told, holder, challenger, need) => judge_curves(told, holder, challenger, need, cost_at),
+      cost_at,
+    )
+  }
 }
 
 // Returns the lowest cost at a position, and a curve that has it. Returns none if no curve applies
@@ -108,7 +128,7 @@ pub simd fn Envelope.cheapest<Curve: Owned, Cost: Ordered>(
   }
 
   // If any entry applies, there's an answer, and no entry is cheaper.
-  tested claim if @is_complete(cost_at) {
+  claim if @is_complete(cost_at) {
     every entry in @entries {
       if @applies(entry, position) {
         result is some(found) and found.cost <= cost_at(entry.curve, position)
@@ -129,7 +149,28 @@ fn judge_curves<Curve: Owned, Cost: Ordered>(
   cost_at: fn(Curve, Int) -> Cost,
 ) -> Verdict? {
   proved require told.can_compare(holder, challenger, need)
-  claim result is some(verdict) and verdict.is_decisive(need, told.last)
+  claim result is some(verdict) and verdict.is_decisive(need, told.last) and verdict.halves(need)
+  claim if need.first == need.last and result is some(verdict) {
+    position = told.range.first + need.first
+    verdict.challenger.has(need.first)
+      == (cost_at(challenger, position) < cost_at(holder, position))
+  }
+
+  // Each offset is left to a curve that's at least as cheap there as the other.
+  claim if result is some(verdict)
+      and duel.crosses_at_most_once(
+        told.range.part_at(need),
+        x => duel.lead(cost_at(holder, x), cost_at(challenger, x)),
+      ) {
+    every x: u64 {
+      if need.has(x) {
+        position = told.range.first + x
+        (verdict.holder.has(x) and cost_at(holder, position) <= cost_at(challenger, position))
+          or (verdict.challenger.has(x)
+            and cost_at(challenger, position) <= cost_at(holder, position))
+      }
+    }
+  }
 
   span = told.range.part_at(need)
   outcome = if span.is_single() {

@@ -129,7 +129,7 @@ inline fn judge_lines<Label: Owned>(
   claim if result is some(verdict) {
     every x: u64 {
       if x <= told.last {
-        position = told.range.position_at(x)
+        position = told.range.first + x
         verdict.holder.has(x) == (holder.rank_at(position) < challenger.rank_at(position))
           and verdict.challenger.has(x) == (challenger.rank_at(position) < holder.rank_at(position))
       }

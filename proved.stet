@@ -43,7 +43,7 @@ pub fn lowest_cost(envelope: Envelope<Int>, position: Int) -> Int? {
 pub proof fn order_is_ignored(a: Envelope<Int>, b: Envelope<Int>, position: Int) {
   require a.is_complete(any_cost), b.is_complete(any_cost)
   require has_all_that_apply(a, b, position), has_all_that_apply(b, a, position)
-  tested claim lowest_cost(a, position) == lowest_cost(b, position)
+  claim lowest_cost(a, position) == lowest_cost(b, position)
 }
 
 spec fn has_all_that_apply(a: Envelope<Int>, b: Envelope<Int>, position: Int) -> Bool {

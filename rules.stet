@@ -12,10 +12,17 @@ pub spec fn Envelope.curves_cross_at_most_once<Curve: Owned, Cost: Ordered>(
   self,
   cost_at: fn(Curve, Int) -> Cost,
 ) -> Bool {
-  every a in @entries {
-    every b in @entries {
+  all_cross_at_most_once(@tree.ledger, cost_at)
+}
+
+spec fn all_cross_at_most_once<Curve: Owned, Cost: Ordered>(
+  told: Ledger<Curve>,
+  cost_at: fn(Curve, Int) -> Cost,
+) -> Bool {
+  every a in told.entries {
+    every b in told.entries {
       every span: Span {
-        if @range().contains(span) and covers(a, span) and covers(b, span) {
+        if told.range.contains(span) and covers(a, span) and covers(b, span) {
           duel.crosses_at_most_once(span, x => duel.lead(cost_at(a.curve, x), cost_at(b.curve, x)))
         }
       }
@@ -39,9 +46,9 @@ spec fn has_cheapest<Curve: Owned, Cost: Ordered>(
 ) -> Bool {
   told = curves.ledger
   every x: u64 {
-    if x <= told.last and has_entry_at(told, told.range.position_at(x)) {
+    if x <= told.last and has_entry_at(told, told.range.first + x) {
       any curve: Curve {
-        curves.needs(curve, x) and is_lowest(told, curve, told.range.position_at(x), cost_at)
+        curves.needs(curve, x) and is_lowest(told, curve, told.range.first + x, cost_at)
       }
     }
   }

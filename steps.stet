@@ -158,11 +158,16 @@ inline fn Tree.carry_out(
     }
   }
 
+  prove if @is_coarse() {
+    before.is_coarse() and before.marks_all(node, before.node_area(node))
+  }
+
   edit here = @pages[at]
   old_need = here.need_of(node, need.first)
   var stays = old_need.overlap(verdict.holder), goes = need.overlap(verdict.challenger)
   proof page.marks_are_in_node(here, node)
   proof window.halves_are_nodes(need, @ledger.last)
+  prove if here.marks_all(node, need) { old_need.has(need.first) and old_need.has(need.last) }
   prove stays.is_empty() or (here.marks(node, stays.first) and here.marks(node, stays.last))
   proof judge_decides(verdict, stays, goes, need, here.shift, @ledger.last)
   if goes.level() == need.level() and not goes.is_empty() {
@@ -172,6 +177,10 @@ inline fn Tree.carry_out(
 
   if stays != old_need { here.set_need(node, stays) }
   prove here.is_edit_of(before, node) and here.marks_all(node, stays)
+  prove if need.is_node(@ledger.last) and verdict.halves(need) and before.marks_all(node, need) {
+    stays == need and (goes.is_empty() or goes.is_node(@ledger.last))
+  }
+
   proof page.node_was_edited((old @pages)[at], @pages[at], node, @ledger)
   proof shape_is_kept(old @pages, @pages, at, @finger)
   goes

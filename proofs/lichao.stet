@@ -10,7 +10,7 @@ spec fn goes_by<Curve: Owned, Cost: Ordered>(
   every curve: Curve {
     every x: u64 {
       if told.has_at(curve, x) {
-        is_best(told, curve, x, judge) == is_lowest(told, curve, told.range.position_at(x), cost_at)
+        is_best(told, curve, x, judge) == is_lowest(told, curve, told.range.first + x, cost_at)
       }
     }
   }
@@ -34,11 +34,9 @@ proof fn stays_complete<Curve: Owned, Cost: Ordered>(
   claim has_cheapest(after, cost_at)
 
   prove every x: u64 {
-    if x <= told.last and has_entry_at(told, told.range.position_at(x)) {
-      after.serves(told, x, judge)
-    }
+    if x <= told.last and has_entry_at(told, told.range.first + x) { after.serves(told, x, judge) }
   } by {
-    position = told.range.position_at(x)
+    position = told.range.first + x
     tree.needed_curves_apply(before, x)
     lowest_of_one_more(before.ledger, told, curve, span, position, cost_at)
     prove if span.has(position) { told.has_at(curve, x) }
@@ -67,7 +65,7 @@ proof fn lowest_of_one_more<Curve: Owned, Cost: Ordered>(
 
 proof fn lines_are_judged_exactly<Label: Owned>(told: Ledger<Line<Label>>) {
   claim goes_by(told, judge_lines, Line.rank_at)
-  claim judge.is_exact(told, judge_lines)
+  claim is_exact(told, judge_lines)
 }
 
 // The line that waits above the root is an entry, so wherever it's the best, so is one in the tree.
@@ -89,17 +87,71 @@ proof fn newest_is_served<Label: Owned>(
   } by {
     if x <= told.last {
       tree.needed_curves_apply(before, x)
-      lowest_of_one_more(
-        before.ledger,
-        told,
-        line,
-        told.range,
-        told.range.position_at(x),
-        Line.rank_at,
-      )
+      lowest_of_one_more(before.ledger, told, line, told.range, told.range.first + x, Line.rank_at)
       prove every other: Line<Label> {
         if before.needs(other, x) { told.has_at(other, x) }
       }
     }
+  }
+}
+
+// `judge` is `judge_curves`, with this cost function.
+proof fn curves_stay_complete<Curve: Owned, Cost: Ordered>(
+  before: Tree<Curve>,
+  after: Tree<Curve>,
+  curve: Curve,
+  span: Span,
+  judge: fn(Ledger<Curve>, Curve, Curve, Window) -> Verdict?,
+  cost_at: fn(Curve, Int) -> Cost,
+) {
+  spec told = after.ledger
+
+  require told.follows(before.ledger, curve, span) and has_cheapest(before, cost_at)
+  require all_cross_at_most_once(told, cost_at)
+
+  require every holder: Curve {
+    every challenger: Curve {
+      every need: Window {
+        if told.can_compare(holder, challenger, need) {
+          judge(told, holder, challenger, need)
+            == judge_curves(told, holder, challenger, need, cost_at)
+        }
+      }
+    }
+  }
+
+  claim is_halving(told, judge)
+  claim if after.takes_in(before, curve, told.range.window_of(span) else nowhere, judge) {
+    has_cheapest(after, cost_at)
+  }
+
+  prove goes_by(told, judge, cost_at)
+  prove every holder: Curve {
+    every challenger: Curve {
+      every need: Window {
+        if told.can_compare(holder, challenger, need) {
+          keeps_one_best(
+            judge(told, holder, challenger, need),
+            told,
+            holder,
+            challenger,
+            need,
+            judge,
+          )
+        }
+      }
+    }
+  } by {
+    prove duel.crosses_at_most_once(
+      told.range.part_at(need),
+      x => duel.lead(cost_at(holder, x), cost_at(challenger, x)),
+    )
+    prove every x: u64 {
+      if need.has(x) { told.has_at(holder, x) and told.has_at(challenger, x) }
+    }
+  }
+
+  if after.takes_in(before, curve, told.range.window_of(span) else nowhere, judge) {
+    stays_complete(before, after, curve, span, judge, cost_at)
   }
 }
