@@ -141,7 +141,7 @@ pub simd fn Envelope.cheapest<Curve: Owned, Cost: Ordered>(
 
 // Finding where two curves cross would take a search, so the winner stays needed all over its node,
 // and the loser in a whole half.
-fn judge_curves<Curve: Owned, Cost: Ordered>(
+internal fn judge_curves<Curve: Owned, Cost: Ordered>(
   told: Ledger<Curve>,
   holder: Curve,
   challenger: Curve,

@@ -179,6 +179,12 @@ internal inline fn Page.cheapest<Curve: Owned, Cost: Ordered, E>(
 
   slot = slot_of(offset, shift)
   proof pieces_are_found(self, offset)
+
+  // Only curves that are needed here are evaluated. A rule in proved.stet rests on this.
+  prove every each in @pieces[@start(slot)..@end(slot)] {
+    if each.has(within_slot(offset, shift)) { @needs(each.curve, offset) }
+  }
+
   var nodes = u64(@nodes_needed_at(offset, shift))
   var best = piece.cheapest(@pieces[@start(slot)..@end(slot)], within_slot(offset, shift), cost_of)
   while nodes != 0 {
@@ -198,6 +204,7 @@ internal inline fn Page.cheapest<Curve: Owned, Cost: Ordered, E>(
     }
 
     curve = @needed_curve(masks.first_set_bit(nodes))
+    prove @needs(curve, offset)  // So does this.
     best = lower(Cheapest { curve, cost: cost_of(curve) }, best)
     nodes = masks.clear_first_set_bit(nodes)
   }

@@ -2,6 +2,8 @@
 //
 // Generic code is proved for the types and functions that it's given. So this gives an Envelope a
 // cost function about which nothing is known, except that it always gives the same answer.
+import ./ledger { Ledger }
+import ./window { Window }
 import ./lichao { Envelope, Line, Lines }
 
 pub port Costs {
@@ -36,7 +38,24 @@ pub fn lowest_cost(envelope: Envelope<Int>, position: Int) -> Int? {
   claim never panics
   claim terminates
 
+  // The cost function is only asked about entries that apply at the position.
+  claim before any_cost(curve, asked) {
+    asked == position
+      and any entry in envelope.entries { entry.curve == curve and envelope.applies(entry, asked) }
+  }
+
   envelope.cheapest(position, any_cost)?.cost
+}
+
+// An insertion only uses the cost function to compare two curves. The tree proves that it meets
+// this condition whenever it does, and then they're only asked about where they apply.
+internal fn compare(told: Ledger<Int>, holder: Int, challenger: Int, need: Window) {
+  proved require told.can_compare(holder, challenger, need)
+  claim before any_cost(curve, position) {
+    any entry in told.entries { entry.curve == curve and told.applies(entry, position) }
+  }
+
+  _ = lichao.judge_curves(told, holder, challenger, need, any_cost)
 }
 
 // Two envelopes that were given the same entries, in any order, give the same cost.

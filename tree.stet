@@ -75,6 +75,14 @@ internal inline fn Tree.cheapest<Curve: Owned, Cost: Ordered, E>(
   }
 
   proof needed_curves_apply(self, offset)
+
+  // Whichever page's curves are evaluated, they apply here. A rule in proved.stet rests on this.
+  prove every each in @pages {
+    every curve: Curve {
+      if each.needs(curve, offset) { @ledger.has_at(curve, offset) }
+    }
+  }
+
   var at: Size = if @finger.quiet.has(offset) { @finger.page } else { root }
   var shift = @pages[at].shift, best: Cheapest<Curve, Cost>? = none
   loop {
