@@ -73,8 +73,11 @@ aside sixteen at a time, so wrap a large curve in a `Frozen`.
 
 ## How it's stored, and how fast it is
 - The tree is kept in pages of four levels (page.stet).
-- Curves wait in a short list at each leaf, until there are enough to divide it (piece.stet). So a
-  query may evaluate some dozens of curves besides one for each level.
+- Curves wait in a short list at each leaf, until there are enough to divide it (piece.stet). Up to
+  65 in one list can apply at a position. Segments may stay behind when a leaf is divided, so a
+  query can meet two lists, but never three. **It evaluates at most log₂ W + 126 curves,** with the
+  logarithm rounded up, and tests/work.tests builds an envelope where it evaluates just that many.
+  `Lines` has one more, which waits above the root, and starts again if a cost doesn't fit an Int.
 - Each curve has a window where it's still needed, and skips the levels that don't divide that
   (tree.stet). Lines find their windows exactly, with one division for each pair that meets.
 - A call starts from the page that the last insertion did, if it can. So entries that come in order,

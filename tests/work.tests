@@ -1,5 +1,5 @@
 // Counts the calls of the cost function, to check the times that README.md promises.
-import lichao { Envelope }
+import lichao { Envelope, Line }
 import random
 
 // The distance from a point. Each of these is the cheapest at its own point, so none is dropped,
@@ -11,9 +11,27 @@ fn counted(edit calls: Int, point: Int, position: Int) -> i128 {
   distance(point, position)
 }
 
-// A leaf keeps a list, in which this many curves may overlap. They all go down together when it's
-// full, so one insertion may do the work that was put off by that many.
+// When curves come as they do in the first two tests, a leaf's list is full at this many. They all
+// go down together, so one insertion may do the work that was put off by that many.
 const waiting = 33
+
+// The most curves that any query evaluates, as README.md gives it. 65 can overlap in a leaf, and 65
+// more in one slot above that. A leaf with so many takes the place of the five lowest levels.
+fn query_limit(levels: Int) -> Int { levels + 125 }
+
+fn count_query<Curve: Owned>(
+  envelope: Envelope<Curve>,
+  position: Int,
+  cost_at: fn(Curve, Int) -> i128,
+) -> Int {
+  var calls = 0
+  _ = envelope.cheapest(position, (curve, x) => {
+    calls += 1
+    cost_at(curve, x)
+  })
+
+  calls
+}
 
 test "the work is bounded by the number of levels, however many curves there are" {
   (first, last, levels) =
@@ -58,6 +76,69 @@ test "a query's work is bounded however many sliding segments overlap" {
     envelope.insert_segment(start + width / 2, start, start + width, distance)
     expect envelope.cheapest(start, (curve, x) => counted(edit querying, curve, x)) is not none
     expect querying <= levels + waiting
+  }
+}
+
+test "65 segments can overlap in a leaf, and one more divides it" {
+  var envelope = Envelope<Int>.new(0, 1023)
+  for last in 200..=231 { envelope.insert_segment(last, 10, last, distance) }
+  for point in 0..33 { envelope.insert_segment(point, 10, 190, distance) }
+  expect count_query(envelope, 100, distance) == 65
+  envelope.insert_segment(33, 10, 190, distance)
+  expect count_query(envelope, 100, distance) < 11
+}
+
+// Each of these is cheaper than those before it at 0, and dearer everywhere else.
+fn spike(number: Int) -> Line<Int> {
+  Line { slope: 1000 * number, intercept: -number, label: number }
+}
+
+test "a query can reach the limit" {
+  levels = 21
+  var envelope = Envelope<Line<Int>>.new(0, (1 << (levels - 1)) - 1)
+  flat = Line { slope: 0, intercept: -1000, label: 0 }
+
+  // The first of these make the pages down to the slot from 0 to 255, and the rest fill that slot.
+  for _ in 0..34 { envelope.insert_segment(flat, 300, 400, Line.cost_at) }
+  for count in 0..65 {
+    envelope.insert_segment(flat, 0, if count < 32 { 200 } else { 190 }, Line.cost_at)
+  }
+
+  // Whole-range curves leave those where they are. They take 16 nodes, and half fill a leaf below.
+  for number in 1..=48 { envelope.insert(spike(number), Line.cost_at) }
+
+  // These lose all but 0 and 1 on their way down, so they fit in front.
+  for number in 49..=81 { envelope.insert_segment(spike(number), 0, 256, Line.cost_at) }
+  expect count_query(envelope, 0, Line.cost_at) == query_limit(levels)
+
+  // Whatever comes next, the count can't go up.
+  last = each(0, 1, 180, 256, 5000, Int.max_value())
+  for number in 82..300 {
+    envelope.insert_segment(spike(number), 0, last, Line.cost_at)
+    expect count_query(envelope, 0, Line.cost_at) <= query_limit(levels)
+  }
+}
+
+// Runs of about 32 curves, with nearly the same ends, are what crowd a slot the most.
+test "no query passes the limit, however curves pile up on one position" (seed: u32) {
+  set_time_limit(120s)
+  var rng = random.new(seed)
+  levels = 6 + rng.below(35)
+  (last, point) = ((1 << (levels - 1)) - 1, rng.below(1 << rng.below(levels)))
+  var envelope = Envelope<Int>.new(0, last)
+  for _ in 0..8 {
+    (before, after) = (rng.below(1 << rng.below(levels)), rng.below(1 << rng.below(levels)))
+    is_whole = rng.below(3) == 0
+    for step in 0..30 + rng.below(5) {
+      curve = point + rng.below(1 + before + after) - before
+      if is_whole {
+        envelope.insert(curve, distance)
+      } else {
+        envelope.insert_segment(curve, point - before, point + after + step % 2, distance)
+      }
+
+      expect count_query(envelope, point, distance) <= query_limit(levels)
+    }
   }
 }
 
