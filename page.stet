@@ -47,6 +47,7 @@ pub type Page<Curve: Owned> {
   claim @place.is_page(@shift)
   claim are_starts(@starts) and @starts[slot_count] == @pieces.size
   claim are_in_slots(@pieces, @starts) and are_in_order(@pieces)
+  claim every x: u64 { count_at(@pieces, x) <= max_overlap }
   claim every each in @pieces { @place.has_berth(each.berth, each.extent(), @shift) }
   claim every node in 0..slot_count {
     grid.is_mark(@first_grains[node], @last_grains[node], node, @shift)
@@ -65,6 +66,9 @@ const short_list = 16
 // neither an insertion nor a query near it has to go through them all.
 const long_list = 96
 const max_neighbors = 32
+
+// So this many can be needed at one offset: the last to come, and its neighbors on both sides.
+const max_overlap = 65
 
 // Most pages stay small, and doubling their lists would leave a quarter of that memory unused.
 const small_page = 256
@@ -271,6 +275,7 @@ internal fn Page.replace_curve(edit self, index: Size, take curve: Curve) {
   }
 
   @pieces[index].curve = curve
+  prove every x: u64 { count_at(@pieces, x) == count_at(old @pieces, x) }
 }
 
 // Where a new piece should go.
@@ -305,6 +310,7 @@ internal inline fn Page.find_room(self, need: Window, applies_throughout: Bool) 
     }
   }
 
+  proof few_overlap(self, piece.berth_of(need, @shift, @place.range_last), extent, index)
   Room { slot, index, extent, berth: proof_only(piece.berth_of(need, @shift, @place.range_last)) }
 }
 
@@ -324,6 +330,9 @@ internal inline fn Page.add_piece(
   added = Piece.new(curve, room.extent, applies_throughout, room.berth)
   if room.index == @pieces.size { @pieces.push(added) } else { @pieces.insert(room.index, added) }
   count_added(edit @starts, room.slot)
+  prove every x: u64 { count_at(@pieces, x) <= max_overlap } by {
+    count_grows(old @pieces, @pieces, room.index, x)
+  }
 }
 
 inline fn count_added(edit starts: [u16; slot_count + 1], slot: Slot) {
@@ -390,6 +399,10 @@ fn take_out<Curve: Owned>(
   spec run = old pieces[start..end]
   require start <= end <= pieces.size
   claim pieces.size + result.size == old pieces.size and result.size <= end - start
+  claim every x: u64 { count_at(pieces, x) <= count_at(old pieces, x) } by {
+    count_shrinks(old pieces, start, end, x, is_wanted)
+  }
+
   claim identical(result, run.filter(each => is_wanted(each)))
   claim identical(
     pieces,

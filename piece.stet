@@ -233,3 +233,16 @@ pub proof fn extent_is_exact<Curve: Owned>(
   window.same_node(piece.berth.home.first, offset, shift)
   narrow_slots_fit(offset, shift)
 }
+
+pub proof fn extent_has_need(
+  berth: Berth,
+  extent: Extent,
+  shift: Shift,
+  range_last: u64,
+  offset: u64,
+) {
+  require berth.fits(extent, shift, range_last) and berth.need.has(offset)
+  claim extent.first <= within_slot(offset, shift)
+
+  window.same_node(berth.home.first, offset, shift)
+}

@@ -32,6 +32,13 @@ spec fn are_in_order<Curve: Owned>(pieces: [Piece<Curve>]) -> Bool {
   }
 }
 
+// How many of the pieces a query at the offset would evaluate.
+spec fn count_at<Curve: Owned>(pieces: [Piece<Curve>], offset: u64) -> Int {
+  opaque
+
+  pieces.count(each => each.berth.need.has(offset))
+}
+
 pub spec fn Page.is_blank(self) -> Bool {
   @pieces.is_empty()
     and (every holder in @holders { holder is none })
@@ -112,6 +119,9 @@ pub spec fn Page.has_room(self, room: Room) -> Bool {
     and @place.has_berth(room.berth, room.extent, @shift)
     and start <= room.index <= end <= min(start + long_list, @pieces.size)
     and (every at in start..room.index { @pieces[at].last <= room.extent.last })
+    and (every x: u64 {
+      not room.berth.need.has(x) or count_at(@pieces, x) < max_overlap
+    })
     and every at in room.index..end { @pieces[at].last > room.extent.last }
 }
 
@@ -409,6 +419,12 @@ pub proof fn room_is_kept<Curve: Owned>(
   require after.has_nodes_of(before) and after.has_added(before, right)
   claim after.has_room(left)
 
+  prove every x: u64 {
+    if left.berth.need.has(x) { count_at(after.pieces, x) == count_at(before.pieces, x) }
+  } by {
+    count_grows(before.pieces, after.pieces, right.index, x)
+  }
+
   (a, b) = (left.berth.home.first, right.berth.home.first)
   window.same_node(before.place.area.first, a, before.shift + page_levels)
   grid.same_slot(a, b, before.shift)
@@ -491,4 +507,61 @@ pub proof fn backing_grows<Curve: Owned>(
     and earlier.entries.size <= later.entries.size
   require every at, entry in earlier.entries { identical(later.entries[at], entry) }
   claim page.is_backed(later)
+}
+
+proof fn count_grows<Curve: Owned>(
+  before: [Piece<Curve>],
+  after: [Piece<Curve>],
+  index: Int,
+  offset: u64,
+) {
+  require 0 <= index <= before.size and after.size == before.size + 1
+  require identical(after, before[..index] + [after[index]] + before[index..])
+  claim count_at(after, offset)
+    == count_at(before, offset) + Int(after[index].berth.need.has(offset))
+}
+
+proof fn count_shrinks<Curve: Owned>(
+  pieces: [Piece<Curve>],
+  start: Int,
+  end: Int,
+  offset: u64,
+  is_wanted: fn(Piece<Curve>) -> Bool,
+) {
+  require 0 <= start <= end <= pieces.size
+
+  spec kept = pieces[start..end].filter(each => not is_wanted(each))
+  claim count_at(pieces[..start] + kept + pieces[end..], offset) <= count_at(pieces, offset)
+
+  prove count_at(kept, offset) <= count_at(pieces[start..end], offset)
+}
+
+proof fn count_is_within<Curve: Owned>(pieces: [Piece<Curve>], from: Int, to: Int, offset: u64) {
+  require 0 <= from <= to <= pieces.size
+  require every at, each in pieces { from <= at < to or not each.berth.need.has(offset) }
+  claim count_at(pieces, offset) <= to - from
+
+  prove count_at(pieces[..from], offset) == 0 and count_at(pieces[to..], offset) == 0
+  prove count_at(pieces[from..to], offset) <= to - from
+}
+
+// Where `find_room` takes a piece, only those near it in the list can overlap it.
+proof fn few_overlap<Curve: Owned>(page: Page<Curve>, berth: Berth, extent: Extent, index: Int) {
+  spec (start, end) = (page.start(berth.slot), page.end(berth.slot))
+  spec from = max(start, index - max_neighbors)
+
+  require page.place.has_berth(berth, extent, page.shift) and start <= index <= end
+  require end - start < short_list
+    or (end - index <= max_neighbors
+      and (from == start or page.pieces[from - 1].last < extent.first))
+
+  claim every x: u64 {
+    if berth.need.has(x) { count_at(page.pieces, x) < max_overlap }
+  } by {
+    pieces_are_found(page, x)
+    piece.extent_has_need(berth, extent, page.shift, page.place.range_last, x)
+    window.same_node(page.place.area.first, berth.home.first, page.shift + page_levels)
+    grid.same_slot(berth.home.first, x, page.shift)
+    count_is_within(page.pieces, if end - start < short_list { start } else { from }, end, x)
+  }
 }
