@@ -12,3 +12,7 @@ pub fn are_same<Curve: Owned + Equal>(a: Page<Curve>, b: Page<Curve>) -> Bool {
         and each.applies_throughout() == other.applies_throughout()
     }
 }
+
+pub fn count_curves<Curve: Owned>(page: Page<Curve>) -> Int {
+  page.pieces.size + page.holders.count(holder => holder is not none)
+}
