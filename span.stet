@@ -8,7 +8,11 @@ pub fn Span.has(self, position: Int) -> Bool { @first <= position <= @last }
 
 pub fn Span.is_single(self) -> Bool { @first == @last }
 
-pub fn Span.offset_of(self, position: Int) -> u64 { u64(i128(position) - @first) }
+pub fn Span.offset_of(self, position: Int) -> u64 {
+  require @has(position)
+
+  u64(i128(position) - @first)
+}
 
 // The position's offset, or none if it's outside the span.
 pub fn Span.find(self, position: Int) -> u64? {

@@ -167,7 +167,12 @@ inline fn Tree.carry_out(
   var stays = old_need.overlap(verdict.holder), goes = need.overlap(verdict.challenger)
   proof page.marks_are_in_node(here, node)
   proof window.halves_are_nodes(need, @ledger.last)
-  prove if here.marks_all(node, need) { old_need.has(need.first) and old_need.has(need.last) }
+  prove if here.marks_all(node, need) {
+    here.marks(node, need.first) and here.marks(node, need.last)
+  }
+
+  prove old_need.has(need.first) == here.marks(node, need.first)
+  prove old_need.has(need.last) == here.marks(node, need.last)
   prove stays.is_empty() or (here.marks(node, stays.first) and here.marks(node, stays.last))
   proof judge_decides(verdict, stays, goes, need, here.shift, @ledger.last)
   if goes.level() == need.level() and not goes.is_empty() {
@@ -401,6 +406,7 @@ inline fn Tree.remove_pieces(
     page.piece_is_in_slot(before, index, within.first)
   }
 
+  proof page.pieces_were_removed(before, @pages[at], removed, @ledger)
   proof shape_is_kept(old @pages, @pages, at, @finger)
   removed
 }

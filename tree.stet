@@ -247,25 +247,28 @@ simd fn Tree.aim(edit self, need: Window) -> Size {
 
   if not @finger.quiet.contains(need) { @finger = root_finger(@ledger.last) }
   level = need.level()
+  var shift: Shift = @pages[@finger.page].shift
   loop {
-    invariant identical(@pages, old @pages) and @finger.page < @pages.size
+    invariant @finger.page < @pages.size and shift == @pages[@finger.page].shift
+    invariant identical(@pages, old @pages)
     invariant @pages[@finger.page].covers(@finger.quiet)
       and @finger.quiet.contains(need)
       and @finger.is_true(@pages)
-    decreases @pages[@finger.page].shift
+    decreases shift
 
     here = @pages[@finger.page]
-    slot = slot_of(need.first, here.shift)
+    slot = slot_of(need.first, shift)
     child = here.children[slot]
-    if child == no_child or level > here.shift or here.has_pieces(slot) { return @finger.page }
+    if child == no_child or level > shift or here.has_pieces(slot) { return @finger.page }
 
     proof follow_link(self, @finger.page, need)
     proof page.slot_offsets(here, need.first)
-    within = @finger.quiet.overlap(node_around(need.first, here.shift, @ledger.last))
-    proof window.parts_are_lower(within, node_at(need.first, here.shift, @ledger.last))
+    within = @finger.quiet.overlap(node_around(need.first, shift, @ledger.last))
+    proof window.parts_are_lower(within, node_at(need.first, shift, @ledger.last))
     quiet = here.quiet_around(need, within) else return @finger.page
     proof finger_moves_down(self, Finger { page: child, quiet })
     @finger = Finger { page: child, quiet }
+    shift -= page_levels
   }
 }
 
@@ -282,6 +285,7 @@ simd fn Tree.sink(
   spec is_aligned = top_need.is_node(old @ledger.last)
   proved require @can_start(top, top_need) and @ledger.has(curve, @pages[top].span_of(top_need))
   decreases 2 * @pages[top].shift
+  claim terminates
   claim @extends(old self)
   claim if (old self).can_halve(is_aligned, judge) { @is_coarse() }
   claim if (old self).can_trust(is_aligned, judge) {
@@ -303,7 +307,7 @@ simd fn Tree.sink(
       @passes_on(old self, old curve, top_need, challenger, need, judge)
     }
 
-    decreases shift + need.level()
+    decreases (shift, need.level())
 
     (level, slot) = (need.level(), slot_of(need.first, shift))
     if level > shift {
@@ -312,6 +316,9 @@ simd fn Tree.sink(
       if @pages[at].holders[node] is none { return @hold(at, node, challenger, need) }
       need = @contest(at, node, edit challenger, need, judge)
       if need.is_empty() { return }
+
+      // Proved not to happen. The test lets an importer's check see that the loop ends.
+      if need.level() >= level { never }
       continue
     }
 
@@ -329,6 +336,8 @@ simd fn Tree.sink(
         return @add_piece(at, room, challenger, applies_throughout: true)
       } else {
         child = @add_child(at, need)
+
+        // allow(deep-input): each call starts a page lower, and there are at most 16.
         @sink_pieces(at, child, need, judge)
       }
     }
@@ -351,6 +360,7 @@ simd fn Tree.sink_pieces(
 ) {
   proved require @can_enter(parent, within) and @is_child(parent, child, within)
   decreases 2 * @pages[parent].shift - 1
+  claim terminates
   claim @extends(old self)
   claim if (old self).can_halve(true, judge) { @is_coarse() }
   claim if (old self).can_trust(true, judge) { @serves_as(old self, judge) }
@@ -389,6 +399,7 @@ simd fn Tree.spread<Curve: Owned + Copy>(
     and segment.contains(top_need)
     and @ledger.has(curve, segment)
   decreases @pages[top].shift + max(top_need.level(), @pages[top].shift)
+  claim terminates
   claim @extends(old self)
   claim if (old self).can_halve(is_aligned, judge) { @is_coarse() }
   claim if (old self).can_trust(is_aligned, judge) { @takes_in(old self, curve, top_need, judge) }
@@ -407,7 +418,7 @@ simd fn Tree.spread<Curve: Owned + Copy>(
       @passes_on(old self, curve, top_need, curve, need, judge)
     }
 
-    decreases shift + need.level()
+    decreases (shift, need.level())
 
     (level, slot) = (need.level(), slot_of(need.first, shift))
     span = node_around(need.first, max(level, shift), @ledger.last)
@@ -420,8 +431,11 @@ simd fn Tree.spread<Curve: Owned + Copy>(
       if need.is_empty() { return }
       if need.level() < level { continue }
       proof window.halves_fill_as(need, @ledger.last)
+
+      // allow(deep-input): each call starts a level lower, and there are at most 65.
       @spread(at, need.half(:left), curve, segment, judge)
       need = need.half(:right)
+      if need.level() >= level { never }  // As in `sink`.
       continue
     }
 
@@ -459,6 +473,7 @@ simd fn Tree.spread_pieces<Curve: Owned + Copy>(
 ) {
   proved require @can_enter(parent, within) and @is_child(parent, child, within)
   decreases 2 * @pages[parent].shift - 1
+  claim terminates
   claim @extends(old self)
   claim if (old self).can_halve(true, judge) { @is_coarse() }
   claim if (old self).can_trust(true, judge) { @serves_as(old self, judge) }

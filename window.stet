@@ -25,7 +25,11 @@ pub fn Window.overlap(self, other: Window) -> Window {
 }
 
 // The level of the smallest node that covers the window.
-pub fn Window.level(self) -> Level { (@first ^ @last).bit_width() }
+pub fn Window.level(self) -> Level {
+  claim (result == 0) == (@first == @last)
+
+  (@first ^ @last).bit_width()
+}
 
 // The node that covers an offset at a level, cut off where the range ends.
 pub fn node_around(offset: u64, level: Level, range_last: u64) -> Window {

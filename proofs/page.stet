@@ -565,3 +565,33 @@ proof fn few_overlap<Curve: Owned>(page: Page<Curve>, berth: Berth, extent: Exte
     count_is_within(page.pieces, if end - start < short_list { start } else { from }, end, x)
   }
 }
+
+pub proof fn pieces_were_removed<Curve: Owned>(
+  before: Page<Curve>,
+  after: Page<Curve>,
+  removed: [Piece<Curve>],
+  told: Ledger<Curve>,
+) {
+  require after.has_nodes_of(before)
+  require every each in after.pieces { is_among(each, before.pieces) }
+  require every each in removed { is_among(each, before.pieces) }
+  require every each in before.pieces { is_among(each, after.pieces) or is_among(each, removed) }
+  claim every curve: Curve {
+    every x: u64 {
+      if before.needs(curve, x) {
+        after.needs(curve, x)
+          or any each in removed { each.berth.need.has(x) and identical(each.curve, curve) }
+      }
+    }
+  }
+
+  claim if before.is_backed(told) {
+    after.is_backed(told) and every each in removed { told.has(each.curve, each.reach()) }
+  }
+
+  claim if before.is_coarse() {
+    after.is_coarse() and every each in removed {
+      not each.applies_throughout() or each.berth.need.is_node(before.place.range_last)
+    }
+  }
+}

@@ -122,10 +122,12 @@ pub proof fn crossers_overlap(a: Window, b: Window) {
   level = a.level() - 1
   fits_node(a, level + 1)
   fits_node(b, level + 1)
-  prove a.middle() < a.last and b.middle() < b.last
+  fits_node(a, level)
+  fits_node(b, level)
   halves_meet(a.first, level)
   halves_meet(b.first, level)
-  same_node(min(a.first, b.first), max(a.first, b.first), level)
+  same_node(a.first, first_in(a.first, level), level)
+  same_node(b.first, first_in(b.first, level), level)
 }
 
 pub proof fn halves_fill(window: Window, segment: Window, range_last: u64) {
