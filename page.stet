@@ -141,7 +141,8 @@ internal inline fn Page.quiet_around(self, window: Window, within: Window) -> Wi
 
   var quiet = within, nodes = @nodes_needed_in(within)
   while nodes != 0 {
-    invariant within.contains(quiet) and quiet.contains(window) and nodes <= u16.max_value()
+    // It only ever gets narrower, and each node that's still needed in it has yet to be looked at.
+    invariant within.contains(quiet) and quiet.contains(window)
     invariant every node in 0..slot_count {
       every offset: u64 {
         if quiet.has(offset) and @marks(node, offset) { has_bit(nodes, node) }
@@ -196,7 +197,6 @@ internal inline fn Page.cheapest<Curve: Owned, Cost: Ordered, E>(
       if has_bit(nodes, node) { @marks(node, offset) }
     }
 
-    invariant if best is some(found) { @needs(found.curve, offset) and found.is_exact(cost_of) }
     invariant every each in @pieces {
       if each.berth.need.has(offset) { is_as_low(best, each.curve, cost_of) }
     }
@@ -275,7 +275,6 @@ internal fn Page.replace_curve(edit self, index: Size, take curve: Curve) {
   }
 
   @pieces[index].curve = curve
-  prove every x: u64 { count_at(@pieces, x) == count_at(old @pieces, x) }
 }
 
 // Where a new piece should go.
@@ -289,7 +288,6 @@ internal inline fn Page.find_room(self, need: Window, applies_throughout: Bool) 
     result is not none
   }
 
-  proof slot_around(self, need)
   proof berth_is_in_page(self, need, applies_throughout)
   extent = try piece.extent_of(need, @shift, applies_throughout)
   slot = slot_of(need.first, @shift)
@@ -325,25 +323,18 @@ internal inline fn Page.add_piece(
   claim identical(@pieces[room.index].curve, curve)
     and @pieces[room.index].applies_throughout() == applies_throughout
 
-  proof starts_are_small(@starts)
   if 0 < @pieces.size < small_page and @pieces.size % growth == 0 { @pieces.reserve_exact(growth) }
   added = Piece.new(curve, room.extent, applies_throughout, room.berth)
   if room.index == @pieces.size { @pieces.push(added) } else { @pieces.insert(room.index, added) }
   count_added(edit @starts, room.slot)
-  prove every x: u64 { count_at(@pieces, x) <= max_overlap } by {
-    count_grows(old @pieces, @pieces, room.index, x)
-  }
+  prove every x: u64 { count_at(@pieces, x) <= max_overlap }
 }
 
 inline fn count_added(edit starts: [u16; slot_count + 1], slot: Slot) {
   proved require every start in starts { start < u16.max_value() }
   claim every each in 0..=slot_count { starts[each] == (old starts)[each] + Int(each > slot) }
 
-  for each in 0..slot_count {
-    invariant every at in 0..=slot_count { starts[at] == (old starts)[at] + Int(slot < at <= each) }
-
-    starts[each + 1] += u16(u16(each) >= u16(slot))
-  }
+  for each in 0..slot_count { starts[each + 1] += u16(u16(each) >= u16(slot)) }
 }
 
 // Whether it has more pieces than would have fitted in its parent's slot.
@@ -414,7 +405,6 @@ fn take_out<Curve: Owned>(
   var removed = List<Piece<Curve>>()
   removed.reserve(candidates.size)
   for done, each in take candidates {
-    invariant pieces.size + removed.size == start + done and removed.size <= done
     invariant identical(removed, run[..done].filter(one => is_wanted(one)))
     invariant identical(pieces, old pieces[..start] + run[..done].filter(one => not is_wanted(one)))
 
@@ -431,11 +421,5 @@ inline fn count_removed(edit starts: [u16; slot_count + 1], slot: Slot, count: S
     starts[each] == (old starts)[each] - if each > slot { count } else { 0 }
   }
 
-  for later in slot..slot_count {
-    invariant every at in 0..=slot_count {
-      starts[at] == (old starts)[at] - if slot < at <= later { count } else { 0 }
-    }
-
-    starts[later + 1] -= u16(count)
-  }
+  for later in slot..slot_count { starts[later + 1] -= u16(count) }
 }

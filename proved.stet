@@ -19,6 +19,7 @@ pub fn new(first: Int, last: Int) -> Envelope<Int> {
   Envelope.new(first, last)
 }
 
+// Both insertions recurse, but only to go down the tree, which has at most 65 levels.
 pub fn insert(edit envelope: Envelope<Int>, curve: Int) {
   claim never panics except ["deep recursion"]
   claim terminates
@@ -26,7 +27,6 @@ pub fn insert(edit envelope: Envelope<Int>, curve: Int) {
   envelope.insert(curve, any_cost)
 }
 
-// The recursion goes at least a level down the tree with each call, and there are at most 65.
 pub fn insert_segment(edit envelope: Envelope<Int>, curve: Int, first: Int, last: Int) {
   claim never panics except ["deep recursion"]
   claim terminates

@@ -7,9 +7,6 @@ inline fn Tree.record(edit self, curve: Curve, span: Span) {
   claim @keeps(old self) and @is_coarse() == (old self).is_coarse()
 
   @ledger.record(curve, span)
-  prove every each in @pages { each.is_backed(@ledger) } by {
-    page.backing_grows(each, old @ledger, @ledger)
-  }
 }
 
 inline fn Tree.wait_above_root(edit self, take curve: Curve) {
@@ -38,9 +35,6 @@ inline fn Tree.replace_newest(
 
   edit newest = @newest else never
   spec (waiting, was_needed) = (newest.curve, newest.need)
-  prove every x: u64 {
-    if x <= @ledger.last { @ledger.has_at(waiting, x) and @ledger.has_at(curve, x) }
-  }
 
   verdict = consult(@ledger, newest.curve, curve, @ledger.whole(), judge) else return nowhere
   if verdict.challenger.is_empty() { return nowhere }
@@ -53,10 +47,6 @@ inline fn Tree.replace_newest(
         @needs(other, x) or (was_needed.has(x) and identical(other, waiting))
       }
     }
-  }
-
-  prove every x: u64 {
-    if verdict.challenger.has(x) { @needs(old curve, x) }
   }
 
   need
@@ -158,10 +148,6 @@ inline fn Tree.carry_out(
     }
   }
 
-  prove if @is_coarse() {
-    before.is_coarse() and before.marks_all(node, before.node_area(node))
-  }
-
   edit here = @pages[at]
   old_need = here.need_of(node, need.first)
   var stays = old_need.overlap(verdict.holder), goes = need.overlap(verdict.challenger)
@@ -229,12 +215,10 @@ inline fn Tree.keep_cheaper(
 
   here = @pages[at]
   index = here.start(slot_of(need.first, 0))
-  proof window.lowest_nodes_are_single(need.first)
   proof page.piece_is_in_slot(here, index, need.first)
   proof window.fits_node(need, 0)
   prove here.pieces[index].berth.need == need and here.pieces[index].reach() == need
   prove @ledger.has(here.pieces[index].curve, need)
-  prove here.needs(here.pieces[index].curve, need.first)
   prove @needs(here.pieces[index].curve, need.first)
   verdict = consult(@ledger, here.pieces[index].curve, curve, need, judge) else return
   if verdict.challenger.has(need.first) { @replace_curve(at, index, curve) }
@@ -428,8 +412,6 @@ inline fn Tree.follow_neighbor(edit self, parent: Size, within: Window) -> Size?
   slot = slot_of(within.first, @pages[parent].shift)
   if @pages[parent].has_pieces(slot) { return none }
   for beside in [slot - 1, slot + 1] {
-    invariant identical(self, old self)
-
     neighbor = @pages[parent].children.get(beside) else continue
     if neighbor == no_child or not @pages[neighbor].is_crowded() { continue }
     size = @pages[neighbor].pieces.size

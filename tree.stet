@@ -47,7 +47,6 @@ pub fn Tree.new(range: Span) -> Tree<Curve> {
   claim result.is_coarse()
 
   ledger = Ledger<Curve>.new(range)
-  proof root_covers_range(ledger.last)
   place: ProofOnly<Place> = proof_only(Place { area: ledger.whole(), range_last: ledger.last })
   (top, finger) = (Page<Curve>.new(shift_for(ledger.last), place), root_finger(ledger.last))
   Tree { ledger, pages: [top], finger }
@@ -86,6 +85,7 @@ internal inline fn Tree.cheapest<Curve: Owned, Cost: Ordered, E>(
   var at: Size = if @finger.quiet.has(offset) { @finger.page } else { root }
   var shift = @pages[at].shift, best: Cheapest<Curve, Cost>? = none
   loop {
+    // The walk is always at a page that has the offset.
     invariant at < @pages.size and shift == @pages[at].shift and @pages[at].place.area.has(offset)
     invariant if best is some(found) { @needs(found.curve, offset) and found.is_exact(cost_of) }
 
@@ -250,7 +250,6 @@ simd fn Tree.aim(edit self, need: Window) -> Size {
   var shift: Shift = @pages[@finger.page].shift
   loop {
     invariant @finger.page < @pages.size and shift == @pages[@finger.page].shift
-    invariant identical(@pages, old @pages)
     invariant @pages[@finger.page].covers(@finger.quiet)
       and @finger.quiet.contains(need)
       and @finger.is_true(@pages)
@@ -439,6 +438,7 @@ simd fn Tree.spread<Curve: Owned + Copy>(
       continue
     }
 
+    // A segment covers any single offset that it's needed at, so this isn't the lowest page.
     proof window.lowest_nodes_are_single(need.first)
     proof page.slot_offsets(@pages[at], need.first)
     proof page.slot_around(@pages[at], need)
@@ -481,7 +481,6 @@ simd fn Tree.spread_pieces<Curve: Owned + Copy>(
   span = node_around(within.first, @pages[parent].shift, @ledger.last)
   pieces = @remove_pieces(parent, within, only_throughout: false)
   for done, moved in pieces {
-    invariant @extends(old self)
     invariant if (old self).can_halve(true, judge) { @is_coarse() }
     invariant if (old self).can_trust(true, judge) { @awaits(old self, pieces, done, judge) }
 

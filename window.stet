@@ -46,7 +46,7 @@ pub fn low_bits(level: Level) -> u64 {
 // The last offset in the left half of the smallest node that covers the window.
 pub fn Window.middle(self) -> u64 {
   require @first < @last
-  claim @first <= result < @last by { middle_divides(self) }
+  claim @first <= result < @last
   claim result == last_in(@first, @level() - 1)
 
   @first | ((u64(1) << (@level() - 1)) - 1)

@@ -63,7 +63,7 @@ pub proof fn same_slot(a: u64, b: u64, shift: Shift) {
 
 pub proof fn heights_match(slot: Slot, height: Int) {
   require 1 <= height <= page_levels
-  claim height_of(node_above(slot, height)) == height by { cases height }
+  claim height_of(node_above(slot, height)) == height
 }
 
 // A node that's above an offset's slot is the one around that offset.
@@ -80,7 +80,7 @@ pub proof fn node_is_around(node: Node, page: u64, offset: u64, shift: Shift) {
 
 pub proof fn grains_rise(page: u64, a: u64, b: u64, shift: Shift) {
   require share_page(page, a, shift) and share_page(page, b, shift) and a <= b
-  claim grain_at(a, shift) <= grain_at(b, shift) by { cases shift }
+  claim grain_at(a, shift) <= grain_at(b, shift)
 }
 
 proof fn grain_is_in_slot(offset: u64, shift: Shift) {
@@ -119,9 +119,6 @@ pub proof fn mark_is_above(first: Grain, last: Grain, node: Node, shift: Shift, 
 
   grain_is_in_slot(part.first, shift)
   grain_is_in_slot(part.last, shift)
-  prove first <= last and is_above(node, Int(first >> 12)) and is_above(node, Int(last >> 12))
-  prove first >> 12 <= slot_at(part.first, shift) <= last >> 12
-  cases height_of(node)
 }
 
 proof fn grain_ends_are_exact(grain: Grain, shift: Shift, page: u64, x: u64) {
@@ -130,14 +127,10 @@ proof fn grain_ends_are_exact(grain: Grain, shift: Shift, page: u64, x: u64) {
   claim grain_end(0, shift, page) < grain_start(last_grain, shift, page) by bits
   claim if share_page(page, x, shift) {
     (x <= grain_end(grain, shift, page)) == (grain_at(x, shift) <= grain)
-  } by {
-    cases shift
   }
 
   claim if share_page(page, x, shift) and grain_at(grain_start(grain, shift, 0), shift) == grain {
     (grain_start(grain, shift, page) <= x) == (grain <= grain_at(x, shift))
-  } by {
-    cases shift
   }
 }
 
@@ -149,9 +142,4 @@ pub proof fn mark_is_exact(first: Grain, last: Grain, node: Node, shift: Shift, 
 
   grain_ends_are_exact(first, shift, page, x)
   grain_ends_are_exact(last, shift, page, x)
-}
-
-// An offset's place in its slot is what's left when the slot's start is taken away.
-pub proof fn low_bits_are_the_rest(offset: u64, shift: Shift) {
-  claim offset & ((u64(1) << shift) - 1) == offset - first_in(offset, shift) by bits
 }

@@ -154,13 +154,6 @@ pub spec fn is_among<Curve: Owned>(wanted: Piece<Curve>, pieces: [Piece<Curve>])
   any each in pieces { identical(each, wanted) }
 }
 
-proof fn starts_are_small(starts: [u16; slot_count + 1]) {
-  require are_starts(starts)
-  claim every start in starts { start <= slot_count * (long_list + 1) }
-
-  prove every slot in 0..=slot_count { starts[slot] <= slot * (long_list + 1) }
-}
-
 // The node that's above an offset's slot is the one around that offset.
 pub proof fn node_around_offset<Curve: Owned>(page: Page<Curve>, node: Node, offset: u64) {
   require page.place.area.has(offset) and grid.is_above(node, slot_at(offset, page.shift))
@@ -197,7 +190,6 @@ proof fn grains_cover<Curve: Owned>(page: Page<Curve>, part: Window) {
     }
   } by {
     grid.grains_rise(page.place.area.first, part.first, x, page.shift)
-    grid.grains_rise(page.place.area.first, x, part.last, page.shift)
   }
 }
 
@@ -239,7 +231,6 @@ proof fn ends_are_a_mark<Curve: Owned>(page: Page<Curve>, node: Node, need: Wind
     }
   }
 
-  grains_cover(page, need)
   grid.node_is_around(node, page.place.area.first, need.first, page.shift)
   grid.node_is_around(node, page.place.area.first, need.last, page.shift)
   grid.ends_make_a_mark(need, node, page.place.area.first, page.shift)
@@ -284,16 +275,9 @@ proof fn pieces_are_found<Curve: Owned>(page: Page<Curve>, offset: u64) {
       == (page.start(slot) <= index < page.end(slot) and each.has(within_slot(offset, page.shift)))
   } by {
     piece_is_in_slot(page, index, offset)
-    if each.berth.home.has(offset) {
-      piece.extent_is_exact(each, page.shift, page.place.range_last, offset)
-    }
   }
 
-  claim every index in page.start(slot)..page.end(slot) {
-    page.pieces[index].berth.slot == slot
-  } by {
-    piece_is_in_slot(page, index, offset)
-  }
+  claim every index in page.start(slot)..page.end(slot) { page.pieces[index].berth.slot == slot }
 }
 
 // Each of its curves was inserted for all of the node, or the part of a slot, that it's kept for.
@@ -341,7 +325,6 @@ pub proof fn node_for<Curve: Owned>(page: Page<Curve>, need: Window) {
   window.part_of_node(need, page.place.area.first, page.shift + page_levels)
   window.fits_node(need, need.level())
   (slot, height) = (slot_at(need.first, page.shift), need.level() - page.shift)
-  grid.heights_match(slot, height)
   node_around_offset(page, grid.node_above(slot, height), need.first)
 }
 
@@ -399,10 +382,6 @@ pub proof fn piece_was_added<Curve: Owned>(
       and (not added.applies_throughout() or room.berth.need.is_node(after.place.range_last)) {
     after.is_coarse()
   }
-
-  prove every at, each in before.pieces {
-    identical(after.pieces[at + Int(at >= room.index)], each)
-  }
 }
 
 // Adding a piece doesn't spoil the room for one that's needed before it.
@@ -421,8 +400,6 @@ pub proof fn room_is_kept<Curve: Owned>(
 
   prove every x: u64 {
     if left.berth.need.has(x) { count_at(after.pieces, x) == count_at(before.pieces, x) }
-  } by {
-    count_grows(before.pieces, after.pieces, right.index, x)
   }
 
   (a, b) = (left.berth.home.first, right.berth.home.first)
@@ -497,30 +474,6 @@ pub proof fn slot_offsets<Curve: Owned>(page: Page<Curve>, offset: u64) {
   window.part_of_node(home, offset, page.shift)
 }
 
-pub proof fn backing_grows<Curve: Owned>(
-  page: Page<Curve>,
-  earlier: Ledger<Curve>,
-  later: Ledger<Curve>,
-) {
-  require page.is_backed(earlier)
-    and later.range == earlier.range
-    and earlier.entries.size <= later.entries.size
-  require every at, entry in earlier.entries { identical(later.entries[at], entry) }
-  claim page.is_backed(later)
-}
-
-proof fn count_grows<Curve: Owned>(
-  before: [Piece<Curve>],
-  after: [Piece<Curve>],
-  index: Int,
-  offset: u64,
-) {
-  require 0 <= index <= before.size and after.size == before.size + 1
-  require identical(after, before[..index] + [after[index]] + before[index..])
-  claim count_at(after, offset)
-    == count_at(before, offset) + Int(after[index].berth.need.has(offset))
-}
-
 proof fn count_shrinks<Curve: Owned>(
   pieces: [Piece<Curve>],
   start: Int,
@@ -542,7 +495,6 @@ proof fn count_is_within<Curve: Owned>(pieces: [Piece<Curve>], from: Int, to: In
   claim count_at(pieces, offset) <= to - from
 
   prove count_at(pieces[..from], offset) == 0 and count_at(pieces[to..], offset) == 0
-  prove count_at(pieces[from..to], offset) <= to - from
 }
 
 // Where `find_room` takes a piece, only those near it in the list can overlap it.

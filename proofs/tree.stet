@@ -256,12 +256,6 @@ spec fn Tree.can_trust(
   is_exact(@ledger, judge) or @can_halve(is_aligned, judge)
 }
 
-proof fn root_covers_range(last: u64) {
-  claim node_at(0, shift_for(last) + page_levels, last) == Window { first: 0, last }
-
-  window.fits_node(Window { first: 0, last }, shift_for(last) + page_levels)
-}
-
 // Changing a page's curves leaves the tree's shape as it was.
 proof fn shape_is_kept<Curve: Owned>(
   before: [Page<Curve>],
@@ -321,10 +315,8 @@ proof fn top_node_is_whole<Curve: Owned>(curves: Tree<Curve>) {
     and curves.pages[root].node_area(node_above(0, height)) == curves.ledger.whole()
 
   top = curves.pages[root]
-  prove slot_at(0, top.shift) == 0
   grid.heights_match(0, height)
   page.node_around_offset(top, node_above(0, height), 0)
-  window.fits_node(curves.ledger.whole(), top.shift + height)
 }
 
 // A new page for a slot that had none keeps the tree's shape.
@@ -381,7 +373,6 @@ proof fn finger_moves_down<Curve: Owned>(curves: Tree<Curve>, moved: Finger) {
       }
     }
   } by {
-    pages_at(curves, curves.finger.page, x)
     page.quiet_offsets(here, x)
   }
 }
@@ -439,7 +430,6 @@ proof fn holder_is_needed<Curve: Owned>(curves: Tree<Curve>, at: Size, node: Nod
   }
 
   if curves.is_coarse() and here.holders[node] is some(holder) {
-    prove here.is_coarse() and here.marks_all(node, here.node_area(node))
     page.node_was_edited(here, here, node, curves.ledger)
   }
 }

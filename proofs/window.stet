@@ -41,10 +41,6 @@ pub spec fn Window.is_node(self, range_last: u64) -> Bool {
   self == node_at(@first, @level(), range_last)
 }
 
-proof fn level_by_bits(window: Window, level: Level) {
-  claim (window.level() <= level) == (window.first ^ window.last <= low_bits(level))
-}
-
 // Any of a node's offsets leads to that same node.
 pub proof fn same_node(a: u64, b: u64, level: Level) {
   require first_in(a, level) <= b <= last_in(a, level)
@@ -61,7 +57,6 @@ pub proof fn fits_node(window: Window, level: Level) {
   require not window.is_empty()
   claim (window.level() <= level) == (window.last <= last_in(window.first, level))
 
-  level_by_bits(window, level)
   prove if window.first <= window.last {
     (window.first ^ window.last <= low_bits(level)) == (window.last <= last_in(window.first, level))
   } by bits
@@ -84,13 +79,6 @@ pub proof fn parts_are_lower(part: Window, whole: Window) {
 
   fits_node(whole, whole.level())
   part_of_node(part, whole.first, whole.level())
-}
-
-proof fn middle_divides(window: Window) {
-  require window.first < window.last
-  claim window.level() > 0 and last_in(window.first, window.level() - 1) < window.last
-
-  fits_node(window, window.level() - 1)
 }
 
 // A node is its two halves, side by side.
@@ -120,8 +108,6 @@ pub proof fn crossers_overlap(a: Window, b: Window) {
   claim not a.overlap(b).is_empty()
 
   level = a.level() - 1
-  fits_node(a, level + 1)
-  fits_node(b, level + 1)
   fits_node(a, level)
   fits_node(b, level)
   halves_meet(a.first, level)
@@ -139,8 +125,6 @@ pub proof fn halves_fill(window: Window, segment: Window, range_last: u64) {
   (left, right) = (window.half(:left), window.half(:right))
   fits_node(window, level + 1)
   halves_meet(window.first, level)
-  fits_node(left, left.level())
-  fits_node(right, right.level())
   nodes_nest(left.first, left.level(), level)
   nodes_nest(right.first, right.level(), level)
 }
