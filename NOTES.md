@@ -6,6 +6,9 @@
   ties: two curves could be equal everywhere except at one unknown position. So a pair may tie at
   any number of single positions, but along only one stretch of neighboring positions. If the pair
   also crosses, that stretch has to come first, come last, or be the crossing.
+- **Must each insertion meet its time, or may that be an average?** Curves wait in lists, so one
+  insertion may also do the work that was put off for about a hundred others. That's still
+  logarithmic, with a larger constant. The small constants hold only on average.
 
 ## Rules that must always hold
 1. I'm never quoted more than the cheapest entry that applies at my position.
@@ -16,3 +19,4 @@
 6. My cost function is only asked about a curve at positions where that curve applies.
 7. A query or a whole-range insertion takes time logarithmic in the range's width, and inserting a
    segment takes at most the square of that.
+8. No call panics, and every call ends, so long as the same is true of my cost function.

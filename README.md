@@ -96,23 +96,40 @@ bench/main.stet times other kinds of entry. A million short segments that seldom
 150 bytes each, but one that's alone in a range as wide as all of Int takes a few KB.
 
 ## What's proved, and what's tested
-Proved:
-- A range is refused exactly when it's empty, and a refused segment changes nothing.
-- A line's cost is exact, and so is the position that's found for where two lines cross.
-- When two of your own curves are compared over a node, the half that's picked for the loser has
-  every position where it's cheaper, if you ensure the three things above.
-- A query never loops forever.
-
-The proofs are checked for the types and cost functions in the demo and the benchmarks, and for Int
-curves and Int costs under any cost function that always returns and has no effects (proved.stet).
-
-**That a query's answer is right is only tested.** It was proved of the plain tree that this one
-replaced. The claims that say so are still in the code, marked `tested`, but `stet test` can't check
-them, since they refer to all that was ever inserted. So the tests compare answers with a search of
-every entry, on generated lines of any Ints, on curves that often tie, and on crowds of hundreds in
-several orders. test/ runs millions through an optimized build. Between them, they check that:
+Proved of `Lines`, for all Ints, and of `Envelope`, if you ensure the three things above:
 - If any entry applies at a position, a query gives an answer, and no entry there is cheaper.
-- The answer is an entry that was inserted and applies there, with that entry's exact cost.
-- The order of insertion never changes a cost.
-- No call panics, and insertions end.
-- The cost function is only called where a curve applies, and no more often than the table says.
+- So, with the first point below, the order of insertion never changes a cost.
+
+Proved of both, even if your curves cross more than once:
+- An answer is an entry that was inserted and applies there, with that entry's exact cost.
+- A range is refused exactly when it's empty, and a refused segment changes nothing.
+- Insertions and queries end. No call panics or overflows, except that running out of stack in an
+  insertion isn't ruled out. Insertions recurse, but only to go down the tree's 65 levels or fewer.
+- A query only asks your cost function about entries that apply at its position.
+- An insertion only compares two curves over positions where both apply, and a comparison only asks
+  your function about those positions. That it has no other use for the function is only tested.
+- No list has more than 65 curves that are needed at one position.
+
+Where the proofs stop:
+- They're checked for the types and cost functions in the demo and the benchmarks, and for Int
+  curves and Int costs under any cost function (proved.stet). The two points on what your function
+  is asked rest on that last case. A cost function is taken to always return, and to have no
+  effects. Other types are only tested, unless you put a claim on your own code that calls these.
+- `stet add` doesn't use claims, so it warns of 45 unproved guards. Those are the indexes, sums and
+  other tests that are proved here never to fail. They stay in your build, and `stet prove deps`
+  repeats the proofs.
+
+Only tested:
+- **The times in the table, and the limit of log₂ W + 126 curves for a query.** tests/work.tests
+  counts an `Envelope`'s calls of the cost function. lines.tests counts the pairs of lines that
+  `Lines` compares and the lines that it evaluates, and test/work.sh counts all of its work.
+- **Memory.** A whole-range line is stored at most once, and a segment at most twice for each level.
+  test/work.sh limits the bytes that `Lines` takes for each entry, in several orders and widths. An
+  `Envelope` has the same tree, but its bytes aren't measured.
+
+The tests also compare answers with a search of every entry, on generated lines of any Ints, on
+curves that often tie, and on crowds of hundreds in several orders. test/ runs millions through an
+optimized build.
+
+To read the proofs, start with the claims in lichao.stet and lines.stet, whose terms are in
+rules.stet. judge.stet says what the tree needs of a comparison, and the lemmas are in proofs/.
