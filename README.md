@@ -112,9 +112,10 @@ Proved of both, even if your curves cross more than once:
 
 Where the proofs stop:
 - They're checked for the types and cost functions in the demo and the benchmarks, and for Int
-  curves and Int costs under any cost function (proved.stet). The two points on what your function
-  is asked rest on that last case. A cost function is taken to always return, and to have no
-  effects. Other types are only tested, unless you put a claim on your own code that calls these.
+  curves and Int costs under any cost function (proved.stet). That an `Envelope` never panics, and
+  the two points on what your function is asked, are proved only for that last case. A cost function
+  is taken to always return, and to have no effects. Other types are only tested, unless you put a
+  claim on your own code that calls these.
 - `stet add` doesn't use claims, so it warns of 45 unproved guards. Those are the indexes, sums and
   other tests that are proved here never to fail. They stay in your build, and `stet prove deps`
   repeats the proofs.
