@@ -122,3 +122,32 @@ test "a short segment that's alone in the widest range takes at most 16 pages" (
     expect tree.count_pages(lines.tree) <= 1 + 16 * (done + 1)
   }
 }
+
+test "a segment that's cut short in every page is stored at most twice for each level" {
+  var lines = Lines<Text>.new(0, (1 << 32) - 1)
+  lines.insert_segment(Line { slope: 0, intercept: 0, label: "long" }, 1, (1 << 28) - 2)
+
+  // Each of these covers the first two slots of a page, and wins from the first one's last offset.
+  for shift in 4..28 by 4 {
+    last = (2 << shift) - 1
+    lines.insert_segment(Line { slope: -2, intercept: last - 2, label: "rival" }, 0, last)
+  }
+
+  // These divide the leaves at its start, a page at a time, and then those where it was cut.
+  point = Line { slope: 0, intercept: -1, label: "point" }
+  for shift in reverse 0..28 by 4 {
+    for count in 0..98 {
+      at = (2 + count % 14) << shift
+      lines.insert_segment(point, at, at)
+    }
+  }
+
+  for shift in 4..=28 by 4 {
+    for _ in 0..98 {
+      lines.insert_segment(point, (1 << shift) - 2, (1 << shift) - 2)
+    }
+  }
+
+  levels = 33
+  expect tree.list_curves(lines.tree).count(line => line.label == "long") <= 2 * levels
+}

@@ -16,3 +16,7 @@ pub fn are_same<Curve: Owned + Equal>(a: Page<Curve>, b: Page<Curve>) -> Bool {
 pub fn count_curves<Curve: Owned>(page: Page<Curve>) -> Int {
   page.pieces.size + page.holders.count(holder => holder is not none)
 }
+
+pub fn list_curves<Curve: Owned + Copy>(page: Page<Curve>) -> List<Curve> {
+  page.pieces.map(each => copy each.curve) + page.holders.filter_map(holder => holder)
+}

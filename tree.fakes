@@ -15,6 +15,11 @@ pub fn count_curves<Curve: Owned>(curves: Tree<Curve>) -> Int {
   curves.pages.sum(each => page.count_curves(each)) + Int(curves.newest is not none)
 }
 
+// Every copy of a curve that its pages hold.
+pub fn list_curves<Curve: Owned + Copy>(curves: Tree<Curve>) -> List<Curve> {
+  curves.pages.flat_map(each => page.list_curves(each))
+}
+
 // How many of the slots that an offset falls in have any pieces.
 pub fn count_lists<Curve: Owned>(curves: Tree<Curve>, offset: u64) -> Int {
   var at: Size = root, lists = 0
