@@ -151,3 +151,48 @@ test "a segment that's cut short in every page is stored at most twice for each 
   levels = 33
   expect tree.list_curves(lines.tree).count(line => line.label == "long") <= 2 * levels
 }
+
+// The fewest nodes that make up a window, which is at most two for each level. A plain Li Chao tree
+// puts a copy of a segment in each.
+fn count_nodes(part: Window) -> Int {
+  if part == window.node_around(part.first, part.level(), u64.max_value()) { return 1 }
+  count_nodes(part.half(:left)) + count_nodes(part.half(:right))
+}
+
+// The ends are often round numbers, so that a segment has few nodes, and a spare copy shows.
+fn draw_segment(bits: Int, edit rng: random.Rng) -> Span {
+  step = 1 << rng.below(bits)
+  first = rng.below(1 << bits).round_down(step)
+  Span { first, last: min(first + step * (1 + rng.below(4)), 1 << bits) - 1 }
+}
+
+test "no entry is stored more often than it would be in a plain tree" (seed: u32) {
+  set_time_limit(120s)
+  var rng = random.new(seed), allowed = List<Int>()
+  bits = 5 + rng.below(12)
+  range = Span { first: 0, last: (1 << bits) - 1 }
+  var lines = Lines<Int>.new(0, range.last), curves = Envelope<Line<Int>>.new(0, range.last)
+  for label in 0..400 {
+    is_whole = rng.below(8) == 0
+    span = if is_whole { range } else { draw_segment(bits, edit rng) }
+    point = span.first + rng.below(span.last - span.first + 1)
+    line = Line { slope: -2 * point, intercept: point * point, label }
+    if is_whole {
+      lines.insert(line)
+      curves.insert(line, Line.cost_at)
+      allowed.push(1)
+    } else {
+      lines.insert_segment(line, span.first, span.last)
+      curves.insert_segment(line, span.first, span.last, Line.cost_at)
+
+      // A segment that's just one node may be kept as its two halves.
+      allowed.push(max(count_nodes(try range.window_of(span)), 2))
+    }
+  }
+
+  for stored in [tree.list_curves(lines.tree), tree.list_curves(curves.tree)] {
+    var copies = List.filled(allowed.size, 0)
+    for line in stored { copies[line.label] += 1 }
+    for label, count in copies { expect count <= allowed[label] }
+  }
+}
