@@ -448,9 +448,17 @@ simd fn Tree.spread<Curve: Owned + Copy>(
     proof follow_link(self, at, need)
     var child = @pages[at].children[slot]
     if child == no_child {
+      // A piece is later divided as if it were the whole segment. If it ended just where its need
+      // does, each end that another curve had cut would take more copies on every level below.
+      part = segment.overlap(node_around(need.first, need.level(), @ledger.last))
+      proof window.fits_node(need, need.level())
+      proof window.part_of_node(part, need.first, need.level())
+      proof window.nodes_nest(need.first, need.level(), shift)
+      proof page.slot_around(@pages[at], need)
+      prove part.contains(need) and @can_enter(at, part)
       if @follow_neighbor(at, need) is some(added) {
         child = added
-      } else if @pages[at].find_room(need, applies_throughout: false) is some(room) {
+      } else if @pages[at].find_room(part, applies_throughout: false) is some(room) {
         return @add_piece(at, room, curve, applies_throughout: false)
       } else {
         child = @add_child(at, need)
