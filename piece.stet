@@ -118,6 +118,8 @@ internal inline fn cheapest<Curve: Owned, Cost: Ordered, E>(
       invariant 0 <= best <= at
         and pieces[best].has(inside)
         and lowest == cost_of(pieces[best].curve)
+
+      // No piece that's been passed is cheaper here.
       invariant every i in index..pieces.size {
         if pieces[i].has(inside) { lowest <= cost_of(pieces[i].curve) }
       }

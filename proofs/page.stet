@@ -398,6 +398,7 @@ pub proof fn room_is_kept<Curve: Owned>(
   require after.has_nodes_of(before) and after.has_added(before, right)
   claim after.has_room(left)
 
+  // The new piece isn't needed anywhere that the left one would be.
   prove every x: u64 {
     if left.berth.need.has(x) { count_at(after.pieces, x) == count_at(before.pieces, x) }
   }
