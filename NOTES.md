@@ -5,10 +5,15 @@
   start out equal and cross later. But no search in logarithmic time can allow every pattern of
   ties: two curves could be equal everywhere except at one unknown position. So a pair may tie at
   any number of single positions, but along only one stretch of neighboring positions. If the pair
-  also crosses, that stretch has to come first, come last, or be the crossing.
+  also crosses, that stretch has to come first, come last, or be the crossing. This is stricter than
+  SPEC.md's "cross at most once", and breaking it gives no warning. Take two plans with 100 free
+  units and a cap of 5,000, at 5 and then 2 a unit, inserted whole for 0 to 1,000,000. They never
+  cross, but 600 units are quoted at 2,500, and at the right 1,000 only in the other order.
 - **Must each insertion meet its time, or may that be an average?** Curves wait in lists, so one
   insertion may also do the work that was put off for about a hundred others. That's still
-  logarithmic, with a larger constant. The small constants hold only on average.
+  logarithmic, with a larger constant. The small constants hold only on average. Now and then an
+  insertion also has to grow the list of pages, which depends on the tree's size and not on the
+  range's width. That took up to about 4 ms with millions of segments.
 
 ## Rules that must always hold
 1. I'm never quoted more than the cheapest entry that applies at my position.

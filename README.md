@@ -49,8 +49,13 @@ Nothing checks them, and if one is broken, a query may miss the cheapest entry.
   so a tie isn't a crossing.
 - **Any two curves are equal along at most one stretch** of two or more positions. If they also
   cross, that stretch comes first (as in the example), comes last, or is where they cross. Ties at
-  single positions never matter. Two plans that share both a free allowance and a cap, and differ in
-  between, break this rule, so insert the capped parts as segments of their own.
+  single positions never matter.
+
+Curves that never cross can still break that last rule, and the answer can then be far too high:
+- Two plans with the same free allowance and the same cap are equal at both ends. So insert each as
+  two segments, one where it's below the cap and one for the rest, and don't insert it whole.
+- The same goes for curves that cost infinity, or some huge number, where they're not on offer.
+  Insert each as a segment for just where it is.
 
 demo/main.stet picks tariffs, and breaks a paragraph into even rows.
 

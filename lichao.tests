@@ -32,6 +32,24 @@ test "tariffs that are both free at first, and cross later" {
   }
 }
 
+// These never cross, but they're equal along two stretches, so they can't be inserted whole.
+test "tariffs with the same allowance and cap can each be inserted as two segments" {
+  (cap, last) = (5000, 10_000)
+  dear = Tariff { name: "dear", free_units: 100, rate: 5 }
+  cheap = Tariff { name: "cheap", free_units: 100, rate: 2 }
+  var tariffs = Envelope<Tariff>.new(0, last)
+  for tariff in each([dear, cheap], [cheap, dear]) {
+    reaches_cap = tariff.free_units + cap / tariff.rate
+    tariffs.insert_segment(tariff, 0, reaches_cap - 1, (one, units) => min(price(one, units), cap))
+    tariffs.insert_segment(tariff, reaches_cap, last, (one, units) => min(price(one, units), cap))
+  }
+
+  for units in 0..=last {
+    best = tariffs.cheapest(units, (one, at) => min(price(one, at), cap))
+    expect best?.cost == min(price(cheap, units), cap)
+  }
+}
+
 test "a range needs a position, and one is enough" {
   expect Envelope<Tariff>.new(3, 2) fails EmptyRange { first: 3, last: 2 }
   expect "{EmptyRange { first: 3, last: 2 }}" == "there are no positions from 3 to 2"
