@@ -98,7 +98,8 @@ one core of a quiet machine. They nearly doubled when its neighbors were busy.
 | `typeset`: five million words, each with a segment of a curve and a query | 0.31 s | 1 MB |
 
 bench/main.stet times other kinds of entry. A million short segments that seldom overlap take about
-150 bytes each, but one that's alone in a range as wide as all of Int takes a few KB.
+150 bytes each. In a range as wide as all of Int, a segment whose ends are far from any other's
+takes a few KB.
 
 ## What's proved, and what's tested
 Proved of `Lines`, for all Ints, and of `Envelope`, if you ensure the three things above:
@@ -117,10 +118,10 @@ Proved of both, even if your curves cross more than once:
 
 Where the proofs stop:
 - They're checked for the types and cost functions in the demo and the benchmarks, and for Int
-  curves and Int costs under any cost function (proved.stet). That an `Envelope` never panics, and
-  the two points on what your function is asked, are proved only for that last case. A cost function
-  is taken to always return, and to have no effects. Other types are only tested, unless you put a
-  claim on your own code that calls these.
+  curves and Int costs under any cost function (proved.stet). That an `Envelope`'s calls end and
+  never panic, and the two points on what your function is asked, are proved only for that last
+  case. A cost function is taken to always return, and to have no effects. Other types are only
+  tested, unless you put a claim on your own code that calls these.
 - `stet add` doesn't use claims, so it warns of 45 unproved guards. Those are the indexes, sums and
   other tests that are proved here never to fail. They stay in your build, and `stet prove deps`
   repeats the proofs.
@@ -130,8 +131,9 @@ Only tested:
   counts an `Envelope`'s calls of the cost function. lines.tests counts the pairs of lines that
   `Lines` compares and the lines that it evaluates, and test/work.sh counts all of its work.
 - **Memory.** A whole-range line is stored at most once, and a segment at most twice for each level.
-  test/work.sh limits the bytes that `Lines` takes for each entry, in several orders and widths. An
-  `Envelope` has the same tree, but its bytes aren't measured.
+  lines.tests counts each entry's copies, in `Lines` and in an `Envelope`. test/work.sh limits the
+  bytes that `Lines` takes for each entry, in several orders and widths. An `Envelope` has the same
+  tree, but its bytes aren't measured.
 
 The tests also compare answers with a search of every entry, on generated lines of any Ints, on
 curves that often tie, and on crowds of hundreds in several orders. test/ runs millions through an
