@@ -109,8 +109,9 @@ Proved of `Lines`, for all Ints, and of `Envelope`, if you ensure the three thin
 Proved of both, even if your curves cross more than once:
 - An answer is an entry that was inserted and applies there, with that entry's exact cost.
 - A range is refused exactly when it's empty, and a refused segment changes nothing.
-- Insertions and queries end. No call panics or overflows, except that running out of stack in an
-  insertion isn't ruled out. Insertions recurse, but only to go down the tree's 65 levels or fewer.
+- Insertions and queries end. No call panics or overflows, except that running out of stack in
+  `insert_segment` isn't ruled out. That recurses, but only to go down the tree's 65 levels or
+  fewer. A whole-range insertion doesn't recurse, and has no such exception.
 - A query only asks your cost function about entries that apply at its position.
 - An insertion only compares two curves over positions where both apply, and a comparison only asks
   your function about those positions. That it has no other use for the function is only tested.

@@ -29,7 +29,7 @@ pub fn Lines.new(first: Int, last: Int) -> Lines<Label> fails EmptyRange {
 // Adds a line that applies over the whole range.
 pub simd fn Lines.insert(edit self, take line: Line<Label>) {
   spec whole = old @tree.ledger.range
-  claim never panics except ["deep recursion"]
+  claim never panics
   claim terminates
   claim @tree.ledger.range == whole
   claim identical(

@@ -19,14 +19,14 @@ pub fn new(first: Int, last: Int) -> Envelope<Int> {
   Envelope.new(first, last)
 }
 
-// Both insertions recurse, but only to go down the tree, which has at most 65 levels.
 pub fn insert(edit envelope: Envelope<Int>, curve: Int) {
-  claim never panics except ["deep recursion"]
+  claim never panics
   claim terminates
 
   envelope.insert(curve, any_cost)
 }
 
+// This recurses, but only to go down the tree, which has at most 65 levels.
 pub fn insert_segment(edit envelope: Envelope<Int>, curve: Int, first: Int, last: Int) {
   claim never panics except ["deep recursion"]
   claim terminates

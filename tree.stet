@@ -38,6 +38,9 @@ const root = 0
 // A whole-range curve that waits above the root.
 type Newest<Curve: Owned> { curve: Curve, need: Window }
 
+// A curve that has yet to be carried down from a page.
+type Sinking<Curve: Owned> { page: Size, need: Window, curve: Curve }
+
 // The page that the last insertion started from, and a part of it where no page above has a curve
 // that's needed. Any call within that part can start there too.
 type Finger { page: Size, quiet: Window }
@@ -272,9 +275,8 @@ simd fn Tree.aim(edit self, need: Window) -> Size {
 }
 
 // Carries a curve down from the smallest node that covers where it's needed, all over which it has
-// to apply. Each node keeps one curve and passes the other on, until that one finds room or isn't
-// needed.
-simd fn Tree.sink(
+// to apply. Any full leaf that it comes to is divided.
+inline fn Tree.sink(
   edit self,
   top: Size,
   top_need: Window,
@@ -283,12 +285,40 @@ simd fn Tree.sink(
 ) {
   spec is_aligned = top_need.is_node(old @ledger.last)
   proved require @can_start(top, top_need) and @ledger.has(curve, @pages[top].span_of(top_need))
-  decreases 2 * @pages[top].shift
   claim terminates
   claim @extends(old self)
   claim if (old self).can_halve(is_aligned, judge) { @is_coarse() }
   claim if (old self).can_trust(is_aligned, judge) {
     @takes_in(old self, old curve, top_need, judge)
+  }
+
+  if @descend(top, top_need, curve, judge) is some(blocked) { @make_way(blocked, judge) }
+}
+
+// Each node keeps one curve and passes the other on, until that one finds room or isn't needed. If
+// it comes to a full leaf, it's returned.
+simd fn Tree.descend(
+  edit self,
+  top: Size,
+  top_need: Window,
+  take curve: Curve,
+  judge: fn(Ledger<Curve>, Curve, Curve, Window) -> Verdict?,
+) -> Sinking<Curve>? {
+  spec is_aligned = top_need.is_node(old @ledger.last)
+  proved require @can_start(top, top_need) and @ledger.has(curve, @pages[top].span_of(top_need))
+  claim terminates
+  claim @extends(old self)
+  claim if result is some(blocked) { @is_blocked(blocked) }
+  claim if (old self).can_halve(is_aligned, judge) {
+    @is_coarse() and (result is not some(blocked) or blocked.need.is_node(@ledger.last))
+  }
+
+  claim if (old self).can_trust(is_aligned, judge) {
+    if result is some(blocked) {
+      @passes_on(old self, old curve, top_need, blocked.curve, blocked.need, judge)
+    } else {
+      @takes_in(old self, old curve, top_need, judge)
+    }
   }
 
   var at = top, shift = @pages[top].shift, need = top_need, challenger = take curve
@@ -312,9 +342,13 @@ simd fn Tree.sink(
     if level > shift {
       proof page.node_for(@pages[at], need)
       node = node_above(slot, level - shift)
-      if @pages[at].holders[node] is none { return @hold(at, node, challenger, need) }
+      if @pages[at].holders[node] is none {
+        @hold(at, node, challenger, need)
+        return none
+      }
+
       need = @contest(at, node, edit challenger, need, judge)
-      if need.is_empty() { return }
+      if need.is_empty() { return none }
 
       // Proved not to happen. The test lets an importer's check see that the loop ends.
       if need.level() >= level { never }
@@ -325,19 +359,18 @@ simd fn Tree.sink(
     var child = @pages[at].children[slot]
     if child == no_child {
       if shift == 0 and @pages[at].has_pieces(slot) {
-        return @keep_cheaper(at, challenger, need, judge)
+        @keep_cheaper(at, challenger, need, judge)
+        return none
       }
 
       if @follow_neighbor(at, need) is some(added) {
         child = added
       } else if @pages[at].find_room(need, applies_throughout: true) is some(room) {
         proof window.nodes_are_nodes(need.first, shift, @ledger.last)
-        return @add_piece(at, room, challenger, applies_throughout: true)
+        @add_piece(at, room, challenger, applies_throughout: true)
+        return none
       } else {
-        child = @add_child(at, need)
-
-        // allow(deep-input): each call starts a page lower, and there are at most 16.
-        @sink_pieces(at, child, need, judge)
+        return Sinking { page: at, need, curve: challenger }
       }
     }
 
@@ -348,30 +381,86 @@ simd fn Tree.sink(
   }
 }
 
-// Moves pieces down from the slot that has a window. Those that don't apply throughout may have to
-// be copied to go further, so they're left for `spread`.
-simd fn Tree.sink_pieces(
+// Divides the leaf that blocked a curve, and carries its pieces down, and then the curve. They may
+// fill other leaves in turn. They wait in a list, since a recursion could run out of stack.
+simd fn Tree.make_way(
   edit self,
-  parent: Size,
-  child: Size,
-  within: Window,
+  take first: Sinking<Curve>,
   judge: fn(Ledger<Curve>, Curve, Curve, Window) -> Verdict?,
 ) {
-  proved require @can_enter(parent, within) and @is_child(parent, child, within)
-  decreases 2 * @pages[parent].shift - 1
+  spec is_aligned = (old first).need.is_node(old @ledger.last)
+  proved require @is_blocked(first)
   claim terminates
   claim @extends(old self)
-  claim if (old self).can_halve(true, judge) { @is_coarse() }
-  claim if (old self).can_trust(true, judge) { @serves_as(old self, judge) }
+  claim if (old self).can_halve(is_aligned, judge) { @is_coarse() }
+  claim if (old self).can_trust(is_aligned, judge) {
+    @takes_in(old self, (old first).curve, (old first).need, judge)
+  }
 
+  var waiting = @divide_leaf(first)
+  while not waiting.is_empty() {
+    invariant @extends(old self) and every each in waiting { @can_sink(each) }
+    invariant if (old self).can_halve(is_aligned, judge) {
+      @is_coarse() and every each in waiting { each.need.is_node(@ledger.last) }
+    }
+
+    // The best curve at each offset is either in the tree, or waiting.
+    invariant if (old self).can_trust(is_aligned, judge) {
+      every x: u64 {
+        if (old self).serves_with((old first).curve, (old first).need, x, judge) {
+          @serves(@ledger, x, judge) or has_best(waiting, @ledger, x, judge)
+        }
+      }
+    }
+
+    // The list only grows when a page is added.
+    decreases (Int.max_value() - @pages.size, waiting.size)
+
+    (pages_before, waiting_before) = (@pages.size, waiting.size)
+    next = waiting.pop() else never
+    if @descend(next.page, next.need, next.curve, judge) is some(blocked) {
+      waiting.append(@divide_leaf(blocked))
+    }
+
+    // As in `descend`.
+    if @pages.size < pages_before + Int(waiting.size >= waiting_before) { never }
+  }
+}
+
+// Gives a page to the leaf that blocked a curve, and returns what has to go down into it, last
+// first. Pieces that don't apply throughout may have to be copied, so they're left for `spread`.
+simd fn Tree.divide_leaf(edit self, take blocked: Sinking<Curve>) -> List<Sinking<Curve>> {
+  spec came = (old blocked).curve
+  spec came_need = (old blocked).need
+  proved require @is_blocked(blocked)
+  claim @extends(old self) and @pages.size > old @pages.size
+  claim every each in result { @can_sink(each) }
+  claim if (old self).is_coarse() and came_need.is_node(@ledger.last) {
+    @is_coarse() and every each in result { each.need.is_node(@ledger.last) }
+  }
+
+  claim every curve: Curve {
+    every x: u64 {
+      if (old self).needs(curve, x) or (came_need.has(x) and identical(curve, came)) {
+        @needs(curve, x) or any each in result { each.need.has(x) and identical(each.curve, curve) }
+      }
+    }
+  }
+
+  (parent, within) = (blocked.page, blocked.need)
   shift = @pages[parent].shift
   span = node_around(within.first, shift, @ledger.last)
+  child = @add_child(parent, within)
   pieces = @remove_pieces(parent, within, only_throughout: true)
-  spec waiting = pieces
+  spec removed = pieces
+  var sinking = List<Sinking<Curve>>()
+  sinking.reserve(pieces.size + 1)
   for done, moved in take pieces {
-    invariant @extends(old self)
-    invariant if (old self).can_halve(true, judge) { @is_coarse() }
-    invariant if (old self).can_trust(true, judge) { @awaits(old self, waiting, done, judge) }
+    invariant sinking.size == done and every at, each in sinking {
+      each.need == removed[at].berth.need and identical(each.curve, removed[at].curve)
+    }
+
+    invariant every each in sinking { @can_sink(each) }
 
     proof window.part_of_node(moved.berth.need, within.first, shift)
     proof window.nodes_nest(
@@ -379,8 +468,22 @@ simd fn Tree.sink_pieces(
       max(moved.berth.need.level(), shift - page_levels),
       shift,
     )
-    @sink(child, moved.window(span), moved.curve, judge)
+    added = Sinking { page: child, need: moved.window(span), curve: moved.curve }
+    prove @can_sink(added)
+    sinking.push(added)
   }
+
+  proof page.slot_around(@pages[parent], within)
+  proof window.spans_nest(within, shift - page_levels, within, shift, @ledger.last)
+  last = Sinking { page: child, need: within, curve: blocked.curve }
+  prove @can_sink(last)
+  sinking.push(last)
+  prove every at, each in removed {
+    sinking[at].need == each.berth.need and identical(sinking[at].curve, each.curve)
+  }
+
+  sinking.reverse()
+  sinking
 }
 
 // Divides up where a segment is needed, until each part has a node that the segment covers, and
@@ -434,7 +537,7 @@ simd fn Tree.spread<Curve: Owned + Copy>(
       // allow(deep-input): each call starts a level lower, and there are at most 65.
       @spread(at, need.half(:left), curve, segment, judge)
       need = need.half(:right)
-      if need.level() >= level { never }  // As in `sink`.
+      if need.level() >= level { never }  // As in `descend`.
       continue
     }
 

@@ -78,6 +78,18 @@ spec fn Tree.can_contest(self, at: Size, node: Node, challenger: Curve, need: Wi
     and @ledger.has(challenger, @pages[at].span_of(need))
 }
 
+spec fn Tree.can_sink(self, each: Sinking<Curve>) -> Bool {
+  @can_start(each.page, each.need) and @ledger.has(each.curve, @pages[each.page].span_of(each.need))
+}
+
+// The curve has come to a leaf that can be divided.
+spec fn Tree.is_blocked(self, each: Sinking<Curve>) -> Bool {
+  @can_sink(each)
+    and each.need.level() <= @pages[each.page].shift
+    and @pages[each.page].shift > 0
+    and @pages[each.page].child_at(each.need.first) == no_child
+}
+
 // The curve that has lost a contest is either done with, or can sink from a lower node.
 spec fn Tree.can_go_on(self, at: Size, loser: Curve, rest: Window, need: Window) -> Bool {
   rest.is_empty()
@@ -209,6 +221,17 @@ spec fn Tree.awaits(
         at >= done and each.berth.need.has(x) and is_best(@ledger, each.curve, x, judge)
       }
     }
+  }
+}
+
+spec fn has_best<Curve: Owned>(
+  waiting: [Sinking<Curve>],
+  told: Ledger<Curve>,
+  offset: u64,
+  judge: fn(Ledger<Curve>, Curve, Curve, Window) -> Verdict?,
+) -> Bool {
+  any each in waiting {
+    each.need.has(offset) and is_best(told, each.curve, offset, judge)
   }
 }
 
