@@ -1,4 +1,5 @@
 // A price plan, as it's sold.
+part proofs/plan
 
 // The rate is for each unit, from this tier's first up to where the next tier starts.
 pub data Tier { first_unit: Int, rate: Int }
@@ -96,11 +97,15 @@ pub spec fn Plan.charges(self, quantity: Int) -> Int {
 }
 
 pub spec fn graduated_charges(tiers: [Tier], units: Int) -> Int {
+  claim if units >= 0 { units * Int.min_value() <= result <= units * Int.max_value() }
+
   if units <= 0 { 0 } else { graduated_charges(tiers, units - 1) + rate_of(tiers, units) }
 }
 
 // A unit is in the last tier that has started by then.
 pub spec fn rate_of(tiers: [Tier], unit: Int) -> Int {
+  claim Int.min_value() <= result <= Int.max_value()
+
   last = tiers.last() else return 0
   if last.first_unit <= unit { last.rate } else { rate_of(tiers[..tiers.size - 1], unit) }
 }
