@@ -2,12 +2,14 @@
 
 pub module
 
-part lines, rules, proofs/lichao
+part lines, book, chart, rules, proofs/lichao, proofs/chart
 
+import ./band { Band }
 import ./duel
 import ./judge { Verdict, is_best, is_exact, is_halving, keeps_one_best }
 import ./ledger { Ledger }
 import ./piece
+import ./plan
 import ./span { Span }
 import ./tree { Tree }
 import ./window { Window, nowhere }

@@ -4,7 +4,7 @@
 // cost function about which nothing is known, except that it always gives the same answer.
 import ./ledger { Ledger }
 import ./window { Window }
-import ./lichao { Envelope, Line, Lines }
+import ./lichao { Book, Envelope, Line, Lines, Plan }
 
 pub port Costs {
   at(curve: Int, position: Int) pure -> Int
@@ -77,4 +77,11 @@ pub fn use_lines(first: Int, last: Int, line: Line<Int>, position: Int) -> i128?
   lines.insert(line)
   lines.insert_segment(line, first, last)
   lines.cheapest(position)?.cost
+}
+
+// The same for a Book.
+pub fn use_book(first: Int, last: Int, sold: Plan<Int>, quantity: Int) -> i128? {
+  var book = Book<Int>.new(first, last)
+  book.add(sold)
+  book.quote(quantity)?.cost
 }

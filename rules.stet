@@ -75,3 +75,20 @@ spec fn Line.rank_at(self, position: Int) -> (i128, Int) { (@cost_at(position), 
 spec fn covers<Curve: Owned>(entry: Entry<Curve>, span: Span) -> Bool {
   entry.first <= span.first and span.last <= entry.last
 }
+
+spec fn Book.range(self) -> Span { @chart.range() }
+
+// Whether any plan applies at a quantity.
+pub spec fn Book.has_offer(self, quantity: Int) -> Bool {
+  @range().first <= quantity <= @range().last and any each in @plans { each.is_on_offer(quantity) }
+}
+
+// The plan is on offer, and each other that is costs more, or costs the same and was added later.
+pub spec fn Book.is_best(self, number: Size, quantity: Int) -> Bool {
+  number < @plans.size and @plans[number].is_on_offer(quantity) and every at, other in @plans {
+    if other.is_on_offer(quantity) {
+      @plans[number].cost(quantity) < other.cost(quantity)
+        or (@plans[number].cost(quantity) == other.cost(quantity) and number <= at)
+    }
+  }
+}

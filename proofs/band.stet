@@ -39,3 +39,18 @@ spec fn Band.is_uncapped<Label: Owned>(self, sold: Plan<Label>) -> Bool {
     }
   }
 }
+
+// The gap between two bands' costs only grows, only shrinks, or never changes.
+pub proof fn lead_moves_one_way(a: Band, b: Band) {
+  claim (every x: Int {
+    every y: Int {
+      if x < y { a.cost(x) - b.cost(x) < a.cost(y) - b.cost(y) }
+    }
+  })
+    or (every x: Int {
+      every y: Int {
+        if x < y { a.cost(x) - b.cost(x) > a.cost(y) - b.cost(y) }
+      }
+    })
+    or (every x: Int { a.cost(x) - b.cost(x) == a.cost(0) - b.cost(0) })
+}

@@ -1,0 +1,74 @@
+// The terms that a chart's claims are written in, and the lemmas that their proofs use.
+part of lichao
+
+spec fn Chart.range(self) -> Span { @envelope.range() }
+
+spec fn Chart.holds(self, held: Band) -> Bool {
+  any entry in @envelope.entries { entry.curve == held }
+}
+
+spec fn Chart.covers(self, quantity: Int) -> Bool {
+  @range().first <= quantity <= @range().last
+    and any each: Band { @holds(each) and each.has(quantity) }
+}
+
+// The band applies at the quantity, and no other beats it there.
+spec fn Chart.leads(self, best: Band, quantity: Int) -> Bool {
+  @range().first <= quantity <= @range().last
+    and @holds(best)
+    and best.has(quantity)
+    and every rival: Band {
+      not (@holds(rival) and rival.has(quantity) and rival.beats(best, quantity))
+    }
+}
+
+proof fn bands_cross_at_most_once(told: Ledger<Band>) {
+  require every entry in told.entries { entry.first >= 0 }
+  claim all_cross_at_most_once(told, Band.rank_at)
+
+  prove every a: Band {
+    every b: Band {
+      every span: Span {
+        if span.first >= 0 {
+          duel.crosses_at_most_once(span, x => duel.lead(a.rank_at(x), b.rank_at(x)))
+        }
+      }
+    }
+  } by {
+    pair_crosses_at_most_once(a, b, span)
+  }
+}
+
+proof fn pair_crosses_at_most_once(a: Band, b: Band, span: Span) {
+  require span.first >= 0
+  claim duel.crosses_at_most_once(span, x => duel.lead(a.rank_at(x), b.rank_at(x)))
+
+  band.lead_moves_one_way(a, b)
+}
+
+// Wherever a plan is on offer, its cost is that of the cheapest of its bands.
+spec fn is_chart_of<Label: Owned>(plans: [Plan<Label>], chart: Chart) -> Bool {
+  (every each: Band {
+    if chart.holds(each) {
+      each.plan < plans.size and each.never_undercuts(plans[each.plan])
+    }
+  })
+    and every number, sold in plans {
+      every quantity: Int {
+        if sold.is_on_offer(quantity) {
+          any each: Band {
+            chart.holds(each)
+              and each.plan == number
+              and each.has(quantity)
+              and each.cost(quantity) == sold.cost(quantity)
+          }
+        }
+      }
+    }
+}
+
+proof fn leader_is_best<Label: Owned>(book: Book<Label>, best: Band, quantity: Int) {
+  require book.chart.leads(best, quantity)
+  claim book.is_best(best.plan, quantity)
+    and best.cost(quantity) == book.plans[best.plan].cost(quantity)
+}

@@ -1,0 +1,114 @@
+import lichao { Book, EmptyRange, Offer, Plan }
+import random
+import ./plans { book_of, draw_plan, edges, mended, plain_quote, plan }
+
+const million = 1_000_000
+const lowest = Int.min_value()
+const highest = Int.max_value()
+
+fn quotes(book: Book<Text>, quantities: [Int]) -> Text {
+  quantities
+    .map(quantity => book.quote(quantity).map(best => "{best.label} {best.cost}") else "none")
+    .join(", ")
+}
+
+fn phone_book() -> Book<Text> {
+  book_of(0, million, [
+    plan("casual", 0, [(1, 10)]),
+    plan("bundle", 600, [(1, 0), (101, 25)]),
+    plan("unlimited", 3000, [(1, 0)]),
+  ])
+}
+
+test "an empty range is refused, and an empty book has no quote" {
+  expect Book<Text>.new(1, 0) fails EmptyRange { first: 1, last: 0 }
+  expect Book<Text>.new(0, 0).quote(0) is none
+}
+
+test "plans may cross twice" {
+  book = phone_book()
+  expect quotes(book, [60, 61, 126, 127, 300, 301])
+    == "casual 600, bundle 600, bundle 1250, casual 1270, casual 3000, unlimited 3000"
+}
+
+test "plans may tie at both ends" {
+  a = Plan { ..plan("A", 0, [(1, 0), (101, 5)]), cap: 5000 }
+  b = Plan { ..plan("B", 0, [(1, 0), (101, 2)]), cap: 5000 }
+  (a_first, b_first) = (book_of(0, million, [a, b]), book_of(0, million, [b, a]))
+  expect quotes(a_first, [100, 600, 2600]) == "A 0, B 1000, A 5000"
+  expect quotes(b_first, [100, 600, 2600]) == "B 0, B 1000, B 5000"
+}
+
+test "a volume plan charges every unit at the last one's rate" {
+  g = plan("G", 500, [(1, 10), (101, 8), (1001, 5)])
+  v = Plan { ..g, label: "V", charging: :volume }
+  quantities = [0, 100, 101, 1000, 1001]
+  expect quotes(book_of(0, million, [g]), quantities) == "G 500, G 1500, G 1508, G 8700, G 8705"
+  expect quotes(book_of(0, million, [v]), quantities) == "V 500, V 1500, V 1308, V 8500, V 5505"
+}
+
+test "a plan applies only where it's on offer, and in the book's range" {
+  book = book_of(50, 500, [
+    Plan { ..plan("P", 0, [(1, 10), (21, 1)]), minimum: 250, offer: Offer { first: 0, last: 100 } },
+    Plan { ..plan("Q", 0, [(1, 2)]), offer: Offer { first: 200, last: 900 } },
+  ])
+
+  expect quotes(book, [70, 71, 49, 150, 501]) == "P 250, P 251, none, none, none"
+}
+
+test "a cost may rise to its cap, and then fall to its minimum" {
+  var book =
+    book_of(0, 1000, [Plan { ..plan("R", 100, [(1, 10), (21, -10)]), minimum: 0, cap: 250 }])
+  expect quotes(book, [15, 20, 26, 50, 60]) == "R 250, R 250, R 240, R 0, R 0"
+}
+
+test "the largest costs are exact" {
+  half = 1 << 62
+  book = book_of(lowest, highest, [plan("X", highest, [(1, 0), (half + 1, highest)])])
+  (fee, top) = (i128(highest), (i128(1) << 125) - half)
+  expect quotes(book, [-1, 0, half, half + 1, highest])
+    == "none, X {fee}, X {fee}, X {2 * fee}, X {top}"
+}
+
+test "a refused plan changes nothing" {
+  var book = phone_book()
+  cheap = plan("cheap", -1, [(1, 1)])
+  expect book.add(plan("cheap", -1, [])) fails :no_tiers
+  expect book.add(plan("cheap", -1, [(0, 1)])) fails :first_tier_not_at_one
+  expect book.add(plan("cheap", -1, [(1, 1), (50, 1), (50, 0)])) fails :tiers_not_rising
+  expect book.add(Plan { ..cheap, minimum: 10, cap: 9 }) fails :minimum_above_cap
+  expect book.add(Plan { ..cheap, offer: Offer { first: 5, last: 4 } }) fails :empty_offer
+  expect book.plans == phone_book().plans
+  expect quotes(book, [0, 5, 200]) == "casual 0, casual 50, casual 2000"
+}
+
+fn expect_quote(book: Book<Text>, plans: [Plan<Text>], quantity: Int) {
+  best = book.quote(quantity)
+  expect best.map(found => (Int(found.plan), "{found.cost}")) == plain_quote(plans, quantity)
+  if best is some(found) { expect found.label == plans[found.plan].label }
+}
+
+test "it agrees with the plain version on plans that often cross and tie" (seed: u32) {
+  set_time_limit(120s)
+  var rng = random.new(seed)
+  (first, last) = (rng.below(20) - 10, 10 + rng.below(50))
+  var book = Book<Text>.new(first, last), plans = List<Plan<Text>>()
+  for _ in 0..=rng.below(8) {
+    plans.push(draw_plan(edit rng))
+    book.add(plans[plans.size - 1])
+    expect book.quote(first - 1) is none and book.quote(last + 1) is none
+    for quantity in first..=last { expect_quote(book, plans, quantity) }
+  }
+}
+
+test "it agrees with the plain version on any Ints" (
+  drawn: [(Plan<Text>, Int)],
+  quantities: [Int],
+) {
+  set_time_limit(120s)
+  plans = drawn.first_items(6).map(((sold, first_rate)) => mended(sold, first_rate))
+  book = book_of(lowest, highest, plans)
+  for quantity in plans.flat_map(sold => edges(sold)) + quantities + [highest] {
+    expect_quote(book, plans, quantity)
+  }
+}
