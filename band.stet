@@ -26,8 +26,10 @@ pub fn Band.cost_at(self, quantity: Quantity) -> i128 {
   @first_cost + i128(@rate) * (quantity - @first)
 }
 
-// The earlier plan wins a tie. So two bands cross at most once, however often their plans do.
-pub fn Band.rank_at(self, quantity: Int) -> (i128, Size) { (@cost_at(quantity), @plan) }
+// The earlier plan wins a tie. So two bands cross at most once, however often their plans do. An
+// Envelope's proofs need this to return for any Int, though they show that it's never asked
+// below 0.
+pub fn Band.rank_at(self, quantity: Int) -> (i128, Size) { (@cost_at(max(quantity, 0)), @plan) }
 
 // The last quantity at which the rival hasn't passed it, given that it does so from `from` to `to`.
 internal fn Band.last_lead_over(self, rival: Band, from: Quantity, to: Quantity) -> Quantity {
