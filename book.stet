@@ -24,6 +24,16 @@ pub type Book<Label: Owned> { pub readonly plans: List<Plan<Label>>, chart: Char
 // `plan` is an index in the book's `plans`, which tells two with equal labels apart.
 pub data Quote<Label: Owned> { plan: Size, label: Label, cost: i128 }
 
+// One plan is the best from the first quantity to the last, both included.
+pub data Row<Label: Owned> {
+  first: Int,
+  last: Int,
+  plan: Size,
+  label: Label,
+  first_cost: i128,
+  last_cost: i128,
+}
+
 // Makes an empty book for the quantities from first to last, both included.
 pub fn Book.new(first: Int, last: Int) -> Book<Label> fails EmptyRange {
   claim never panics
@@ -64,4 +74,59 @@ pub fn Book.quote<Label: Owned + Copy>(self, quantity: Int) -> Quote<Label>? {
   best = try @chart.leader(quantity)
   proof leader_is_best(self, best, quantity)
   Quote { plan: best.plan, label: @plans[best.plan].label, cost: best.cost_at(quantity) }
+}
+
+// Lists the plans that are quoted from first to last, both included, in rising order. Each row is
+// as long as it can be, and quantities that have no quote have no row.
+pub fn Book.break_even_table<Label: Owned + Copy>(self, first: Int, last: Int) -> List<Row<Label>>
+    fails EmptyRange {
+  claim never panics
+  claim terminates
+  claim fails == (first > last)
+  claim if succeeds {
+    every row in result { first <= row.first and row.last <= last and @is_true(row) }
+  }
+
+  claim if succeeds { are_apart(result) }
+  claim if succeeds {
+    every quantity: Int {
+      if first <= quantity <= last and @has_offer(quantity) { has_row(result, quantity) }
+    }
+  }
+
+  var rows = List<Row<Label>>()
+  runs = @chart.runs(checked_span(first, last))
+  for done, run in runs {
+    invariant every row in rows { first <= row.first and row.last <= last and @is_true(row) }
+    invariant are_apart(rows)
+    invariant if rows.last() is some(row) { done > 0 and row.last == runs[done - 1].last }
+    invariant every quantity: Int {
+      if any one in runs[..done] { one.first <= quantity <= one.last } { has_row(rows, quantity) }
+    }
+
+    prove every quantity: Int {
+      if run.first <= quantity <= run.last {
+        @is_best(run.leader.plan, quantity)
+          and run.leader.cost(quantity) == @plans[run.leader.plan].cost(quantity)
+      }
+    } by {
+      leader_is_best(self, run.leader, quantity)
+    }
+
+    (number, last_cost) = (run.leader.plan, run.leader.cost_at(run.last))
+    if edit rows.last() is some(row) and row.plan == number and row.last == run.first - 1 {
+      (row.last, row.last_cost) = (run.last, last_cost)
+    } else {
+      rows.push(Row {
+        first: run.first,
+        last: run.last,
+        plan: number,
+        label: @plans[number].label,
+        first_cost: run.leader.cost_at(run.first),
+        last_cost,
+      })
+    }
+  }
+
+  rows
 }

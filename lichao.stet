@@ -4,7 +4,7 @@ pub module
 
 part lines, book, chart, rules, proofs/lichao, proofs/chart
 
-import ./band { Band }
+import ./band { Band, Quantity }
 import ./duel
 import ./judge { Verdict, is_best, is_exact, is_halving, keeps_one_best }
 import ./ledger { Ledger }

@@ -83,5 +83,18 @@ pub fn use_lines(first: Int, last: Int, line: Line<Int>, position: Int) -> i128?
 pub fn use_book(first: Int, last: Int, sold: Plan<Int>, quantity: Int) -> i128? {
   var book = Book<Int>.new(first, last)
   book.add(sold)
+  _ = book.break_even_table(first, last)
   book.quote(quantity)?.cost
+}
+
+// Wherever a table is asked for, it has a row just where there's a quote, and names the same plan.
+pub proof fn table_agrees_with_quotes(book: Book<Int>, first: Int, last: Int, quantity: Int) {
+  require first <= quantity <= last
+  claim if book.break_even_table(first, last) returns rows {
+    lichao.has_row(rows, quantity) == (book.quote(quantity) is not none) and every row in rows {
+      if row.first <= quantity <= row.last {
+        book.quote(quantity) is some(best) and best.plan == row.plan and best.label == row.label
+      }
+    }
+  }
 }

@@ -92,3 +92,26 @@ pub spec fn Book.is_best(self, number: Size, quantity: Int) -> Bool {
     }
   }
 }
+
+// The row's plan is the best at each of its quantities, and has that label and those costs.
+pub spec fn Book.is_true(self, row: Row<Label>) -> Bool {
+  row.first <= row.last
+    and row.plan < @plans.size
+    and identical(row.label, @plans[row.plan].label)
+    and row.first_cost == @plans[row.plan].cost(row.first)
+    and row.last_cost == @plans[row.plan].cost(row.last)
+    and every quantity: Int {
+      if row.first <= quantity <= row.last { @has_offer(quantity) and @is_best(row.plan, quantity) }
+    }
+}
+
+// The rows rise, and no two that touch have the same plan, so none could be any longer.
+pub spec fn are_apart<Label: Owned>(rows: [Row<Label>]) -> Bool {
+  every at in 1..rows.size {
+    rows[at - 1].last + Int(rows[at - 1].plan == rows[at].plan) < rows[at].first
+  }
+}
+
+pub spec fn has_row<Label: Owned>(rows: [Row<Label>], quantity: Int) -> Bool {
+  any row in rows { row.first <= quantity <= row.last }
+}

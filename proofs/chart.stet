@@ -22,6 +22,51 @@ spec fn Chart.leads(self, best: Band, quantity: Int) -> Bool {
     }
 }
 
+// Each band applies at all of these quantities, or at none of them.
+spec fn Chart.is_unbroken(self, first: Int, last: Int) -> Bool {
+  every each: Band {
+    if @holds(each) {
+      (each.first <= first and last <= each.last) or each.last < first or last < each.first
+    }
+  }
+}
+
+// The runs are in rising order, and name a leader for each quantity from first to last that has
+// one.
+spec fn Chart.is_traced(self, runs: [Run], first: Int, last: Int) -> Bool {
+  (every run in runs {
+    first <= run.first <= run.last <= last and every quantity: Int {
+      if run.first <= quantity <= run.last { @leads(run.leader, quantity) }
+    }
+  })
+    and (every later in 0..runs.size {
+      every earlier in 0..later { runs[earlier].last < runs[later].first }
+    })
+    and every quantity: Int {
+      if first <= quantity <= last and @covers(quantity) {
+        any run in runs { run.first <= quantity <= run.last }
+      }
+    }
+}
+
+proof fn leads_between(chart: Chart, best: Band, from: Int, to: Int) {
+  require chart.is_unbroken(from, to) and chart.leads(best, from) and chart.leads(best, to)
+  claim every quantity: Int {
+    if from <= quantity <= to { chart.leads(best, quantity) }
+  }
+
+  prove every rival: Band {
+    every quantity: Int {
+      not (from <= quantity <= to
+        and chart.holds(rival)
+        and rival.has(quantity)
+        and rival.beats(best, quantity))
+    }
+  } by {
+    band.lead_moves_one_way(best, rival)
+  }
+}
+
 proof fn bands_cross_at_most_once(told: Ledger<Band>) {
   require every entry in told.entries { entry.first >= 0 }
   claim all_cross_at_most_once(told, Band.rank_at)
