@@ -83,28 +83,31 @@ fn Chart.runs(self, asked: Span) -> List<Run> {
 // lead by the second, this looks again where the two leaders cross. That either ends its run or
 // finds another leader, so it takes a few queries for each run, however long that is.
 fn Chart.trace(self, first: Int, last: Int, edit runs: List<Run>, start: ProofOnly<Int>) {
-  proved require @range().first <= start <= first <= last <= @range().last
+  require first <= last
+  proved require @range().first <= start <= first and last <= @range().last
   proved require @is_unbroken(first, last) and @is_traced(runs, start, first - 1)
   claim @is_traced(runs, start, last)
 
   var leader = @leader(first) else return
   var from = first, to = last, later_ends = List<Int>()
   loop {
-    invariant first <= from <= to <= last and @leads(leader, from)
-    invariant @is_traced(runs, start, from - 1)
-    invariant (to == last) == later_ends.is_empty()
+    invariant first <= from <= to <= last
+    invariant @leads(leader, from) and @is_traced(runs, start, from - 1)
+    invariant (later_ends.first() else to) == last
     invariant every at, end in later_ends {
-      to < end <= last
-        and (at > 0 or end == last)
-        and every later in at + 1..later_ends.size { later_ends[later] < end }
+      to < end <= last and every later in at + 1..later_ends.size { later_ends[later] < end }
     }
 
     decreases (last - from, to - from)
 
     rival = @leader(to) else never
     if rival.rank_at(to) < leader.rank_at(to) {
+      turn = leader.last_lead_over(rival, from, to)
+
+      // Proved not to happen. The test lets an importer's check see that the loop ends.
+      if not from <= turn < to { never }
       later_ends.push(to)
-      to = leader.last_lead_over(rival, from, to)
+      to = turn
       continue
     }
 
