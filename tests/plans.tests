@@ -89,3 +89,21 @@ pub fn edges(sold: Plan<Text>) -> List<Int> {
   turns = sold.tiers.map(tier => tier.first_unit) + [sold.offer.first, sold.offer.last]
   turns.flat_map(turn => [-1, 0, 1].filter_map(step => turn.checked_add(step)))
 }
+
+type Work = adding | quoting | tabling
+
+// test/plans.sh measures this. Each plan is the cheapest around its own point, where its second
+// tier starts. The points are spread over the whole range, so wider ranges have longer rows.
+fn fill_and_use(work: Work, bits: Int, count: Int) {
+  (last, gap) = ((1 << bits) - 1, (1 << bits) / (count + 1))
+  var points = List.filled_by(count, at => at + 1), rng = random.new(1)
+  rng.shuffle(edit points)
+  book = book_of(0, last, points.map(k => plan("", k * k * gap, [(1, -2 * k), (k * gap, -2 * k)])))
+  match work {
+    :adding => {}
+    :quoting => for at, k in points { expect book.quote(k * gap)?.plan == at }
+    :tabling => { expect book.break_even_table(0, last).size == count }
+  }
+}
+
+expect fill_and_use(each(Work.all), 20, 50) succeeds
