@@ -1,9 +1,67 @@
 # lichao
 Which of many options is cheapest at a given position? This Stet package answers with a Li Chao tree
 over a range of integers that you choose up front. It holds lines, segments that apply over part of
-the range, or cost curves of your own type.
+the range, or cost curves of your own type. It also compares price plans as they're sold.
 
 Add it to your project with `stet add PATH_TO_THIS_FOLDER local/lichao`.
+
+## Price plans
+A `Book` needs no cost function, and its plans may cross and tie in any way.
+```stet
+import local/lichao { Book, Plan, Tier }
+
+fn main() {
+  var book = Book<Text>.new(0, 1_000_000)
+  book.add(Plan { label: "casual", tiers: [Tier { first_unit: 1, rate: 10 }] })
+  book.add(Plan {
+    label: "bundle",
+    fee: 600,
+    tiers: [Tier { first_unit: 1, rate: 0 }, Tier { first_unit: 101, rate: 25 }],
+  })
+  book.add(Plan { label: "unlimited", fee: 3000, tiers: [Tier { first_unit: 1, rate: 0 }] })
+
+  if book.quote(110) is some(best) { Console.print("110 units: {best.label}, for {best.cost}") }
+  for row in book.break_even_table(0, 1_000_000) {
+    Console.print("{row.first} to {row.last}: {row.label}, {row.first_cost} to {row.last_cost}")
+  }
+}
+```
+```text
+110 units: bundle, for 850
+0 to 60: casual, 0 to 600
+61 to 126: bundle, 600 to 1250
+127 to 300: casual, 1270 to 3000
+301 to 1000000: unlimited, 3000 to 3000
+```
+A plan costs its fee plus its units' charges, raised to its minimum and lowered to its cap. Its
+numbers may be any Ints, negative ones too, and a cost is an exact `i128`.
+
+| A plan's field | What it is | If it's left out |
+|-|-|-|
+| `label` | Yours, of any type. Each quote and row gets a copy. | |
+| `tiers` | Each has a `first_unit` and a `rate`, and lasts until the next. The first starts at unit 1. An allowance is a tier at rate 0. | |
+| `fee` | What a quantity of 0 costs, before the minimum and the cap. | 0 |
+| `charging` | `:graduated` charges each unit at its own tier's rate. `:volume` charges them all at the last one's. | `:graduated` |
+| `minimum`, `cap` | The least and the most that it costs. | none |
+| `offer` | `Offer { first, last }` is the quantities that it's sold for. Either end may be left out. | all |
+
+A plan never applies below 0 or outside the book's range. Units count from 1, wherever its offer or
+the book starts. **Billing by started blocks isn't covered,** such as 50 for each 100 units or part
+of them. A rate is always for a single unit.
+
+Every range includes both of its ends. W is the number of quantities in the book's range.
+
+| Call | What it does | Time |
+|-|-|-|
+| `new(first, last)` | Makes an empty book. | constant |
+| `add(plan)` | Adds a plan, at any time. | log² W for each tier, on average |
+| `quote(quantity)` | Returns the lowest `cost` and its plan's `label`, or none if nothing applies. Of plans that tie, the one added first wins. | log W |
+| `break_even_table(first, last)` | Returns rows in rising order, each as long as it can be, with its `first`, `last`, `label`, `first_cost` and `last_cost`. Quantities with no quote have no row. | sorts the book's tiers, and takes a few quotes for each |
+
+Quotes and rows also have a `plan`, which is its index in `book.plans`. Two plans with equal labels
+are still two plans. `new` and `break_even_table` fail with `EmptyRange` if `first > last`. `add`
+fails with the first `PlanFault` that applies, and then changes nothing: `:no_tiers`,
+`:first_tier_not_at_one`, `:tiers_not_rising`, `:minimum_above_cap` or `:empty_offer`.
 
 ## Lines
 ```stet
@@ -52,14 +110,14 @@ Nothing checks them, and if one is broken, a query may miss the cheapest entry.
   single positions never matter.
 
 Curves that never cross can still break that last rule, and the answer can then be far too high:
-- Two plans with the same free allowance and the same cap are equal at both ends. So insert each as
-  two segments, one where it's below the cap and one for the rest, and don't insert it whole.
+- Two plans with the same free allowance and the same cap are equal at both ends. So put them in a
+  `Book`. Or insert each as two segments, one where it's below the cap and one for the rest.
 - The same goes for curves that cost infinity, or some huge number, where they're not on offer.
   Insert each as a segment for just where it is.
 
-demo/main.stet picks tariffs, and breaks a paragraph into even rows.
+demo/main.stet picks tariffs, compares plans, and breaks a paragraph into even rows.
 
-## The calls
+## The calls of Lines and Envelope
 Every range includes both of its ends. W is the number of positions in the envelope's range.
 
 | Call | What it does | Time |
@@ -87,6 +145,8 @@ aside sixteen at a time, so wrap a large curve in a `Frozen`.
   (tree.stet). Lines find their windows exactly, with one division for each pair that meets.
 - A call starts from the page that the last insertion did, if it can. So entries that come in order,
   with queries near them, are the quickest.
+- A `Book` cuts each plan into straight bands (band.stet), and keeps those in an `Envelope`. A table
+  only asks where a band starts or stops, or where two leading bands cross (chart.stet).
 
 bench/jobs.stet has three jobs, and takes a number of rounds. These are the times for one round, on
 one core of a quiet machine. They nearly doubled when its neighbors were busy.
@@ -100,6 +160,10 @@ one core of a quiet machine. They nearly doubled when its neighbors were busy.
 bench/main.stet times other kinds of entry. A million short segments that seldom overlap take about
 150 bytes each. In a range as wide as all of Int, a segment whose ends are far from any other's
 takes a few KB.
+
+bench/plans.stet times books from 0 to the largest Int. Adding 100,000 plans that each have a row
+takes about 0.2 s, and so does their whole table. A tier is stored as a segment or two, so one that
+ends far from any other takes a few KB too.
 
 ## What's proved, and what's tested
 Proved of `Lines`, for all Ints, and of `Envelope`, if you ensure the three things above:
@@ -117,28 +181,42 @@ Proved of both, even if your curves cross more than once:
   your function about those positions. That it has no other use for the function is only tested.
 - No list has more than 65 curves that are needed at one position.
 
+Proved of a `Book`, for all Ints, however its plans cross or tie:
+- There's a quote exactly where a plan is on offer in the range. It's the lowest cost of any such
+  plan, and names the earliest plan with that cost. The claims work a cost out a unit at a time.
+- At every quantity that it's asked for, the table names the plan that a quote names, and has no row
+  exactly where there's no quote. Its rows rise, stay within what was asked, are as long as they
+  can be, and have the right costs at both ends.
+- A plan is refused exactly when it has one of the five faults, and then nothing changes. Which
+  fault is given is only tested. A range or a table is refused exactly when it's empty.
+- Adding, quotes and tables end. No call panics or overflows, except that running out of stack in
+  `add` isn't ruled out, since it inserts segments.
+
 Where the proofs stop:
-- They're checked for the types and cost functions in the demo and the benchmarks, and for Int
-  curves and Int costs under any cost function (proved.stet). That an `Envelope`'s calls end and
+- They're checked for the types, labels and cost functions in the demo and the benchmarks, and for
+  Int curves and Int costs under any cost function (proved.stet). That an `Envelope`'s calls end and
   never panic, and the two points on what your function is asked, are proved only for that last
   case. A cost function is taken to always return, and to have no effects. Other types are only
   tested, unless you put a claim on your own code that calls these.
-- `stet add` doesn't use claims, so it warns of 45 unproved guards. Those are the indexes, sums and
+- `stet add` doesn't use claims, so it warns of 68 unproved guards. Those are the indexes, sums and
   other tests that are proved here never to fail. They stay in your build, and `stet prove deps`
   repeats the proofs.
 
 Only tested:
-- **The times in the table, and the limit of log₂ W + 126 curves for a query.** tests/work.tests
+- **The times in the tables, and the limit of log₂ W + 126 curves for a query.** tests/work.tests
   counts an `Envelope`'s calls of the cost function. lines.tests counts the pairs of lines that
   `Lines` compares and the lines that it evaluates, and test/work.sh counts all of its work.
+  test/plans.sh counts a `Book`'s.
 - **Memory.** A whole-range line is stored at most once, and a segment at most twice for each level.
   lines.tests counts each entry's copies, in `Lines` and in an `Envelope`. test/work.sh limits the
   bytes that `Lines` takes for each entry, in several orders and widths. An `Envelope` has the same
   tree, but its bytes aren't measured.
 
 The tests also compare answers with a search of every entry, on generated lines of any Ints, on
-curves that often tie, and on crowds of hundreds in several orders. test/ runs millions through an
-optimized build.
+curves that often tie, and on crowds of hundreds in several orders. Books are compared with a plain
+version that prices every plan, and their tables with a quote at every quantity. test/ runs millions
+through an optimized build.
 
-To read the proofs, start with the claims in lichao.stet and lines.stet, whose terms are in
-rules.stet. judge.stet says what the tree needs of a comparison, and the lemmas are in proofs/.
+To read the proofs, start with the claims in lichao.stet, lines.stet and book.stet, whose terms are
+in rules.stet and plan.stet. judge.stet says what the tree needs of a comparison, and the lemmas are
+in proofs/.

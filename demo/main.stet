@@ -1,5 +1,6 @@
-// Two uses of the package: picking a tariff, and breaking a paragraph into lines.
-import lichao { Envelope, Line, Lines }
+// Three uses of the package: picking a tariff, comparing plans, and breaking a paragraph into
+// lines.
+import lichao { Book, Envelope, Line, Lines, Plan, Tier }
 
 // Tariffs with a fee and a price per unit are lines, so they need no cost function.
 fn print_best_tariffs() {
@@ -14,6 +15,24 @@ fn print_best_tariffs() {
     } else {
       Console.print("{units} units: no tariff applies")
     }
+  }
+}
+
+// Plans with tiers may cross any number of times, so they go in a book.
+fn print_plan_comparison() {
+  var book = Book<Text>.new(0, 1_000_000)
+  book.add(Plan { label: "casual", tiers: [Tier { first_unit: 1, rate: 10 }] })
+  book.add(Plan {
+    label: "bundle",
+    fee: 600,
+    tiers: [Tier { first_unit: 1, rate: 0 }, Tier { first_unit: 101, rate: 25 }],
+  })
+
+  book.add(Plan { label: "unlimited", fee: 3000, tiers: [Tier { first_unit: 1, rate: 0 }] })
+
+  if book.quote(110) is some(best) { Console.print("110 units: {best.label}, for {best.cost}") }
+  for row in book.break_even_table(0, 1_000_000) {
+    Console.print("{row.first} to {row.last}: {row.label}, {row.first_cost} to {row.last_cost}")
   }
 }
 
@@ -56,6 +75,8 @@ fn break_rows(words: [Str], width: Size) -> List<Text>? {
 
 fn main() {
   print_best_tariffs()
+  Console.print("")
+  print_plan_comparison()
 
   text =
     "A typesetter who fills each row in turn may leave a gap that a little foresight would avoid."

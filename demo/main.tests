@@ -1,6 +1,6 @@
 import system { FakeLog, FakeStdout }
 
-test "the demo prints its tariffs and its paragraph" {
+test "the demo prints its tariffs, its plans and its paragraph" {
   var stdout = FakeStdout.new()
   code = with Console = edit stdout, Log = FakeLog.new() { main() }
   expect code == 0
@@ -9,6 +9,12 @@ test "the demo prints its tariffs and its paragraph" {
     "100 units: regular, for 700 cents",
     "8000 units: bulk, for 24000 cents",
     "2000000 units: no tariff applies",
+    "",
+    "110 units: bundle, for 850",
+    "0 to 60: casual, 0 to 600",
+    "61 to 126: bundle, 600 to 1250",
+    "127 to 300: casual, 1270 to 3000",
+    "301 to 1000000: unlimited, 3000 to 3000",
     "",
     "|A typesetter who fills    |",
     "|each row in turn may      |",

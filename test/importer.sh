@@ -14,7 +14,7 @@ stet add "$package" local/lichao > added.txt 2>&1
 if grep -E 'calls? of `panic`|may not terminate' added.txt; then exit 1; fi
 
 cat > src/main.stet << 'END'
-import local/lichao { Envelope, Line, Lines }
+import local/lichao { Book, Envelope, Line, Lines, Offer, Plan, Tier }
 
 fn main() {
   var lines = Lines<Text>.new(0, 1000), points = Envelope<Int>.new(0, 1000), calls = 0
@@ -28,7 +28,16 @@ fn main() {
 
   nearest = points.cheapest(110, (point, x) => (x - point).abs())
   Console.print("{lines.cheapest(100)?.cost else -1} {nearest?.cost else -1} {calls > 0}")
+
+  var book = Book<Text>.new(0, 1000)
+  tiers: List<Tier> = [Tier { first_unit: 1, rate: 10 }, Tier { first_unit: 101, rate: 8 }]
+  book.add(Plan { label: "capped", tiers, cap: 5000 })
+  book.add(Plan { label: "volume", tiers, charging: :volume, offer: Offer { first: 200 } })
+  book.add(Plan { label: "empty", tiers: [] }) catch fault { Console.print("{fault}") }
+  Console.print("{book.quote(200)?.cost else -1} {book.break_even_table(0, 1000).size}")
 }
 END
 stet release > released.txt 2>&1 || { cat released.txt; exit 1; }
-test "$(out/main)" = "300 10 true"
+test "$(out/main)" = "300 10 true
+the plan has no tiers
+1600 3"
