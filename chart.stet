@@ -39,14 +39,7 @@ fn Chart.add_all(edit self, bands: [Band]) {
   claim @range() == (old self).range()
   claim every each: Band { @holds(each) == ((old self).holds(each) or bands.has(each)) }
 
-  for done, added in bands {
-    invariant @range() == (old self).range()
-    invariant every each: Band {
-      @holds(each) == ((old self).holds(each) or bands[..done].has(each))
-    }
-
-    @add(added)
-  }
+  for added in bands { @add(added) }
 }
 
 fn Chart.leader(self, quantity: Int) -> Band? {

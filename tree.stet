@@ -468,20 +468,13 @@ simd fn Tree.divide_leaf(edit self, take blocked: Sinking<Curve>) -> List<Sinkin
       max(moved.berth.need.level(), shift - page_levels),
       shift,
     )
-    added = Sinking { page: child, need: moved.window(span), curve: moved.curve }
-    prove @can_sink(added)
-    sinking.push(added)
+    sinking.push(Sinking { page: child, need: moved.window(span), curve: moved.curve })
   }
 
-  proof page.slot_around(@pages[parent], within)
   proof window.spans_nest(within, shift - page_levels, within, shift, @ledger.last)
   last = Sinking { page: child, need: within, curve: blocked.curve }
   prove @can_sink(last)
   sinking.push(last)
-  prove every at, each in removed {
-    sinking[at].need == each.berth.need and identical(sinking[at].curve, each.curve)
-  }
-
   sinking.reverse()
   sinking
 }

@@ -55,6 +55,7 @@ proof fn leads_between(chart: Chart, best: Band, from: Int, to: Int) {
     if from <= quantity <= to { chart.leads(best, quantity) }
   }
 
+  // A rival that had gained the lead between the two would still have it at the second.
   prove every rival: Band {
     every quantity: Int {
       not (from <= quantity <= to

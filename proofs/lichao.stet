@@ -39,6 +39,8 @@ proof fn stays_complete<Curve: Owned, Cost: Ordered>(
     position = told.range.first + x
     tree.needed_curves_apply(before, x)
     lowest_of_one_more(before.ledger, told, curve, span, position, cost_at)
+
+    // Both the new curve and those that were needed before are entries here.
     prove if span.has(position) { told.has_at(curve, x) }
     prove every other: Curve {
       if before.needs(other, x) { told.has_at(other, x) }
