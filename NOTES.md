@@ -14,7 +14,7 @@ Of lines, and of my own curves:
 7. A query or a whole-range insertion takes time logarithmic in the range's width, and inserting a
    segment takes at most the square of that. The insertions' times may be averages.
 8. No call panics, and every call ends, so long as the same is true of my cost function. A
-   whole-range insertion never recurses, so the stack that it needs doesn't depend on the tree.
+   whole-range insertion never recurses, so running out of stack needs no exception there.
 
 Of a book of plans:
 
@@ -35,8 +35,5 @@ Of a book of plans:
 - **Insertion times may be averages.** The owner has settled that too. One insertion may do the work
   that was put off for about a hundred others, or grow the list of pages, which took up to about
   4 ms with millions of segments.
-- A plan's "any integers" are Ints, of 64 bits, as a line's are. Only a cost is wider.
 - An offer is empty only if it ends before it starts. A plan whose offer lies below 0, or outside
   the book's range, is accepted, and never applies.
-- A table is refused only if it ends before it starts. One that lies outside the range has no rows.
-- A minimum and a cap hold at a quantity of 0 too.
