@@ -275,8 +275,9 @@ simd fn Tree.aim(edit self, need: Window) -> Size {
 }
 
 // Carries a curve down from the smallest node that covers where it's needed, all over which it has
-// to apply. Any full leaf that it comes to is divided.
-inline fn Tree.sink(
+// to apply. Any full leaf that it comes to is divided. If this were inlined, each level of `spread`
+// would take stack for another copy of the curve.
+simd fn Tree.sink(
   edit self,
   top: Size,
   top_need: Window,
