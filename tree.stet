@@ -418,9 +418,39 @@ simd fn Tree.make_way(
     decreases (Int.max_value() - @pages.size, waiting.size)
 
     (pages_before, waiting_before) = (@pages.size, waiting.size)
+    spec listed = waiting
     next = waiting.pop() else never
+    spec rest = waiting
+
+    // These steps shorten a slow search. Only the curve that was taken leaves the list.
+    prove every x: u64 {
+      if has_best(listed, @ledger, x, judge) {
+        has_best(rest, @ledger, x, judge)
+          or (next.need.has(x) and is_best(@ledger, next.curve, x, judge))
+      }
+    }
+
     if @descend(next.page, next.need, next.curve, judge) is some(blocked) {
-      waiting.append(@divide_leaf(blocked))
+      spec stopped = self
+      spec (curve, need) = (blocked.curve, blocked.need)
+      added = @divide_leaf(blocked)
+
+      // Whatever the leaf had, or blocked, joins it.
+      prove every x: u64 {
+        if stopped.serves_with(curve, need, x, judge) {
+          @serves(@ledger, x, judge) or has_best(added, @ledger, x, judge)
+        }
+      }
+
+      spec joined = added
+      waiting.append(added)
+
+      // And the longer list has all that either part did.
+      prove every x: u64 {
+        if has_best(rest, @ledger, x, judge) or has_best(joined, @ledger, x, judge) {
+          has_best(waiting, @ledger, x, judge)
+        }
+      }
     }
 
     // As in `descend`.
