@@ -56,7 +56,7 @@ Every range includes both of its ends. W is the number of quantities in the book
 | `new(first, last)` | Makes an empty book. | constant |
 | `add(plan)` | Adds a plan, at any time. | log² W for each tier, on average |
 | `quote(quantity)` | Returns the lowest `cost` and its plan's `label`, or none if nothing applies. Of plans that tie, the one added first wins. | log W |
-| `break_even_table(first, last)` | Returns rows in rising order, each as long as it can be, with its `first`, `last`, `label`, `first_cost` and `last_cost`. Quantities with no quote have no row. | sorts the book's tiers, and takes a few quotes for each |
+| `break_even_table(first, last)` | Returns rows in rising order, each as long as it can be, with its `first`, `last`, `label`, `first_cost` and `last_cost`. Quantities with no quote have no row. | a sort of the book's tiers, and a few quotes for each |
 
 Quotes and rows also have a `plan`, which is its index in `book.plans`. Two plans with equal labels
 are still two plans. `new` and `break_even_table` fail with `EmptyRange` if `first > last`. `add`

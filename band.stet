@@ -27,8 +27,7 @@ pub fn Band.cost_at(self, quantity: Quantity) -> i128 {
 }
 
 // The earlier plan wins a tie. So two bands cross at most once, however often their plans do. An
-// Envelope's proofs need this to return for any Int, though they show that it's never asked
-// below 0.
+// Envelope's proofs need this to return for any Int, though it's never asked below 0.
 pub fn Band.rank_at(self, quantity: Int) -> (i128, Size) { (@cost_at(max(quantity, 0)), @plan) }
 
 // The last quantity at which the rival hasn't passed it, given that it does so from `from` to `to`.

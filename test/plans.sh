@@ -1,9 +1,9 @@
 #!/bin/sh
-# Bounds the work that a Book takes, as test/work.sh does for Lines. Then runs books of 100,000 plans
-# through an optimized build, which checks its own tables.
+# Bounds the work that a Book takes, as test/work.sh does for Lines. Then runs books of 100,000
+# plans through an optimized build, which checks its own tables.
 set -e
 
-# Each plan has two tiers. A quote's and a table's work is what they add to that of filling the book.
+# Each plan has two tiers. A quote's and a table's work is what they add to that of filling it.
 for bits in 21 50; do
   for count in 500 4000; do
     stet eval tests/plans.tests --cost "fill_and_use(each(Work.all), $bits, $count)" |
