@@ -22,11 +22,21 @@ Of a book of plans:
    the earliest plan with that cost.
 10. At every quantity that I ask it for, the table names the plan that a quote names, and has no row
     exactly where there's no quote.
-11. A plan's cost is exact, and nothing overflows, whatever its numbers are.
+11. A plan's cost is exact, and nothing overflows, whatever its numbers are. The same goes for its
+    total over a history, however many months that has.
 12. A refused plan changes nothing.
 13. A quote takes time logarithmic in the range's width, and adding a plan takes at most the square
     of that for each tier, on average. A table's time may grow with the book's tiers, but with the
     width only by logarithmic factors.
+
+Of the one plan that I'm given for a history of months:
+
+14. It applies in every month, and no plan that does has a lower total. Of those with equal totals,
+    it's the earliest. I'm told that nothing applies exactly when no plan applies in every month.
+15. For a history of one month, I get the same plan and cost as a quote gives.
+16. The order of my months never changes the answer.
+17. Asking changes nothing in the book. Its time may grow with the number of months times the book's
+    tiers, but not with the size of the quantities.
 
 ## Other rules
 - **For my own curves, a tie isn't a crossing, and two curves may be equal along only one stretch.**
