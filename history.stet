@@ -1,0 +1,28 @@
+// Bills a plan for a history, which has a quantity for each month.
+import big
+import ./band { Band }
+import ./plan { Plan }
+
+// The sum of the months' bills, or none if the plan isn't on offer in one of them. A single bill
+// can reach 2^126, so a few of them may not fit an i128.
+internal fn total_bill<Label: Owned>(sold: Plan<Label>, months: [Int]) -> big.Integer? {
+  bands = band.cut(sold, 0)  // These never meet another plan's, so any number will do.
+  var total = big.Integer.from_int(0)
+  for quantity in months {
+    total = total.add(big.Integer.from_i128(try lowest_cost(bands, quantity)))
+  }
+
+  total
+}
+
+// The cost of the cheapest band that applies at a quantity, if any does.
+fn lowest_cost(bands: [Band], quantity: Int) -> i128? {
+  var lowest: i128? = none
+  for each in bands {
+    if not each.first <= quantity <= each.last { continue }
+    cost = each.cost_at(quantity)
+    if lowest is not some(so_far) or cost < so_far { lowest = cost }
+  }
+
+  lowest
+}
