@@ -34,6 +34,16 @@ pub data Row<Label: Owned> {
   last_cost: i128,
 }
 
+// One plan for a whole history. Its total is a big integer, since that may not fit an i128.
+pub data Choice<Label: Owned> { plan: Size, label: Label, total: big.Integer }
+
+// A history has to have at least one month.
+pub data EmptyHistory {}
+
+EmptyHistory is Shown {
+  fn text(self) -> Text { "the history has no months" }
+}
+
 // Makes an empty book for the quantities from first to last, both included.
 pub fn Book.new(first: Int, last: Int) -> Book<Label> fails EmptyRange {
   claim never panics
@@ -129,4 +139,22 @@ pub fn Book.break_even_table<Label: Owned + Copy>(self, first: Int, last: Int) -
   }
 
   rows
+}
+
+// Takes a quantity for each month, and returns the earliest plan whose bills have the lowest total.
+// Returns none if no plan is on offer in every month, as none is outside the range.
+pub fn Book.choose_plan<Label: Owned + Copy>(self, months: [Int]) -> Choice<Label>?
+    fails EmptyHistory {
+  if months.is_empty() { fail EmptyHistory {} }
+  if not months.all(quantity => @chart.is_in_range(quantity)) { return none }
+
+  // The winner needn't lead at any quantity, so the chart can't narrow the search.
+  var best: (Size, big.Integer)? = none
+  for number, sold in @plans {
+    total = history.total_bill(sold, months) else continue
+    if best is not some((_, lowest)) or total.compare(lowest) < 0 { best = (number, total) }
+  }
+
+  (number, total) = try best
+  Choice { plan: number, label: @plans[number].label, total }
 }

@@ -42,6 +42,8 @@ fn Chart.add_all(edit self, bands: [Band]) {
   for added in bands { @add(added) }
 }
 
+fn Chart.is_in_range(self, quantity: Int) -> Bool { @envelope.tree.ledger.range.has(quantity) }
+
 fn Chart.leader(self, quantity: Int) -> Band? {
   claim if result is some(best) { @leads(best, quantity) } else { not @covers(quantity) }
 

@@ -4,8 +4,10 @@ pub module
 
 part lines, book, chart, rules, proofs/lichao, proofs/chart
 
+import big
 import ./band { Band, Quantity }
 import ./duel
+import ./history
 import ./judge { Verdict, is_best, is_exact, is_halving, keeps_one_best }
 import ./ledger { Ledger }
 import ./piece

@@ -1,6 +1,6 @@
 import lichao { Book, EmptyRange, Offer, Plan, Row }
 import random
-import ./plans { book_of, draw_plan, edges, mended, plain_quote, plan }
+import ./plans { book_of, draw_plan, edges, mended, phone_book, plain_quote, plan }
 
 const million = 1_000_000
 const lowest = Int.min_value()
@@ -15,14 +15,6 @@ fn quotes(book: Book<Text>, quantities: [Int]) -> Text {
 fn rows(book: Book<Text>, first: Int = lowest, last: Int = highest) -> List<Text> {
   book.break_even_table(first, last)
     .map(row => "{row.first}-{row.last} {row.label} ({row.first_cost}, {row.last_cost})")
-}
-
-fn phone_book() -> Book<Text> {
-  book_of(0, million, [
-    plan("casual", 0, [(1, 10)]),
-    plan("bundle", 600, [(1, 0), (101, 25)]),
-    plan("unlimited", 3000, [(1, 0)]),
-  ])
 }
 
 test "an empty range is refused, and an empty book has no quote" {

@@ -14,6 +14,15 @@ pub fn book_of(first: Int, last: Int, plans: [Plan<Text>]) -> Book<Text> {
   book
 }
 
+// The README's three plans.
+pub fn phone_book() -> Book<Text> {
+  book_of(0, 1_000_000, [
+    plan("casual", 0, [(1, 10)]),
+    plan("bundle", 600, [(1, 0), (101, 25)]),
+    plan("unlimited", 3000, [(1, 0)]),
+  ])
+}
+
 // Works in numbers of any size. Each tier charges for the units that have reached it, less those
 // that have gone on to the next.
 fn plain_cost(sold: Plan<Text>, quantity: Int) -> big.Integer? {

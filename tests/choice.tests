@@ -1,0 +1,101 @@
+import lichao { Book, EmptyHistory, Offer, Plan }
+import ./plans { book_of, phone_book, plan }
+
+const million = 1_000_000
+const lowest = Int.min_value()
+const highest = Int.max_value()
+
+fn chosen(book: Book<Text>, months: [Int]) -> Text {
+  book.choose_plan(months).map(best => "{best.label} {best.total}") else "none"
+}
+
+test "histories with the same average may get different plans" {
+  book = phone_book()
+  expect chosen(book, [110]) == "bundle 850"
+  expect chosen(book, [110, 110, 110]) == "bundle 2550"
+  expect chosen(book, [20, 20, 290]) == "casual 3300"
+  expect chosen(book, [290, 20, 20]) == "casual 3300"
+  expect chosen(book, [0, 500, 500]) == "unlimited 9000"
+}
+
+test "of plans with equal totals, the one added first wins" {
+  var plans = copy phone_book().plans
+  expect chosen(book_of(0, million, plans), [30, 90]) == "casual 1200"
+  plans.swap(0, 1)
+  expect chosen(book_of(0, million, plans), [30, 90]) == "bundle 1200"
+}
+
+test "the winner needn't be the cheapest in any month" {
+  book = book_of(0, million, [
+    plan("casual", 0, [(1, 10)]),
+    plan("unlimited", 3000, [(1, 0)]),
+    plan("middle", 700, [(1, 4)]),
+  ])
+
+  expect book.quote(100) is some(low) and low.label == "casual" and low.cost == 1000
+  expect book.quote(600) is some(high) and high.label == "unlimited" and high.cost == 3000
+  expect chosen(book, [100, 600]) == "middle 4200"
+  expect book.choose_plan([100, 600])?.plan == 2
+}
+
+test "the fee, the minimum and the cap apply afresh each month" {
+  k = Plan { ..plan("K", 100, [(1, 10)]), minimum: 250, cap: 1000 }
+  expect chosen(book_of(0, million, [k]), [0, 50, 200, 200]) == "K 2850"
+}
+
+test "a total may be negative" {
+  book = book_of(0, million, [plan("R", 100, [(1, -10)]), plan("F", -50, [(1, 0)])])
+  expect chosen(book, [0, 40]) == "R -200"
+  expect chosen(book, [0, 20]) == "F -100"
+}
+
+test "a volume plan's rate is set by each month's own quantity" {
+  g = plan("G", 500, [(1, 10), (101, 8)])
+  book = book_of(0, million, [g, Plan { ..g, label: "V", charging: :volume }])
+  expect chosen(book, [100, 100]) == "G 3000"
+  expect chosen(book, [99, 101]) == "V 2798"
+}
+
+test "a plan has to be on offer, and in the book's range, in every month" {
+  var book = book_of(50, 500, [
+    Plan { ..plan("P", 0, [(1, 1)]), offer: Offer { first: 0, last: 100 } },
+    Plan { ..plan("Q", 0, [(1, 2)]), offer: Offer { first: 200, last: 900 } },
+  ])
+
+  expect chosen(book, [50, 100]) == "P 150"
+  expect chosen(book, [200, 500]) == "Q 1400"
+  for months in [[100, 200], [49, 100], [200, 501]] { expect book.choose_plan(months) is none }
+  book.add(plan("W", 0, [(1, 3)]))
+  expect chosen(book, [100, 200]) == "W 900"
+}
+
+test "nothing applies below 0, or in a book with no plans" {
+  expect phone_book().choose_plan([110, -1]) is none
+  expect book_of(lowest, highest, phone_book().plans).choose_plan([110, -1]) is none
+  expect book_of(0, million, []).choose_plan([110]) is none
+}
+
+test "an empty history is refused" {
+  expect phone_book().choose_plan([]) fails EmptyHistory {}
+  expect book_of(0, million, []).choose_plan([]) fails EmptyHistory {}
+}
+
+test "totals that don't fit an i128 are exact, and are told apart" {
+  dear = book_of(0, highest, [
+    plan("A", highest, [(1, highest)]),
+    plan("B", highest - 1, [(1, highest)]),
+  ])
+
+  expect chosen(dear, [highest; 12]) == "B 1020847100762815390279443357853047324660"
+  cheap =
+    book_of(0, highest, [plan("C", lowest + 1, [(1, lowest)]), plan("D", lowest, [(1, lowest)])])
+  expect chosen(cheap, [highest; 12]) == "D -1020847100762815390390123822295304634368"
+}
+
+test "a small total may pass through huge ones, in any order" {
+  swing = Plan { ..plan("S", 1, [(1, highest), (highest, 1 - highest)]), charging: :volume }
+  (book, up, down) = (book_of(0, highest, [swing]), highest - 1, highest)
+  expect chosen(book, [up, up, up, down, down, down]) == "S 6"
+  expect chosen(book, [down, down, down, up, up, up]) == "S 6"
+  expect chosen(book, [up, down, up, down, up, down]) == "S 6"
+}
