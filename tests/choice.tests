@@ -1,5 +1,6 @@
 import lichao { Book, EmptyHistory, Offer, Plan }
-import ./plans { book_of, phone_book, plan }
+import random
+import ./plans { book_of, draw_plan, edges, mended, phone_book, plain_choice, plan }
 
 const million = 1_000_000
 const lowest = Int.min_value()
@@ -98,4 +99,51 @@ test "a small total may pass through huge ones, in any order" {
   expect chosen(book, [up, up, up, down, down, down]) == "S 6"
   expect chosen(book, [down, down, down, up, up, up]) == "S 6"
   expect chosen(book, [up, down, up, down, up, down]) == "S 6"
+}
+
+// The months have to be in the book's range, which the plain version doesn't know.
+fn expect_choice(book: Book<Text>, plans: [Plan<Text>], months: [Int]) {
+  best = book.choose_plan(months)
+  expect best.map(found => (Int(found.plan), "{found.total}")) == plain_choice(plans, months)
+  if best is some(found) { expect found.label == plans[found.plan].label }
+  expect book.choose_plan(months.reversed()) == best and book.choose_plan(months.sorted()) == best
+  if months is [quantity] {
+    expect best.map(found => (found.plan, "{found.total}"))
+      == book.quote(quantity).map(found => (found.plan, "{found.cost}"))
+  }
+}
+
+test "it agrees with the plain version on plans that often cross and tie" (seed: u32) {
+  set_time_limit(120s)
+  var rng = random.new(seed)
+  (first, last) = (rng.below(12) - 2, 10 + rng.below(50))
+  var book = Book<Text>.new(first, last), plans = List<Plan<Text>>()
+  for _ in 0..=rng.below(8) {
+    plans.push(draw_plan(edit rng))
+    book.add(plans[plans.size - 1])
+    for count in [1, 2, 3, 12] {
+      months = List.filled_by(count, _ => first + rng.below(last - first + 1))
+      expect_choice(book, plans, months)
+      expect book.choose_plan(months + [first - 1]) is none
+      expect book.choose_plan([last + 1] + months) is none
+    }
+  }
+}
+
+test "it agrees with the plain version on any Ints" (
+  drawn: [(Plan<Text>, Int)],
+  quantities: [Int],
+) {
+  set_time_limit(120s)
+  plans = drawn.first_items(4).map(((sold, first_rate)) => mended(sold, first_rate))
+  book = book_of(lowest, highest, plans)
+  for sold in plans {
+    months = edges(sold) + quantities
+    expect_choice(book, plans, months)
+    expect_choice(book, plans, [sold.offer.last])
+
+    // Most of those have no answer, so this one keeps to a plan's offer.
+    offered = months.filter(quantity => max(sold.offer.first, 0) <= quantity <= sold.offer.last)
+    if not offered.is_empty() { expect_choice(book, plans, offered) }
+  }
 }

@@ -62,6 +62,20 @@ pub fn plain_quote(plans: [Plan<Text>], quantity: Int) -> (Int, Text)? {
   best.map(((at, cost)) => (at, "{cost}"))
 }
 
+// The same for a history, among the plans that have a bill for every month.
+pub fn plain_choice(plans: [Plan<Text>], months: [Int]) -> (Int, Text)? {
+  var totals = List<(Int, big.Integer)>()
+  for at, sold in plans {
+    bills = months.filter_map(quantity => plain_cost(sold, quantity))
+    var total = big.Integer.from_int(0)
+    for bill in bills { total = total.add(bill) }
+    if bills.size == months.size { totals.push((at, total)) }
+  }
+
+  totals.sort_with((a, b) => a.1.compare(b.1) < 0)
+  totals.first().map(((at, total)) => (at, "{total}"))
+}
+
 // The numbers are small, so that plans often cross and tie, and there are only two labels.
 pub fn draw_plan(edit rng: random.Rng) -> Plan<Text> {
   var tiers = List<(Int, Int)>(), first_unit = 1
