@@ -1,4 +1,4 @@
-// Times large books of plans, and checks their tables.
+// Times large books of plans, and checks their tables and their choices.
 import lichao { Book, Charging, Offer, Plan, Row, Tier }
 import random
 
@@ -80,6 +80,19 @@ fn draw_tiered(label: Int, edit rng: random.Rng) -> Plan<Int> {
   }
 }
 
+// Prints how long it takes to choose a plan, which has to have this label and total.
+fn check_choice(name: Str, last: Int, plans: [Plan<Int>], months: [Int], label: Int, total: i128) {
+  var book = Book<Int>.new(0, last)
+  for each in plans { book.add(each) }
+
+  started = Clock.monotonic()
+  best = book.choose_plan(months) else panic("nothing applies")
+  Console.print("{name}: {Clock.monotonic() - started} to choose for {months.size} months")
+  if best.label != label or best.total.to_i128() != total {
+    panic("it chose plan {best.label}, for {best.total}")
+  }
+}
+
 fn main() {
   // An odd gap leaves no ties, so the rows are the same in any order.
   for gap in [1, 100_000_001] {
@@ -97,4 +110,16 @@ fn main() {
 
   rival = Plan { label: 1, fee: highest / count / 2, tiers: [Tier { first_unit: 1, rate: 0 }] }
   _ = measure("one plan of {count} tiers", [Plan { label: 0, tiers: zigzag }, rival])
+
+  // The zigzag is back at 0 after each pair of tiers, so the next unit costs 1.
+  troughs = List.filled_by(100, month => zigzag[month * (count / 100)].first_unit)
+  check_choice("{count} tiers", highest, [rival, Plan { label: 0, tiers: zigzag }], troughs, 0, 100)
+
+  many = List.filled_by(10_000, at => {
+    k = at + 1
+    Plan { label: k, fee: k * k, tiers: [Tier { first_unit: 1, rate: 20_000 - 2 * k }] }
+  })
+
+  near_5000 = List.filled_by(101, month => 4950 + month)
+  check_choice("{many.size} plans", 1_000_000, many, near_5000, 5000, 7_575_000_000)
 }

@@ -113,7 +113,7 @@ pub fn edges(sold: Plan<Text>) -> List<Int> {
   turns.flat_map(turn => [-1, 0, 1].filter_map(step => turn.checked_add(step)))
 }
 
-type Work = adding | quoting | tabling
+type Work = adding | quoting | tabling | choosing
 
 // test/plans.sh measures this. Each plan is the cheapest around its own point, where its second
 // tier starts. The points are spread over the whole range, so wider ranges have longer rows.
@@ -126,6 +126,11 @@ fn fill_and_use(work: Work, bits: Int, count: Int) {
     :adding => {}
     :quoting => for at, k in points { expect book.quote(k * gap)?.plan == at }
     :tabling => { expect book.break_even_table(0, last).size == count }
+    :choosing => {
+      // Each plan is straight, so the one for the middle month wins.
+      months = List.filled_by(11, month => (count - month) * gap)
+      expect book.choose_plan(months)?.plan == points.find(count - 5)
+    }
   }
 }
 
