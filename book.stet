@@ -20,6 +20,7 @@ pub type PlanFault = plan.PlanFault
 
 pub type Book<Label: Owned> { pub readonly plans: List<Plan<Label>>, chart: Chart }
   claim is_chart_of(@plans, @chart)
+  claim every each in @plans { each.is_valid() }
 
 // `plan` is an index in the book's `plans`, which tells two with equal labels apart.
 pub data Quote<Label: Owned> { plan: Size, label: Label, cost: i128 }
@@ -145,12 +146,28 @@ pub fn Book.break_even_table<Label: Owned + Copy>(self, first: Int, last: Int) -
 // Returns none if no plan is on offer in every month, as none is outside the range.
 pub fn Book.choose_plan<Label: Owned + Copy>(self, months: [Int]) -> Choice<Label>?
     fails EmptyHistory {
+  claim never panics
+  claim terminates
+  claim fails == months.is_empty()
+  claim if succeeds { (result is not none) == @has_offer_throughout(months) }
+  claim if succeeds and result is some(found) {
+    is_best_overall(@plans, found.plan, months)
+      and found.total.value() == @plans[found.plan].total(months)
+      and identical(found.label, @plans[found.plan].label)
+  }
+
   if months.is_empty() { fail EmptyHistory {} }
   if not months.all(quantity => @chart.is_in_range(quantity)) { return none }
 
   // The winner needn't lead at any quantity, so the chart can't narrow the search.
   var best: (Size, big.Integer)? = none
   for number, sold in @plans {
+    invariant (best is not none) == any each in @plans[..number] { each.is_always_on_offer(months) }
+    invariant if best is some((leader, lowest)) {
+      is_best_overall(@plans[..number], leader, months)
+        and lowest.value() == @plans[leader].total(months)
+    }
+
     total = history.total_bill(sold, months) else continue
     if best is not some((_, lowest)) or total.compare(lowest) < 0 { best = (number, total) }
   }

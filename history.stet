@@ -6,9 +6,16 @@ import ./plan { Plan }
 // The sum of the months' bills, or none if the plan isn't on offer in one of them. A single bill
 // can reach 2^126, so a few of them may not fit an i128.
 internal fn total_bill<Label: Owned>(sold: Plan<Label>, months: [Int]) -> big.Integer? {
+  proved require sold.is_valid()
+  claim (result is not none) == sold.is_always_on_offer(months)
+  claim if result is some(found) { found.value() == sold.total(months) }
+
   bands = band.cut(sold, 0)  // These never meet another plan's, so any number will do.
   var total = big.Integer.from_int(0)
-  for quantity in months {
+  for done, quantity in months {
+    invariant sold.is_always_on_offer(months[..done])
+    invariant total.value() == sold.total(months[..done])
+
     total = total.add(big.Integer.from_i128(try lowest_cost(bands, quantity)))
   }
 
@@ -17,6 +24,11 @@ internal fn total_bill<Label: Owned>(sold: Plan<Label>, months: [Int]) -> big.In
 
 // The cost of the cheapest band that applies at a quantity, if any does.
 fn lowest_cost(bands: [Band], quantity: Int) -> i128? {
+  claim if result is some(found) { band.has_cost(bands, quantity, found) }
+  claim every each in bands {
+    if each.has(quantity) { result is some(found) and found <= each.cost(quantity) }
+  }
+
   var lowest: i128? = none
   for each in bands {
     if not each.first <= quantity <= each.last { continue }

@@ -78,6 +78,13 @@ pub spec fn Plan.is_on_offer(self, quantity: Int) -> Bool {
   0 <= quantity and @offer.first <= quantity <= @offer.last
 }
 
+pub spec fn Plan.is_always_on_offer(self, months: [Int]) -> Bool {
+  every quantity in months { @is_on_offer(quantity) }
+}
+
+// Each month is billed by itself.
+pub spec fn Plan.total(self, months: [Int]) -> Int { months.sum(quantity => @cost(quantity)) }
+
 // What a plan costs, worked out a unit at a time. The claims measure every quote against this.
 pub spec fn Plan.cost(self, quantity: Int) -> Int {
   raised = @uncapped_cost(quantity)

@@ -84,6 +84,7 @@ pub fn use_book(first: Int, last: Int, sold: Plan<Int>, quantity: Int) -> i128? 
   var book = Book<Int>.new(first, last)
   book.add(sold)
   _ = book.break_even_table(first, last)
+  _ = book.choose_plan([quantity])
   book.quote(quantity)?.cost
 }
 
@@ -96,5 +97,32 @@ pub proof fn table_agrees_with_quotes(book: Book<Int>, first: Int, last: Int, qu
         book.quote(quantity) is some(best) and best.plan == row.plan and best.label == row.label
       }
     }
+  }
+}
+
+// A history of one month gets the same plan and cost as a quote, or neither has an answer.
+pub proof fn one_month_agrees_with_quote(book: Book<Int>, quantity: Int) {
+  claim book.choose_plan([quantity]) returns choice and match book.quote(quantity) {
+    some(best) => choice is some(found)
+      and found.plan == best.plan
+      and found.label == best.label
+      and found.total.value() == best.cost
+    none => choice is none
+  }
+}
+
+// The same months, in any order, get the same answer.
+pub proof fn order_of_months_is_ignored(book: Book<Int>, a: [Int], b: [Int]) {
+  require is_permutation(a, b)
+  claim if book.choose_plan(a) returns one { book.choose_plan(b) returns other and one == other }
+
+  prove every sold in book.plans {
+    sold.total(a) == sold.total(b) and sold.is_always_on_offer(a) == sold.is_always_on_offer(b)
+  } by {
+    permutation_sum(a, b, quantity => sold.cost(quantity))
+  }
+
+  if book.choose_plan(a) returns some(one) and book.choose_plan(b) returns some(other) {
+    one.total.equals_by_value(other.total)
   }
 }

@@ -93,6 +93,27 @@ pub spec fn Book.is_best(self, number: Size, quantity: Int) -> Bool {
   }
 }
 
+// Whether any one plan applies in every month.
+pub spec fn Book.has_offer_throughout(self, months: [Int]) -> Bool {
+  (every quantity in months { @range().first <= quantity <= @range().last })
+    and any each in @plans { each.is_always_on_offer(months) }
+}
+
+// The plan is on offer in every month, and each other that is has a higher total, or has the same
+// and was added later.
+pub spec fn is_best_overall<Label: Owned>(
+  plans: [Plan<Label>],
+  number: Size,
+  months: [Int],
+) -> Bool {
+  number < plans.size and plans[number].is_always_on_offer(months) and every at, other in plans {
+    if other.is_always_on_offer(months) {
+      plans[number].total(months) < other.total(months)
+        or (plans[number].total(months) == other.total(months) and number <= at)
+    }
+  }
+}
+
 // The row's plan is the best at each of its quantities, and has that label and those costs.
 pub spec fn Book.is_true(self, row: Row<Label>) -> Bool {
   row.first <= row.last
