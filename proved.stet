@@ -116,12 +116,14 @@ pub proof fn order_of_months_is_ignored(book: Book<Int>, a: [Int], b: [Int]) {
   require is_permutation(a, b)
   claim if book.choose_plan(a) returns one { book.choose_plan(b) returns other and one == other }
 
+  // The same plans apply, with the same totals, so the same one wins.
   prove every sold in book.plans {
     sold.total(a) == sold.total(b) and sold.is_always_on_offer(a) == sold.is_always_on_offer(b)
   } by {
     permutation_sum(a, b, quantity => sold.cost(quantity))
   }
 
+  // A big integer has only one form for each value.
   if book.choose_plan(a) returns some(one) and book.choose_plan(b) returns some(other) {
     one.total.equals_by_value(other.total)
   }

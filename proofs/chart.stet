@@ -64,6 +64,7 @@ proof fn leads_between(chart: Chart, best: Band, from: Int, to: Int) {
         and rival.beats(best, quantity))
     }
   } by {
+    // That's because both are straight.
     band.lead_moves_one_way(best, rival)
   }
 }
