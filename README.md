@@ -38,7 +38,7 @@ numbers may be any Ints, negative ones too, and a cost is an exact `i128`.
 
 | A plan's field | What it is | If it's left out |
 |-|-|-|
-| `label` | Yours, of any type. Each quote and row gets a copy. | |
+| `label` | Yours, of any type. Each quote, row and choice gets a copy. | |
 | `tiers` | Each has a `first_unit` and a `rate`, and lasts until the next. The first starts at unit 1. An allowance is a tier at rate 0. | |
 | `fee` | What a quantity of 0 costs, before the minimum and the cap. | 0 |
 | `charging` | `:graduated` charges each unit at its own tier's rate. `:volume` charges them all at the last one's. | `:graduated` |
@@ -57,11 +57,36 @@ Every range includes both of its ends. W is the number of quantities in the book
 | `add(plan)` | Adds a plan, at any time. | log² W for each tier, on average |
 | `quote(quantity)` | Returns the lowest `cost` and its plan's `label`, or none if nothing applies. Of plans that tie, the one added first wins. | log W |
 | `break_even_table(first, last)` | Returns rows in rising order, each as long as it can be, with its `first`, `last`, `label`, `first_cost` and `last_cost`. Quantities with no quote have no row. | a sort of the book's tiers, and a few quotes for each |
+| `choose_plan(months)` | Returns the lowest `total` of any one plan over those months, and its `label`, or none if no plan applies in all of them. Of plans that tie, the one added first wins. | the number of months times the book's tiers |
 
-Quotes and rows also have a `plan`, which is its index in `book.plans`. Two plans with equal labels
+Each answer also has a `plan`, which is its index in `book.plans`. Two plans with equal labels
 are still two plans. `new` and `break_even_table` fail with `EmptyRange` if `first > last`. `add`
 fails with the first `PlanFault` that applies, and then changes nothing: `:no_tiers`,
 `:first_tier_not_at_one`, `:tiers_not_rising`, `:minimum_above_cap` or `:empty_offer`.
+
+### One plan for several months
+If a customer stays on one plan while their usage changes, a quote for their average month may name
+the wrong one. Give `choose_plan` their history, which is a quantity for each month, in any order.
+With the three plans above:
+```stet
+for months in [[110, 110, 110], [20, 20, 290], [0, 500, 500]] {
+  if book.choose_plan(months) is some(best) {
+    Console.print("{months}: {best.label}, for {best.total}")
+  }
+}
+```
+```text
+[110, 110, 110]: bundle, for 2550
+[20, 20, 290]: casual, for 3300
+[0, 500, 500]: unlimited, for 9000
+```
+Each month is billed by itself, even one of 0. So the fee, tiers, minimum and cap apply afresh, and
+no allowance carries over. The winner needn't be the cheapest in any one month. Nothing applies if
+a quantity is below 0 or outside the book's range, and an empty history fails with `EmptyHistory`.
+
+A total is an exact `big.Integer`, since a few of the largest bills add up to more than an `i128`
+holds. It prints as it is. Its `to_int()` and `to_i128()` give a plain number, or none if it doesn't
+fit.
 
 ## Lines
 ```stet
@@ -146,7 +171,8 @@ aside sixteen at a time, so wrap a large curve in a `Frozen`.
 - A call starts from the page that the last insertion did, if it can. So entries that come in order,
   with queries near them, are the quickest.
 - A `Book` cuts each plan into straight bands (band.stet), and keeps those in an `Envelope`. A table
-  only asks where a band starts or stops, or where two leading bands cross (chart.stet).
+  only asks where a band starts or stops, or where two leading bands cross (chart.stet). A choice
+  doesn't use the tree. It cuts each plan again, and bills every month by its bands (history.stet).
 
 bench/jobs.stet has three jobs, and takes a number of rounds. These are the times for one round, on
 one core of a quiet machine. They nearly doubled when its neighbors were busy.
@@ -163,7 +189,8 @@ takes a few KB.
 
 bench/plans.stet times books from 0 to the largest Int. Adding 100,000 plans that each have a row
 takes about 0.2 s, and so does their whole table. A tier is stored as a segment or two, so one that
-ends far from any other takes a few KB too.
+ends far from any other takes a few KB too. Choosing among 10,000 plans for 101 months takes about
+0.02 s.
 
 ## What's proved, and what's tested
 Proved of `Lines`, for all Ints, and of `Envelope`, if you ensure the three things above:
@@ -187,10 +214,15 @@ Proved of a `Book`, for all Ints, however its plans cross or tie:
 - At every quantity that it's asked for, the table names the plan that a quote names, and has no row
   exactly where there's no quote. Its rows rise, stay within what was asked, are as long as they
   can be, and have the right costs at both ends.
+- There's a choice exactly when every month is in the range, and some one plan is on offer in them
+  all. It names the earliest of those plans that has the lowest total, and gives that exact total.
+  A history is refused exactly when it's empty.
+- A history of one month gets the same plan and cost as a quote, and the order of the months never
+  changes the answer.
 - A plan is refused exactly when it has one of the five faults, and then nothing changes. Which
   fault is given is only tested. A range or a table is refused exactly when it's empty.
-- Adding, quotes and tables end. No call panics or overflows, except that running out of stack in
-  `add` isn't ruled out, since it inserts segments.
+- Adding, quotes, tables and choices end. No call panics or overflows, except that running out of
+  stack in `add` isn't ruled out, since it inserts segments.
 
 Where the proofs stop:
 - They're checked for the types, labels and cost functions in the demo and the benchmarks, and for
@@ -198,6 +230,7 @@ Where the proofs stop:
   never panic, and the two points on what your function is asked, are proved only for that last
   case. A cost function is taken to always return, and to have no effects. Other types are only
   tested, unless you put a claim on your own code that calls these.
+- Totals rely on the claims of Stet's `big` package, which are proved separately.
 - `stet add` doesn't use claims, so it warns of 68 unproved guards. Those are the indexes, sums and
   other tests that are proved here never to fail. They stay in your build, and `stet prove deps`
   repeats the proofs.

@@ -34,6 +34,13 @@ fn print_plan_comparison() {
   for row in book.break_even_table(0, 1_000_000) {
     Console.print("{row.first} to {row.last}: {row.label}, {row.first_cost} to {row.last_cost}")
   }
+
+  // The first two have the same average, but not the same plan.
+  for months in [[110, 110, 110], [20, 20, 290], [0, 500, 500]] {
+    if book.choose_plan(months) is some(best) {
+      Console.print("{months}: {best.label}, for {best.total}")
+    }
+  }
 }
 
 // A word that a row could start with, the offset in the text where that row would reach the margin,

@@ -15,6 +15,9 @@ test "the demo prints its tariffs, its plans and its paragraph" {
     "61 to 126: bundle, 600 to 1250",
     "127 to 300: casual, 1270 to 3000",
     "301 to 1000000: unlimited, 3000 to 3000",
+    "[110, 110, 110]: bundle, for 2550",
+    "[20, 20, 290]: casual, for 3300",
+    "[0, 500, 500]: unlimited, for 9000",
     "",
     "|A typesetter who fills    |",
     "|each row in turn may      |",

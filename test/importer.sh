@@ -35,9 +35,16 @@ fn main() {
   book.add(Plan { label: "volume", tiers, charging: :volume, offer: Offer { first: 200 } })
   book.add(Plan { label: "empty", tiers: [] }) catch fault { Console.print("{fault}") }
   Console.print("{book.quote(200)?.cost else -1} {book.break_even_table(0, 1000).size}")
+  if book.choose_plan([100, 200]) is some(best) {
+    Console.print("{best.label} {best.total} {best.total.to_int() else -1}")
+  }
+
+  _ = book.choose_plan([]) catch empty { Console.print("{empty}") }
 }
 END
 stet release > released.txt 2>&1 || { cat released.txt; exit 1; }
 test "$(out/main)" = "300 10 true
 the plan has no tiers
-1600 3"
+1600 3
+capped 2800 2800
+the history has no months"
