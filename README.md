@@ -193,24 +193,23 @@ ends far from any other takes a few KB too. Choosing among 10,000 plans for 101 
 0.02 s.
 
 ## What's proved, and what's tested
-Proved of `Lines`, for all Ints, and of `Envelope`, if you ensure the three things above:
+Proved of `Lines`, for all Ints, and of an `Envelope` that keeps the three rules under "Your own
+curves":
 - If any entry applies at a position, a query gives an answer, and no entry there is cheaper.
-- So, with the first point below, the order of insertion never changes a cost.
+- The order of insertion never changes a cost.
 
 Proved of both, even if your curves cross more than once:
 - An answer is an entry that was inserted and applies there, with that entry's exact cost.
 - A range is refused exactly when it's empty, and a refused segment changes nothing.
-- Insertions and queries end. No call panics or overflows, except that running out of stack in
-  `insert_segment` isn't ruled out. That recurses, but only to go down the tree's 65 levels or
-  fewer. A whole-range insertion doesn't recurse, and has no such exception.
+- Insertions and queries end, and never panic or overflow, within the limits below.
 - A query only asks your cost function about entries that apply at its position.
-- An insertion only compares two curves over positions where both apply, and a comparison only asks
-  your function about those positions. That it has no other use for the function is only tested.
-- No list has more than 65 curves that are needed at one position.
+- When an insertion compares two curves, it only asks your function about positions where both
+  apply. That it calls the function for nothing else is only tested.
+- At most 65 of the curves that wait in any one of the tree's lists are needed at one position.
 
 Proved of a `Book`, for all Ints, however its plans cross or tie:
 - There's a quote exactly where a plan is on offer in the range. It's the lowest cost of any such
-  plan, and names the earliest plan with that cost. The claims work a cost out a unit at a time.
+  plan, and names the earliest plan with that cost.
 - At every quantity that it's asked for, the table names the plan that a quote names, and has no row
   exactly where there's no quote. Its rows rise, stay within what was asked, are as long as they
   can be, and have the right costs at both ends.
@@ -221,14 +220,17 @@ Proved of a `Book`, for all Ints, however its plans cross or tie:
   changes the answer.
 - A plan is refused exactly when it has one of the five faults, and then nothing changes. Which
   fault is given is only tested. A range or a table is refused exactly when it's empty.
-- Adding, quotes, tables and choices end. No call panics or overflows, except that running out of
-  stack in `add` isn't ruled out, since it inserts segments.
+- Adding, quotes, tables and choices end, and never panic or overflow, within the limits below.
 
 Where the proofs stop:
-- They're checked for the types, labels and cost functions in the demo and the benchmarks, and for
-  Int curves and Int costs under any cost function (proved.stet). That an `Envelope`'s calls end and
-  never panic, and the two points on what your function is asked, are proved only for that last
-  case. A cost function is taken to always return, and to have no effects. Other types are only
+- **They assume that your cost function always returns,** and has no effects. If it overflows or
+  panics, even at a position that you never ask about, then so does the call.
+- **Running out of memory or stack isn't ruled out.** `insert_segment` and a book's `add` recurse,
+  down the tree's 65 levels or fewer. `insert` never recurses, but a curve with megabytes in a
+  fixed array can fill the stack even there, so wrap it in a `Frozen`.
+- **They cover only some types:** `Lines` and a `Book` with Int or Text labels, and an `Envelope`
+  with Int curves and Int costs, under any cost function (proved.stet). An `Envelope`'s answers are
+  also proved for the curves and cost function of the demo and the benchmarks. Other types are only
   tested, unless you put a claim on your own code that calls these.
 - Totals rely on the claims of Stet's `big` package, which are proved separately.
 - `stet add` doesn't use claims, so it warns of 68 unproved guards. Those are the indexes, sums and
