@@ -1,0 +1,61 @@
+// Curves that are equal along one stretch, wherever that lies.
+import lichao { Envelope }
+
+type Curve = a | b | c | f | g | h
+
+const p = 3 << 60
+
+fn cost(curve: Curve, x: Int) -> Int {
+  match curve {
+    :a => 10 * x
+    :b => x * if x < 400 { 8 } else if x < 600 { 10 } else if x < 800 { 9 } else { 12 }
+    :c => x * if x < 200 { 8 } else if x < 400 { 12 } else if x < 600 { 10 } else { 11 }
+    :f => 0
+    :g => if x < 1 << 60 or x == p { -1 } else if x < p { 0 } else { 1 }
+    :h => if x % 2 == 0 or 400 <= x <= 600 { 0 } else if x < 800 { -1 } else { 1 }
+  }
+}
+
+// A test that calls this runs once for each order of insertion.
+fn envelope_of(one: Curve, other: Curve, last: Int = 1000) -> Envelope<Curve> {
+  var envelope = Envelope<Curve>.new(0, last)
+  for curve in each([one, other], [other, one]) { envelope.insert(curve, cost) }
+  envelope
+}
+
+fn answer(envelope: Envelope<Curve>, x: Int) -> Text {
+  best = envelope.cheapest(x, cost) else return "nothing"
+  "{best.curve.name} {best.cost}"
+}
+
+test "a stretch before the crossing" {
+  envelope = envelope_of(:a, :b)
+  expect [399, 600, 700, 799, 800].map(x => answer(envelope, x))
+    == ["b 3192", "b 5400", "b 6300", "b 7191", "a 8000"]
+  expect envelope.cheapest(500, cost)?.cost == 5000
+}
+
+test "a stretch after the crossing" {
+  envelope = envelope_of(:a, :c)
+  expect [100, 300, 700].map(x => answer(envelope, x)) == ["c 800", "a 3000", "a 7000"]
+  expect envelope.cheapest(500, cost)?.cost == 5000
+}
+
+test "a stretch between two segments" {
+  var envelope = Envelope<Curve>.new(0, 1000)
+  for curve in each([Curve.a, :b], [Curve.b, :a]) { envelope.insert_segment(curve, 100, 900, cost) }
+  expect [99, 100, 700, 900, 901].map(x => answer(envelope, x))
+    == ["nothing", "b 800", "b 6300", "a 9000", "nothing"]
+}
+
+test "a stretch among ties at single positions" {
+  envelope = envelope_of(:f, :h)
+  expect [399, 601, 799, 801].map(x => answer(envelope, x)) == ["h -1", "h -1", "h -1", "f 0"]
+  expect envelope.cheapest(500, cost)?.cost == 0
+}
+
+test "a single cheaper position at the end of a huge stretch" {
+  envelope = envelope_of(:f, :g, (1 << 62) - 1)
+  expect [0, p, p + 1].map(x => answer(envelope, x)) == ["g -1", "g -1", "f 0"]
+  expect envelope.cheapest(1 << 61, cost)?.cost == 0
+}
