@@ -74,9 +74,7 @@ pub spec fn Outcome.loser(self) -> Lead {
 
 // What the user has to ensure of any two curves, over the span where both apply.
 pub spec fn crosses_at_most_once(span: Span, lead_at: fn(Int) -> Lead) -> Bool {
-  never_crosses_back(span, lead_at)
-    and has_at_most_one_stretch(span, lead_at)
-    and has_no_stretch_away_from_crossing(span, lead_at)
+  never_crosses_back(span, lead_at) and has_at_most_one_stretch(span, lead_at)
 }
 
 spec fn never_crosses_back(span: Span, lead_at: fn(Int) -> Lead) -> Bool {
@@ -95,21 +93,6 @@ spec fn has_at_most_one_stretch(span: Span, lead_at: fn(Int) -> Lead) -> Bool {
     every z in x..span.last {
       if is_stretch(x, lead_at) and is_stretch(z, lead_at) {
         every y in x..=z { lead_at(y) is :tie }
-      }
-    }
-  }
-}
-
-// If the curves differ both before and after a stretch, then they cross along it or not at all.
-spec fn has_no_stretch_away_from_crossing(span: Span, lead_at: fn(Int) -> Lead) -> Bool {
-  every stretch in span.first..span.last {
-    every x in span.first..stretch {
-      every z in stretch..=span.last {
-        if is_stretch(stretch, lead_at) and lead_at(x) is not :tie and lead_at(z) is not :tie {
-          every y in x..=z {
-            not are_opposed(lead_at(y), lead_at(if y < stretch { x } else { z }))
-          }
-        }
       }
     }
   }
