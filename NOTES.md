@@ -5,14 +5,18 @@ None.
 
 ## Rules that must always hold
 Of lines, and of my own curves:
-1. I'm never quoted more than the cheapest entry that applies at my position.
+1. I'm never quoted more than the cheapest entry that applies at my position. For my own curves,
+   that holds if any two cross at most once, and are equal along at most one stretch, wherever it
+   lies.
 2. The entry that I'm given is one that I inserted, applies at my position, and costs what I'm told.
 3. I'm told that nothing applies exactly when nothing does.
 4. The order in which I insert entries never changes a cost.
 5. A line's cost is exact, and nothing overflows, whatever the range, slope and intercept.
 6. My cost function is only asked about a curve at positions where that curve applies.
 7. A query or a whole-range insertion takes time logarithmic in the range's width, and inserting a
-   segment takes at most the square of that. The insertions' times may be averages.
+   segment takes at most the square of that. The insertions' times may be averages. An insertion
+   may take a further logarithmic factor, but only when it meets two of my curves that are equal
+   along a stretch.
 8. No call panics, and every call ends, so long as the same is true of my cost function. A
    whole-range insertion never recurses, so running out of stack needs no exception there.
 

@@ -130,9 +130,8 @@ Nothing checks them, and if one is broken, a query may miss the cheapest entry.
 - **Every call on one envelope gets the same function,** and that computes costs exactly.
 - **Any two curves cross at most once** where both apply. To cross is to go from cheaper to dearer,
   so a tie isn't a crossing.
-- **Any two curves are equal along at most one stretch** of two or more positions. If they also
-  cross, that stretch comes first (as in the example), comes last, or is where they cross. Ties at
-  single positions never matter.
+- **Any two curves are equal along at most one stretch** of two or more positions. It may lie
+  anywhere, whether or not they cross. Ties at single positions never matter.
 
 Curves that never cross can still break that last rule, and the answer can then be far too high:
 - Two plans with the same free allowance and the same cap are equal at both ends. So put them in a
@@ -151,6 +150,9 @@ Every range includes both of its ends. W is the number of positions in the envel
 | `insert(curve)` | Adds an entry for the whole range. | log W |
 | `insert_segment(curve, first, last)` | Adds an entry for those positions. Any that are outside the range are ignored. | log² W |
 | `cheapest(position)` | Returns the lowest `cost` and a `curve` that has it, or none if nothing applies, as outside the range. | log W |
+
+**An insertion into an `Envelope` may take a further factor of log W, but only when it meets two
+curves that are equal along a stretch,** since it may have to search for where that starts.
 
 `new` and `insert_segment` fail with `EmptyRange` if `first > last`. If several entries tie, you get
 any one of them. Entries can't be removed.
@@ -239,9 +241,9 @@ Where the proofs stop:
 
 Only tested:
 - **The times in the tables, and the limit of log₂ W + 126 curves for a query.** tests/work.tests
-  counts an `Envelope`'s calls of the cost function. lines.tests counts the pairs of lines that
-  `Lines` compares and the lines that it evaluates, and test/work.sh counts all of its work.
-  test/plans.sh counts a `Book`'s.
+  and duel.tests count an `Envelope`'s calls of the cost function, with a stretch and without.
+  lines.tests counts the pairs of lines that `Lines` compares and the lines that it evaluates, and
+  test/work.sh counts all of its work. test/plans.sh counts a `Book`'s.
 - **Memory.** A whole-range line is stored at most once, and a segment at most twice for each level.
   lines.tests counts each entry's copies, in `Lines` and in an `Envelope`. test/work.sh limits the
   bytes that `Lines` takes for each entry, in several orders and widths. An `Envelope` has the same

@@ -13,9 +13,10 @@ pub fn lead<Cost: Ordered>(holder: Cost, challenger: Cost) -> Lead {
   if holder < challenger { :holder } else if challenger < holder { :challenger } else { :tie }
 }
 
-// `middle` is the last position of the span's left half. Calls lead_at at most six times, and only
-// inside the span.
-pub fn settle(span: Span, middle: Int, lead_at: fn(Int) -> Lead) -> Outcome {
+// `middle` is the last position of the span's left half. Calls lead_at only inside the span, and at
+// most six times unless the curves cross and are equal along a stretch at the middle.
+// Unless this is inlined, the search slows the comparisons that don't need it.
+pub inline fn settle(span: Span, middle: Int, lead_at: fn(Int) -> Lead) -> Outcome {
   require span.first <= middle < span.last
   claim if crosses_at_most_once(span, lead_at) {
     every x in span.first..=span.last {
@@ -25,11 +26,17 @@ pub fn settle(span: Span, middle: Int, lead_at: fn(Int) -> Lead) -> Outcome {
     }
   }
 
-  outcome(
-    lead_near(span.first, span.first + 1, lead_at),
-    lead_near(middle, middle + 1, lead_at),
-    lead_near(span.last, span.last - 1, lead_at),
-  )
+  first = lead_near(span.first, span.first + 1, lead_at)
+  var center = lead_near(middle, middle + 1, lead_at)
+  last = lead_near(span.last, span.last - 1, lead_at)
+
+  // They may cross on either side of the stretch. Whichever curve leads into it is no dearer all
+  // along it, so that one counts as leading in the middle.
+  if center is :tie and (first, last) is (:holder, :challenger) | (:challenger, :holder) {
+    center = lead_at(last_before_stretch(span.first, middle, lead_at))
+  }
+
+  outcome(first, center, last)
 }
 
 // A tie at one position may be a crossing or just a touch, so it says nothing about either side.
@@ -37,6 +44,32 @@ pub fn settle(span: Span, middle: Int, lead_at: fn(Int) -> Lead) -> Outcome {
 fn lead_near(position: Int, neighbor: Int, lead_at: fn(Int) -> Lead) -> Lead {
   here = lead_at(position)
   if here is :tie { lead_at(neighbor) } else { here }
+}
+
+// Takes a position that's before a stretch and one that's in it, and halves the gap between them.
+fn last_before_stretch(from: Int, to: Int, lead_at: fn(Int) -> Lead) -> Int {
+  require from <= to < Int.max_value()
+  claim from <= result <= to
+  claim if not is_stretch(from, lead_at) and is_stretch(to, lead_at) {
+    result < to and lead_at(result) is not :tie and is_stretch(result + 1, lead_at)
+  }
+
+  var before = from, inside = to
+  while i128(inside) - before > 1 {
+    invariant from <= before <= inside <= to
+
+    // The stretch always starts between the two.
+    invariant if not is_stretch(from, lead_at) and is_stretch(to, lead_at) {
+      not is_stretch(before, lead_at) and is_stretch(inside, lead_at)
+    }
+
+    decreases inside - before
+
+    probe = Int((i128(before) + inside) / 2)
+    if lead_near(probe, probe + 1, lead_at) is :tie { inside = probe } else { before = probe }
+  }
+
+  before
 }
 
 table outcome(first: Lead, middle: Lead, last: Lead) -> Outcome {
@@ -51,13 +84,9 @@ table outcome(first: Lead, middle: Lead, last: Lead) -> Outcome {
   :holder     | :challenger         | _           => change(:left)
   _           | :challenger         | :holder     => change(:right)
 
-  // They cross along a stretch in the middle.
-  :challenger | :tie                | :holder     => keep(:left)
-  :holder     | :tie                | :challenger => keep(:right)
-
   // They're equal at one end, and may cross unseen in the half where that stretch stops.
   :tie        | :tie                | _           => keep(:right)
-  _           | :tie                | :tie        => keep(:left)
+  _           | :tie                | _           => keep(:left)
   :tie        | :holder             | _           => keep(:left)
   _           | :holder             | :tie        => keep(:right)
   :tie        | :challenger         | _           => change(:left)

@@ -44,6 +44,23 @@ test "the loser follows every position where it's cheaper, for all short pattern
   }
 }
 
+test "curves that aren't equal along a stretch are compared at six positions at most" {
+  size = each(2..=8)
+  for number in 0..3.pow(size) {
+    pattern = numbered_pattern(size, number)
+    if count_stretches(pattern) > 0 { continue }
+    for middle in 0..size - 1 {
+      var calls = 0
+      _ = settle(Span { first: 0, last: size - 1 }, middle, position => {
+        calls += 1
+        pattern[position]
+      })
+
+      expect calls <= 6
+    }
+  }
+}
+
 test "a curve that's dearer everywhere, or equal everywhere, goes no further" {
   span = Span { first: Int.min_value(), last: Int.max_value() }
   expect settle(span, -1, _ => :holder) == keep(none)

@@ -17,7 +17,7 @@ import ./tree { Tree }
 import ./window { Window, nowhere }
 
 // Holds curves of the user's own type. Every call on one Envelope has to be given the same cost
-// function, and any two curves may cross at most once. README.md says which ties are allowed.
+// function. Any two curves may cross at most once, and be equal along at most one stretch.
 pub type Envelope<Curve: Owned> {
   tree: Tree<Curve>,
   pub readonly entries: ProofOnly<List<Entry<Curve>>>,  // All that has ever been inserted.

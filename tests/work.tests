@@ -142,6 +142,29 @@ test "no query passes the limit, however curves pile up on one position" (seed: 
   }
 }
 
+// This is equal to a cost of 0 from -reach to reach. It's cheaper before that and just after, and
+// dearer from there on.
+fn terrace(reach: Int, x: Int) -> Int {
+  if x < -reach or x == reach + 1 { -1 } else if x <= reach { 0 } else { 1 }
+}
+
+test "a stretch takes one search, however long it is" {
+  (reach, levels) = (1 << each(0..=62), 65)
+  var envelope = Envelope<Bool>.new(Int.min_value(), Int.max_value()), calls = 0
+  for is_flat in each([true, false], [false, true]) {
+    envelope.insert(is_flat, (flat, x) => {
+      calls += 1
+      if flat { 0 } else { terrace(reach, x) }
+    })
+  }
+
+  expect calls <= 12 + 4 * levels
+  for x in [-reach - 1, -reach, reach, reach + 1, reach + 2] {
+    best = envelope.cheapest(x, (flat, at) => if flat { 0 } else { terrace(reach, at) })
+    expect best?.cost == min(terrace(reach, x), 0)
+  }
+}
+
 test "inserting the same curve again stops at the root" {
   var envelope = Envelope<Int>.new(Int.min_value(), Int.max_value()), calls = 0
   for _ in 0..100 {
