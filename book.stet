@@ -58,7 +58,7 @@ pub fn Book.new(first: Int, last: Int) -> Book<Label> fails EmptyRange {
 
 // If the plan has several faults, this fails with the first that PlanFault lists.
 pub fn Book.add(edit self, take added: Plan<Label>) fails PlanFault {
-  claim never panics except ["deep recursion"]
+  claim never panics
   claim terminates
   claim fails == not (old added).is_valid()
   claim if fails { identical(self, old self) }

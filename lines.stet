@@ -50,7 +50,7 @@ pub simd fn Lines.insert_segment<Label: Owned + Copy>(
   first: Int,
   last: Int,
 ) fails EmptyRange {
-  claim never panics except ["deep recursion"]
+  claim never panics
   claim terminates
   claim fails == (first > last)
   claim if fails { identical(self, old self) }

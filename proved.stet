@@ -26,9 +26,8 @@ pub fn insert(edit envelope: Envelope<Int>, curve: Int) {
   envelope.insert(curve, any_cost)
 }
 
-// This recurses, but only to go down the tree, which has at most 65 levels.
 pub fn insert_segment(edit envelope: Envelope<Int>, curve: Int, first: Int, last: Int) {
-  claim never panics except ["deep recursion"]
+  claim never panics
   claim terminates
 
   envelope.insert_segment(curve, first, last, any_cost)
