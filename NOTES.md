@@ -17,8 +17,9 @@ Of lines, and of my own curves:
    segment takes at most the square of that. The insertions' times may be averages. An insertion
    may take a further logarithmic factor, but only when it meets two of my curves that are equal
    along a stretch.
-8. No call panics, and every call ends, so long as the same is true of my cost function. A
-   whole-range insertion never recurses, so running out of stack needs no exception there.
+8. No call panics, and every call ends, so long as the same is true of my cost function. No call
+   runs out of stack with a curve or a label of up to 512 KB, at any width, in a task or not. A
+   larger one may, even in a whole-range insertion, unless its array is in a `Frozen`.
 
 Of a book of plans:
 

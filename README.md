@@ -158,8 +158,17 @@ curves that are equal along a stretch,** since it may have to search for where t
 any one of them. Entries can't be removed.
 
 Nodes are made as they're needed, so a range can be as wide as all of Int. The insertions' times are
-amortized. A segment may be copied twice for each level of the tree, and room for curves is set
-aside sixteen at a time, so wrap a large curve in a `Frozen`.
+amortized.
+
+### Large curves
+**No call runs out of stack with a curve of up to 512 KB,** which is a fixed array of 65,536 Ints.
+That holds at any width, in a task or not, and for a line's or a plan's label too. It assumes a
+program's default stack, so it doesn't cover a smaller `--stack`, or a call from another language.
+
+Only what's stored in the curve itself counts, and not what it keeps in a `List`, a `Text` or a
+`Frozen`. **For a larger curve, put its array in a `Frozen`,** as in `rates: Frozen<List<Int>>`.
+That saves time and memory well below the limit too, since a segment may be copied twice for each
+level of the tree, and room for curves is set aside sixteen at a time.
 
 ## How it's stored, and how fast it is
 - The tree is kept in pages of four levels (page.stet).
@@ -227,15 +236,15 @@ Proved of a `Book`, for all Ints, however its plans cross or tie:
 Where the proofs stop:
 - **They assume that your cost function always returns,** and has no effects. If it overflows or
   panics, even at a position that you never ask about, then so does the call.
-- **Running out of memory or stack isn't ruled out.** `insert_segment` and a book's `add` recurse,
-  down the tree's 65 levels or fewer. `insert` never recurses, but a curve with megabytes in a
-  fixed array can fill the stack even there, so wrap it in a `Frozen`.
+- **Running out of memory or stack isn't ruled out.** No call recurses, so the stack that one takes
+  doesn't grow with the range. But a curve that's too large can fill it in any call. The safe size,
+  under "Large curves", is only tested.
 - **They cover only some types:** `Lines` and a `Book` with Int or Text labels, and an `Envelope`
   with Int curves and Int costs, under any cost function (proved.stet). An `Envelope`'s answers are
   also proved for the curves and cost function of the demo and the benchmarks. Other types are only
   tested, unless you put a claim on your own code that calls these.
 - Totals rely on the claims of Stet's `big` package, which are proved separately.
-- `stet add` doesn't use claims, so it warns of 68 unproved guards. Those are the indexes, sums and
+- `stet add` doesn't use claims, so it warns of 70 unproved guards. Those are the indexes, sums and
   other tests that are proved here never to fail. They stay in your build, and `stet prove deps`
   repeats the proofs.
 
@@ -244,6 +253,8 @@ Only tested:
   and duel.tests count an `Envelope`'s calls of the cost function, with a stretch and without.
   lines.tests counts the pairs of lines that `Lines` compares and the lines that it evaluates, and
   test/work.sh counts all of its work. test/plans.sh counts a `Book`'s.
+- **The stack.** test/stack.sh makes every call with curves and labels of up to 512 KB, in a range
+  as wide as all of Int, in a task and outside one.
 - **Memory.** A whole-range line is stored at most once, and a segment at most twice for each level.
   lines.tests counts each entry's copies, in `Lines` and in an `Envelope`. test/work.sh limits the
   bytes that `Lines` takes for each entry, in several orders and widths. An `Envelope` has the same

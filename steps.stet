@@ -401,7 +401,9 @@ inline fn Tree.follow_neighbor(edit self, parent: Size, within: Window) -> Size?
   proved require @can_enter(parent, within) and @pages[parent].child_at(within.first) == no_child
   claim @extends(old self)
   claim if result is some(child) {
-    @is_child(parent, child, within) and @pages[child].covers(within)
+    @is_child(parent, child, within)
+      and @pages[child].covers(within)
+      and @pages[parent].child_at(within.first) != no_child
   } else {
     identical(self, old self)
   }
@@ -429,6 +431,7 @@ fn Tree.add_child(edit self, parent: Size, within: Window) -> Size {
   proved require @can_enter(parent, within) and @pages[parent].child_at(within.first) == no_child
   proved require @pages[parent].shift > 0
   claim @extends(old self) and @is_child(parent, result, within) and @pages[result].covers(within)
+  claim @pages[parent].child_at(within.first) != no_child
   claim @keeps(old self)
   claim if (old self).is_coarse() { @is_coarse() }
 

@@ -41,6 +41,9 @@ type Newest<Curve: Owned> { curve: Curve, need: Window }
 // A curve that has yet to be carried down from a page.
 type Sinking<Curve: Owned> { page: Size, need: Window, curve: Curve }
 
+// The same for a curve that may apply only in a segment.
+type Spreading<Curve: Owned> { page: Size, need: Window, segment: Window, curve: Curve }
+
 // The page that the last insertion started from, and a part of it where no page above has a curve
 // that's needed. Any call within that part can start there too.
 type Finger { page: Size, quiet: Window }
@@ -216,7 +219,8 @@ internal inline fn Tree.insert_segment<Curve: Owned + Copy>(
     return @add_piece(@finger.page, left, curve, applies_throughout: false)
   }
 
-  @spread(@aim(part), part, curve, part, judge)
+  (at, need) = @advance(@aim(part), part, curve, part, judge) else return
+  @spread(at, need, curve, part, judge)
 }
 
 // A shortcut for curves that come in order, most of which join a leaf in the finger's page.
@@ -275,8 +279,7 @@ simd fn Tree.aim(edit self, need: Window) -> Size {
 }
 
 // Carries a curve down from the smallest node that covers where it's needed, all over which it has
-// to apply. Any full leaf that it comes to is divided. If this were inlined, each level of `spread`
-// would take stack for another copy of the curve.
+// to apply. Any full leaf that it comes to is divided.
 simd fn Tree.sink(
   edit self,
   top: Size,
@@ -510,32 +513,166 @@ simd fn Tree.divide_leaf(edit self, take blocked: Sinking<Curve>) -> List<Sinkin
   sinking
 }
 
-// Divides up where a segment is needed, until each part has a node that the segment covers, and
-// sinks a copy from there. Its ends may be left in the slots that they fall in.
+// Finishes a segment that `advance` has stopped, and carries down whatever pieces are in its way.
+// They wait in a list, since a recursion would take stack for a curve or more on every level.
 simd fn Tree.spread<Curve: Owned + Copy>(
+  edit self,
+  at: Size,
+  need: Window,
+  curve: Curve,
+  segment: Window,
+  judge: fn(Ledger<Curve>, Curve, Curve, Window) -> Verdict?,
+) {
+  spec is_aligned = need.fills(segment, old @ledger.last)
+  proved require @can_spread(at, need, curve, segment) and @is_stop(at, need)
+  claim terminates
+  claim @extends(old self)
+  claim if (old self).can_halve(is_aligned, judge) { @is_coarse() }
+  claim if (old self).can_trust(is_aligned, judge) { @takes_in(old self, curve, need, judge) }
+
+  var waiting = @go_past(at, need, curve, segment, judge), above = @pages[at].shift
+  while not waiting.is_empty() {
+    invariant @extends(old self) and @are_below(waiting, above)
+    invariant if (old self).can_halve(is_aligned, judge) { @is_coarse() and @are_aligned(waiting) }
+    invariant if (old self).can_trust(is_aligned, judge) {
+      @leaves(old self, curve, need, waiting, judge)
+    }
+
+    // Each round starts a page lower than the last.
+    decreases above
+
+    prove @pages[waiting[0].page].shift + page_levels <= above
+    if above < page_levels { never }  // As in `descend`.
+    above -= page_levels
+    waiting = @spread_all(waiting, proof_only(above), judge)
+  }
+}
+
+// Carries each part down in turn, and returns what they leave waiting.
+simd fn Tree.spread_all<Curve: Owned + Copy>(
+  edit self,
+  parts: [Spreading<Curve>],
+  above: ProofOnly<Int>,
+  judge: fn(Ledger<Curve>, Curve, Curve, Window) -> Verdict?,
+) -> List<Spreading<Curve>> {
+  spec is_aligned = (old self).are_aligned(parts)
+  proved require @are_below(parts, above + page_levels)
+  claim terminates
+  claim @extends(old self) and @are_below(result, above)
+  claim if (old self).can_halve(is_aligned, judge) { @is_coarse() and @are_aligned(result) }
+  claim if (old self).can_trust(is_aligned, judge) {
+    every x: u64 {
+      if (old self).serves_among(parts, x, judge) { @serves_among(result, x, judge) }
+    }
+  }
+
+  var waiting = List<Spreading<Curve>>()
+  for done, each in parts {
+    invariant @extends(old self) and @are_below(waiting, above)
+    invariant if (old self).can_halve(is_aligned, judge) { @is_coarse() and @are_aligned(waiting) }
+    invariant if (old self).can_trust(is_aligned, judge) {
+      every x: u64 {
+        if (old self).serves_among(parts[..done], x, judge) { @serves_among(waiting, x, judge) }
+      }
+    }
+
+    (at, need) = @advance(each.page, each.need, each.curve, each.segment, judge) else continue
+    waiting.append(@go_past(at, need, each.curve, each.segment, judge))
+  }
+
+  waiting
+}
+
+// Deals with the fork or the slot that `advance` has stopped at, and returns what's left waiting.
+simd fn Tree.go_past<Curve: Owned + Copy>(
+  edit self,
+  at: Size,
+  need: Window,
+  curve: Curve,
+  segment: Window,
+  judge: fn(Ledger<Curve>, Curve, Curve, Window) -> Verdict?,
+) -> List<Spreading<Curve>> {
+  spec is_aligned = need.fills(segment, old @ledger.last)
+  proved require @can_spread(at, need, curve, segment) and @is_stop(at, need)
+  claim terminates
+  claim @extends(old self) and @are_below(result, @pages[at].shift)
+  claim if (old self).can_halve(is_aligned, judge) { @is_coarse() and @are_aligned(result) }
+  claim if (old self).can_trust(is_aligned, judge) { @leaves(old self, curve, need, result, judge) }
+
+  if need.level() <= @pages[at].shift { return @clear_slot(at, need, curve, segment) }
+
+  // Each half has only one of the segment's ends, so neither can fork again.
+  proof window.halves_fill_as(need, @ledger.last)
+  proof window.halves_lie_apart(need, 0, @ledger.last)
+  var waiting = @spread_end(at, need.half(:left), curve, segment, judge)
+  waiting.append(@spread_end(at, need.half(:right), curve, segment, judge))
+  waiting
+}
+
+// Carries down one side of a fork, and returns what's left waiting.
+inline fn Tree.spread_end<Curve: Owned + Copy>(
   edit self,
   top: Size,
   top_need: Window,
   curve: Curve,
   segment: Window,
   judge: fn(Ledger<Curve>, Curve, Curve, Window) -> Verdict?,
-) {
+) -> List<Spreading<Curve>> {
   spec is_aligned = top_need.fills(segment, old @ledger.last)
-  proved require @can_start(top, top_need)
-    and segment.contains(top_need)
-    and @ledger.has(curve, segment)
-  decreases @pages[top].shift + max(top_need.level(), @pages[top].shift)
+  proved require @can_spread(top, top_need, curve, segment)
+  proved require not top_need.has_both_ends(segment, @ledger.last)
+  claim terminates
+  claim @extends(old self) and @are_below(result, @pages[top].shift)
+  claim if (old self).can_halve(is_aligned, judge) { @is_coarse() and @are_aligned(result) }
+  claim if (old self).can_trust(is_aligned, judge) {
+    @leaves(old self, curve, top_need, result, judge)
+  }
+
+  (at, need) = @advance(top, top_need, curve, segment, judge) else return []
+  @clear_slot(at, need, curve, segment)
+}
+
+// Divides up where a segment is needed, until each part has a node that the segment covers, and
+// sinks a copy from there. Its ends may be left in the slots that they fall in. It stops early at a
+// fork, where the segment has an end in each half of a node, or at a slot whose pieces have to go
+// down ahead of it. Then it returns that page, and where the segment is still needed.
+simd fn Tree.advance<Curve: Owned + Copy>(
+  edit self,
+  top: Size,
+  top_need: Window,
+  curve: Curve,
+  segment: Window,
+  judge: fn(Ledger<Curve>, Curve, Curve, Window) -> Verdict?,
+) -> (Size, Window)? {
+  spec is_aligned = top_need.fills(segment, old @ledger.last)
+  proved require @can_spread(top, top_need, curve, segment)
   claim terminates
   claim @extends(old self)
-  claim if (old self).can_halve(is_aligned, judge) { @is_coarse() }
-  claim if (old self).can_trust(is_aligned, judge) { @takes_in(old self, curve, top_need, judge) }
+  claim if result is some((stop, rest)) {
+    @can_spread(stop, rest, curve, segment)
+      and @is_stop(stop, rest)
+      and @pages[stop].shift <= @pages[top].shift
+      and (rest.level() <= @pages[stop].shift or top_need.has_both_ends(segment, @ledger.last))
+  }
+
+  claim if (old self).can_halve(is_aligned, judge) {
+    @is_coarse() and (result is not some((_, rest)) or rest.fills(segment, @ledger.last))
+  }
+
+  claim if (old self).can_trust(is_aligned, judge) {
+    if result is some((_, rest)) {
+      @passes_on(old self, curve, top_need, curve, rest, judge)
+    } else {
+      @takes_in(old self, curve, top_need, judge)
+    }
+  }
 
   var at = top, shift = @pages[top].shift, need = top_need
   loop {
     invariant @extends(old self)
       and @can_start(at, need)
       and shift == @pages[at].shift <= @pages[top].shift
-    invariant segment.contains(need) and need.level() <= top_need.level()
+    invariant top_need.contains(need)
     invariant if (old self).can_halve(is_aligned, judge) {
       @is_coarse() and need.fills(segment, @ledger.last)
     }
@@ -549,18 +686,30 @@ simd fn Tree.spread<Curve: Owned + Copy>(
     (level, slot) = (need.level(), slot_of(need.first, shift))
     span = node_around(need.first, max(level, shift), @ledger.last)
     proof window.nodes_nest(need.first, level, max(level, shift))
-    if segment.contains(span) { return @sink(at, need, curve, judge) }
+    if segment.contains(span) {
+      @sink(at, need, curve, judge)
+      return none
+    }
 
     if level > shift {
       proof page.node_for(@pages[at], need)
+      spec came = need
       need = @pass_node(at, node_above(slot, level - shift), curve, need, judge)
-      if need.is_empty() { return }
+      if need.is_empty() { return none }
       if need.level() < level { continue }
+      proof window.spans_nest(need, 0, came, 0, @ledger.last)
+      proof window.spans_nest(came, 0, top_need, 0, @ledger.last)
+      if span.first < segment.first and segment.last < span.last { return (at, need) }
       proof window.halves_fill_as(need, @ledger.last)
+      proof window.halves_lie_apart(need, shift, @ledger.last)
+      (left, right) = (need.half(:left), need.half(:right))
+      (covered, rest) = if segment.first <= span.first { (left, right) } else { (right, left) }
+      prove if need.fills(segment, @ledger.last) { covered.is_node(@ledger.last) } by {
+        window.halves_lie_apart(need, 0, @ledger.last)
+      }
 
-      // allow(deep-input): each call starts a level lower, and there are at most 65.
-      @spread(at, need.half(:left), curve, segment, judge)
-      need = need.half(:right)
+      @sink(at, covered, curve, judge)
+      need = rest
       if need.level() >= level { never }  // As in `descend`.
       continue
     }
@@ -570,7 +719,7 @@ simd fn Tree.spread<Curve: Owned + Copy>(
     proof page.slot_offsets(@pages[at], need.first)
     proof page.slot_around(@pages[at], need)
     need = @pass_nodes_above(at, curve, need, judge)
-    if need.is_empty() { return }
+    if need.is_empty() { return none }
 
     proof follow_link(self, at, need)
     var child = @pages[at].children[slot]
@@ -586,42 +735,66 @@ simd fn Tree.spread<Curve: Owned + Copy>(
       if @follow_neighbor(at, need) is some(added) {
         child = added
       } else if @pages[at].find_room(part, applies_throughout: false) is some(room) {
-        return @add_piece(at, room, curve, applies_throughout: false)
+        @add_piece(at, room, curve, applies_throughout: false)
+        return none
       } else {
         child = @add_child(at, need)
       }
     }
 
-    if @pages[at].has_pieces(slot) { @spread_pieces(at, child, need, judge) }
+    if @pages[at].has_pieces(slot) { return (at, need) }
     at = child
     shift -= page_levels
   }
 }
 
-// Moves all the pieces down from the slot that has a window.
-simd fn Tree.spread_pieces<Curve: Owned + Copy>(
+// Takes all the pieces from the slot that has stopped a segment, and returns what has to go down
+// into its page. The segment comes last.
+simd fn Tree.clear_slot<Curve: Owned + Copy>(
   edit self,
   parent: Size,
-  child: Size,
-  within: Window,
-  judge: fn(Ledger<Curve>, Curve, Curve, Window) -> Verdict?,
-) {
-  proved require @can_enter(parent, within) and @is_child(parent, child, within)
-  decreases 2 * @pages[parent].shift - 1
-  claim terminates
-  claim @extends(old self)
-  claim if (old self).can_halve(true, judge) { @is_coarse() }
-  claim if (old self).can_trust(true, judge) { @serves_as(old self, judge) }
+  need: Window,
+  curve: Curve,
+  segment: Window,
+) -> List<Spreading<Curve>> {
+  proved require @can_spread(parent, need, curve, segment) and need.level() <= @pages[parent].shift
+  proved require @pages[parent].child_at(need.first) != no_child
+  claim @extends(old self) and @are_below(result, @pages[parent].shift)
+  claim if (old self).is_coarse() and need.fills(segment, @ledger.last) {
+    @is_coarse() and @are_aligned(result)
+  }
 
-  span = node_around(within.first, @pages[parent].shift, @ledger.last)
-  pieces = @remove_pieces(parent, within, only_throughout: false)
-  for done, moved in pieces {
-    invariant if (old self).can_halve(true, judge) { @is_coarse() }
-    invariant if (old self).can_trust(true, judge) { @awaits(old self, pieces, done, judge) }
+  claim every other: Curve {
+    every x: u64 {
+      if (old self).needs(other, x) or (need.has(x) and identical(other, curve)) {
+        @needs(other, x) or any each in result { each.need.has(x) and identical(each.curve, other) }
+      }
+    }
+  }
 
-    proof window.part_of_node(moved.berth.need, within.first, @pages[parent].shift)
+  proof follow_link(self, parent, need)
+  shift = @pages[parent].shift
+  child = @pages[parent].children[slot_of(need.first, shift)]
+  span = node_around(need.first, shift, @ledger.last)
+  pieces = @remove_pieces(parent, need, only_throughout: false)
+  spec removed = pieces
+  var parts = List<Spreading<Curve>>()
+  parts.reserve(pieces.size + 1)
+  for done, moved in take pieces {
+    invariant parts.size == done and every at, each in parts {
+      each.need == removed[at].berth.need and identical(each.curve, removed[at].curve)
+    }
+
+    invariant @are_below(parts, shift)
+    invariant if (old self).is_coarse() { @are_aligned(parts) }
+
+    proof window.part_of_node(moved.berth.need, need.first, shift)
     part = moved.window(span)
     proof window.fits_node(part, part.level())
-    @spread(child, part, moved.curve, if moved.applies_throughout() { span } else { part }, judge)
+    reach = if moved.applies_throughout() { span } else { part }
+    parts.push(Spreading { page: child, need: part, segment: reach, curve: moved.curve })
   }
+
+  parts.push(Spreading { page: child, need, segment, curve })
+  parts
 }

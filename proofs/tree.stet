@@ -82,6 +82,27 @@ spec fn Tree.can_sink(self, each: Sinking<Curve>) -> Bool {
   @can_start(each.page, each.need) and @ledger.has(each.curve, @pages[each.page].span_of(each.need))
 }
 
+spec fn Tree.can_spread(self, at: Size, need: Window, curve: Curve, segment: Window) -> Bool {
+  @can_start(at, need) and segment.contains(need) and @ledger.has(curve, segment)
+}
+
+// The window either has to be halved at this page, or lies in a slot that has a page of its own.
+spec fn Tree.is_stop(self, at: Size, need: Window) -> Bool {
+  need.level() > @pages[at].shift or @pages[at].child_at(need.first) != no_child
+}
+
+// Each part can be carried down from its page, which is at least a page below this shift.
+spec fn Tree.are_below(self, parts: [Spreading<Curve>], shift: Int) -> Bool {
+  every each in parts {
+    @can_spread(each.page, each.need, each.curve, each.segment)
+      and @pages[each.page].shift + page_levels <= shift
+  }
+}
+
+spec fn Tree.are_aligned(self, parts: [Spreading<Curve>]) -> Bool {
+  every each in parts { each.need.fills(each.segment, @ledger.last) }
+}
+
 // The curve has come to a leaf that can be divided.
 spec fn Tree.is_blocked(self, each: Sinking<Curve>) -> Bool {
   @can_sink(each)
@@ -207,20 +228,29 @@ spec fn Tree.passes_on(
   }
 }
 
-// The same, unless it's in one of the pieces that have yet to be put back.
-spec fn Tree.awaits(
+// The same, unless it's in one of the parts that are waiting.
+spec fn Tree.leaves(
   self,
   earlier: Tree<Curve>,
-  pieces: [Piece<Curve>],
-  done: Int,
+  came: Curve,
+  need: Window,
+  waiting: [Spreading<Curve>],
   judge: fn(Ledger<Curve>, Curve, Curve, Window) -> Verdict?,
 ) -> Bool {
   every x: u64 {
-    if earlier.serves(@ledger, x, judge) {
-      @serves(@ledger, x, judge) or any at, each in pieces {
-        at >= done and each.berth.need.has(x) and is_best(@ledger, each.curve, x, judge)
-      }
-    }
+    if earlier.serves_with(came, need, x, judge) { @serves_among(waiting, x, judge) }
+  }
+}
+
+// Whether it serves an offset, counting some parts that are on their way down.
+spec fn Tree.serves_among(
+  self,
+  parts: [Spreading<Curve>],
+  offset: u64,
+  judge: fn(Ledger<Curve>, Curve, Curve, Window) -> Verdict?,
+) -> Bool {
+  @serves(@ledger, offset, judge) or any each in parts {
+    each.need.has(offset) and is_best(@ledger, each.curve, offset, judge)
   }
 }
 
@@ -232,17 +262,6 @@ spec fn has_best<Curve: Owned>(
 ) -> Bool {
   any each in waiting {
     each.need.has(offset) and is_best(told, each.curve, offset, judge)
-  }
-}
-
-// No offset has lost its best curve.
-spec fn Tree.serves_as(
-  self,
-  earlier: Tree<Curve>,
-  judge: fn(Ledger<Curve>, Curve, Curve, Window) -> Verdict?,
-) -> Bool {
-  every x: u64 {
-    if earlier.serves(@ledger, x, judge) { @serves(@ledger, x, judge) }
   }
 }
 

@@ -41,6 +41,12 @@ pub spec fn Window.is_node(self, range_last: u64) -> Bool {
   self == node_at(@first, @level(), range_last)
 }
 
+// Whether a segment stops short of both ends of the smallest node that covers the window.
+pub spec fn Window.has_both_ends(self, segment: Window, range_last: u64) -> Bool {
+  node = node_at(@first, @level(), range_last)
+  node.first < segment.first and segment.last < node.last
+}
+
 // Any of a node's offsets leads to that same node.
 pub proof fn same_node(a: u64, b: u64, level: Level) {
   require first_in(a, level) <= b <= last_in(a, level)
@@ -99,6 +105,25 @@ proof fn halves_are_lower(window: Window) {
   halves_meet(window.first, level)
   fits_node(Window { first: window.first, last: window.middle() }, level)
   fits_node(Window { first: window.middle() + 1, last: window.last }, level)
+}
+
+// The node around each of a window's halves, at some lower level or higher, keeps to its own side
+// of the middle.
+pub proof fn halves_lie_apart(window: Window, low: Level, range_last: u64) {
+  require window.first < window.last <= range_last and low < window.level()
+
+  spec (left, right) = (window.half(:left), window.half(:right))
+  spec node = node_at(window.first, window.level(), range_last)
+  spec left_node = node_at(left.first, max(left.level(), low), range_last)
+  spec right_node = node_at(right.first, max(right.level(), low), range_last)
+  claim node.first <= left_node.first and left_node.last <= left.last
+  claim right.first <= right_node.first and right_node.last <= node.last
+
+  level = window.level() - 1
+  fits_node(window, level + 1)
+  halves_meet(window.first, level)
+  nodes_nest(left.first, max(left.level(), low), level)
+  nodes_nest(right.first, max(right.level(), low), level)
 }
 
 // Two parts of a node that are as high as it is both cross its middle.
