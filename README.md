@@ -127,17 +127,21 @@ fn main() {
 A cost can be of any ordered type. The function is only called where the curve applies, but that
 includes positions you never ask about, such as the range's ends. You have to ensure three things.
 Nothing checks them, and if one is broken, a query may miss the cheapest entry.
-- **Every call on one envelope gets the same function,** and that computes costs exactly.
+- **Every call on one envelope gets the same function,** and that computes costs exactly, with no
+  rounding.
 - **Any two curves cross at most once** where both apply. To cross is to go from cheaper to dearer,
   so a tie isn't a crossing.
 - **Any two curves are equal along at most one stretch** of two or more positions. It may lie
   anywhere, whether or not they cross. Ties at single positions never matter.
 
-Curves that never cross can still break that last rule, and the answer can then be far too high:
+Curves that never cross can still break that last rule, and the answer can then be too high, even by a lot:
 - Two plans with the same free allowance and the same cap are equal at both ends. So put them in a
   `Book`. Or insert each as two segments, one where it's below the cap and one for the rest.
 - The same goes for curves that cost infinity, or some huge number, where they're not on offer.
   Insert each as a segment for just where it is.
+- **Rounding breaks it too, even to whole cents.** Rates of 23 and 22 thousandths of a cent, each
+  rounded down, are equal along many stretches. At 44 units you may be told 1 cent, where the lowest
+  is 0. So compare unrounded costs, such as thousandths of a cent, and round the answer.
 
 demo/main.stet picks tariffs, compares plans, and breaks a paragraph into even rows.
 

@@ -50,6 +50,18 @@ test "tariffs with the same allowance and cap can each be inserted as two segmen
   }
 }
 
+// Rounded to cents first, these would be equal along many stretches.
+test "costs can be compared in thousandths of a cent, and the answer rounded" {
+  (dear, cheap) = (Tariff { name: "dear", rate: 23 }, Tariff { name: "cheap", rate: 22 })
+  var tariffs = Envelope<Tariff>.new(0, 1000)
+  for tariff in each([dear, cheap], [cheap, dear]) { tariffs.insert(tariff, price) }
+  expect quote(tariffs, 44) == "cheap 968"
+  for units in 0..=1000 {
+    cents = tariffs.cheapest(units, price).map(best => best.cost / 1000)
+    expect cents == min(23 * units / 1000, 22 * units / 1000)
+  }
+}
+
 test "a range needs a position, and one is enough" {
   expect Envelope<Tariff>.new(3, 2) fails EmptyRange { first: 3, last: 2 }
   expect "{EmptyRange { first: 3, last: 2 }}" == "there are no positions from 3 to 2"
