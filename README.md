@@ -127,14 +127,13 @@ fn main() {
 A cost can be of any ordered type. The function is only called where the curve applies, but that
 includes positions you never ask about, such as the range's ends. You have to ensure three things.
 Nothing checks them, and if one is broken, a query may miss the cheapest entry.
-- **Every call on one envelope gets the same function,** and that computes costs exactly, with no
-  rounding.
+- **Every call on one envelope gets the same function,** and that computes costs exactly.
 - **Any two curves cross at most once** where both apply. To cross is to go from cheaper to dearer,
   so a tie isn't a crossing.
 - **Any two curves are equal along at most one stretch** of two or more positions. It may lie
   anywhere, whether or not they cross. Ties at single positions never matter.
 
-Curves that never cross can still break that last rule, and the answer can then be too high, even by a lot:
+Curves that never cross can still break that last rule, and the answer can then be far too high:
 - Two plans with the same free allowance and the same cap are equal at both ends. So put them in a
   `Book`. Or insert each as two segments, one where it's below the cap and one for the rest.
 - The same goes for curves that cost infinity, or some huge number, where they're not on offer.
@@ -199,13 +198,30 @@ one core of a quiet machine. They nearly doubled when its neighbors were busy.
 | `typeset`: five million words, each with a segment of a curve and a query | 0.31 s | 1 MB |
 
 bench/main.stet times other kinds of entry. A million short segments that seldom overlap take about
-150 bytes each. In a range as wide as all of Int, a segment whose ends are far from any other's
-takes a few KB.
+150 bytes each.
 
 bench/plans.stet times books from 0 to the largest Int. Adding 100,000 plans that each have a row
-takes about 0.2 s, and so does their whole table. A tier is stored as a segment or two, so one that
-ends far from any other takes a few KB too. Choosing among 10,000 plans for 101 months takes about
-0.02 s.
+takes about 0.2 s, and so does their whole table. Choosing among 10,000 plans for 101 months takes
+about 0.02 s.
+
+### Memory in wide ranges
+**A tier can take about 10 KB in a very wide book.** These are the peaks for 100,000 plans of one
+tier, each with a lower fee than the last, and an offer whose ends are drawn at random.
+
+| The book's range | Where the offers end | Memory | For each tier |
+|-|-|-|-|
+| 2³⁰ quantities | anywhere in it | about 50 MB | 0.5 KB |
+| 0 to the largest Int | anywhere in it | about 950 MB | 10 KB |
+| 0 to the largest Int | below 2³⁰ | about 50 MB | 0.5 KB |
+
+What makes the difference is how far apart the ends are, and not the width itself. A tier is stored
+as a segment or two, and a segment's end can only wait in a leaf of at most 2²⁸ positions. So an
+end that's billions from any other needs pages of its own to get down to one, and one more each time
+that the gaps grow sixteen times wider. A plan that's dearer than the earlier ones is dropped on the
+way, but each of these was the cheapest when it was added.
+
+The same goes for the segments of `Lines` and an `Envelope`. 100,000 such lines took about 20 MB in
+the first range, and 540 MB in the second.
 
 ## What's proved, and what's tested
 Proved of `Lines`, for all Ints, and of an `Envelope` that keeps the three rules under "Your own
