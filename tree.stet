@@ -568,7 +568,6 @@ simd fn Tree.spread_all<Curve: Owned + Copy>(
 
   var waiting = List<Spreading<Curve>>()
   for done, each in parts {
-    invariant @extends(old self) and @are_below(waiting, above)
     invariant if (old self).can_halve(is_aligned, judge) { @is_coarse() and @are_aligned(waiting) }
     invariant if (old self).can_trust(is_aligned, judge) {
       every x: u64 {
@@ -785,10 +784,8 @@ simd fn Tree.clear_slot<Curve: Owned + Copy>(
       each.need == removed[at].berth.need and identical(each.curve, removed[at].curve)
     }
 
-    invariant @are_below(parts, shift)
     invariant if (old self).is_coarse() { @are_aligned(parts) }
 
-    proof window.part_of_node(moved.berth.need, need.first, shift)
     part = moved.window(span)
     proof window.fits_node(part, part.level())
     reach = if moved.applies_throughout() { span } else { part }

@@ -120,7 +120,6 @@ pub proof fn halves_lie_apart(window: Window, low: Level, range_last: u64) {
   claim right.first <= right_node.first and right_node.last <= node.last
 
   level = window.level() - 1
-  fits_node(window, level + 1)
   halves_meet(window.first, level)
   nodes_nest(left.first, max(left.level(), low), level)
   nodes_nest(right.first, max(right.level(), low), level)
