@@ -115,6 +115,29 @@ fn price_then_name(tariff: Tariff, units: Int) -> (Int, Text) {
   (price(tariff, units), tariff.name)
 }
 
+type Slope = rising | falling
+
+fn float_cost(slope: Slope, x: Int) -> F64 {
+  match slope {
+    :rising => F64(x) / 2.0
+    :falling => 1.5 - F64(x) / 4.0
+  }
+}
+
+test "a cost can be a float" {
+  var envelope = Envelope<Slope>.new(-10, 10)
+  for slope in each([Slope.rising, :falling], [Slope.falling, :rising]) {
+    envelope.insert(slope, float_cost)
+  }
+
+  answers = [-9, 1, 3, 10].filter_map(x => {
+    envelope.cheapest(x, float_cost).map(best => "{best.curve.name} {best.cost}")
+  })
+
+  expect answers == ["rising -4.5", "rising 0.5", "falling 0.75", "falling -1"]
+  expect envelope.cheapest(2, float_cost)?.cost == 1.0
+}
+
 // The numbers are small, so that curves often tie.
 type Small = Int where -12 <= it <= 12
 

@@ -1,7 +1,8 @@
 #!/bin/sh
 # Makes every call with curves and labels up to the size that README.md says is safe. It builds
 # programs, since their tasks may have less stack than a test does. How much they have depends on
-# the program's largest frames, so each size gets its own.
+# the program's largest frames, so each size gets its own. One more program has a far larger curve,
+# in a Frozen.
 set -e
 mkdir -p tmp/stack
 
@@ -106,6 +107,32 @@ fn main() {
 }
 END
 
+cat > tmp/stack/frozen.stet << 'END'
+import lichao { Envelope }
+import tasks
+
+data Rates { point: Int, rates: Frozen<List<Int>> }
+
+fn distance(curve: Rates, x: Int) -> i128 { (i128(x) - curve.point).abs() }
+
+fn add_wide_segments(last: Int) {
+  var envelope = Envelope<Rates>.new(0, last)
+  for point in 1..=100 {
+    curve = Rates { point, rates: Frozen.of(List.filled(450_000, 0)) }
+    envelope.insert_segment(curve, 1, last - 1, distance)
+  }
+
+  best = envelope.cheapest(150, distance) else panic("nothing applies at 150")
+  if (best.curve.point, best.cost) != (100, 50) { panic("the answer at 150 is wrong") }
+  if envelope.cheapest(0, distance) is not none { panic("something applies at 0") }
+}
+
+fn main() {
+  add_wide_segments(Int.max_value())
+  _ = tasks.map([Int.max_value()], last => add_wide_segments(last))
+}
+END
+
 # Usage: check INTS_IN_A_CURVE [BUILD_FLAG]
 check() {
   program=tmp/stack/of_$1${2:+_dev}
@@ -120,6 +147,8 @@ check 65536 & largest=$!
 # This keeps several times as many copies on the stack.
 check 65536 --dev & unoptimized=$!
 
+(stet build tmp/stack/frozen.stet -o tmp/stack/frozen; tmp/stack/frozen) & frozen=$!
+
 failed=0
-for each in $smaller $largest $unoptimized; do wait $each || failed=1; done
+for each in $smaller $largest $unoptimized $frozen; do wait $each || failed=1; done
 exit $failed

@@ -1,4 +1,4 @@
-import lichao { Book, EmptyRange, Offer, Plan, Row }
+import lichao { Book, EmptyRange, Offer, Plan, Quote, Row }
 import random
 import ./plans { book_of, draw_plan, edges, mended, phone_book, plain_quote, plan }
 
@@ -97,6 +97,61 @@ test "a refused plan changes nothing" {
   expect book.plans == phone_book().plans
   expect quotes(book, [0, 5, 200]) == "casual 0, casual 50, casual 2000"
   expect rows(book) == rows(phone_book())
+}
+
+test "each fault has a message" {
+  var book = Book<Text>.new(0, 100)
+  valid = plan("valid", 0, [(1, 1)])
+  expect refusal(edit book, plan("late", 0, [(2, 1)]))
+    == "the plan's first tier doesn't start at unit 1"
+  expect refusal(edit book, plan("twice", 0, [(1, 1), (1, 2)]))
+    == "each of the plan's tiers has to start after the one before it"
+  expect refusal(edit book, Plan { ..valid, minimum: 10, cap: 9 })
+    == "the plan's minimum is more than its cap"
+  expect refusal(edit book, Plan { ..valid, offer: Offer { first: 5, last: 4 } })
+    == "the plan's offer ends before it starts"
+}
+
+fn refusal(edit book: Book<Text>, sold: Plan<Text>) -> Text {
+  book.add(sold) catch fault { return "{fault}" }
+  "accepted"
+}
+
+test "a plan that can never apply takes an index, and a refused one doesn't" {
+  var book = book_of(0, 100, [
+    Plan { ..plan("below", 0, [(1, 1)]), offer: Offer { first: -9, last: -1 } },
+    Plan { ..plan("beyond", 0, [(1, 1)]), offer: Offer { first: 101, last: 200 } },
+  ])
+
+  expect book.add(plan("empty", 0, [])) fails :no_tiers
+  book.add(plan("here", 0, [(1, 2)]))
+  expect book.quote(10) == Quote { plan: 2, label: "here", cost: 20 }
+  expect rows(book) == ["0-100 here (0, 200)"]
+  expect book.choose_plan([10, 20]) is some(best) and best.plan == 2 and "{best.total}" == "60"
+}
+
+test "a book and its copy take plans separately" {
+  var original = book_of(0, 100, [plan("casual", 0, [(1, 10)])])
+  var copied = copy original
+  copied.add(plan("promo", 0, [(1, 1)]))
+  original.add(plan("regular", 100, [(1, 4)]))
+  expect original.quote(50) == Quote { plan: 1, label: "regular", cost: 300 }
+  expect copied.quote(50) == Quote { plan: 1, label: "promo", cost: 50 }
+}
+
+test "a row may be a single quantity" {
+  book = book_of(0, 100, [
+    plan("base", 100, [(1, 1)]),
+    Plan { ..plan("idle", 0, [(1, 1)]), offer: Offer { first: 0, last: 0 } },
+    Plan { ..plan("pack", 100, [(1, 2), (50, 0), (51, 2)]), charging: :volume },
+  ])
+
+  expect rows(book) == [
+    "0-0 idle (0, 0)",
+    "1-49 base (101, 149)",
+    "50-50 pack (100, 100)",
+    "51-100 base (151, 200)",
+  ]
 }
 
 test "two plans with equal labels have a row each" {

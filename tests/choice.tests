@@ -93,6 +93,18 @@ test "totals that don't fit an i128 are exact, and are told apart" {
   expect chosen(cheap, [highest; 12]) == "D -1020847100762815390390123822295304634368"
 }
 
+test "a total gives a plain number only if it fits" {
+  flat = book_of(0, highest, [plan("flat", highest, [(1, 0)])])
+  one = (try flat.choose_plan([0])).total
+  expect one.to_int() == 9_223_372_036_854_775_807 and one.to_i128() == 9_223_372_036_854_775_807
+  two = (try flat.choose_plan([0, 0])).total
+  expect two.to_int() is none and two.to_i128() == 18_446_744_073_709_551_614
+
+  steep = book_of(0, highest, [plan("steep", highest, [(1, highest)])])
+  three = (try steep.choose_plan([highest; 3])).total
+  expect three.to_int() is none and three.to_i128() is none
+}
+
 test "a small total may pass through huge ones, in any order" {
   swing = Plan { ..plan("S", 1, [(1, highest), (highest, 1 - highest)]), charging: :volume }
   (book, up, down) = (book_of(0, highest, [swing]), highest - 1, highest)

@@ -17,6 +17,15 @@ test "the cheapest line is named by its label" {
   expect plans.cheapest(-1) is none
 }
 
+test "lines and their copy take entries separately" {
+  var original = Lines<Text>.new(0, 100)
+  original.insert(Line { slope: 10, intercept: 0, label: "casual" })
+  var copied = copy original
+  copied.insert(Line { slope: 1, intercept: 0, label: "promo" })
+  original.insert(Line { slope: 4, intercept: 100, label: "regular" })
+  expect original.cheapest(50)?.cost == 300 and copied.cheapest(50)?.cost == 50
+}
+
 test "empty ranges are refused" {
   expect Lines<Int>.new(highest, lowest) fails EmptyRange { .. }
   var lines = Lines<Int>.new(0, 9)
