@@ -1,10 +1,11 @@
 // What a tree needs of its judge, which is the function that compares two curves for it.
-//
+import ./ledger { Ledger }
+import ./window { Window }
+
 // A judge is given the ledger, a node's curve, the one that has come to it, and where that one is
 // needed. It returns none if they're the same curve. There are two kinds. An exact one finds where
 // the curves cross, and a halving one only knows which half the loser should go to.
-import ./ledger { Ledger }
-import ./window { Window }
+pub type Judge<Curve: Owned> = fn(Ledger<Curve>, Curve, Curve, Window) -> Verdict?
 
 // Where each of two curves is still needed, now that they've met.
 pub data Verdict { holder: Window, challenger: Window }
@@ -15,7 +16,7 @@ internal inline fn consult<Curve: Owned>(
   holder: Curve,
   challenger: Curve,
   need: Window,
-  judge: fn(Ledger<Curve>, Curve, Curve, Window) -> Verdict?,
+  judge: Judge<Curve>,
 ) -> Verdict? {
   proved require told.can_compare(holder, challenger, need)
   claim if result is some(verdict) { verdict.is_decisive(need, told.last) }
@@ -47,7 +48,7 @@ pub spec fn is_best<Curve: Owned>(
   told: Ledger<Curve>,
   curve: Curve,
   offset: u64,
-  judge: fn(Ledger<Curve>, Curve, Curve, Window) -> Verdict?,
+  judge: Judge<Curve>,
 ) -> Bool {
   opaque
 
@@ -65,7 +66,7 @@ pub spec fn beats<Curve: Owned>(
   winner: Curve,
   loser: Curve,
   offset: u64,
-  judge: fn(Ledger<Curve>, Curve, Curve, Window) -> Verdict?,
+  judge: Judge<Curve>,
 ) -> Bool {
   require told.has_at(winner, offset) and told.has_at(loser, offset)
 
@@ -73,10 +74,7 @@ pub spec fn beats<Curve: Owned>(
     and verdict.challenger.has(offset)
 }
 
-pub spec fn is_exact<Curve: Owned>(
-  told: Ledger<Curve>,
-  judge: fn(Ledger<Curve>, Curve, Curve, Window) -> Verdict?,
-) -> Bool {
+pub spec fn is_exact<Curve: Owned>(told: Ledger<Curve>, judge: Judge<Curve>) -> Bool {
   opaque
 
   every holder: Curve {
@@ -90,10 +88,7 @@ pub spec fn is_exact<Curve: Owned>(
   }
 }
 
-pub spec fn is_halving<Curve: Owned>(
-  told: Ledger<Curve>,
-  judge: fn(Ledger<Curve>, Curve, Curve, Window) -> Verdict?,
-) -> Bool {
+pub spec fn is_halving<Curve: Owned>(told: Ledger<Curve>, judge: Judge<Curve>) -> Bool {
   opaque
 
   every holder: Curve {
@@ -120,7 +115,7 @@ pub spec fn keeps_each_best<Curve: Owned>(
   told: Ledger<Curve>,
   holder: Curve,
   challenger: Curve,
-  judge: fn(Ledger<Curve>, Curve, Curve, Window) -> Verdict?,
+  judge: Judge<Curve>,
 ) -> Bool {
   every x: u64 {
     if told.has_at(holder, x) and told.has_at(challenger, x) {
@@ -142,7 +137,7 @@ pub spec fn keeps_one_best<Curve: Owned>(
   holder: Curve,
   challenger: Curve,
   need: Window,
-  judge: fn(Ledger<Curve>, Curve, Curve, Window) -> Verdict?,
+  judge: Judge<Curve>,
 ) -> Bool {
   answer is some(verdict) and verdict.halves(need) and every x: u64 {
     if need.has(x) and (is_best(told, holder, x, judge) or is_best(told, challenger, x, judge)) {

@@ -8,7 +8,7 @@ import big
 import ./band { Band, Quantity }
 import ./duel
 import ./history
-import ./judge { Verdict, is_best, is_exact, is_halving, keeps_one_best }
+import ./judge { Judge, Verdict, is_best, is_exact, is_halving, keeps_one_best }
 import ./ledger { Ledger }
 import ./piece
 import ./plan

@@ -22,11 +22,7 @@ inline fn Tree.wait_above_root(edit self, take curve: Curve) {
 
 // Swaps a whole-range curve for the one that's waiting above the root, and returns where that one
 // is still needed. If the new one isn't needed anywhere, nothing changes.
-inline fn Tree.replace_newest(
-  edit self,
-  edit curve: Curve,
-  judge: fn(Ledger<Curve>, Curve, Curve, Window) -> Verdict?,
-) -> Window {
+inline fn Tree.replace_newest(edit self, edit curve: Curve, judge: Judge<Curve>) -> Window {
   proved require @newest is not none and @ledger.has(curve, @ledger.whole())
   claim @extends(old self) and result.last <= @ledger.last and @ledger.has(curve, @ledger.whole())
   claim if is_exact(@ledger, judge) and (old self).serves_newest(@ledger, judge) {
@@ -76,7 +72,7 @@ inline fn Tree.contest(
   node: Node,
   edit challenger: Curve,
   need: Window,
-  judge: fn(Ledger<Curve>, Curve, Curve, Window) -> Verdict?,
+  judge: Judge<Curve>,
 ) -> Window {
   proved require @can_contest(at, node, challenger, need)
   claim @extends(old self) and @can_go_on(at, challenger, result, need)
@@ -203,7 +199,7 @@ inline fn Tree.keep_cheaper(
   at: Size,
   take curve: Curve,
   need: Window,
-  judge: fn(Ledger<Curve>, Curve, Curve, Window) -> Verdict?,
+  judge: Judge<Curve>,
 ) {
   proved require @can_enter(at, need)
     and @pages[at].shift == 0
@@ -253,7 +249,7 @@ inline fn Tree.pass_node(
   node: Node,
   curve: Curve,
   need: Window,
-  judge: fn(Ledger<Curve>, Curve, Curve, Window) -> Verdict?,
+  judge: Judge<Curve>,
 ) -> Window {
   proved require @can_start(at, need) and @pages[at].is_node_for(node, need)
   proved require @ledger.has(curve, need)
@@ -284,7 +280,7 @@ inline fn Tree.pass_nodes_above(
   at: Size,
   curve: Curve,
   need: Window,
-  judge: fn(Ledger<Curve>, Curve, Curve, Window) -> Verdict?,
+  judge: Judge<Curve>,
 ) -> Window {
   proved require @can_enter(at, need) and @ledger.has(curve, need)
   claim result.is_empty() or (need.contains(result) and result.level() <= need.level())

@@ -7,7 +7,7 @@ part steps, proofs/tree
 
 import masks
 import ./grid { Node, Shift, Slot, node_above, page_levels, slot_at, slot_of }
-import ./judge { Verdict, consult, is_best, is_exact, is_halving }
+import ./judge { Judge, Verdict, consult, is_best, is_exact, is_halving }
 import ./ledger { Entry, Ledger }
 import ./page { Page, Place, Room, no_child }
 import ./piece { Cheapest, Piece, lower }
@@ -130,11 +130,7 @@ internal inline fn Tree.cheapest<Curve: Owned, Cost: Ordered, E>(
 }
 
 // Adds a curve that applies over the whole range.
-internal fn Tree.insert(
-  edit self,
-  take curve: Curve,
-  judge: fn(Ledger<Curve>, Curve, Curve, Window) -> Verdict?,
-) {
+internal fn Tree.insert(edit self, take curve: Curve, judge: Judge<Curve>) {
   claim @ledger.follows(old @ledger, old curve, old @ledger.range)
   claim if is_halving(@ledger, judge) and (old self).is_coarse() {
     @is_coarse() and @takes_in(old self, old curve, @ledger.whole(), judge)
@@ -149,11 +145,7 @@ internal fn Tree.insert(
 // The same, for a judge that finds exactly where curves cross. Each curve waits above the root
 // until the next has come. If they come in order, its two neighbors leave it only a small window,
 // so it can skip nearly every level.
-internal inline fn Tree.insert_after_next(
-  edit self,
-  take curve: Curve,
-  judge: fn(Ledger<Curve>, Curve, Curve, Window) -> Verdict?,
-) {
+internal inline fn Tree.insert_after_next(edit self, take curve: Curve, judge: Judge<Curve>) {
   claim @ledger.follows(old @ledger, old curve, old @ledger.range)
   claim if is_exact(@ledger, judge) and (old self).serves_own(@ledger, judge) {
     @takes_in(old self, old curve, @ledger.whole(), judge)
@@ -194,7 +186,7 @@ internal inline fn Tree.insert_segment<Curve: Owned + Copy>(
   edit self,
   curve: Curve,
   segment: Span,
-  judge: fn(Ledger<Curve>, Curve, Curve, Window) -> Verdict?,
+  judge: Judge<Curve>,
 ) {
   claim @ledger.follows(old @ledger, curve, segment)
   claim if is_halving(@ledger, judge) and (old self).is_coarse() { @is_coarse() }
@@ -280,13 +272,7 @@ simd fn Tree.aim(edit self, need: Window) -> Size {
 
 // Carries a curve down from the smallest node that covers where it's needed, all over which it has
 // to apply. Any full leaf that it comes to is divided.
-simd fn Tree.sink(
-  edit self,
-  top: Size,
-  top_need: Window,
-  take curve: Curve,
-  judge: fn(Ledger<Curve>, Curve, Curve, Window) -> Verdict?,
-) {
+simd fn Tree.sink(edit self, top: Size, top_need: Window, take curve: Curve, judge: Judge<Curve>) {
   spec is_aligned = top_need.is_node(old @ledger.last)
   proved require @can_start(top, top_need) and @ledger.has(curve, @pages[top].span_of(top_need))
   claim terminates
@@ -306,7 +292,7 @@ simd fn Tree.descend(
   top: Size,
   top_need: Window,
   take curve: Curve,
-  judge: fn(Ledger<Curve>, Curve, Curve, Window) -> Verdict?,
+  judge: Judge<Curve>,
 ) -> Sinking<Curve>? {
   spec is_aligned = top_need.is_node(old @ledger.last)
   proved require @can_start(top, top_need) and @ledger.has(curve, @pages[top].span_of(top_need))
@@ -387,11 +373,7 @@ simd fn Tree.descend(
 
 // Divides the leaf that blocked a curve, and carries its pieces down, and then the curve. They may
 // fill other leaves in turn. They wait in a list, since a recursion could run out of stack.
-simd fn Tree.make_way(
-  edit self,
-  take first: Sinking<Curve>,
-  judge: fn(Ledger<Curve>, Curve, Curve, Window) -> Verdict?,
-) {
+simd fn Tree.make_way(edit self, take first: Sinking<Curve>, judge: Judge<Curve>) {
   spec is_aligned = (old first).need.is_node(old @ledger.last)
   proved require @is_blocked(first)
   claim terminates
@@ -521,7 +503,7 @@ simd fn Tree.spread<Curve: Owned + Copy>(
   need: Window,
   curve: Curve,
   segment: Window,
-  judge: fn(Ledger<Curve>, Curve, Curve, Window) -> Verdict?,
+  judge: Judge<Curve>,
 ) {
   spec is_aligned = need.fills(segment, old @ledger.last)
   proved require @can_spread(at, need, curve, segment) and @is_stop(at, need)
@@ -553,7 +535,7 @@ simd fn Tree.spread_all<Curve: Owned + Copy>(
   edit self,
   parts: [Spreading<Curve>],
   above: ProofOnly<Int>,
-  judge: fn(Ledger<Curve>, Curve, Curve, Window) -> Verdict?,
+  judge: Judge<Curve>,
 ) -> List<Spreading<Curve>> {
   spec is_aligned = (old self).are_aligned(parts)
   proved require @are_below(parts, above + page_levels)
@@ -589,7 +571,7 @@ simd fn Tree.go_past<Curve: Owned + Copy>(
   need: Window,
   curve: Curve,
   segment: Window,
-  judge: fn(Ledger<Curve>, Curve, Curve, Window) -> Verdict?,
+  judge: Judge<Curve>,
 ) -> List<Spreading<Curve>> {
   spec is_aligned = need.fills(segment, old @ledger.last)
   proved require @can_spread(at, need, curve, segment) and @is_stop(at, need)
@@ -615,7 +597,7 @@ inline fn Tree.spread_end<Curve: Owned + Copy>(
   top_need: Window,
   curve: Curve,
   segment: Window,
-  judge: fn(Ledger<Curve>, Curve, Curve, Window) -> Verdict?,
+  judge: Judge<Curve>,
 ) -> List<Spreading<Curve>> {
   spec is_aligned = top_need.fills(segment, old @ledger.last)
   proved require @can_spread(top, top_need, curve, segment)
@@ -641,7 +623,7 @@ simd fn Tree.advance<Curve: Owned + Copy>(
   top_need: Window,
   curve: Curve,
   segment: Window,
-  judge: fn(Ledger<Curve>, Curve, Curve, Window) -> Verdict?,
+  judge: Judge<Curve>,
 ) -> (Size, Window)? {
   spec is_aligned = top_need.fills(segment, old @ledger.last)
   proved require @can_spread(top, top_need, curve, segment)

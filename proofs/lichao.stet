@@ -4,7 +4,7 @@ part of lichao
 // Whether the judge takes a curve for the best just where it costs the least.
 spec fn goes_by<Curve: Owned, Cost: Ordered>(
   told: Ledger<Curve>,
-  judge: fn(Ledger<Curve>, Curve, Curve, Window) -> Verdict?,
+  judge: Judge<Curve>,
   cost_at: fn(Curve, Int) -> Cost,
 ) -> Bool {
   every curve: Curve {
@@ -22,7 +22,7 @@ proof fn stays_complete<Curve: Owned, Cost: Ordered>(
   after: Tree<Curve>,
   curve: Curve,
   span: Span,
-  judge: fn(Ledger<Curve>, Curve, Curve, Window) -> Verdict?,
+  judge: Judge<Curve>,
   cost_at: fn(Curve, Int) -> Cost,
 ) {
   spec told = after.ledger
@@ -103,7 +103,7 @@ proof fn curves_stay_complete<Curve: Owned, Cost: Ordered>(
   after: Tree<Curve>,
   curve: Curve,
   span: Span,
-  judge: fn(Ledger<Curve>, Curve, Curve, Window) -> Verdict?,
+  judge: Judge<Curve>,
   cost_at: fn(Curve, Int) -> Cost,
 ) {
   spec told = after.ledger

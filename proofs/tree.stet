@@ -154,23 +154,14 @@ pub spec fn Tree.needs(self, curve: Curve, offset: u64) -> Bool {
 }
 
 // Whether a query at the offset would look at a curve that none of the ledger's entries beats.
-pub spec fn Tree.serves(
-  self,
-  told: Ledger<Curve>,
-  offset: u64,
-  judge: fn(Ledger<Curve>, Curve, Curve, Window) -> Verdict?,
-) -> Bool {
+pub spec fn Tree.serves(self, told: Ledger<Curve>, offset: u64, judge: Judge<Curve>) -> Bool {
   any curve: Curve {
     @needs(curve, offset) and is_best(told, curve, offset, judge)
   }
 }
 
 // Wherever one of its own entries is the best, a query would find it or one that's as good.
-pub spec fn Tree.serves_own(
-  self,
-  told: Ledger<Curve>,
-  judge: fn(Ledger<Curve>, Curve, Curve, Window) -> Verdict?,
-) -> Bool {
+pub spec fn Tree.serves_own(self, told: Ledger<Curve>, judge: Judge<Curve>) -> Bool {
   every x: u64 {
     every curve: Curve {
       if @ledger.has_at(curve, x) and is_best(told, curve, x, judge) { @serves(told, x, judge) }
@@ -179,11 +170,7 @@ pub spec fn Tree.serves_own(
 }
 
 // The same, of just the curve that waits above the root.
-spec fn Tree.serves_newest(
-  self,
-  told: Ledger<Curve>,
-  judge: fn(Ledger<Curve>, Curve, Curve, Window) -> Verdict?,
-) -> Bool {
+spec fn Tree.serves_newest(self, told: Ledger<Curve>, judge: Judge<Curve>) -> Bool {
   every x: u64 {
     if @newest is some(newest) and is_best(told, newest.curve, x, judge) { @serves(told, x, judge) }
   }
@@ -195,7 +182,7 @@ spec fn Tree.serves_with(
   curve: Curve,
   need: Window,
   offset: u64,
-  judge: fn(Ledger<Curve>, Curve, Curve, Window) -> Verdict?,
+  judge: Judge<Curve>,
 ) -> Bool {
   @serves(@ledger, offset, judge) or (need.has(offset) and is_best(@ledger, curve, offset, judge))
 }
@@ -206,7 +193,7 @@ pub spec fn Tree.takes_in(
   earlier: Tree<Curve>,
   curve: Curve,
   need: Window,
-  judge: fn(Ledger<Curve>, Curve, Curve, Window) -> Verdict?,
+  judge: Judge<Curve>,
 ) -> Bool {
   @passes_on(earlier, curve, need, curve, nowhere, judge)
 }
@@ -219,7 +206,7 @@ spec fn Tree.passes_on(
   need: Window,
   goes: Curve,
   rest: Window,
-  judge: fn(Ledger<Curve>, Curve, Curve, Window) -> Verdict?,
+  judge: Judge<Curve>,
 ) -> Bool {
   every x: u64 {
     if earlier.serves(@ledger, x, judge) or (need.has(x) and is_best(@ledger, came, x, judge)) {
@@ -235,7 +222,7 @@ spec fn Tree.leaves(
   came: Curve,
   need: Window,
   waiting: [Spreading<Curve>],
-  judge: fn(Ledger<Curve>, Curve, Curve, Window) -> Verdict?,
+  judge: Judge<Curve>,
 ) -> Bool {
   every x: u64 {
     if earlier.serves_with(came, need, x, judge) { @serves_among(waiting, x, judge) }
@@ -247,7 +234,7 @@ spec fn Tree.serves_among(
   self,
   parts: [Spreading<Curve>],
   offset: u64,
-  judge: fn(Ledger<Curve>, Curve, Curve, Window) -> Verdict?,
+  judge: Judge<Curve>,
 ) -> Bool {
   @serves(@ledger, offset, judge) or any each in parts {
     each.need.has(offset) and is_best(@ledger, each.curve, offset, judge)
@@ -258,7 +245,7 @@ spec fn has_best<Curve: Owned>(
   waiting: [Sinking<Curve>],
   told: Ledger<Curve>,
   offset: u64,
-  judge: fn(Ledger<Curve>, Curve, Curve, Window) -> Verdict?,
+  judge: Judge<Curve>,
 ) -> Bool {
   any each in waiting {
     each.need.has(offset) and is_best(told, each.curve, offset, judge)
@@ -282,19 +269,11 @@ pub spec fn Tree.is_coarse(self) -> Bool {
 
 // A halving judge only speaks for the window that it's given, and lets a tie go either way. That's
 // safe so long as every holder is needed all over its node, and so is each curve that comes to it.
-spec fn Tree.can_halve(
-  self,
-  is_aligned: Bool,
-  judge: fn(Ledger<Curve>, Curve, Curve, Window) -> Verdict?,
-) -> Bool {
+spec fn Tree.can_halve(self, is_aligned: Bool, judge: Judge<Curve>) -> Bool {
   is_halving(@ledger, judge) and @is_coarse() and is_aligned
 }
 
-spec fn Tree.can_trust(
-  self,
-  is_aligned: Bool,
-  judge: fn(Ledger<Curve>, Curve, Curve, Window) -> Verdict?,
-) -> Bool {
+spec fn Tree.can_trust(self, is_aligned: Bool, judge: Judge<Curve>) -> Bool {
   is_exact(@ledger, judge) or @can_halve(is_aligned, judge)
 }
 
