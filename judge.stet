@@ -12,26 +12,26 @@ pub data Verdict { holder: Window, challenger: Window }
 
 // The tree never calls its judge but through this.
 internal inline fn consult<Curve: Owned>(
-  told: Ledger<Curve>,
+  ledger: Ledger<Curve>,
   holder: Curve,
   challenger: Curve,
   need: Window,
   judge: Judge<Curve>,
 ) -> Verdict? {
-  proved require told.can_compare(holder, challenger, need)
-  claim if result is some(verdict) { verdict.is_decisive(need, told.last) }
-  claim if is_exact(told, judge) { keeps_each_best(result, told, holder, challenger, judge) }
-  claim if is_halving(told, judge) {
-    keeps_one_best(result, told, holder, challenger, need, judge)
+  proved require ledger.can_compare(holder, challenger, need)
+  claim if result is some(verdict) { verdict.is_decisive(need, ledger.last) }
+  claim if is_exact(ledger, judge) { keeps_each_best(result, ledger, holder, challenger, judge) }
+  claim if is_halving(ledger, judge) {
+    keeps_one_best(result, ledger, holder, challenger, need, judge)
   }
 
   claim if need.first == need.last
-      and is_best(told, holder, need.first, judge)
+      and is_best(ledger, holder, need.first, judge)
       and result is some(verdict) {
     not verdict.challenger.has(need.first)
   }
 
-  judge(told, holder, challenger, need)
+  judge(ledger, holder, challenger, need)
 }
 
 // At most one of the curves is left crossing the middle of the node that they met in. This is why
@@ -45,59 +45,65 @@ pub spec fn Verdict.is_decisive(self, need: Window, range_last: u64) -> Bool {
 
 // Whether the curve applies at an offset, and no entry beats it there.
 pub spec fn is_best<Curve: Owned>(
-  told: Ledger<Curve>,
+  ledger: Ledger<Curve>,
   curve: Curve,
   offset: u64,
   judge: Judge<Curve>,
 ) -> Bool {
   opaque
 
-  claim if result { told.has_at(curve, offset) }
+  claim if result { ledger.has_at(curve, offset) }
 
-  told.has_at(curve, offset) and every entry in told.entries {
-    if told.applies(entry, told.range.first + offset) {
-      not beats(told, entry.curve, curve, offset, judge)
+  ledger.has_at(curve, offset) and every entry in ledger.entries {
+    if ledger.applies(entry, ledger.range.first + offset) {
+      not beats(ledger, entry.curve, curve, offset, judge)
     }
   }
 }
 
 pub spec fn beats<Curve: Owned>(
-  told: Ledger<Curve>,
+  ledger: Ledger<Curve>,
   winner: Curve,
   loser: Curve,
   offset: u64,
   judge: Judge<Curve>,
 ) -> Bool {
-  require told.has_at(winner, offset) and told.has_at(loser, offset)
+  require ledger.has_at(winner, offset) and ledger.has_at(loser, offset)
 
-  judge(told, loser, winner, Window { first: offset, last: offset }) is some(verdict)
+  judge(ledger, loser, winner, Window { first: offset, last: offset }) is some(verdict)
     and verdict.challenger.has(offset)
 }
 
-pub spec fn is_exact<Curve: Owned>(told: Ledger<Curve>, judge: Judge<Curve>) -> Bool {
+pub spec fn is_exact<Curve: Owned>(ledger: Ledger<Curve>, judge: Judge<Curve>) -> Bool {
   opaque
 
   every holder: Curve {
     every challenger: Curve {
       every need: Window {
-        if told.can_compare(holder, challenger, need) {
-          keeps_each_best(judge(told, holder, challenger, need), told, holder, challenger, judge)
+        if ledger.can_compare(holder, challenger, need) {
+          keeps_each_best(
+            judge(ledger, holder, challenger, need),
+            ledger,
+            holder,
+            challenger,
+            judge,
+          )
         }
       }
     }
   }
 }
 
-pub spec fn is_halving<Curve: Owned>(told: Ledger<Curve>, judge: Judge<Curve>) -> Bool {
+pub spec fn is_halving<Curve: Owned>(ledger: Ledger<Curve>, judge: Judge<Curve>) -> Bool {
   opaque
 
   every holder: Curve {
     every challenger: Curve {
       every need: Window {
-        if told.can_compare(holder, challenger, need) {
+        if ledger.can_compare(holder, challenger, need) {
           keeps_one_best(
-            judge(told, holder, challenger, need),
-            told,
+            judge(ledger, holder, challenger, need),
+            ledger,
             holder,
             challenger,
             need,
@@ -112,18 +118,18 @@ pub spec fn is_halving<Curve: Owned>(told: Ledger<Curve>, judge: Judge<Curve>) -
 // Wherever both apply, a curve only loses the offsets where it isn't the best.
 pub spec fn keeps_each_best<Curve: Owned>(
   answer: Verdict?,
-  told: Ledger<Curve>,
+  ledger: Ledger<Curve>,
   holder: Curve,
   challenger: Curve,
   judge: Judge<Curve>,
 ) -> Bool {
   every x: u64 {
-    if told.has_at(holder, x) and told.has_at(challenger, x) {
+    if ledger.has_at(holder, x) and ledger.has_at(challenger, x) {
       if answer is some(verdict) {
-        (verdict.holder.has(x) or not is_best(told, holder, x, judge))
-          and (verdict.challenger.has(x) or not is_best(told, challenger, x, judge))
+        (verdict.holder.has(x) or not is_best(ledger, holder, x, judge))
+          and (verdict.challenger.has(x) or not is_best(ledger, challenger, x, judge))
       } else {
-        is_best(told, holder, x, judge) == is_best(told, challenger, x, judge)
+        is_best(ledger, holder, x, judge) == is_best(ledger, challenger, x, judge)
       }
     }
   }
@@ -133,16 +139,17 @@ pub spec fn keeps_each_best<Curve: Owned>(
 // of them may lose the offset.
 pub spec fn keeps_one_best<Curve: Owned>(
   answer: Verdict?,
-  told: Ledger<Curve>,
+  ledger: Ledger<Curve>,
   holder: Curve,
   challenger: Curve,
   need: Window,
   judge: Judge<Curve>,
 ) -> Bool {
   answer is some(verdict) and verdict.halves(need) and every x: u64 {
-    if need.has(x) and (is_best(told, holder, x, judge) or is_best(told, challenger, x, judge)) {
-      (verdict.holder.has(x) and is_best(told, holder, x, judge))
-        or (verdict.challenger.has(x) and is_best(told, challenger, x, judge))
+    if need.has(x)
+        and (is_best(ledger, holder, x, judge) or is_best(ledger, challenger, x, judge)) {
+      (verdict.holder.has(x) and is_best(ledger, holder, x, judge))
+        or (verdict.challenger.has(x) and is_best(ledger, challenger, x, judge))
     }
   }
 }

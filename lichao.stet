@@ -64,7 +64,7 @@ pub simd fn Envelope.insert<Curve: Owned, Cost: Ordered>(
 
   @tree.insert(
     curve,
-    (told, holder, challenger, need) => judge_curves(told, holder, challenger, need, cost_at),
+    (ledger, holder, challenger, need) => judge_curves(ledger, holder, challenger, need, cost_at),
   )
   @entries = proof_only(@tree.ledger.entries)
   proof if (old self).is_complete(cost_at) and @curves_cross_at_most_once(cost_at) {
@@ -73,7 +73,7 @@ pub simd fn Envelope.insert<Curve: Owned, Cost: Ordered>(
       @tree,
       old curve,
       @range(),
-      (told, holder, challenger, need) => judge_curves(told, holder, challenger, need, cost_at),
+      (ledger, holder, challenger, need) => judge_curves(ledger, holder, challenger, need, cost_at),
       cost_at,
     )
   }
@@ -102,7 +102,7 @@ pub simd fn Envelope.insert_segment<Curve: Owned + Copy, Cost: Ordered>(
   @tree.insert_segment(
     curve,
     checked_span(first, last),
-    (told, holder, challenger, need) => judge_curves(told, holder, challenger, need, cost_at),
+    (ledger, holder, challenger, need) => judge_curves(ledger, holder, challenger, need, cost_at),
   )
   @entries = proof_only(@tree.ledger.entries)
   proof if (old self).is_complete(cost_at) and @curves_cross_at_most_once(cost_at) {
@@ -111,7 +111,7 @@ pub simd fn Envelope.insert_segment<Curve: Owned + Copy, Cost: Ordered>(
       @tree,
       curve,
       Span { first, last },
-      (told, holder, challenger, need) => judge_curves(told, holder, challenger, need, cost_at),
+      (ledger, holder, challenger, need) => judge_curves(ledger, holder, challenger, need, cost_at),
       cost_at,
     )
   }
@@ -146,16 +146,16 @@ pub simd fn Envelope.cheapest<Curve: Owned, Cost: Ordered>(
 // Finding where two curves cross would take a search, so the winner stays needed all over its node,
 // and the loser in a whole half.
 internal fn judge_curves<Curve: Owned, Cost: Ordered>(
-  told: Ledger<Curve>,
+  ledger: Ledger<Curve>,
   holder: Curve,
   challenger: Curve,
   need: Window,
   cost_at: fn(Curve, Int) -> Cost,
 ) -> Verdict? {
-  proved require told.can_compare(holder, challenger, need)
-  claim result is some(verdict) and verdict.is_decisive(need, told.last) and verdict.halves(need)
+  proved require ledger.can_compare(holder, challenger, need)
+  claim result is some(verdict) and verdict.is_decisive(need, ledger.last) and verdict.halves(need)
   claim if need.first == need.last and result is some(verdict) {
-    position = told.range.first + need.first
+    position = ledger.range.first + need.first
     verdict.challenger.has(need.first)
       == (cost_at(challenger, position) < cost_at(holder, position))
   }
@@ -163,12 +163,12 @@ internal fn judge_curves<Curve: Owned, Cost: Ordered>(
   // Each offset is left to a curve that's at least as cheap there as the other.
   claim if result is some(verdict)
       and duel.crosses_at_most_once(
-        told.range.part_at(need),
+        ledger.range.part_at(need),
         x => duel.lead(cost_at(holder, x), cost_at(challenger, x)),
       ) {
     every x: u64 {
       if need.has(x) {
-        position = told.range.first + x
+        position = ledger.range.first + x
         (verdict.holder.has(x) and cost_at(holder, position) <= cost_at(challenger, position))
           or (verdict.challenger.has(x)
             and cost_at(challenger, position) <= cost_at(holder, position))
@@ -176,12 +176,12 @@ internal fn judge_curves<Curve: Owned, Cost: Ordered>(
     }
   }
 
-  span = told.range.part_at(need)
+  span = ledger.range.part_at(need)
   outcome = if span.is_single() {
     challenger_wins = cost_at(challenger, span.first) < cost_at(holder, span.first)
     duel.Outcome { challenger_wins, loser_goes: none }
   } else {
-    duel.settle(span, told.range.position_at(need.middle()), position => {
+    duel.settle(span, ledger.range.position_at(need.middle()), position => {
       duel.lead(cost_at(holder, position), cost_at(challenger, position))
     })
   }

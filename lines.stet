@@ -118,25 +118,25 @@ fn Line.narrow_cost_at(self, position: Int) -> Int {
 // wins, so that each position has one winner whatever order lines meet in. Returns none if they're
 // the same.
 inline fn judge_lines<Label: Owned>(
-  told: Ledger<Line<Label>>,
+  ledger: Ledger<Line<Label>>,
   holder: Line<Label>,
   challenger: Line<Label>,
   _need: Window,
 ) -> Verdict? {
-  claim if result is some(verdict) { verdict.is_decisive(_need, told.last) }
+  claim if result is some(verdict) { verdict.is_decisive(_need, ledger.last) }
   claim (result is none)
     == (holder.slope == challenger.slope and holder.intercept == challenger.intercept)
   claim if result is some(verdict) {
     every x: u64 {
-      if x <= told.last {
-        position = told.range.first + x
+      if x <= ledger.last {
+        position = ledger.range.first + x
         verdict.holder.has(x) == (holder.rank_at(position) < challenger.rank_at(position))
           and verdict.challenger.has(x) == (challenger.rank_at(position) < holder.rank_at(position))
       }
     }
   }
 
-  (range, whole) = (told.range, told.whole())
+  (range, whole) = (ledger.range, ledger.whole())
   if holder.slope == challenger.slope {
     if holder.intercept == challenger.intercept { return none }
     if holder.intercept < challenger.intercept {

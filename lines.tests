@@ -7,8 +7,8 @@ test "two lines share out a range, and each gets where it's the cheaper" (
   range: Span,
   anywhere: Int,
 ) {
-  told = Ledger<Line<Bool>>.new(range)
-  verdict = judge_lines(told, holder, challenger, told.whole()) else {
+  ledger = Ledger<Line<Bool>>.new(range)
+  verdict = judge_lines(ledger, holder, challenger, ledger.whole()) else {
     expect holder.slope == challenger.slope and holder.intercept == challenger.intercept
     return
   }
@@ -31,14 +31,18 @@ test "two lines share out a range, and each gets where it's the cheaper" (
 fn add_counting(edit bare: Tree<Line<Int>>, insertion: Insertion) -> Int {
   var pairs = 0
   if insertion.ends is some((first, last)) {
-    bare.insert_segment(insertion.line, Span { first, last }, (told, holder, challenger, need) => {
-      pairs += 1
-      judge_lines(told, holder, challenger, need)
-    })
+    bare.insert_segment(
+      insertion.line,
+      Span { first, last },
+      (ledger, holder, challenger, need) => {
+        pairs += 1
+        judge_lines(ledger, holder, challenger, need)
+      },
+    )
   } else {
-    bare.insert_after_next(insertion.line, (told, holder, challenger, need) => {
+    bare.insert_after_next(insertion.line, (ledger, holder, challenger, need) => {
       pairs += 1
-      judge_lines(told, holder, challenger, need)
+      judge_lines(ledger, holder, challenger, need)
     })
   }
 

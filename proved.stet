@@ -48,13 +48,13 @@ pub fn lowest_cost(envelope: Envelope<Int>, position: Int) -> Int? {
 
 // An insertion only uses the cost function to compare two curves. The tree proves that it meets
 // this condition whenever it does, and then they're only asked about where they apply.
-internal fn compare(told: Ledger<Int>, holder: Int, challenger: Int, need: Window) {
-  proved require told.can_compare(holder, challenger, need)
+internal fn compare(ledger: Ledger<Int>, holder: Int, challenger: Int, need: Window) {
+  proved require ledger.can_compare(holder, challenger, need)
   claim before any_cost(curve, position) {
-    any entry in told.entries { entry.curve == curve and told.applies(entry, position) }
+    any entry in ledger.entries { entry.curve == curve and ledger.applies(entry, position) }
   }
 
-  _ = lichao.judge_curves(told, holder, challenger, need, any_cost)
+  _ = lichao.judge_curves(ledger, holder, challenger, need, any_cost)
 }
 
 // Two envelopes that were given the same entries, in any order, give the same cost.

@@ -16,13 +16,13 @@ pub spec fn Envelope.curves_cross_at_most_once<Curve: Owned, Cost: Ordered>(
 }
 
 spec fn all_cross_at_most_once<Curve: Owned, Cost: Ordered>(
-  told: Ledger<Curve>,
+  ledger: Ledger<Curve>,
   cost_at: fn(Curve, Int) -> Cost,
 ) -> Bool {
-  every a in told.entries {
-    every b in told.entries {
+  every a in ledger.entries {
+    every b in ledger.entries {
       every span: Span {
-        if told.range.contains(span) and covers(a, span) and covers(b, span) {
+        if ledger.range.contains(span) and covers(a, span) and covers(b, span) {
           duel.crosses_at_most_once(span, x => duel.lead(cost_at(a.curve, x), cost_at(b.curve, x)))
         }
       }
@@ -44,28 +44,30 @@ spec fn has_cheapest<Curve: Owned, Cost: Ordered>(
   curves: Tree<Curve>,
   cost_at: fn(Curve, Int) -> Cost,
 ) -> Bool {
-  told = curves.ledger
+  ledger = curves.ledger
   every x: u64 {
-    if x <= told.last and has_entry_at(told, told.range.first + x) {
+    if x <= ledger.last and has_entry_at(ledger, ledger.range.first + x) {
       any curve: Curve {
-        curves.needs(curve, x) and is_lowest(told, curve, told.range.first + x, cost_at)
+        curves.needs(curve, x) and is_lowest(ledger, curve, ledger.range.first + x, cost_at)
       }
     }
   }
 }
 
-spec fn has_entry_at<Curve: Owned>(told: Ledger<Curve>, position: Int) -> Bool {
-  any entry in told.entries { told.applies(entry, position) }
+spec fn has_entry_at<Curve: Owned>(ledger: Ledger<Curve>, position: Int) -> Bool {
+  any entry in ledger.entries { ledger.applies(entry, position) }
 }
 
 spec fn is_lowest<Curve: Owned, Cost: Ordered>(
-  told: Ledger<Curve>,
+  ledger: Ledger<Curve>,
   curve: Curve,
   position: Int,
   cost_at: fn(Curve, Int) -> Cost,
 ) -> Bool {
-  every entry in told.entries {
-    if told.applies(entry, position) { cost_at(curve, position) <= cost_at(entry.curve, position) }
+  every entry in ledger.entries {
+    if ledger.applies(entry, position) {
+      cost_at(curve, position) <= cost_at(entry.curve, position)
+    }
   }
 }
 

@@ -69,9 +69,9 @@ proof fn leads_between(chart: Chart, best: Band, from: Int, to: Int) {
   }
 }
 
-proof fn bands_cross_at_most_once(told: Ledger<Band>) {
-  require every entry in told.entries { entry.first >= 0 }
-  claim all_cross_at_most_once(told, Band.rank_at)
+proof fn bands_cross_at_most_once(ledger: Ledger<Band>) {
+  require every entry in ledger.entries { entry.first >= 0 }
+  claim all_cross_at_most_once(ledger, Band.rank_at)
 
   prove every a: Band {
     every b: Band {

@@ -3,14 +3,15 @@ part of lichao
 
 // Whether the judge takes a curve for the best just where it costs the least.
 spec fn goes_by<Curve: Owned, Cost: Ordered>(
-  told: Ledger<Curve>,
+  ledger: Ledger<Curve>,
   judge: Judge<Curve>,
   cost_at: fn(Curve, Int) -> Cost,
 ) -> Bool {
   every curve: Curve {
     every x: u64 {
-      if told.has_at(curve, x) {
-        is_best(told, curve, x, judge) == is_lowest(told, curve, told.range.first + x, cost_at)
+      if ledger.has_at(curve, x) {
+        is_best(ledger, curve, x, judge)
+          == is_lowest(ledger, curve, ledger.range.first + x, cost_at)
       }
     }
   }
@@ -25,25 +26,27 @@ proof fn stays_complete<Curve: Owned, Cost: Ordered>(
   judge: Judge<Curve>,
   cost_at: fn(Curve, Int) -> Cost,
 ) {
-  spec told = after.ledger
+  spec ledger = after.ledger
 
-  require told.follows(before.ledger, curve, span) and has_cheapest(before, cost_at)
-  require goes_by(told, judge, cost_at)
-  require after.takes_in(before, curve, told.range.window_of(span) else nowhere, judge)
+  require ledger.follows(before.ledger, curve, span) and has_cheapest(before, cost_at)
+  require goes_by(ledger, judge, cost_at)
+  require after.takes_in(before, curve, ledger.range.window_of(span) else nowhere, judge)
 
   claim has_cheapest(after, cost_at)
 
   prove every x: u64 {
-    if x <= told.last and has_entry_at(told, told.range.first + x) { after.serves(told, x, judge) }
+    if x <= ledger.last and has_entry_at(ledger, ledger.range.first + x) {
+      after.serves(ledger, x, judge)
+    }
   } by {
-    position = told.range.first + x
+    position = ledger.range.first + x
     tree.needed_curves_apply(before, x)
-    lowest_of_one_more(before.ledger, told, curve, span, position, cost_at)
+    lowest_of_one_more(before.ledger, ledger, curve, span, position, cost_at)
 
     // Both the new curve and those that were needed before are entries here.
-    prove if span.has(position) { told.has_at(curve, x) }
+    prove if span.has(position) { ledger.has_at(curve, x) }
     prove every other: Curve {
-      if before.needs(other, x) { told.has_at(other, x) }
+      if before.needs(other, x) { ledger.has_at(other, x) }
     }
   }
 }
@@ -65,33 +68,40 @@ proof fn lowest_of_one_more<Curve: Owned, Cost: Ordered>(
   }
 }
 
-proof fn lines_are_judged_exactly<Label: Owned>(told: Ledger<Line<Label>>) {
-  claim goes_by(told, judge_lines, Line.rank_at)
-  claim is_exact(told, judge_lines)
+proof fn lines_are_judged_exactly<Label: Owned>(ledger: Ledger<Line<Label>>) {
+  claim goes_by(ledger, judge_lines, Line.rank_at)
+  claim is_exact(ledger, judge_lines)
 }
 
 // The line that waits above the root is an entry, so wherever it's the best, so is one in the tree.
 proof fn newest_is_served<Label: Owned>(
   before: Tree<Line<Label>>,
-  told: Ledger<Line<Label>>,
+  ledger: Ledger<Line<Label>>,
   line: Line<Label>,
 ) {
-  require told.follows(before.ledger, line, told.range) and has_cheapest(before, Line.rank_at)
-  require goes_by(told, judge_lines, Line.rank_at)
-  claim before.serves_own(told, judge_lines)
+  require ledger.follows(before.ledger, line, ledger.range) and has_cheapest(before, Line.rank_at)
+  require goes_by(ledger, judge_lines, Line.rank_at)
+  claim before.serves_own(ledger, judge_lines)
 
   prove every x: u64 {
     every waiting: Line<Label> {
-      if before.ledger.has_at(waiting, x) and is_best(told, waiting, x, judge_lines) {
-        before.serves(told, x, judge_lines)
+      if before.ledger.has_at(waiting, x) and is_best(ledger, waiting, x, judge_lines) {
+        before.serves(ledger, x, judge_lines)
       }
     }
   } by {
-    if x <= told.last {
+    if x <= ledger.last {
       tree.needed_curves_apply(before, x)
-      lowest_of_one_more(before.ledger, told, line, told.range, told.range.first + x, Line.rank_at)
+      lowest_of_one_more(
+        before.ledger,
+        ledger,
+        line,
+        ledger.range,
+        ledger.range.first + x,
+        Line.rank_at,
+      )
       prove every other: Line<Label> {
-        if before.needs(other, x) { told.has_at(other, x) }
+        if before.needs(other, x) { ledger.has_at(other, x) }
       }
     }
   }
@@ -106,35 +116,35 @@ proof fn curves_stay_complete<Curve: Owned, Cost: Ordered>(
   judge: Judge<Curve>,
   cost_at: fn(Curve, Int) -> Cost,
 ) {
-  spec told = after.ledger
+  spec ledger = after.ledger
 
-  require told.follows(before.ledger, curve, span) and has_cheapest(before, cost_at)
-  require all_cross_at_most_once(told, cost_at)
+  require ledger.follows(before.ledger, curve, span) and has_cheapest(before, cost_at)
+  require all_cross_at_most_once(ledger, cost_at)
 
   require every holder: Curve {
     every challenger: Curve {
       every need: Window {
-        if told.can_compare(holder, challenger, need) {
-          judge(told, holder, challenger, need)
-            == judge_curves(told, holder, challenger, need, cost_at)
+        if ledger.can_compare(holder, challenger, need) {
+          judge(ledger, holder, challenger, need)
+            == judge_curves(ledger, holder, challenger, need, cost_at)
         }
       }
     }
   }
 
-  claim is_halving(told, judge)
-  claim if after.takes_in(before, curve, told.range.window_of(span) else nowhere, judge) {
+  claim is_halving(ledger, judge)
+  claim if after.takes_in(before, curve, ledger.range.window_of(span) else nowhere, judge) {
     has_cheapest(after, cost_at)
   }
 
-  prove goes_by(told, judge, cost_at)
+  prove goes_by(ledger, judge, cost_at)
   prove every holder: Curve {
     every challenger: Curve {
       every need: Window {
-        if told.can_compare(holder, challenger, need) {
+        if ledger.can_compare(holder, challenger, need) {
           keeps_one_best(
-            judge(told, holder, challenger, need),
-            told,
+            judge(ledger, holder, challenger, need),
+            ledger,
             holder,
             challenger,
             need,
@@ -145,15 +155,15 @@ proof fn curves_stay_complete<Curve: Owned, Cost: Ordered>(
     }
   } by {
     prove duel.crosses_at_most_once(
-      told.range.part_at(need),
+      ledger.range.part_at(need),
       x => duel.lead(cost_at(holder, x), cost_at(challenger, x)),
     )
     prove every x: u64 {
-      if need.has(x) { told.has_at(holder, x) and told.has_at(challenger, x) }
+      if need.has(x) { ledger.has_at(holder, x) and ledger.has_at(challenger, x) }
     }
   }
 
-  if after.takes_in(before, curve, told.range.window_of(span) else nowhere, judge) {
+  if after.takes_in(before, curve, ledger.range.window_of(span) else nowhere, judge) {
     stays_complete(before, after, curve, span, judge, cost_at)
   }
 }

@@ -281,12 +281,12 @@ proof fn pieces_are_found<Curve: Owned>(page: Page<Curve>, offset: u64) {
 }
 
 // Each of its curves was inserted for all of the node, or the part of a slot, that it's kept for.
-pub spec fn Page.is_backed(self, told: Ledger<Curve>) -> Bool {
+pub spec fn Page.is_backed(self, ledger: Ledger<Curve>) -> Bool {
   opaque
 
   (every node in 0..slot_count {
-    if @holders[node] is some(holder) { told.has(holder, @node_area(node)) }
-  }) and every each in @pieces { told.has(each.curve, each.reach()) }
+    if @holders[node] is some(holder) { ledger.has(holder, @node_area(node)) }
+  }) and every each in @pieces { ledger.has(each.curve, each.reach()) }
 }
 
 // Its curves are needed in whole nodes, as a halving judge leaves them.
@@ -332,7 +332,7 @@ pub proof fn node_was_edited<Curve: Owned>(
   before: Page<Curve>,
   after: Page<Curve>,
   node: Node,
-  told: Ledger<Curve>,
+  ledger: Ledger<Curve>,
 ) {
   require after.is_edit_of(before, node)
   claim every curve: Curve {
@@ -349,10 +349,10 @@ pub proof fn node_was_edited<Curve: Owned>(
     }
   }
 
-  claim if before.is_backed(told)
+  claim if before.is_backed(ledger)
       and after.holders[node] is some(holder)
-      and told.has(holder, after.node_area(node)) {
-    after.is_backed(told)
+      and ledger.has(holder, after.node_area(node)) {
+    after.is_backed(ledger)
   }
 
   claim if before.is_coarse() and after.marks_all(node, after.node_area(node)) { after.is_coarse() }
@@ -362,7 +362,7 @@ pub proof fn piece_was_added<Curve: Owned>(
   before: Page<Curve>,
   after: Page<Curve>,
   room: Room,
-  told: Ledger<Curve>,
+  ledger: Ledger<Curve>,
 ) {
   require after.has_nodes_of(before) and after.has_added(before, room)
 
@@ -377,7 +377,10 @@ pub proof fn piece_was_added<Curve: Owned>(
     if room.berth.need.has(x) { after.needs(added.curve, x) }
   }
 
-  claim if before.is_backed(told) and told.has(added.curve, added.reach()) { after.is_backed(told) }
+  claim if before.is_backed(ledger) and ledger.has(added.curve, added.reach()) {
+    after.is_backed(ledger)
+  }
+
   claim if before.is_coarse()
       and (not added.applies_throughout() or room.berth.need.is_node(after.place.range_last)) {
     after.is_coarse()
@@ -419,12 +422,14 @@ pub proof fn room_is_kept<Curve: Owned>(
 
 pub proof fn needed_curves_apply<Curve: Owned>(
   page: Page<Curve>,
-  told: Ledger<Curve>,
+  ledger: Ledger<Curve>,
   curve: Curve,
   offset: u64,
 ) {
-  require page.is_backed(told) and page.needs(curve, offset) and page.place.range_last == told.last
-  claim told.has_at(curve, offset)
+  require page.is_backed(ledger)
+    and page.needs(curve, offset)
+    and page.place.range_last == ledger.last
+  claim ledger.has_at(curve, offset)
 
   prove every node in 0..slot_count {
     if page.marks(node, offset) { page.node_area(node).has(offset) }
@@ -523,7 +528,7 @@ pub proof fn pieces_were_removed<Curve: Owned>(
   before: Page<Curve>,
   after: Page<Curve>,
   removed: [Piece<Curve>],
-  told: Ledger<Curve>,
+  ledger: Ledger<Curve>,
 ) {
   require after.has_nodes_of(before)
   require every each in after.pieces { is_among(each, before.pieces) }
@@ -538,8 +543,8 @@ pub proof fn pieces_were_removed<Curve: Owned>(
     }
   }
 
-  claim if before.is_backed(told) {
-    after.is_backed(told) and every each in removed { told.has(each.curve, each.reach()) }
+  claim if before.is_backed(ledger) {
+    after.is_backed(ledger) and every each in removed { ledger.has(each.curve, each.reach()) }
   }
 
   claim if before.is_coarse() {

@@ -154,25 +154,27 @@ pub spec fn Tree.needs(self, curve: Curve, offset: u64) -> Bool {
 }
 
 // Whether a query at the offset would look at a curve that none of the ledger's entries beats.
-pub spec fn Tree.serves(self, told: Ledger<Curve>, offset: u64, judge: Judge<Curve>) -> Bool {
+pub spec fn Tree.serves(self, ledger: Ledger<Curve>, offset: u64, judge: Judge<Curve>) -> Bool {
   any curve: Curve {
-    @needs(curve, offset) and is_best(told, curve, offset, judge)
+    @needs(curve, offset) and is_best(ledger, curve, offset, judge)
   }
 }
 
 // Wherever one of its own entries is the best, a query would find it or one that's as good.
-pub spec fn Tree.serves_own(self, told: Ledger<Curve>, judge: Judge<Curve>) -> Bool {
+pub spec fn Tree.serves_own(self, ledger: Ledger<Curve>, judge: Judge<Curve>) -> Bool {
   every x: u64 {
     every curve: Curve {
-      if @ledger.has_at(curve, x) and is_best(told, curve, x, judge) { @serves(told, x, judge) }
+      if @ledger.has_at(curve, x) and is_best(ledger, curve, x, judge) { @serves(ledger, x, judge) }
     }
   }
 }
 
 // The same, of just the curve that waits above the root.
-spec fn Tree.serves_newest(self, told: Ledger<Curve>, judge: Judge<Curve>) -> Bool {
+spec fn Tree.serves_newest(self, ledger: Ledger<Curve>, judge: Judge<Curve>) -> Bool {
   every x: u64 {
-    if @newest is some(newest) and is_best(told, newest.curve, x, judge) { @serves(told, x, judge) }
+    if @newest is some(newest) and is_best(ledger, newest.curve, x, judge) {
+      @serves(ledger, x, judge)
+    }
   }
 }
 
@@ -243,12 +245,12 @@ spec fn Tree.serves_among(
 
 spec fn has_best<Curve: Owned>(
   waiting: [Sinking<Curve>],
-  told: Ledger<Curve>,
+  ledger: Ledger<Curve>,
   offset: u64,
   judge: Judge<Curve>,
 ) -> Bool {
   any each in waiting {
-    each.need.has(offset) and is_best(told, each.curve, offset, judge)
+    each.need.has(offset) and is_best(ledger, each.curve, offset, judge)
   }
 }
 
