@@ -67,7 +67,7 @@ internal fn cut<Label: Owned>(sold: Plan<Label>, number: Size) -> List<Band> {
   }
 
   if sold.cap is some(cap) and sold.offer.last >= 0 {
-    bands.push(level(number, max(sold.offer.first, 0), sold.offer.last, cap))
+    bands.push(flat_band(number, max(sold.offer.first, 0), sold.offer.last, cap))
   }
 
   bands
@@ -141,14 +141,14 @@ fn Band.raised_to(self, minimum: Int) -> List<Band> {
     }
   }
 
-  floor = level(@plan, @first, @last, minimum)
+  floor = flat_band(@plan, @first, @last, minimum)
   (low, high) = if @first_cost < minimum { (self, floor) } else { (floor, self) }
   if low.cost_at(@last) <= high.cost_at(@last) { return [high] }
   turn = low.last_lead_over(high, @first, @last)
   [high.part(@first, turn), low.part(turn + 1, @last)]
 }
 
-fn level(number: Size, first: Quantity, last: Quantity, cost: Int) -> Band {
+fn flat_band(number: Size, first: Quantity, last: Quantity, cost: Int) -> Band {
   Band { plan: number, first, last, rate: 0, first_cost: cost }
 }
 

@@ -38,7 +38,7 @@ test "a minimum cuts a tier that rises or falls through it, and a cap lies over 
 
 test "the earlier plan's band keeps the quantity where two tie" {
   steep = Band { plan: 1, first: 0, last: 100, rate: 10, first_cost: 0 }
-  expect steep.last_lead_over(level(2, 0, 100, 600), 0, 100) == 60
-  expect steep.last_lead_over(level(0, 0, 100, 600), 0, 100) == 59
-  expect steep.last_lead_over(level(each(0, 2), 0, 100, 601), 0, 100) == 60
+  expect steep.last_lead_over(flat_band(2, 0, 100, 600), 0, 100) == 60
+  expect steep.last_lead_over(flat_band(0, 0, 100, 600), 0, 100) == 59
+  expect steep.last_lead_over(flat_band(each(0, 2), 0, 100, 601), 0, 100) == 60
 }

@@ -32,7 +32,7 @@ fn Chart.add(edit self, added: Band) {
 
   @envelope.insert_segment(added, added.first, added.last, Band.rank_at) catch _ { never }
   @breaks.extend([added.first - 1, added.last])
-  proof bands_cross_at_most_once(@envelope.tree.ledger)
+  proof bands_are_compatible(@envelope.tree.ledger)
 }
 
 fn Chart.add_all(edit self, bands: [Band]) {

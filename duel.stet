@@ -18,7 +18,7 @@ pub fn lead<Cost: Ordered>(holder: Cost, challenger: Cost) -> Lead {
 // Unless this is inlined, the search slows the comparisons that don't need it.
 pub inline fn settle(span: Span, middle: Int, lead_at: fn(Int) -> Lead) -> Outcome {
   require span.first <= middle < span.last
-  claim if crosses_at_most_once(span, lead_at) {
+  claim if are_compatible(span, lead_at) {
     every x in span.first..=span.last {
       if lead_at(x) == result.loser() {
         result.loser_goes == if x <= middle { Side.left } else { Side.right }
@@ -101,8 +101,9 @@ pub spec fn Outcome.loser(self) -> Lead {
   if @challenger_wins { :holder } else { :challenger }
 }
 
-// What the user has to ensure of any two curves, over the span where both apply.
-pub spec fn crosses_at_most_once(span: Span, lead_at: fn(Int) -> Lead) -> Bool {
+// Whether two curves cross at most once in a span, and are equal along at most one stretch of it.
+// The user has to ensure this of any two, wherever both apply.
+pub spec fn are_compatible(span: Span, lead_at: fn(Int) -> Lead) -> Bool {
   never_crosses_back(span, lead_at) and has_at_most_one_stretch(span, lead_at)
 }
 

@@ -6,7 +6,7 @@ import ./lichao { Envelope }
 fn is_allowed(pattern: [Lead]) -> Bool {
   // The condition that the proofs assume is this same one, and not something stricter.
   tested claim if not pattern.is_empty() {
-    result == crosses_at_most_once(Span { first: 0, last: pattern.size - 1 }, x => pattern[x])
+    result == are_compatible(Span { first: 0, last: pattern.size - 1 }, x => pattern[x])
   }
 
   count_crossings(pattern) <= 1 and count_stretches(pattern) <= 1

@@ -162,7 +162,7 @@ internal fn judge_curves<Curve: Owned, Cost: Ordered>(
 
   // Each offset is left to a curve that's at least as cheap there as the other.
   claim if result is some(verdict)
-      and duel.crosses_at_most_once(
+      and duel.are_compatible(
         ledger.range.part_at(need),
         x => duel.lead(cost_at(holder, x), cost_at(challenger, x)),
       ) {

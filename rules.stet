@@ -7,15 +7,16 @@ pub spec fn Envelope.applies(self, entry: Entry<Curve>, position: Int) -> Bool {
 
 spec fn Envelope.range(self) -> Span { @tree.ledger.range }
 
-// What the user has to ensure: any two entries cross at most once, over any span where both apply.
+// What the user has to ensure. Wherever two entries both apply, they cross at most once, and are
+// also equal along at most one stretch.
 pub spec fn Envelope.curves_cross_at_most_once<Curve: Owned, Cost: Ordered>(
   self,
   cost_at: fn(Curve, Int) -> Cost,
 ) -> Bool {
-  all_cross_at_most_once(@tree.ledger, cost_at)
+  all_are_compatible(@tree.ledger, cost_at)
 }
 
-spec fn all_cross_at_most_once<Curve: Owned, Cost: Ordered>(
+spec fn all_are_compatible<Curve: Owned, Cost: Ordered>(
   ledger: Ledger<Curve>,
   cost_at: fn(Curve, Int) -> Cost,
 ) -> Bool {
@@ -23,7 +24,7 @@ spec fn all_cross_at_most_once<Curve: Owned, Cost: Ordered>(
     every b in ledger.entries {
       every span: Span {
         if ledger.range.contains(span) and covers(a, span) and covers(b, span) {
-          duel.crosses_at_most_once(span, x => duel.lead(cost_at(a.curve, x), cost_at(b.curve, x)))
+          duel.are_compatible(span, x => duel.lead(cost_at(a.curve, x), cost_at(b.curve, x)))
         }
       }
     }

@@ -50,7 +50,8 @@ inline fn Tree.replace_newest(edit self, edit curve: Curve, judge: Judge<Curve>)
 
 inline fn Tree.hold(edit self, at: Size, node: Node, take curve: Curve, need: Window) {
   proved require @can_start(at, need) and @pages[at].is_node_for(node, need)
-  proved require @pages[at].holders[node] is none and @ledger.has(curve, @pages[at].span_of(need))
+  proved require @pages[at].holders[node] is none
+    and @ledger.has(curve, @pages[at].area_around(need))
   claim @extends(old self)
   claim @keeps(old self)
   claim every x: u64 {

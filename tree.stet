@@ -274,7 +274,7 @@ simd fn Tree.aim(edit self, need: Window) -> Size {
 // to apply. Any full leaf that it comes to is divided.
 simd fn Tree.sink(edit self, top: Size, top_need: Window, take curve: Curve, judge: Judge<Curve>) {
   spec is_aligned = top_need.is_node(old @ledger.last)
-  proved require @can_start(top, top_need) and @ledger.has(curve, @pages[top].span_of(top_need))
+  proved require @can_start(top, top_need) and @ledger.has(curve, @pages[top].area_around(top_need))
   claim terminates
   claim @extends(old self)
   claim if (old self).can_halve(is_aligned, judge) { @is_coarse() }
@@ -295,7 +295,7 @@ simd fn Tree.descend(
   judge: Judge<Curve>,
 ) -> Sinking<Curve>? {
   spec is_aligned = top_need.is_node(old @ledger.last)
-  proved require @can_start(top, top_need) and @ledger.has(curve, @pages[top].span_of(top_need))
+  proved require @can_start(top, top_need) and @ledger.has(curve, @pages[top].area_around(top_need))
   claim terminates
   claim @extends(old self)
   claim if result is some(blocked) { @is_blocked(blocked) }
@@ -316,7 +316,7 @@ simd fn Tree.descend(
     invariant @extends(old self)
       and @can_start(at, need)
       and shift == @pages[at].shift <= @pages[top].shift
-    invariant @ledger.has(challenger, @pages[at].span_of(need))
+    invariant @ledger.has(challenger, @pages[at].area_around(need))
     invariant if (old self).can_halve(is_aligned, judge) {
       @is_coarse() and need.is_node(@ledger.last)
     }
@@ -364,7 +364,7 @@ simd fn Tree.descend(
       }
     }
 
-    proof window.spans_nest(need, shift - page_levels, need, shift, @ledger.last)
+    proof window.areas_nest(need, shift - page_levels, need, shift, @ledger.last)
     at = child
     shift -= page_levels
     @pages[at].prefetch_holders()
@@ -465,7 +465,7 @@ simd fn Tree.divide_leaf(edit self, take blocked: Sinking<Curve>) -> List<Sinkin
 
   (parent, within) = (blocked.page, blocked.need)
   shift = @pages[parent].shift
-  span = node_around(within.first, shift, @ledger.last)
+  slot_area = node_around(within.first, shift, @ledger.last)
   child = @add_child(parent, within)
   pieces = @remove_pieces(parent, within, only_throughout: true)
   spec removed = pieces
@@ -484,10 +484,10 @@ simd fn Tree.divide_leaf(edit self, take blocked: Sinking<Curve>) -> List<Sinkin
       max(moved.berth.need.level(), shift - page_levels),
       shift,
     )
-    sinking.push(Sinking { page: child, need: moved.window(span), curve: moved.curve })
+    sinking.push(Sinking { page: child, need: moved.window(slot_area), curve: moved.curve })
   }
 
-  proof window.spans_nest(within, shift - page_levels, within, shift, @ledger.last)
+  proof window.areas_nest(within, shift - page_levels, within, shift, @ledger.last)
   last = Sinking { page: child, need: within, curve: blocked.curve }
   prove @can_sink(last)
   sinking.push(last)
@@ -517,7 +517,7 @@ simd fn Tree.spread<Curve: Owned + Copy>(
     invariant @extends(old self) and @are_below(waiting, above)
     invariant if (old self).can_halve(is_aligned, judge) { @is_coarse() and @are_aligned(waiting) }
     invariant if (old self).can_trust(is_aligned, judge) {
-      @leaves(old self, curve, need, waiting, judge)
+      @passes_on_to(old self, curve, need, waiting, judge)
     }
 
     // Each round starts a page lower than the last.
@@ -578,7 +578,9 @@ simd fn Tree.go_past<Curve: Owned + Copy>(
   claim terminates
   claim @extends(old self) and @are_below(result, @pages[at].shift)
   claim if (old self).can_halve(is_aligned, judge) { @is_coarse() and @are_aligned(result) }
-  claim if (old self).can_trust(is_aligned, judge) { @leaves(old self, curve, need, result, judge) }
+  claim if (old self).can_trust(is_aligned, judge) {
+    @passes_on_to(old self, curve, need, result, judge)
+  }
 
   if need.level() <= @pages[at].shift { return @clear_slot(at, need, curve, segment) }
 
@@ -606,7 +608,7 @@ inline fn Tree.spread_end<Curve: Owned + Copy>(
   claim @extends(old self) and @are_below(result, @pages[top].shift)
   claim if (old self).can_halve(is_aligned, judge) { @is_coarse() and @are_aligned(result) }
   claim if (old self).can_trust(is_aligned, judge) {
-    @leaves(old self, curve, top_need, result, judge)
+    @passes_on_to(old self, curve, top_need, result, judge)
   }
 
   (at, need) = @advance(top, top_need, curve, segment, judge) else return []
@@ -665,9 +667,9 @@ simd fn Tree.advance<Curve: Owned + Copy>(
     decreases (shift, need.level())
 
     (level, slot) = (need.level(), slot_of(need.first, shift))
-    span = node_around(need.first, max(level, shift), @ledger.last)
+    area = node_around(need.first, max(level, shift), @ledger.last)
     proof window.nodes_nest(need.first, level, max(level, shift))
-    if segment.contains(span) {
+    if segment.contains(area) {
       @sink(at, need, curve, judge)
       return none
     }
@@ -678,13 +680,13 @@ simd fn Tree.advance<Curve: Owned + Copy>(
       need = @pass_node(at, node_above(slot, level - shift), curve, need, judge)
       if need.is_empty() { return none }
       if need.level() < level { continue }
-      proof window.spans_nest(need, 0, came, 0, @ledger.last)
-      proof window.spans_nest(came, 0, top_need, 0, @ledger.last)
-      if span.first < segment.first and segment.last < span.last { return (at, need) }
+      proof window.areas_nest(need, 0, came, 0, @ledger.last)
+      proof window.areas_nest(came, 0, top_need, 0, @ledger.last)
+      if area.first < segment.first and segment.last < area.last { return (at, need) }
       proof window.halves_fill_as(need, @ledger.last)
       proof window.halves_lie_apart(need, shift, @ledger.last)
       (left, right) = (need.half(:left), need.half(:right))
-      (covered, rest) = if segment.first <= span.first { (left, right) } else { (right, left) }
+      (covered, rest) = if segment.first <= area.first { (left, right) } else { (right, left) }
       prove if need.fills(segment, @ledger.last) { covered.is_node(@ledger.last) } by {
         window.halves_lie_apart(need, 0, @ledger.last)
       }
@@ -756,7 +758,7 @@ simd fn Tree.clear_slot<Curve: Owned + Copy>(
   proof follow_link(self, parent, need)
   shift = @pages[parent].shift
   child = @pages[parent].children[slot_of(need.first, shift)]
-  span = node_around(need.first, shift, @ledger.last)
+  slot_area = node_around(need.first, shift, @ledger.last)
   pieces = @remove_pieces(parent, need, only_throughout: false)
   spec removed = pieces
   var parts = List<Spreading<Curve>>()
@@ -768,9 +770,9 @@ simd fn Tree.clear_slot<Curve: Owned + Copy>(
 
     invariant if (old self).is_coarse() { @are_aligned(parts) }
 
-    part = moved.window(span)
+    part = moved.window(slot_area)
     proof window.fits_node(part, part.level())
-    reach = if moved.applies_throughout() { span } else { part }
+    reach = if moved.applies_throughout() { slot_area } else { part }
     parts.push(Spreading { page: child, need: part, segment: reach, curve: moved.curve })
   }
 

@@ -69,26 +69,26 @@ proof fn leads_between(chart: Chart, best: Band, from: Int, to: Int) {
   }
 }
 
-proof fn bands_cross_at_most_once(ledger: Ledger<Band>) {
+proof fn bands_are_compatible(ledger: Ledger<Band>) {
   require every entry in ledger.entries { entry.first >= 0 }
-  claim all_cross_at_most_once(ledger, Band.rank_at)
+  claim all_are_compatible(ledger, Band.rank_at)
 
   prove every a: Band {
     every b: Band {
       every span: Span {
         if span.first >= 0 {
-          duel.crosses_at_most_once(span, x => duel.lead(a.rank_at(x), b.rank_at(x)))
+          duel.are_compatible(span, x => duel.lead(a.rank_at(x), b.rank_at(x)))
         }
       }
     }
   } by {
-    pair_crosses_at_most_once(a, b, span)
+    pair_is_compatible(a, b, span)
   }
 }
 
-proof fn pair_crosses_at_most_once(a: Band, b: Band, span: Span) {
+proof fn pair_is_compatible(a: Band, b: Band, span: Span) {
   require span.first >= 0
-  claim duel.crosses_at_most_once(span, x => duel.lead(a.rank_at(x), b.rank_at(x)))
+  claim duel.are_compatible(span, x => duel.lead(a.rank_at(x), b.rank_at(x)))
 
   band.lead_moves_one_way(a, b)
 }

@@ -119,7 +119,7 @@ proof fn curves_stay_complete<Curve: Owned, Cost: Ordered>(
   spec ledger = after.ledger
 
   require ledger.follows(before.ledger, curve, span) and has_cheapest(before, cost_at)
-  require all_cross_at_most_once(ledger, cost_at)
+  require all_are_compatible(ledger, cost_at)
 
   require every holder: Curve {
     every challenger: Curve {
@@ -154,7 +154,7 @@ proof fn curves_stay_complete<Curve: Owned, Cost: Ordered>(
       }
     }
   } by {
-    prove duel.crosses_at_most_once(
+    prove duel.are_compatible(
       ledger.range.part_at(need),
       x => duel.lead(cost_at(holder, x), cost_at(challenger, x)),
     )

@@ -300,7 +300,7 @@ pub spec fn Page.is_coarse(self) -> Bool {
 }
 
 // The node or the slot that a curve has to apply all over, if it's to sink from this page.
-pub spec fn Page.span_of(self, need: Window) -> Window {
+pub spec fn Page.area_around(self, need: Window) -> Window {
   node_at(need.first, max(need.level(), @shift), @place.range_last)
 }
 
@@ -309,7 +309,7 @@ pub spec fn Page.is_node_for(self, node: Node, need: Window) -> Bool {
   @covers(need)
     and node > 0
     and need.level() == @shift + grid.height_of(node)
-    and @node_area(node) == @span_of(need)
+    and @node_area(node) == @area_around(need)
     and @node_area(node).contains(need)
     and @place.area.contains(@node_area(node))
 }

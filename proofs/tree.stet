@@ -75,11 +75,12 @@ spec fn Tree.can_contest(self, at: Size, node: Node, challenger: Curve, need: Wi
   @can_start(at, need)
     and @pages[at].is_node_for(node, need)
     and @pages[at].holders[node] is not none
-    and @ledger.has(challenger, @pages[at].span_of(need))
+    and @ledger.has(challenger, @pages[at].area_around(need))
 }
 
 spec fn Tree.can_sink(self, each: Sinking<Curve>) -> Bool {
-  @can_start(each.page, each.need) and @ledger.has(each.curve, @pages[each.page].span_of(each.need))
+  @can_start(each.page, each.need)
+    and @ledger.has(each.curve, @pages[each.page].area_around(each.need))
 }
 
 spec fn Tree.can_spread(self, at: Size, need: Window, curve: Curve, segment: Window) -> Bool {
@@ -116,7 +117,7 @@ spec fn Tree.can_go_on(self, at: Size, loser: Curve, rest: Window, need: Window)
   rest.is_empty()
     or (@can_start(at, rest)
       and rest.level() < need.level()
-      and @ledger.has(loser, @pages[at].span_of(rest)))
+      and @ledger.has(loser, @pages[at].area_around(rest)))
 }
 
 spec fn Tree.is_child(self, parent: Size, child: Size, within: Window) -> Bool {
@@ -218,7 +219,7 @@ spec fn Tree.passes_on(
 }
 
 // The same, unless it's in one of the parts that are waiting.
-spec fn Tree.leaves(
+spec fn Tree.passes_on_to(
   self,
   earlier: Tree<Curve>,
   came: Curve,

@@ -168,7 +168,7 @@ pub proof fn lowest_nodes_are_single(offset: u64) {
 }
 
 // The node around a window, at some level or higher, only shrinks as they do.
-pub proof fn spans_nest(part: Window, low: Level, whole: Window, high: Level, range_last: u64) {
+pub proof fn areas_nest(part: Window, low: Level, whole: Window, high: Level, range_last: u64) {
   require whole.contains(part) and not part.is_empty() and low <= high
   claim part.level() <= whole.level()
   claim node_at(whole.first, max(whole.level(), high), range_last)

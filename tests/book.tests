@@ -160,9 +160,9 @@ test "two plans with equal labels have a row each" {
 }
 
 // These bands tie everywhere, so a search that tried to tell them apart would never end.
-test "a plan may run level along its own cap, over any width" {
-  level = Plan { ..plan("level", 7, [(1, 0), (1000, 0)]), minimum: 7, cap: 7 }
-  expect rows(book_of(lowest, highest, [level, level])) == ["0-{highest} level (7, 7)"]
+test "a plan may run flat along its own cap, over any width" {
+  flat = Plan { ..plan("flat", 7, [(1, 0), (1000, 0)]), minimum: 7, cap: 7 }
+  expect rows(book_of(lowest, highest, [flat, flat])) == ["0-{highest} flat (7, 7)"]
 }
 
 test "a book that's all below 0 has no rows" {
