@@ -50,7 +50,7 @@ pub type Page<Curve: Owned> {
   claim every x: u64 { count_at(@pieces, x) <= max_overlap }
   claim every each in @pieces { @place.has_berth(each.berth, each.extent(), @shift) }
   claim every node in 0..slot_count {
-    grid.is_mark(@first_grains[node], @last_grains[node], node, @shift)
+    grid.are_grains_of(@first_grains[node], @last_grains[node], node, @shift)
   }
   claim every node, holder in @holders {
     holder is not none or @first_grains[node] > @last_grains[node]
@@ -90,7 +90,7 @@ pub fn Page.link(edit self, slot: Slot, child: Size) {
 // Returns a bit for each node whose curve is needed at an offset.
 internal inline fn Page.nodes_needed_at(self, offset: u64, shift: Shift) -> u16 {
   proved require shift == @shift and @place.area.has(offset)
-  claim every node in 0..slot_count { has_bit(result, node) == @marks(node, offset) }
+  claim every node in 0..slot_count { has_bit(result, node) == @is_needed(node, offset) }
 
   grain = grain_of(offset, shift)
   masks.bitmask_x16(node => (@first_grains[node] <= grain) & (grain <= @last_grains[node]))
@@ -105,12 +105,12 @@ internal inline fn Page.nodes_needed_in(self, window: Window) -> u64 {
       @holders[node] is not none and @node_area(node).contains(window)
     }
   } by {
-    marks_lie_above(self, node, window)
+    needed_node_is_above(self, node, window)
   }
 
   claim every node in 0..slot_count {
     every offset: u64 {
-      if window.has(offset) and @marks(node, offset) { has_bit(result, node) }
+      if window.has(offset) and @is_needed(node, offset) { has_bit(result, node) }
     }
   }
 
@@ -135,7 +135,7 @@ internal inline fn Page.quiet_around(self, window: Window, within: Window) -> Wi
     and within.contains(window)
   claim if result is some(quiet) {
     within.contains(quiet) and quiet.contains(window) and every node in 0..slot_count {
-      every offset: u64 { not (quiet.has(offset) and @marks(node, offset)) }
+      every offset: u64 { not (quiet.has(offset) and @is_needed(node, offset)) }
     }
   }
 
@@ -145,7 +145,7 @@ internal inline fn Page.quiet_around(self, window: Window, within: Window) -> Wi
     invariant within.contains(quiet) and quiet.contains(window)
     invariant every node in 0..slot_count {
       every offset: u64 {
-        if quiet.has(offset) and @marks(node, offset) { has_bit(nodes, node) }
+        if quiet.has(offset) and @is_needed(node, offset) { has_bit(nodes, node) }
       }
     }
 
@@ -194,7 +194,7 @@ internal inline fn Page.cheapest<Curve: Owned, Cost: Ordered, E>(
   var best = piece.cheapest(@pieces[@start(slot)..@end(slot)], within_slot(offset, shift), cost_of)
   while nodes != 0 {
     invariant nodes <= u16.max_value() and every node in 0..slot_count {
-      if has_bit(nodes, node) { @marks(node, offset) }
+      if has_bit(nodes, node) { @is_needed(node, offset) }
     }
 
     invariant every each in @pieces {
@@ -202,7 +202,7 @@ internal inline fn Page.cheapest<Curve: Owned, Cost: Ordered, E>(
     }
 
     invariant every node in 0..slot_count {
-      if @marks(node, offset) and not has_bit(nodes, node) and @holders[node] is some(holder) {
+      if @is_needed(node, offset) and not has_bit(nodes, node) and @holders[node] is some(holder) {
         is_as_low(best, holder, cost_of)
       }
     }
@@ -220,9 +220,9 @@ internal inline fn Page.cheapest<Curve: Owned, Cost: Ordered, E>(
 internal inline fn Page.need_of(self, node: Node, offset: u64) -> Window {
   proved require @place.area.has(offset)
   claim every x: u64 {
-    if x <= @place.range_last { result.has(x) == @marks(node, x) }
+    if x <= @place.range_last { result.has(x) == @is_needed(node, x) }
   } by {
-    grid.mark_is_exact(@first_grains[node], @last_grains[node], node, @shift, offset, x)
+    grid.between_is_exact(@first_grains[node], @last_grains[node], node, @shift, offset, x)
   }
 
   proof window.same_node(@place.area.first, offset, @shift + page_levels)
@@ -235,8 +235,8 @@ pub inline fn Page.prefetch_holders(self) {
 }
 
 internal inline fn Page.hold(edit self, node: Node, take curve: Curve, need: Window) {
-  proved require @can_mark(node, need)
-  claim @is_edit_of(old self, node) and @holds(node, curve) and @marks_all(node, need)
+  proved require @can_set_need(node, need)
+  claim @is_edit_of(old self, node) and @holds(node, curve) and @is_needed_all_over(node, need)
 
   @holders[node] = curve
   @set_need(node, need)
@@ -245,16 +245,18 @@ internal inline fn Page.hold(edit self, node: Node, take curve: Curve, need: Win
 internal inline fn Page.swap_holder(edit self, node: Node, edit curve: Curve) {
   proved require @holders[node] is not none
   claim @is_edit_of(old self, node) and @holds(node, old curve) and (old self).holds(node, curve)
-  claim every x: u64 { @marks(node, x) == (old self).marks(node, x) }
+  claim every x: u64 { @is_needed(node, x) == (old self).is_needed(node, x) }
 
   if edit @holders[node] is some(holder) { swap(edit holder, edit curve) }
 }
 
 internal inline fn Page.set_need(edit self, node: Node, need: Window) {
-  proved require @holders[node] is not none and @can_mark(node, need)
-  claim @is_edit_of(old self, node) and identical(@holders, old @holders) and @marks_all(node, need)
+  proved require @holders[node] is not none and @can_set_need(node, need)
+  claim @is_edit_of(old self, node)
+    and identical(@holders, old @holders)
+    and @is_needed_all_over(node, need)
 
-  proof if not need.is_empty() { ends_are_a_mark(self, node, need) }
+  proof if not need.is_empty() { need_fits_grains(self, node, need) }
   @first_grains[node] = if need.is_empty() { last_grain } else { grain_of(need.first, @shift) }
   @last_grains[node] = if need.is_empty() { 0 } else { grain_of(need.last, @shift) }
 }

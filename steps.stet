@@ -87,20 +87,20 @@ inline fn Tree.contest(
 
   holder = @pages[at].needed_curve(node)
   prove @ledger.has(holder, @pages[at].node_area(node))
-  prove if @is_coarse() { @pages[at].marks_all(node, need) }
+  prove if @is_coarse() { @pages[at].is_needed_all_over(node, need) }
   verdict = consult(@ledger, holder, challenger, need, judge) else {
     @widen(at, node, need)
     return nowhere
   }
 
   prove every x: u64 {
-    if @pages[at].marks(node, x) or need.has(x) {
+    if @pages[at].is_needed(node, x) or need.has(x) {
       @pages[at].node_area(node).has(x)
         and @ledger.has_at(holder, x)
         and @ledger.has_at(challenger, x)
     }
   } by {
-    page.marks_are_in_node(@pages[at], node)
+    page.need_is_in_node(@pages[at], node)
   }
 
   @carry_out(verdict, at, node, edit challenger, need)
@@ -128,13 +128,15 @@ inline fn Tree.carry_out(
       if (old self).needs(curve, x) {
         @needs(curve, x)
           or (result.has(x) and identical(challenger, curve))
-          or (before.marks(node, x) and before.holds(node, curve) and not verdict.holder.has(x))
+          or (before.is_needed(node, x) and before.holds(node, curve) and not verdict.holder.has(x))
       }
     }
   }
 
   claim every x: u64 {
-    if before.marks(node, x) and verdict.holder.has(x) and before.holders[node] is some(holder) {
+    if before.is_needed(node, x)
+        and verdict.holder.has(x)
+        and before.holders[node] is some(holder) {
       @needs(holder, x) or (result.has(x) and identical(challenger, holder))
     }
   }
@@ -148,15 +150,15 @@ inline fn Tree.carry_out(
   edit here = @pages[at]
   old_need = here.need_of(node, need.first)
   var stays = old_need.overlap(verdict.holder), goes = need.overlap(verdict.challenger)
-  proof page.marks_are_in_node(here, node)
+  proof page.need_is_in_node(here, node)
   proof window.halves_are_nodes(need, @ledger.last)
-  prove if here.marks_all(node, need) {
-    here.marks(node, need.first) and here.marks(node, need.last)
+  prove if here.is_needed_all_over(node, need) {
+    here.is_needed(node, need.first) and here.is_needed(node, need.last)
   }
 
-  prove old_need.has(need.first) == here.marks(node, need.first)
-  prove old_need.has(need.last) == here.marks(node, need.last)
-  prove stays.is_empty() or (here.marks(node, stays.first) and here.marks(node, stays.last))
+  prove old_need.has(need.first) == here.is_needed(node, need.first)
+  prove old_need.has(need.last) == here.is_needed(node, need.last)
+  prove stays.is_empty() or (here.is_needed(node, stays.first) and here.is_needed(node, stays.last))
   proof judge_decides(verdict, stays, goes, need, here.shift, @ledger.last)
   if goes.level() == need.level() and not goes.is_empty() {
     here.swap_holder(node, edit challenger)
@@ -164,8 +166,10 @@ inline fn Tree.carry_out(
   }
 
   if stays != old_need { here.set_need(node, stays) }
-  prove here.is_edit_of(before, node) and here.marks_all(node, stays)
-  prove if need.is_node(@ledger.last) and verdict.halves(need) and before.marks_all(node, need) {
+  prove here.is_edit_of(before, node) and here.is_needed_all_over(node, stays)
+  prove if need.is_node(@ledger.last)
+      and verdict.halves(need)
+      and before.is_needed_all_over(node, need) {
     stays == need and (goes.is_empty() or goes.is_node(@ledger.last))
   }
 
@@ -188,7 +192,7 @@ inline fn Tree.widen(edit self, at: Size, node: Node, need: Window) {
     }
   }
 
-  proof page.marks_are_in_node(@pages[at], node)
+  proof page.need_is_in_node(@pages[at], node)
   @pages[at].set_need(node, node_around(need.first, need.level(), @ledger.last))
   proof page.node_was_edited((old @pages)[at], @pages[at], node, @ledger)
   proof shape_is_kept(old @pages, @pages, at, @finger)

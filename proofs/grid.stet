@@ -44,8 +44,9 @@ pub spec fn node_start(node: Node, shift: Shift, offset: u64) -> u64 {
   first_in(offset, shift + page_levels) | u64((node << height_of(node)) & (slot_count - 1)) << shift
 }
 
-// Whether two grains mark out nothing, or else a part of the node that starts at a whole offset.
-pub spec fn is_mark(first: Grain, last: Grain, node: Node, shift: Shift) -> Bool {
+// Whether two grains can be the ends of a node's need. Between them there's nothing, or else a part
+// of the node that starts at a whole offset.
+pub spec fn are_grains_of(first: Grain, last: Grain, node: Node, shift: Shift) -> Bool {
   opaque
 
   (first == last_grain and last == 0)
@@ -98,21 +99,27 @@ pub proof fn slots_rise(page: u64, a: u64, b: u64, shift: Shift) {
   grain_is_in_slot(b, shift)
 }
 
-pub proof fn ends_make_a_mark(need: Window, node: Node, page: u64, shift: Shift) {
+pub proof fn ends_are_grains_of_node(need: Window, node: Node, page: u64, shift: Shift) {
   require share_page(page, need.first, shift)
     and share_page(page, need.last, shift)
     and not need.is_empty()
   require is_above(node, slot_at(need.first, shift)) and is_above(node, slot_at(need.last, shift))
-  claim is_mark(grain_at(need.first, shift), grain_at(need.last, shift), node, shift)
+  claim are_grains_of(grain_at(need.first, shift), grain_at(need.last, shift), node, shift)
 
   grains_rise(page, need.first, need.last, shift)
   grain_is_in_slot(need.first, shift)
   grain_is_in_slot(need.last, shift)
 }
 
-// A mark that meets a part of a slot is on a node above that slot.
-pub proof fn mark_is_above(first: Grain, last: Grain, node: Node, shift: Shift, part: Window) {
-  require is_mark(first, last, node, shift)
+// If a node's grains meet a part of a slot, then the node is above that slot.
+pub proof fn grains_are_below_node(
+  first: Grain,
+  last: Grain,
+  node: Node,
+  shift: Shift,
+  part: Window,
+) {
+  require are_grains_of(first, last, node, shift)
     and slot_at(part.first, shift) == slot_at(part.last, shift)
   require first <= grain_at(part.last, shift) and grain_at(part.first, shift) <= last
   claim first <= last and is_above(node, slot_at(part.first, shift))
@@ -134,9 +141,16 @@ proof fn grain_ends_are_exact(grain: Grain, shift: Shift, page: u64, x: u64) {
   }
 }
 
-// The window between a mark's grains has just the offsets that are in those grains.
-pub proof fn mark_is_exact(first: Grain, last: Grain, node: Node, shift: Shift, page: u64, x: u64) {
-  require is_mark(first, last, node, shift)
+// The window between a node's grains has just the offsets that are in those grains.
+pub proof fn between_is_exact(
+  first: Grain,
+  last: Grain,
+  node: Node,
+  shift: Shift,
+  page: u64,
+  x: u64,
+) {
+  require are_grains_of(first, last, node, shift)
   claim (grain_start(first, shift, page) <= x <= grain_end(last, shift, page))
     == (share_page(page, x, shift) and first <= grain_at(x, shift) <= last)
 

@@ -61,7 +61,7 @@ pub spec fn Page.node_area(self, node: Node) -> Window {
 }
 
 // Whether a node's curve is needed at an offset.
-pub spec fn Page.marks(self, node: Node, offset: u64) -> Bool {
+pub spec fn Page.is_needed(self, node: Node, offset: u64) -> Bool {
   @place.area.has(offset) and @first_grains[node] <= grain_at(offset, @shift) <= @last_grains[node]
 }
 
@@ -71,7 +71,7 @@ pub spec fn Page.needs(self, curve: Curve, offset: u64) -> Bool {
 
   claim if result { @place.area.has(offset) }
 
-  (any node in 0..slot_count { @marks(node, offset) and @holds(node, curve) })
+  (any node in 0..slot_count { @is_needed(node, offset) and @holds(node, curve) })
     or any each in @pieces { each.berth.need.has(offset) and identical(each.curve, curve) }
 }
 
@@ -79,13 +79,13 @@ pub spec fn Page.holds(self, node: Node, curve: Curve) -> Bool {
   @holders[node] is some(holder) and identical(holder, curve)
 }
 
-pub spec fn Page.can_mark(self, node: Node, need: Window) -> Bool {
+pub spec fn Page.can_set_need(self, node: Node, need: Window) -> Bool {
   node > 0 and (need.is_empty() or (@covers(need) and @node_area(node).contains(need)))
 }
 
-pub spec fn Page.marks_all(self, node: Node, window: Window) -> Bool {
+pub spec fn Page.is_needed_all_over(self, node: Node, window: Window) -> Bool {
   every x: u64 {
-    if window.has(x) { @marks(node, x) }
+    if window.has(x) { @is_needed(node, x) }
   }
 }
 
@@ -193,7 +193,7 @@ proof fn grains_cover<Curve: Owned>(page: Page<Curve>, part: Window) {
   }
 }
 
-proof fn marks_lie_above<Curve: Owned>(page: Page<Curve>, node: Node, part: Window) {
+proof fn needed_node_is_above<Curve: Owned>(page: Page<Curve>, node: Node, part: Window) {
   require page.covers(part) and part.level() <= page.shift
 
   spec (first, last) = (page.first_grains[node], page.last_grains[node])
@@ -201,25 +201,25 @@ proof fn marks_lie_above<Curve: Owned>(page: Page<Curve>, node: Node, part: Wind
     page.holders[node] is not none and page.node_area(node).contains(part)
   } by {
     slot_around(page, part)
-    grid.mark_is_above(first, last, node, page.shift, part)
+    grid.grains_are_below_node(first, last, node, page.shift, part)
     node_around_offset(page, node, part.first)
     window.nodes_nest(part.first, page.shift, page.shift + grid.height_of(node))
   }
 }
 
-pub proof fn marks_are_in_node<Curve: Owned>(page: Page<Curve>, node: Node) {
+pub proof fn need_is_in_node<Curve: Owned>(page: Page<Curve>, node: Node) {
   claim every x: u64 {
-    if page.marks(node, x) {
+    if page.is_needed(node, x) {
       page.holders[node] is not none and page.node_area(node).has(x)
     }
   } by {
-    marks_lie_above(page, node, Window { first: x, last: x })
+    needed_node_is_above(page, node, Window { first: x, last: x })
   }
 }
 
-proof fn ends_are_a_mark<Curve: Owned>(page: Page<Curve>, node: Node, need: Window) {
-  require page.can_mark(node, need) and not need.is_empty()
-  claim grid.is_mark(
+proof fn need_fits_grains<Curve: Owned>(page: Page<Curve>, node: Node, need: Window) {
+  require page.can_set_need(node, need) and not need.is_empty()
+  claim grid.are_grains_of(
     grain_at(need.first, page.shift),
     grain_at(need.last, page.shift),
     node,
@@ -233,7 +233,7 @@ proof fn ends_are_a_mark<Curve: Owned>(page: Page<Curve>, node: Node, need: Wind
 
   grid.node_is_around(node, page.place.area.first, need.first, page.shift)
   grid.node_is_around(node, page.place.area.first, need.last, page.shift)
-  grid.ends_make_a_mark(need, node, page.place.area.first, page.shift)
+  grid.ends_are_grains_of_node(need, node, page.place.area.first, page.shift)
 }
 
 proof fn berth_is_in_page<Curve: Owned>(page: Page<Curve>, need: Window, applies_throughout: Bool) {
@@ -250,7 +250,7 @@ proof fn berth_is_in_page<Curve: Owned>(page: Page<Curve>, need: Window, applies
   piece.extent_fits(need, page.shift, applies_throughout, page.place.range_last)
 }
 
-// The pieces that are in an offset's slot are those that the slot's start and end mark out.
+// The pieces that are in an offset's slot are those from the slot's start up to its end.
 pub proof fn piece_is_in_slot<Curve: Owned>(page: Page<Curve>, index: Int, offset: u64) {
   require 0 <= index < page.pieces.size and page.place.area.has(offset)
 
@@ -293,7 +293,9 @@ pub spec fn Page.is_backed(self, ledger: Ledger<Curve>) -> Bool {
 pub spec fn Page.is_coarse(self) -> Bool {
   opaque
 
-  (every node in 0..slot_count { @holders[node] is none or @marks_all(node, @node_area(node)) })
+  (every node in 0..slot_count {
+    @holders[node] is none or @is_needed_all_over(node, @node_area(node))
+  })
     and every each in @pieces {
       not each.applies_throughout() or each.berth.need.is_node(@place.range_last)
     }
@@ -338,14 +340,14 @@ pub proof fn node_was_edited<Curve: Owned>(
   claim every curve: Curve {
     every x: u64 {
       if before.needs(curve, x) {
-        after.needs(curve, x) or (before.marks(node, x) and before.holds(node, curve))
+        after.needs(curve, x) or (before.is_needed(node, x) and before.holds(node, curve))
       }
     }
   }
 
   claim if after.holders[node] is some(holder) {
     every x: u64 {
-      if after.marks(node, x) { after.needs(holder, x) }
+      if after.is_needed(node, x) { after.needs(holder, x) }
     }
   }
 
@@ -355,7 +357,9 @@ pub proof fn node_was_edited<Curve: Owned>(
     after.is_backed(ledger)
   }
 
-  claim if before.is_coarse() and after.marks_all(node, after.node_area(node)) { after.is_coarse() }
+  claim if before.is_coarse() and after.is_needed_all_over(node, after.node_area(node)) {
+    after.is_coarse()
+  }
 }
 
 pub proof fn piece_was_added<Curve: Owned>(
@@ -432,16 +436,16 @@ pub proof fn needed_curves_apply<Curve: Owned>(
   claim ledger.has_at(curve, offset)
 
   prove every node in 0..slot_count {
-    if page.marks(node, offset) { page.node_area(node).has(offset) }
+    if page.is_needed(node, offset) { page.node_area(node).has(offset) }
   } by {
-    marks_are_in_node(page, node)
+    need_is_in_node(page, node)
   }
 }
 
-// A page with no marks at an offset, and no pieces in its slot, has nothing for a query there.
+// If no node is needed at an offset, and its slot has no pieces, a query finds nothing in the page.
 pub proof fn quiet_offsets<Curve: Owned>(page: Page<Curve>, offset: u64) {
   require page.start(slot_at(offset, page.shift)) == page.end(slot_at(offset, page.shift))
-  require every node in 0..slot_count { not page.marks(node, offset) }
+  require every node in 0..slot_count { not page.is_needed(node, offset) }
   claim every curve: Curve { not page.needs(curve, offset) }
 
   if page.place.area.has(offset) { pieces_are_found(page, offset) }

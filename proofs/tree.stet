@@ -384,7 +384,7 @@ proof fn finger_moves_down<Curve: Owned>(curves: Tree<Curve>, moved: Finger) {
   require every x: u64 {
     if moved.quiet.has(x) {
       not here.has_pieces(slot_at(x, here.shift))
-        and every node in 0..grid.slot_count { not here.marks(node, x) }
+        and every node in 0..grid.slot_count { not here.is_needed(node, x) }
     }
   }
 
