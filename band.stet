@@ -12,10 +12,10 @@ pub type Band {
   pub readonly last: Quantity,
   rate: Int,
   first_cost: i128,
-} where first <= last and is_in_reach(first_cost, first)
+} where first <= last and is_possible_cost(first_cost, first)
 
 // A cost is at most a fee, and a rate for each unit. So an i128 holds the difference of any two.
-fn is_in_reach(cost: i128, quantity: Quantity) -> Bool {
+fn is_possible_cost(cost: i128, quantity: Quantity) -> Bool {
   terms = i128(quantity) + 1
   terms * Int.min_value() <= cost <= terms * Int.max_value()
 }

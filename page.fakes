@@ -8,7 +8,7 @@ pub fn are_same<Curve: Owned + Equal>(a: Page<Curve>, b: Page<Curve>) -> Bool {
     and every at, each in a.pieces {
       other = b.pieces[at]
       each.curve == other.curve
-        and each.extent() == other.extent()
+        and each.packed() == other.packed()
         and each.applies_throughout() == other.applies_throughout()
     }
 }

@@ -9,14 +9,14 @@ import ./grid {
   slot_of,
 }
 import ./ledger { Ledger }
-import ./piece { Berth, Cheapest, Extent, Piece, is_as_low, lower, within_slot }
+import ./piece { Cheapest, PackedNeed, Piece, PiecePlace, is_as_low, lower, within_slot }
 import ./window { Window, node_at }
 
 pub const no_child = 0  // The root's page is nobody's child.
 
 pub type Page<Curve: Owned> {
   pub readonly shift: Shift,
-  pub readonly place: ProofOnly<Place>,
+  pub readonly place: ProofOnly<PagePlace>,
   pub readonly pieces: List<Piece<Curve>> = [],  // In order of slot, and then of where they end.
   starts: [u16; slot_count + 1] = [0; slot_count + 1],  // Where each slot's pieces start.
 
@@ -48,7 +48,7 @@ pub type Page<Curve: Owned> {
   claim are_starts(@starts) and @starts[slot_count] == @pieces.size
   claim are_in_slots(@pieces, @starts) and are_in_order(@pieces)
   claim every x: u64 { count_at(@pieces, x) <= max_overlap }
-  claim every each in @pieces { @place.has_berth(each.berth, each.extent(), @shift) }
+  claim every each in @pieces { @place.has_piece(each.place, each.packed(), @shift) }
   claim every node in 0..slot_count {
     grid.are_grains_of(@first_grains[node], @last_grains[node], node, @shift)
   }
@@ -57,7 +57,7 @@ pub type Page<Curve: Owned> {
   }
 
 // The offsets that a page covers, and the last of the whole range.
-pub data Place { area: Window, range_last: u64 }
+pub data PagePlace { area: Window, range_last: u64 }
 
 // A slot takes this many pieces in any order.
 const short_list = 16
@@ -74,7 +74,7 @@ const max_overlap = 65
 const small_page = 256
 const growth = 16
 
-internal fn Page.new(shift: Shift, place: ProofOnly<Place>) -> Page<Curve> {
+internal fn Page.new(shift: Shift, place: ProofOnly<PagePlace>) -> Page<Curve> {
   proved require place.is_page(shift)
   claim result.shift == shift and result.place == place and result.is_blank()
 
@@ -198,7 +198,7 @@ internal inline fn Page.cheapest<Curve: Owned, Cost: Ordered, E>(
     }
 
     invariant every each in @pieces {
-      if each.berth.need.has(offset) { is_as_low(best, each.curve, cost_of) }
+      if each.place.need.has(offset) { is_as_low(best, each.curve, cost_of) }
     }
 
     invariant every node in 0..slot_count {
@@ -279,8 +279,13 @@ internal fn Page.replace_curve(edit self, index: Size, take curve: Curve) {
   @pieces[index].curve = curve
 }
 
-// Where a new piece should go.
-pub type Room { slot: Slot, index: Size, extent: Extent, pub readonly berth: ProofOnly<Berth> }
+// Where a new piece should go, in a leaf that isn't full.
+pub type Room {
+  slot: Slot,
+  index: Size,
+  packed: PackedNeed,
+  pub readonly place: ProofOnly<PiecePlace>,
+}
 
 // Finds room for a window that lies within one leaf, unless that's full.
 internal inline fn Page.find_room(self, need: Window, applies_throughout: Bool) -> Room? {
@@ -290,28 +295,28 @@ internal inline fn Page.find_room(self, need: Window, applies_throughout: Bool) 
     result is not none
   }
 
-  proof berth_is_in_page(self, need, applies_throughout)
-  extent = try piece.extent_of(need, @shift, applies_throughout)
+  proof piece_is_in_page(self, need, applies_throughout)
+  packed = try piece.pack(need, @shift, applies_throughout)
   slot = slot_of(need.first, @shift)
   (start, end) = (@start(slot), @end(slot))
   var index = end
   for at, other in reverse @pieces[start..end] {
     invariant index == start + at
-      and every later in index..end { @pieces[later].last > extent.last }
+      and every later in index..end { @pieces[later].last > packed.last }
 
-    if other.last <= extent.last { break }
+    if other.last <= packed.last { break }
     index -= 1
   }
 
   if end - start >= short_list {
     if end - start >= long_list or @pieces.size - index > max_neighbors { return none }
-    if index - start > max_neighbors and @pieces[index - max_neighbors - 1].last >= extent.first {
+    if index - start > max_neighbors and @pieces[index - max_neighbors - 1].last >= packed.first {
       return none
     }
   }
 
-  proof few_overlap(self, piece.berth_of(need, @shift, @place.range_last), extent, index)
-  Room { slot, index, extent, berth: proof_only(piece.berth_of(need, @shift, @place.range_last)) }
+  proof few_overlap(self, piece.place_of(need, @shift, @place.range_last), packed, index)
+  Room { slot, index, packed, place: proof_only(piece.place_of(need, @shift, @place.range_last)) }
 }
 
 internal inline fn Page.add_piece(
@@ -326,7 +331,7 @@ internal inline fn Page.add_piece(
     and @pieces[room.index].applies_throughout() == applies_throughout
 
   if 0 < @pieces.size < small_page and @pieces.size % growth == 0 { @pieces.reserve_exact(growth) }
-  added = Piece.new(curve, room.extent, applies_throughout, room.berth)
+  added = Piece.new(curve, room.packed, applies_throughout, room.place)
   if room.index == @pieces.size { @pieces.push(added) } else { @pieces.insert(room.index, added) }
   count_added(edit @starts, room.slot)
   prove every x: u64 { count_at(@pieces, x) <= max_overlap }
@@ -361,7 +366,7 @@ pub fn Page.remove_pieces(
 ) -> List<Piece<Curve>> {
   claim @has_nodes_of(old self)
   claim every each in result {
-    is_wanted(each) and each.berth.slot == slot and is_among(each, old @pieces)
+    is_wanted(each) and each.place.slot == slot and is_among(each, old @pieces)
   }
 
   claim every each in @pieces { is_among(each, old @pieces) }
@@ -369,12 +374,12 @@ pub fn Page.remove_pieces(
 
   (start, end) = (@start(slot), @end(slot))
   spec run = @pieces[start..end]
-  prove every each in run { each.berth.slot == slot }
+  prove every each in run { each.place.slot == slot }
   removed = take_out(edit @pieces, start, end, is_wanted)
 
   // The pieces that are left are those before the slot, some of its own, and those after it.
   prove every at in 0..start { identical(@pieces[at], (old @pieces)[at]) }
-  prove every at in start..end - removed.size { @pieces[at].berth.slot == slot }
+  prove every at in start..end - removed.size { @pieces[at].place.slot == slot }
   prove every at in end - removed.size..@pieces.size {
     identical(@pieces[at], (old @pieces)[at + removed.size])
   }

@@ -4,79 +4,79 @@ part proofs/piece
 import ./grid { Shift, Slot, slot_at }
 import ./window { Window, first_in, last_in, node_at }
 
-// A curve that waits in a slot. It's needed only in its extent, and may apply nowhere else. The
-// flag shares a word with the extent, since a field of its own would make a line's piece a quarter
-// larger.
+// A curve that waits in a slot. It's needed in only a part of that, and may apply nowhere else. The
+// flag shares a word with its packed need, since a field of its own would make a line's piece a
+// quarter larger.
 pub type Piece<Curve: Owned> {
   pub curve: Curve,
   first_and_flag: u32,  // Twice its first, plus 1 if the curve applies all over the slot.
   pub readonly last: Inside,
-  pub readonly berth: ProofOnly<Berth>,
+  pub readonly place: ProofOnly<PiecePlace>,
 }
 
-// What a piece's extent stands for: its slot, the slot's offsets, and those where it's needed.
-pub data Berth { slot: Slot, home: Window, need: Window }
+// Where a piece lies, in the whole range's offsets. Only proofs read this.
+pub data PiecePlace { slot: Slot, slot_area: Window, need: Window }
 
-// A part of a slot, measured from the slot's start.
-pub data Extent { first: Inside, last: Inside }
+// A piece's need as it's stored, which is measured from its slot's start to save memory.
+pub data PackedNeed { first: Inside, last: Inside }
 
 const inside_bits = 31
 const max_inside = (1 << inside_bits) - 1
 pub type Inside = u32 where it <= max_inside
 
 // This stands for all of a slot, however wide that is.
-const whole_slot = Extent { first: 0, last: max_inside }
+const whole_slot = PackedNeed { first: 0, last: max_inside }
 
-// Where an offset is in its slot, which is 2^shift wide. Only a whole slot reaches past what an
-// extent can count, so the offsets out there are all alike.
+// Where an offset is in its slot, which is 2^shift wide. Only a need that's a whole slot goes
+// past `max_inside`, so the offsets out there are all alike.
 pub fn within_slot(offset: u64, shift: Shift) -> Inside {
   claim result == min(offset - first_in(offset, shift), max_inside)
 
   u32(min(offset & ((u64(1) << shift) - 1), max_inside))
 }
 
-// If the slot is too wide for an extent to mark out a part of it, there's only one for a curve that
-// applies throughout.
-pub inline fn extent_of(need: Window, shift: Shift, applies_throughout: Bool) -> Extent? {
+// In a slot that's too wide to measure, a need is widened to the whole slot. So this returns none
+// there unless the curve applies throughout.
+pub inline fn pack(need: Window, shift: Shift, applies_throughout: Bool) -> PackedNeed? {
   claim (result is none) == (shift > inside_bits and not applies_throughout)
 
   if shift > inside_bits {
     return if applies_throughout { whole_slot } else { none }
   }
 
-  Extent { first: within_slot(need.first, shift), last: within_slot(need.last, shift) }
+  PackedNeed { first: within_slot(need.first, shift), last: within_slot(need.last, shift) }
 }
 
 pub fn Piece.new(
   take curve: Curve,
-  extent: Extent,
+  packed: PackedNeed,
   applies_throughout: Bool,
-  berth: ProofOnly<Berth>,
+  place: ProofOnly<PiecePlace>,
 ) -> Piece<Curve> {
-  claim identical(result.curve, curve) and result.berth == berth
-  claim result.extent() == extent and result.applies_throughout() == applies_throughout
+  claim identical(result.curve, curve) and result.place == place
+  claim result.packed() == packed and result.applies_throughout() == applies_throughout
 
   Piece {
     curve,
-    first_and_flag: 2 * extent.first + u32(applies_throughout),
-    last: extent.last,
-    berth,
+    first_and_flag: 2 * packed.first + u32(applies_throughout),
+    last: packed.last,
+    place,
   }
 }
 
-pub fn Piece.extent(self) -> Extent { Extent { first: @first_and_flag >> 1, last: @last } }
+pub fn Piece.packed(self) -> PackedNeed { PackedNeed { first: @first_and_flag >> 1, last: @last } }
 
 pub fn Piece.applies_throughout(self) -> Bool { @first_and_flag & 1 == 1 }
 
 fn Piece.starts_by(self, inside: Inside) -> Bool { @first_and_flag <= 2 * inside + 1 }
 
-internal fn Piece.window(self, slot: Window) -> Window {
-  proved require slot == @berth.home and @berth.is_marked_by(@extent())
-  claim result == @berth.need
+internal fn Piece.need_in(self, slot_area: Window) -> Window {
+  proved require slot_area == @place.slot_area and @place.is_packed_as(@packed())
+  claim result == @place.need
 
-  extent = @extent()
-  if extent == whole_slot { return slot }
-  Window { first: slot.first + extent.first, last: slot.first + extent.last }
+  packed = @packed()
+  if packed == whole_slot { return slot_area }
+  Window { first: slot_area.first + packed.first, last: slot_area.first + packed.last }
 }
 
 pub data Cheapest<Curve, Cost> { curve: read Curve, cost: Cost }

@@ -218,7 +218,7 @@ inline fn Tree.keep_cheaper(
   index = here.start(slot_of(need.first, 0))
   proof page.piece_is_in_slot(here, index, need.first)
   proof window.fits_node(need, 0)
-  prove here.pieces[index].berth.need == need and here.pieces[index].reach() == need
+  prove here.pieces[index].place.need == need and here.pieces[index].segment() == need
   prove @ledger.has(here.pieces[index].curve, need)
   prove @needs(here.pieces[index].curve, need.first)
   verdict = consult(@ledger, here.pieces[index].curve, curve, need, judge) else return
@@ -228,17 +228,17 @@ inline fn Tree.keep_cheaper(
 inline fn Tree.replace_curve(edit self, at: Size, index: Size, take curve: Curve) {
   spec replaced = (old @pages)[at].pieces[index]
   proved require at < @pages.size and @pages[at].shift <= @pages[@finger.page].shift
-  proved require index < @pages[at].pieces.size and @ledger.has(curve, replaced.reach())
+  proved require index < @pages[at].pieces.size and @ledger.has(curve, replaced.segment())
   claim @extends(old self)
   claim if (old self).is_coarse() { @is_coarse() }
   claim every x: u64 {
-    if replaced.berth.need.has(x) { @needs(old curve, x) }
+    if replaced.place.need.has(x) { @needs(old curve, x) }
   }
 
   claim every other: Curve {
     every x: u64 {
       if (old self).needs(other, x) {
-        @needs(other, x) or (replaced.berth.need.has(x) and identical(other, replaced.curve))
+        @needs(other, x) or (replaced.place.need.has(x) and identical(other, replaced.curve))
       }
     }
   }
@@ -332,17 +332,17 @@ inline fn Tree.add_piece(
     and @pages[at].has_room(room)
   proved require @ledger.has(
     curve,
-    if applies_throughout { room.berth.home } else { room.berth.need },
+    if applies_throughout { room.place.slot_area } else { room.place.need },
   )
   claim @extends(old self)
   claim @pages[at].has_nodes_of((old @pages)[at]) and @pages[at].has_added((old @pages)[at], room)
   claim @keeps(old self)
   claim every x: u64 {
-    if room.berth.need.has(x) { @needs(old curve, x) }
+    if room.place.need.has(x) { @needs(old curve, x) }
   }
 
   claim if (old self).is_coarse()
-      and (not applies_throughout or room.berth.need.is_node(@ledger.last)) {
+      and (not applies_throughout or room.place.need.is_node(@ledger.last)) {
     @is_coarse()
   }
 
@@ -369,14 +369,14 @@ inline fn Tree.remove_pieces(
     every x: u64 {
       if (old self).needs(curve, x) {
         @needs(curve, x)
-          or any each in result { each.berth.need.has(x) and identical(each.curve, curve) }
+          or any each in result { each.place.need.has(x) and identical(each.curve, curve) }
       }
     }
   }
 
   claim if (old self).is_coarse() {
     @is_coarse() and every each in result {
-      not each.applies_throughout() or each.berth.need.is_node(@ledger.last)
+      not each.applies_throughout() or each.place.need.is_node(@ledger.last)
     }
   }
 
@@ -384,8 +384,8 @@ inline fn Tree.remove_pieces(
   removed = @pages[at].remove_pieces(slot, each => each.applies_throughout() or not only_throughout)
   spec before = (old @pages)[at]
   prove every index, each in before.pieces {
-    if each.berth.slot == slot {
-      each.berth.home == node_at(within.first, before.shift, @ledger.last)
+    if each.place.slot == slot {
+      each.place.slot_area == node_at(within.first, before.shift, @ledger.last)
     }
   } by {
     page.piece_is_in_slot(before, index, within.first)
@@ -440,7 +440,9 @@ fn Tree.add_child(edit self, parent: Size, within: Window) -> Size {
   area = node_around(within.first, shift, @ledger.last)
   proof page.slot_around(@pages[parent], within)
   proof page.slot_offsets(@pages[parent], within.first)
-  @pages.push(Page.new(shift - page_levels, proof_only(Place { area, range_last: @ledger.last })))
+  @pages.push(
+    Page.new(shift - page_levels, proof_only(PagePlace { area, range_last: @ledger.last }))
+  )
   @pages[parent].link(slot_of(within.first, shift), child)
   proof child_was_added(old @pages, @pages, parent, within.first, @finger)
   child

@@ -9,7 +9,7 @@ import masks
 import ./grid { Node, Shift, Slot, node_above, page_levels, slot_at, slot_of }
 import ./judge { Judge, Verdict, consult, is_best, is_exact, is_halving }
 import ./ledger { Entry, Ledger }
-import ./page { Page, Place, Room, no_child }
+import ./page { Page, PagePlace, Room, no_child }
 import ./piece { Cheapest, Piece, lower }
 import ./span { Span }
 import ./window { Window, node_around, node_at, nowhere }
@@ -53,7 +53,8 @@ pub fn Tree.new(range: Span) -> Tree<Curve> {
   claim result.is_coarse()
 
   ledger = Ledger<Curve>.new(range)
-  place: ProofOnly<Place> = proof_only(Place { area: ledger.whole(), range_last: ledger.last })
+  place: ProofOnly<PagePlace> =
+    proof_only(PagePlace { area: ledger.whole(), range_last: ledger.last })
   (top, finger) = (Page<Curve>.new(shift_for(ledger.last), place), root_finger(ledger.last))
   Tree { ledger, pages: [top], finger }
 }
@@ -473,18 +474,18 @@ simd fn Tree.divide_leaf(edit self, take blocked: Sinking<Curve>) -> List<Sinkin
   sinking.reserve(pieces.size + 1)
   for done, moved in take pieces {
     invariant sinking.size == done and every at, each in sinking {
-      each.need == removed[at].berth.need and identical(each.curve, removed[at].curve)
+      each.need == removed[at].place.need and identical(each.curve, removed[at].curve)
     }
 
     invariant every each in sinking { @can_sink(each) }
 
-    proof window.part_of_node(moved.berth.need, within.first, shift)
+    proof window.part_of_node(moved.place.need, within.first, shift)
     proof window.nodes_nest(
-      moved.berth.need.first,
-      max(moved.berth.need.level(), shift - page_levels),
+      moved.place.need.first,
+      max(moved.place.need.level(), shift - page_levels),
       shift,
     )
-    sinking.push(Sinking { page: child, need: moved.window(slot_area), curve: moved.curve })
+    sinking.push(Sinking { page: child, need: moved.need_in(slot_area), curve: moved.curve })
   }
 
   proof window.areas_nest(within, shift - page_levels, within, shift, @ledger.last)
@@ -765,15 +766,15 @@ simd fn Tree.clear_slot<Curve: Owned + Copy>(
   parts.reserve(pieces.size + 1)
   for done, moved in take pieces {
     invariant parts.size == done and every at, each in parts {
-      each.need == removed[at].berth.need and identical(each.curve, removed[at].curve)
+      each.need == removed[at].place.need and identical(each.curve, removed[at].curve)
     }
 
     invariant if (old self).is_coarse() { @are_aligned(parts) }
 
-    part = moved.window(slot_area)
+    part = moved.need_in(slot_area)
     proof window.fits_node(part, part.level())
-    reach = if moved.applies_throughout() { slot_area } else { part }
-    parts.push(Spreading { page: child, need: part, segment: reach, curve: moved.curve })
+    known = if moved.applies_throughout() { slot_area } else { part }
+    parts.push(Spreading { page: child, need: part, segment: known, curve: moved.curve })
   }
 
   parts.push(Spreading { page: child, need, segment, curve })

@@ -1,12 +1,12 @@
 // The terms that a page's claims are written in, and the lemmas that their proofs use.
 part of page
 
-pub spec fn Place.is_page(self, shift: Shift) -> Bool {
+pub spec fn PagePlace.is_page(self, shift: Shift) -> Bool {
   not @area.is_empty() and @area == node_at(@area.first, shift + page_levels, @range_last)
 }
 
-spec fn Place.has_berth(self, berth: Berth, extent: Extent, shift: Shift) -> Bool {
-  @area.contains(berth.home) and berth.fits(extent, shift, @range_last)
+spec fn PagePlace.has_piece(self, place: PiecePlace, packed: PackedNeed, shift: Shift) -> Bool {
+  @area.contains(place.slot_area) and place.fits(packed, shift, @range_last)
 }
 
 // Both halves of a segment may find room in one slot, which takes it one past a long list.
@@ -20,14 +20,14 @@ spec fn are_starts(starts: [u16; slot_count + 1]) -> Bool {
 
 spec fn are_in_slots<Curve: Owned>(pieces: [Piece<Curve>], starts: [u16; slot_count + 1]) -> Bool {
   every index, each in pieces {
-    starts[each.berth.slot] <= index < starts[each.berth.slot + 1]
+    starts[each.place.slot] <= index < starts[each.place.slot + 1]
   }
 }
 
 spec fn are_in_order<Curve: Owned>(pieces: [Piece<Curve>]) -> Bool {
   every j in 0..pieces.size {
     every i in 0..j {
-      pieces[i].berth.slot != pieces[j].berth.slot or pieces[i].last <= pieces[j].last
+      pieces[i].place.slot != pieces[j].place.slot or pieces[i].last <= pieces[j].last
     }
   }
 }
@@ -36,7 +36,7 @@ spec fn are_in_order<Curve: Owned>(pieces: [Piece<Curve>]) -> Bool {
 spec fn count_at<Curve: Owned>(pieces: [Piece<Curve>], offset: u64) -> Int {
   opaque
 
-  pieces.count(each => each.berth.need.has(offset))
+  pieces.count(each => each.place.need.has(offset))
 }
 
 pub spec fn Page.is_blank(self) -> Bool {
@@ -72,7 +72,7 @@ pub spec fn Page.needs(self, curve: Curve, offset: u64) -> Bool {
   claim if result { @place.area.has(offset) }
 
   (any node in 0..slot_count { @is_needed(node, offset) and @holds(node, curve) })
-    or any each in @pieces { each.berth.need.has(offset) and identical(each.curve, curve) }
+    or any each in @pieces { each.place.need.has(offset) and identical(each.curve, curve) }
 }
 
 pub spec fn Page.holds(self, node: Node, curve: Curve) -> Bool {
@@ -115,24 +115,24 @@ pub spec fn Page.has_room(self, room: Room) -> Bool {
   opaque
 
   (start, end) = (@starts[room.slot], @starts[room.slot + 1])
-  room.slot == room.berth.slot
-    and @place.has_berth(room.berth, room.extent, @shift)
+  room.slot == room.place.slot
+    and @place.has_piece(room.place, room.packed, @shift)
     and start <= room.index <= end <= min(start + long_list, @pieces.size)
-    and (every at in start..room.index { @pieces[at].last <= room.extent.last })
+    and (every at in start..room.index { @pieces[at].last <= room.packed.last })
     and (every x: u64 {
-      not room.berth.need.has(x) or count_at(@pieces, x) < max_overlap
+      not room.place.need.has(x) or count_at(@pieces, x) < max_overlap
     })
-    and every at in room.index..end { @pieces[at].last > room.extent.last }
+    and every at in room.index..end { @pieces[at].last > room.packed.last }
 }
 
 // What `find_room` gives. Only a curve that applies throughout is ever kept for more than its need.
 pub spec fn Page.is_room_for(self, room: Room, need: Window, applies_throughout: Bool) -> Bool {
-  home = node_at(need.first, @shift, @place.range_last)
+  slot_area = node_at(need.first, @shift, @place.range_last)
   @has_room(room)
-    and @has_spare_room(room.berth.slot)
-    and room.berth.home == home
-    and home.contains(need)
-    and (room.berth.need == need or (applies_throughout and room.berth.need == home))
+    and @has_spare_room(room.place.slot)
+    and room.place.slot_area == slot_area
+    and slot_area.contains(need)
+    and (room.place.need == need or (applies_throughout and room.place.need == slot_area))
 }
 
 pub spec fn Page.has_spare_room(self, slot: Slot) -> Bool { @end(slot) - @start(slot) < long_list }
@@ -141,8 +141,8 @@ pub spec fn Page.has_spare_room(self, slot: Slot) -> Bool { @end(slot) - @start(
 pub spec fn Page.has_added(self, other: Page<Curve>, room: Room) -> Bool {
   @pieces.size == other.pieces.size + 1
     and room.index < @pieces.size
-    and @pieces[room.index].berth == room.berth
-    and @pieces[room.index].last == room.extent.last
+    and @pieces[room.index].place == room.place
+    and @pieces[room.index].last == room.packed.last
     and identical(
       @pieces,
       other.pieces[..room.index] + [@pieces[room.index]] + other.pieces[room.index..],
@@ -172,8 +172,8 @@ pub proof fn node_around_offset<Curve: Owned>(page: Page<Curve>, node: Node, off
 pub proof fn slot_around<Curve: Owned>(page: Page<Curve>, part: Window) {
   require page.covers(part) and part.level() <= page.shift
 
-  spec home = node_at(part.first, page.shift, page.place.range_last)
-  claim home.contains(part) and page.place.area.contains(home)
+  spec slot_area = node_at(part.first, page.shift, page.place.range_last)
+  claim slot_area.contains(part) and page.place.area.contains(slot_area)
   claim slot_at(part.first, page.shift) == slot_at(part.last, page.shift)
 
   window.fits_node(part, page.shift)
@@ -236,34 +236,34 @@ proof fn need_fits_grains<Curve: Owned>(page: Page<Curve>, node: Node, need: Win
   grid.ends_are_grains_of_node(need, node, page.place.area.first, page.shift)
 }
 
-proof fn berth_is_in_page<Curve: Owned>(page: Page<Curve>, need: Window, applies_throughout: Bool) {
+proof fn piece_is_in_page<Curve: Owned>(page: Page<Curve>, need: Window, applies_throughout: Bool) {
   require page.covers(need) and need.level() <= page.shift
-  claim if piece.extent_of(need, page.shift, applies_throughout) is some(extent) {
-    page.place.has_berth(
-      piece.berth_of(need, page.shift, page.place.range_last),
-      extent,
+  claim if piece.pack(need, page.shift, applies_throughout) is some(packed) {
+    page.place.has_piece(
+      piece.place_of(need, page.shift, page.place.range_last),
+      packed,
       page.shift,
     )
   }
 
   slot_around(page, need)
-  piece.extent_fits(need, page.shift, applies_throughout, page.place.range_last)
+  piece.packed_need_fits(need, page.shift, applies_throughout, page.place.range_last)
 }
 
 // The pieces that are in an offset's slot are those from the slot's start up to its end.
 pub proof fn piece_is_in_slot<Curve: Owned>(page: Page<Curve>, index: Int, offset: u64) {
   require 0 <= index < page.pieces.size and page.place.area.has(offset)
 
-  spec (slot, berth) = (slot_at(offset, page.shift), page.pieces[index].berth)
-  claim (page.start(slot) <= index < page.end(slot)) == (berth.slot == slot)
-  claim (berth.slot == slot) == berth.home.has(offset)
-  claim if berth.slot == slot {
-    berth.home == node_at(offset, page.shift, page.place.range_last)
+  spec (slot, place) = (slot_at(offset, page.shift), page.pieces[index].place)
+  claim (page.start(slot) <= index < page.end(slot)) == (place.slot == slot)
+  claim (place.slot == slot) == place.slot_area.has(offset)
+  claim if place.slot == slot {
+    place.slot_area == node_at(offset, page.shift, page.place.range_last)
   }
 
-  window.same_node(page.place.area.first, berth.home.first, page.shift + page_levels)
-  grid.same_slot(berth.home.first, offset, page.shift)
-  if berth.home.has(offset) { window.same_node(berth.home.first, offset, page.shift) }
+  window.same_node(page.place.area.first, place.slot_area.first, page.shift + page_levels)
+  grid.same_slot(place.slot_area.first, offset, page.shift)
+  if place.slot_area.has(offset) { window.same_node(place.slot_area.first, offset, page.shift) }
 }
 
 proof fn pieces_are_found<Curve: Owned>(page: Page<Curve>, offset: u64) {
@@ -271,13 +271,13 @@ proof fn pieces_are_found<Curve: Owned>(page: Page<Curve>, offset: u64) {
 
   spec slot = slot_at(offset, page.shift)
   claim every index, each in page.pieces {
-    each.berth.need.has(offset)
+    each.place.need.has(offset)
       == (page.start(slot) <= index < page.end(slot) and each.has(within_slot(offset, page.shift)))
   } by {
     piece_is_in_slot(page, index, offset)
   }
 
-  claim every index in page.start(slot)..page.end(slot) { page.pieces[index].berth.slot == slot }
+  claim every index in page.start(slot)..page.end(slot) { page.pieces[index].place.slot == slot }
 }
 
 // Each of its curves was inserted for all of the node, or the part of a slot, that it's kept for.
@@ -286,7 +286,7 @@ pub spec fn Page.is_backed(self, ledger: Ledger<Curve>) -> Bool {
 
   (every node in 0..slot_count {
     if @holders[node] is some(holder) { ledger.has(holder, @node_area(node)) }
-  }) and every each in @pieces { ledger.has(each.curve, each.reach()) }
+  }) and every each in @pieces { ledger.has(each.curve, each.segment()) }
 }
 
 // Its curves are needed in whole nodes, as a halving judge leaves them.
@@ -297,7 +297,7 @@ pub spec fn Page.is_coarse(self) -> Bool {
     @holders[node] is none or @is_needed_all_over(node, @node_area(node))
   })
     and every each in @pieces {
-      not each.applies_throughout() or each.berth.need.is_node(@place.range_last)
+      not each.applies_throughout() or each.place.need.is_node(@place.range_last)
     }
 }
 
@@ -378,15 +378,15 @@ pub proof fn piece_was_added<Curve: Owned>(
   }
 
   claim every x: u64 {
-    if room.berth.need.has(x) { after.needs(added.curve, x) }
+    if room.place.need.has(x) { after.needs(added.curve, x) }
   }
 
-  claim if before.is_backed(ledger) and ledger.has(added.curve, added.reach()) {
+  claim if before.is_backed(ledger) and ledger.has(added.curve, added.segment()) {
     after.is_backed(ledger)
   }
 
   claim if before.is_coarse()
-      and (not added.applies_throughout() or room.berth.need.is_node(after.place.range_last)) {
+      and (not added.applies_throughout() or room.place.need.is_node(after.place.range_last)) {
     after.is_coarse()
   }
 }
@@ -400,17 +400,17 @@ pub proof fn room_is_kept<Curve: Owned>(
 ) {
   require before.has_room(left)
     and before.has_room(right)
-    and left.berth.need.last < right.berth.need.first
-  require before.has_spare_room(left.berth.slot)
+    and left.place.need.last < right.place.need.first
+  require before.has_spare_room(left.place.slot)
   require after.has_nodes_of(before) and after.has_added(before, right)
   claim after.has_room(left)
 
   // The new piece isn't needed anywhere that the left one would be.
   prove every x: u64 {
-    if left.berth.need.has(x) { count_at(after.pieces, x) == count_at(before.pieces, x) }
+    if left.place.need.has(x) { count_at(after.pieces, x) == count_at(before.pieces, x) }
   }
 
-  (a, b) = (left.berth.home.first, right.berth.home.first)
+  (a, b) = (left.place.slot_area.first, right.place.slot_area.first)
   window.same_node(before.place.area.first, a, before.shift + page_levels)
   grid.same_slot(a, b, before.shift)
   if a <= b {
@@ -419,7 +419,7 @@ pub proof fn room_is_kept<Curve: Owned>(
     window.same_node(b, a, before.shift)
   }
 
-  prove if left.slot == right.slot { left.extent.last < right.extent.last } by {
+  prove if left.slot == right.slot { left.packed.last < right.packed.last } by {
     window.same_node(a, b, before.shift)
   }
 }
@@ -462,26 +462,26 @@ pub spec fn Page.has_link(self, other: Page<Curve>, slot: Slot, child: Size) -> 
 pub proof fn slot_offsets<Curve: Owned>(page: Page<Curve>, offset: u64) {
   require page.place.area.has(offset)
 
-  spec home = node_at(offset, page.shift, page.place.range_last)
-  claim page.covers(home)
-    and home.level() <= page.shift
-    and home == node_at(home.first, page.shift, page.place.range_last)
+  spec slot_area = node_at(offset, page.shift, page.place.range_last)
+  claim page.covers(slot_area)
+    and slot_area.level() <= page.shift
+    and slot_area == node_at(slot_area.first, page.shift, page.place.range_last)
   claim every x: u64 {
-    home.has(x)
+    slot_area.has(x)
       == (page.place.area.has(x) and slot_at(x, page.shift) == slot_at(offset, page.shift))
   } by {
     if page.place.area.has(x) { grid.same_slot(offset, x, page.shift) }
   }
 
   claim every x: u64 {
-    if home.has(x) { node_at(x, page.shift, page.place.range_last) == home }
+    if slot_area.has(x) { node_at(x, page.shift, page.place.range_last) == slot_area }
   } by {
     window.same_node(offset, x, page.shift)
   }
 
   slot_around(page, Window { first: offset, last: offset })
   window.same_node(page.place.area.first, offset, page.shift + page_levels)
-  window.part_of_node(home, offset, page.shift)
+  window.part_of_node(slot_area, offset, page.shift)
 }
 
 proof fn count_shrinks<Curve: Owned>(
@@ -501,29 +501,34 @@ proof fn count_shrinks<Curve: Owned>(
 
 proof fn count_is_within<Curve: Owned>(pieces: [Piece<Curve>], from: Int, to: Int, offset: u64) {
   require 0 <= from <= to <= pieces.size
-  require every at, each in pieces { from <= at < to or not each.berth.need.has(offset) }
+  require every at, each in pieces { from <= at < to or not each.place.need.has(offset) }
   claim count_at(pieces, offset) <= to - from
 
   prove count_at(pieces[..from], offset) == 0 and count_at(pieces[to..], offset) == 0
 }
 
 // Where `find_room` takes a piece, only those near it in the list can overlap it.
-proof fn few_overlap<Curve: Owned>(page: Page<Curve>, berth: Berth, extent: Extent, index: Int) {
-  spec (start, end) = (page.start(berth.slot), page.end(berth.slot))
+proof fn few_overlap<Curve: Owned>(
+  page: Page<Curve>,
+  place: PiecePlace,
+  packed: PackedNeed,
+  index: Int,
+) {
+  spec (start, end) = (page.start(place.slot), page.end(place.slot))
   spec from = max(start, index - max_neighbors)
 
-  require page.place.has_berth(berth, extent, page.shift) and start <= index <= end
+  require page.place.has_piece(place, packed, page.shift) and start <= index <= end
   require end - start < short_list
     or (end - index <= max_neighbors
-      and (from == start or page.pieces[from - 1].last < extent.first))
+      and (from == start or page.pieces[from - 1].last < packed.first))
 
   claim every x: u64 {
-    if berth.need.has(x) { count_at(page.pieces, x) < max_overlap }
+    if place.need.has(x) { count_at(page.pieces, x) < max_overlap }
   } by {
     pieces_are_found(page, x)
-    piece.extent_has_need(berth, extent, page.shift, page.place.range_last, x)
-    window.same_node(page.place.area.first, berth.home.first, page.shift + page_levels)
-    grid.same_slot(berth.home.first, x, page.shift)
+    piece.packed_need_covers(place, packed, page.shift, page.place.range_last, x)
+    window.same_node(page.place.area.first, place.slot_area.first, page.shift + page_levels)
+    grid.same_slot(place.slot_area.first, x, page.shift)
     count_is_within(page.pieces, if end - start < short_list { start } else { from }, end, x)
   }
 }
@@ -542,18 +547,18 @@ pub proof fn pieces_were_removed<Curve: Owned>(
     every x: u64 {
       if before.needs(curve, x) {
         after.needs(curve, x)
-          or any each in removed { each.berth.need.has(x) and identical(each.curve, curve) }
+          or any each in removed { each.place.need.has(x) and identical(each.curve, curve) }
       }
     }
   }
 
   claim if before.is_backed(ledger) {
-    after.is_backed(ledger) and every each in removed { ledger.has(each.curve, each.reach()) }
+    after.is_backed(ledger) and every each in removed { ledger.has(each.curve, each.segment()) }
   }
 
   claim if before.is_coarse() {
     after.is_coarse() and every each in removed {
-      not each.applies_throughout() or each.berth.need.is_node(before.place.range_last)
+      not each.applies_throughout() or each.place.need.is_node(before.place.range_last)
     }
   }
 }

@@ -25,45 +25,50 @@ pub spec fn Piece.has(self, inside: Inside) -> Bool {
 }
 
 pub spec fn Piece.is_placed_as(self, other: Piece<Curve>) -> Bool {
-  @first_and_flag == other.first_and_flag and @last == other.last and @berth == other.berth
+  @first_and_flag == other.first_and_flag and @last == other.last and @place == other.place
 }
 
-// Where the curve is known to apply.
-pub spec fn Piece.reach(self) -> Window {
-  if @applies_throughout() { @berth.home } else { @berth.need }
+// The part of its slot where the curve is known to apply.
+pub spec fn Piece.segment(self) -> Window {
+  if @applies_throughout() { @place.slot_area } else { @place.need }
 }
 
-// The berth of a curve that's needed in a window.
-pub spec fn berth_of(need: Window, shift: Shift, range_last: u64) -> Berth {
-  home = node_at(need.first, shift, range_last)
-  Berth {
+// The place of a curve that's needed in a window.
+pub spec fn place_of(need: Window, shift: Shift, range_last: u64) -> PiecePlace {
+  slot_area = node_at(need.first, shift, range_last)
+  PiecePlace {
     slot: slot_at(need.first, shift),
-    home,
-    need: if shift > inside_bits { home } else { need },
+    slot_area,
+    need: if shift > inside_bits { slot_area } else { need },
   }
 }
 
-pub spec fn Berth.is_marked_by(self, extent: Extent) -> Bool {
-  if extent == whole_slot {
-    @need == @home
+pub spec fn PiecePlace.is_packed_as(self, packed: PackedNeed) -> Bool {
+  if packed == whole_slot {
+    @need == @slot_area
   } else {
-    @need.first == @home.first + extent.first and @need.last == @home.first + extent.last
+    @need.first == @slot_area.first + packed.first and @need.last == @slot_area.first + packed.last
   }
 }
 
-// Whether it's in one of the slots of a page with this shift, and the extent says where.
-pub spec fn Berth.fits(self, extent: Extent, shift: Shift, range_last: u64) -> Bool {
-  @home.first <= @need.first <= @need.last <= @home.last
-    and @home == node_at(@home.first, shift, range_last)
-    and @slot == slot_at(@home.first, shift)
-    and @is_marked_by(extent)
-    and (shift <= inside_bits or extent == whole_slot)
+// Whether it's in one of the slots of a page with this shift, and the packed need says where.
+pub spec fn PiecePlace.fits(self, packed: PackedNeed, shift: Shift, range_last: u64) -> Bool {
+  @slot_area.first <= @need.first <= @need.last <= @slot_area.last
+    and @slot_area == node_at(@slot_area.first, shift, range_last)
+    and @slot == slot_at(@slot_area.first, shift)
+    and @is_packed_as(packed)
+    and (shift <= inside_bits or packed == whole_slot)
 }
 
-pub proof fn extent_fits(need: Window, shift: Shift, applies_throughout: Bool, range_last: u64) {
+pub proof fn packed_need_fits(
+  need: Window,
+  shift: Shift,
+  applies_throughout: Bool,
+  range_last: u64,
+) {
   require need.is_within(range_last) and need.level() <= shift
-  claim if extent_of(need, shift, applies_throughout) is some(extent) {
-    berth_of(need, shift, range_last).fits(extent, shift, range_last)
+  claim if pack(need, shift, applies_throughout) is some(packed) {
+    place_of(need, shift, range_last).fits(packed, shift, range_last)
   }
 
   start = first_in(need.first, shift)
@@ -73,15 +78,15 @@ pub proof fn extent_fits(need: Window, shift: Shift, applies_throughout: Bool, r
   grid.same_slot(need.first, start, shift)
 }
 
-pub proof fn extent_has_need(
-  berth: Berth,
-  extent: Extent,
+pub proof fn packed_need_covers(
+  place: PiecePlace,
+  packed: PackedNeed,
   shift: Shift,
   range_last: u64,
   offset: u64,
 ) {
-  require berth.fits(extent, shift, range_last) and berth.need.has(offset)
-  claim extent.first <= within_slot(offset, shift)
+  require place.fits(packed, shift, range_last) and place.need.has(offset)
+  claim packed.first <= within_slot(offset, shift)
 
-  window.same_node(berth.home.first, offset, shift)
+  window.same_node(place.slot_area.first, offset, shift)
 }

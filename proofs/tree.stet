@@ -128,12 +128,12 @@ spec fn Tree.is_child(self, parent: Size, child: Size, within: Window) -> Bool {
 }
 
 // Whether a piece that's been taken from a slot has all that it needs to be put back further down.
-spec fn Tree.is_loose(self, each: Piece<Curve>, home: Window) -> Bool {
-  each.berth.home == home
-    and each.berth.is_marked_by(each.extent())
-    and not each.berth.need.is_empty()
-    and home.contains(each.berth.need)
-    and @ledger.has(each.curve, each.reach())
+spec fn Tree.is_loose(self, each: Piece<Curve>, slot_area: Window) -> Bool {
+  each.place.slot_area == slot_area
+    and each.place.is_packed_as(each.packed())
+    and not each.place.need.is_empty()
+    and slot_area.contains(each.place.need)
+    and @ledger.has(each.curve, each.segment())
 }
 
 // Every page of the earlier tree is still there, and covers the same offsets.
