@@ -39,16 +39,7 @@ pub simd fn Envelope.insert<Curve: Owned, Cost: Ordered>(
     (ledger, holder, challenger, need) => judge_curves(ledger, holder, challenger, need, cost_at),
   )
   @entries = proof_only(@tree.ledger.entries)
-  proof if (old self).is_complete(cost_at) and @curves_cross_at_most_once(cost_at) {
-    curves_stay_complete(
-      old @tree,
-      @tree,
-      old curve,
-      @range(),
-      (ledger, holder, challenger, need) => judge_curves(ledger, holder, challenger, need, cost_at),
-      cost_at,
-    )
-  }
+  prove_still_complete(proof_only(old @tree), @tree, cost_at)
 }
 
 // Adds a curve that applies only from first to last, both included. That may reach past the range.
@@ -77,16 +68,7 @@ pub simd fn Envelope.insert_segment<Curve: Owned + Copy, Cost: Ordered>(
     (ledger, holder, challenger, need) => judge_curves(ledger, holder, challenger, need, cost_at),
   )
   @entries = proof_only(@tree.ledger.entries)
-  proof if (old self).is_complete(cost_at) and @curves_cross_at_most_once(cost_at) {
-    curves_stay_complete(
-      old @tree,
-      @tree,
-      curve,
-      Span { first, last },
-      (ledger, holder, challenger, need) => judge_curves(ledger, holder, challenger, need, cost_at),
-      cost_at,
-    )
-  }
+  prove_still_complete(proof_only(old @tree), @tree, cost_at)
 }
 
 // Returns the lowest cost at a position, and a curve that has it. Returns none if no curve applies
@@ -115,8 +97,11 @@ pub simd fn Envelope.cheapest<Curve: Owned, Cost: Ordered>(
   @tree.cheapest(try @tree.ledger.range.find(position), curve => cost_at(curve, position))
 }
 
-// Finding where two curves cross would take a search, so the winner stays needed all over its node,
-// and the loser in a whole half.
+// An envelope's judge. Finding where two curves cross would take a search, so the winner stays
+// needed all over its node, and the loser in a whole half.
+//
+// Each insertion gives this its cost function by a closure of its own, since a closure can't be
+// stored or returned.
 internal fn judge_curves<Curve: Owned, Cost: Ordered>(
   ledger: Ledger<Curve>,
   holder: Curve,

@@ -107,6 +107,27 @@ proof fn newest_is_served<Label: Owned>(
   }
 }
 
+// Ends each of an Envelope's insertions, and compiles to nothing. It's inline code and not a lemma,
+// so that the caller learns what's proved of this closure, which has to match the one that it gave
+// the tree.
+inline fn prove_still_complete<Curve: Owned, Cost: Ordered>(
+  before: ProofOnly<Tree<Curve>>,
+  after: Tree<Curve>,
+  cost_at: fn(Curve, Int) -> Cost,
+) {
+  spec added = after.ledger.entries[before.ledger.entries.size]
+  proof if has_cheapest(before, cost_at) and all_are_compatible(after.ledger, cost_at) {
+    curves_stay_complete(
+      before,
+      after,
+      added.curve,
+      Span { first: added.first, last: added.last },
+      (ledger, holder, challenger, need) => judge_curves(ledger, holder, challenger, need, cost_at),
+      cost_at,
+    )
+  }
+}
+
 // `judge` is `judge_curves`, with this cost function.
 proof fn curves_stay_complete<Curve: Owned, Cost: Ordered>(
   before: Tree<Curve>,
