@@ -87,9 +87,13 @@ spec fn Tree.can_spread(self, at: Size, need: Window, curve: Curve, segment: Win
   @can_start(at, need) and segment.contains(need) and @ledger.has(curve, segment)
 }
 
-// The window either has to be halved at this page, or lies in a slot that has a page of its own.
-spec fn Tree.is_stop(self, at: Size, need: Window) -> Bool {
-  need.level() > @pages[at].shift or @pages[at].child_at(need.first) != no_child
+// A fork has to be halved at its page, and a slot that stops a segment has a page of its own.
+spec fn Tree.is_stopped_at(self, stop: Stop, curve: Curve, segment: Window) -> Bool {
+  @can_spread(stop.page, stop.need, curve, segment) and match stop.obstacle {
+    :fork => stop.need.level() > @pages[stop.page].shift
+    :slot_with_pieces => stop.need.level() <= @pages[stop.page].shift
+      and @pages[stop.page].child_at(stop.need.first) != no_child
+  }
 }
 
 // Each part can be carried down from its page, which is at least a page below this shift.

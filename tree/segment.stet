@@ -1,8 +1,21 @@
-// Inserts curves that apply only in a segment of the range.
+// Inserts curves that apply only in a segment of the range. The functions are in the order that
+// they first run:
+// 1. `walk_segment` takes a segment down the tree, until it's all placed or it has to stop.
+// 2. If it stops, `finish_in_rounds` takes over, and does the rest.
+// 3. `resolve_stop` gets it past the stop, by `walk_half_of_fork` or by `clear_slot`. That may
+//    leave curves waiting to go down.
+// 4. `run_round` takes each of those through steps 1 and 3, which may leave more for a next round.
 part of tree
 
 // The same for a curve that may apply only in a segment.
 type Spreading<Curve: Owned> { page: Size, need: Window, segment: Window, curve: Curve }
+
+// Where a segment's walk has stopped, and where the segment is still needed.
+type Stop { page: Size, need: Window, obstacle: Obstacle }
+
+type Obstacle =
+  | fork  // The segment has an end in each half of a node, and a walk can only follow one.
+  | slot_with_pieces  // They have to go down into the slot's page ahead of the segment.
 
 // Adds a curve that applies only in a span, which may reach past the range.
 internal inline fn Tree.insert_segment<Curve: Owned + Copy>(
@@ -34,160 +47,38 @@ internal inline fn Tree.insert_segment<Curve: Owned + Copy>(
     return @add_piece(@finger.page, left, curve, applies_throughout: false)
   }
 
-  (at, need) = @advance(@aim(part), part, curve, part, judge) else return
-  @spread(at, need, curve, part, judge)
-}
-
-// Finishes a segment that `advance` has stopped, and carries down whatever pieces are in its way.
-// They wait in a list, since a recursion would take stack for a curve or more on every level.
-simd fn Tree.spread<Curve: Owned + Copy>(
-  edit self,
-  at: Size,
-  need: Window,
-  curve: Curve,
-  segment: Window,
-  judge: Judge<Curve>,
-) {
-  spec is_aligned = need.fills(segment, old @ledger.last)
-  proved require @can_spread(at, need, curve, segment) and @is_stop(at, need)
-  claim terminates
-  claim @extends(old self)
-  claim if (old self).can_halve(is_aligned, judge) { @is_coarse() }
-  claim if (old self).can_trust(is_aligned, judge) { @takes_in(old self, curve, need, judge) }
-
-  var waiting = @go_past(at, need, curve, segment, judge), above = @pages[at].shift
-  while not waiting.is_empty() {
-    invariant @extends(old self) and @are_below(waiting, above)
-    invariant if (old self).can_halve(is_aligned, judge) { @is_coarse() and @are_aligned(waiting) }
-    invariant if (old self).can_trust(is_aligned, judge) {
-      @passes_on_to(old self, curve, need, waiting, judge)
-    }
-
-    // Each round starts a page lower than the last.
-    decreases above
-
-    prove @pages[waiting[0].page].shift + page_levels <= above
-    if above < page_levels { never }  // As in `descend`.
-    above -= page_levels
-    waiting = @spread_all(waiting, proof_only(above), judge)
-  }
-}
-
-// Carries each part down in turn, and returns what they leave waiting.
-simd fn Tree.spread_all<Curve: Owned + Copy>(
-  edit self,
-  parts: [Spreading<Curve>],
-  above: ProofOnly<Int>,
-  judge: Judge<Curve>,
-) -> List<Spreading<Curve>> {
-  spec is_aligned = (old self).are_aligned(parts)
-  proved require @are_below(parts, above + page_levels)
-  claim terminates
-  claim @extends(old self) and @are_below(result, above)
-  claim if (old self).can_halve(is_aligned, judge) { @is_coarse() and @are_aligned(result) }
-  claim if (old self).can_trust(is_aligned, judge) {
-    every x: u64 {
-      if (old self).serves_among(parts, x, judge) { @serves_among(result, x, judge) }
-    }
-  }
-
-  var waiting = List<Spreading<Curve>>()
-  for done, each in parts {
-    invariant if (old self).can_halve(is_aligned, judge) { @is_coarse() and @are_aligned(waiting) }
-    invariant if (old self).can_trust(is_aligned, judge) {
-      every x: u64 {
-        if (old self).serves_among(parts[..done], x, judge) { @serves_among(waiting, x, judge) }
-      }
-    }
-
-    (at, need) = @advance(each.page, each.need, each.curve, each.segment, judge) else continue
-    waiting.append(@go_past(at, need, each.curve, each.segment, judge))
-  }
-
-  waiting
-}
-
-// Deals with the fork or the slot that `advance` has stopped at, and returns what's left waiting.
-simd fn Tree.go_past<Curve: Owned + Copy>(
-  edit self,
-  at: Size,
-  need: Window,
-  curve: Curve,
-  segment: Window,
-  judge: Judge<Curve>,
-) -> List<Spreading<Curve>> {
-  spec is_aligned = need.fills(segment, old @ledger.last)
-  proved require @can_spread(at, need, curve, segment) and @is_stop(at, need)
-  claim terminates
-  claim @extends(old self) and @are_below(result, @pages[at].shift)
-  claim if (old self).can_halve(is_aligned, judge) { @is_coarse() and @are_aligned(result) }
-  claim if (old self).can_trust(is_aligned, judge) {
-    @passes_on_to(old self, curve, need, result, judge)
-  }
-
-  if need.level() <= @pages[at].shift { return @clear_slot(at, need, curve, segment) }
-
-  // Each half has only one of the segment's ends, so neither can fork again.
-  proof window.halves_fill_as(need, @ledger.last)
-  proof window.halves_lie_apart(need, 0, @ledger.last)
-  var waiting = @spread_end(at, need.half(:left), curve, segment, judge)
-  waiting.append(@spread_end(at, need.half(:right), curve, segment, judge))
-  waiting
-}
-
-// Carries down one side of a fork, and returns what's left waiting.
-inline fn Tree.spread_end<Curve: Owned + Copy>(
-  edit self,
-  top: Size,
-  top_need: Window,
-  curve: Curve,
-  segment: Window,
-  judge: Judge<Curve>,
-) -> List<Spreading<Curve>> {
-  spec is_aligned = top_need.fills(segment, old @ledger.last)
-  proved require @can_spread(top, top_need, curve, segment)
-  proved require not top_need.has_both_ends(segment, @ledger.last)
-  claim terminates
-  claim @extends(old self) and @are_below(result, @pages[top].shift)
-  claim if (old self).can_halve(is_aligned, judge) { @is_coarse() and @are_aligned(result) }
-  claim if (old self).can_trust(is_aligned, judge) {
-    @passes_on_to(old self, curve, top_need, result, judge)
-  }
-
-  (at, need) = @advance(top, top_need, curve, segment, judge) else return []
-  @clear_slot(at, need, curve, segment)
+  stop = @walk_segment(@aim(part), part, curve, part, judge) else return
+  @finish_in_rounds(stop, curve, part, judge)
 }
 
 // Divides up where a segment is needed, until each part has a node that the segment covers, and
-// sinks a copy from there. Its ends may be left in the slots that they fall in. It stops early at a
-// fork, where the segment has an end in each half of a node, or at a slot whose pieces have to go
-// down ahead of it. Then it returns that page, and where the segment is still needed.
-simd fn Tree.advance<Curve: Owned + Copy>(
+// sinks a copy from there. Its ends may be left in the slots that they fall in. Returns none once
+// that's all done, and otherwise what has stopped it.
+simd fn Tree.walk_segment<Curve: Owned + Copy>(
   edit self,
   top: Size,
   top_need: Window,
   curve: Curve,
   segment: Window,
   judge: Judge<Curve>,
-) -> (Size, Window)? {
+) -> Stop? {
   spec is_aligned = top_need.fills(segment, old @ledger.last)
   proved require @can_spread(top, top_need, curve, segment)
   claim terminates
   claim @extends(old self)
-  claim if result is some((stop, rest)) {
-    @can_spread(stop, rest, curve, segment)
-      and @is_stop(stop, rest)
-      and @pages[stop].shift <= @pages[top].shift
-      and (rest.level() <= @pages[stop].shift or top_need.has_both_ends(segment, @ledger.last))
+  claim if result is some(stop) {
+    @is_stopped_at(stop, curve, segment)
+      and @pages[stop.page].shift <= @pages[top].shift
+      and (stop.obstacle is not :fork or top_need.has_both_ends(segment, @ledger.last))
   }
 
   claim if (old self).can_halve(is_aligned, judge) {
-    @is_coarse() and (result is not some((_, rest)) or rest.fills(segment, @ledger.last))
+    @is_coarse() and (result is not some(stop) or stop.need.fills(segment, @ledger.last))
   }
 
   claim if (old self).can_trust(is_aligned, judge) {
-    if result is some((_, rest)) {
-      @passes_on(old self, curve, top_need, curve, rest, judge)
+    if result is some(stop) {
+      @passes_on(old self, curve, top_need, curve, stop.need, judge)
     } else {
       @takes_in(old self, curve, top_need, judge)
     }
@@ -225,7 +116,10 @@ simd fn Tree.advance<Curve: Owned + Copy>(
       if need.level() < level { continue }
       proof window.areas_nest(need, 0, came, 0, @ledger.last)
       proof window.areas_nest(came, 0, top_need, 0, @ledger.last)
-      if area.first < segment.first and segment.last < area.last { return (at, need) }
+      if area.first < segment.first and segment.last < area.last {
+        return Stop { page: at, need, obstacle: :fork }
+      }
+
       proof window.halves_fill_as(need, @ledger.last)
       proof window.halves_lie_apart(need, shift, @ledger.last)
       (left, right) = (need.half(:left), need.half(:right))
@@ -268,10 +162,97 @@ simd fn Tree.advance<Curve: Owned + Copy>(
       }
     }
 
-    if @pages[at].has_pieces(slot) { return (at, need) }
+    if @pages[at].has_pieces(slot) { return Stop { page: at, need, obstacle: :slot_with_pieces } }
     at = child
     shift -= page_levels
   }
+}
+
+// Finishes a segment whose walk has stopped, and carries down whatever pieces are in its way.
+// They wait in a list, since a recursion would take stack for a curve or more on every level.
+simd fn Tree.finish_in_rounds<Curve: Owned + Copy>(
+  edit self,
+  stop: Stop,
+  curve: Curve,
+  segment: Window,
+  judge: Judge<Curve>,
+) {
+  spec is_aligned = stop.need.fills(segment, old @ledger.last)
+  proved require @is_stopped_at(stop, curve, segment)
+  claim terminates
+  claim @extends(old self)
+  claim if (old self).can_halve(is_aligned, judge) { @is_coarse() }
+  claim if (old self).can_trust(is_aligned, judge) { @takes_in(old self, curve, stop.need, judge) }
+
+  var waiting = @resolve_stop(stop, curve, segment, judge), above = @pages[stop.page].shift
+  while not waiting.is_empty() {
+    invariant @extends(old self) and @are_below(waiting, above)
+    invariant if (old self).can_halve(is_aligned, judge) { @is_coarse() and @are_aligned(waiting) }
+    invariant if (old self).can_trust(is_aligned, judge) {
+      @passes_on_to(old self, curve, stop.need, waiting, judge)
+    }
+
+    // Each round starts a page lower than the last.
+    decreases above
+
+    prove @pages[waiting[0].page].shift + page_levels <= above
+    if above < page_levels { never }  // As in `descend`.
+    above -= page_levels
+    waiting = @run_round(waiting, proof_only(above), judge)
+  }
+}
+
+// Gets a segment past what has stopped it, and returns what's left waiting.
+simd fn Tree.resolve_stop<Curve: Owned + Copy>(
+  edit self,
+  stop: Stop,
+  curve: Curve,
+  segment: Window,
+  judge: Judge<Curve>,
+) -> List<Spreading<Curve>> {
+  spec is_aligned = stop.need.fills(segment, old @ledger.last)
+  proved require @is_stopped_at(stop, curve, segment)
+  claim terminates
+  claim @extends(old self) and @are_below(result, @pages[stop.page].shift)
+  claim if (old self).can_halve(is_aligned, judge) { @is_coarse() and @are_aligned(result) }
+  claim if (old self).can_trust(is_aligned, judge) {
+    @passes_on_to(old self, curve, stop.need, result, judge)
+  }
+
+  match stop.obstacle {
+    :slot_with_pieces => @clear_slot(stop.page, stop.need, curve, segment)
+    :fork => {
+      proof window.halves_fill_as(stop.need, @ledger.last)
+      proof window.halves_lie_apart(stop.need, 0, @ledger.last)
+      var waiting = @walk_half_of_fork(stop.page, stop.need.half(:left), curve, segment, judge)
+      waiting.append(@walk_half_of_fork(stop.page, stop.need.half(:right), curve, segment, judge))
+      waiting
+    }
+  }
+}
+
+// Returns what's left waiting. A half has only one of the segment's ends, so it can't fork again,
+// and only a slot can stop it.
+inline fn Tree.walk_half_of_fork<Curve: Owned + Copy>(
+  edit self,
+  top: Size,
+  top_need: Window,
+  curve: Curve,
+  segment: Window,
+  judge: Judge<Curve>,
+) -> List<Spreading<Curve>> {
+  spec is_aligned = top_need.fills(segment, old @ledger.last)
+  proved require @can_spread(top, top_need, curve, segment)
+  proved require not top_need.has_both_ends(segment, @ledger.last)
+  claim terminates
+  claim @extends(old self) and @are_below(result, @pages[top].shift)
+  claim if (old self).can_halve(is_aligned, judge) { @is_coarse() and @are_aligned(result) }
+  claim if (old self).can_trust(is_aligned, judge) {
+    @passes_on_to(old self, curve, top_need, result, judge)
+  }
+
+  stop = @walk_segment(top, top_need, curve, segment, judge) else return []
+  @clear_slot(stop.page, stop.need, curve, segment)
 }
 
 // Takes all the pieces from the slot that has stopped a segment, and returns what has to go down
@@ -321,4 +302,38 @@ simd fn Tree.clear_slot<Curve: Owned + Copy>(
 
   parts.push(Spreading { page: child, need, segment, curve })
   parts
+}
+
+// Carries each part down in turn, and returns what they leave waiting.
+simd fn Tree.run_round<Curve: Owned + Copy>(
+  edit self,
+  parts: [Spreading<Curve>],
+  above: ProofOnly<Int>,
+  judge: Judge<Curve>,
+) -> List<Spreading<Curve>> {
+  spec is_aligned = (old self).are_aligned(parts)
+  proved require @are_below(parts, above + page_levels)
+  claim terminates
+  claim @extends(old self) and @are_below(result, above)
+  claim if (old self).can_halve(is_aligned, judge) { @is_coarse() and @are_aligned(result) }
+  claim if (old self).can_trust(is_aligned, judge) {
+    every x: u64 {
+      if (old self).serves_among(parts, x, judge) { @serves_among(result, x, judge) }
+    }
+  }
+
+  var waiting = List<Spreading<Curve>>()
+  for done, each in parts {
+    invariant if (old self).can_halve(is_aligned, judge) { @is_coarse() and @are_aligned(waiting) }
+    invariant if (old self).can_trust(is_aligned, judge) {
+      every x: u64 {
+        if (old self).serves_among(parts[..done], x, judge) { @serves_among(waiting, x, judge) }
+      }
+    }
+
+    stop = @walk_segment(each.page, each.need, each.curve, each.segment, judge) else continue
+    waiting.append(@resolve_stop(stop, each.curve, each.segment, judge))
+  }
+
+  waiting
 }

@@ -231,7 +231,7 @@ simd fn Tree.make_way(edit self, take first: Sinking<Curve>, judge: Judge<Curve>
 }
 
 // Gives a page to the leaf that blocked a curve, and returns what has to go down into it, last
-// first. Pieces that don't apply throughout may have to be copied, so they're left for `spread`.
+// first. Pieces that don't apply throughout may have to be copied, so they stay in the slot.
 simd fn Tree.divide_leaf(edit self, take blocked: Sinking<Curve>) -> List<Sinking<Curve>> {
   spec came = (old blocked).curve
   spec came_need = (old blocked).need
