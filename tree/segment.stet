@@ -120,17 +120,10 @@ simd fn Tree.walk_segment<Curve: Owned + Copy>(
         return Stop { page: at, need, obstacle: :fork }
       }
 
-      proof window.halves_fill_as(need, @ledger.last)
-      proof window.halves_lie_apart(need, shift, @ledger.last)
-      (left, right) = (need.half(:left), need.half(:right))
-      (covered, rest) = if segment.first <= area.first { (left, right) } else { (right, left) }
-      prove if need.fills(segment, @ledger.last) { covered.is_node(@ledger.last) } by {
-        window.halves_lie_apart(need, 0, @ledger.last)
-      }
+      need = @sink_covered_half(at, need, curve, segment, area, judge)
 
-      @sink(at, covered, curve, judge)
-      need = rest
-      if need.level() >= level { never }  // As in `descend`.
+      // A half is always lower. The test only lets an importer's check see that the loop ends.
+      if need.level() >= level { never }
       continue
     }
 
@@ -144,28 +137,87 @@ simd fn Tree.walk_segment<Curve: Owned + Copy>(
     proof follow_link(self, at, need)
     var child = @pages[at].children[slot]
     if child == no_child {
-      // A piece is later divided as if it were the whole segment. If it ended just where its need
-      // does, each end that another curve had cut would take more copies on every level below.
-      part = segment.overlap(node_around(need.first, need.level(), @ledger.last))
-      proof window.fits_node(need, need.level())
-      proof window.part_of_node(part, need.first, need.level())
-      proof window.nodes_nest(need.first, need.level(), shift)
-      proof page.slot_around(@pages[at], need)
-      prove part.contains(need) and @can_enter(at, part)
-      if @follow_neighbor(at, need) is some(added) {
-        child = added
-      } else if @pages[at].find_room(part, applies_throughout: false) is some(room) {
-        @add_piece(at, room, curve, applies_throughout: false)
-        return none
-      } else {
-        child = @add_child(at, need)
-      }
+      child = @join_or_pass_leaf(at, need, curve, segment) else return none
     }
 
     if @pages[at].has_pieces(slot) { return Stop { page: at, need, obstacle: :slot_with_pieces } }
     at = child
     shift -= page_levels
   }
+}
+
+// The segment covers one half of the node whose area this is, and ends in the other. Sinks a copy
+// from the first, and returns where it's needed in the second.
+inline fn Tree.sink_covered_half<Curve: Owned + Copy>(
+  edit self,
+  at: Size,
+  need: Window,
+  curve: Curve,
+  segment: Window,
+  area: Window,
+  judge: Judge<Curve>,
+) -> Window {
+  spec is_aligned = need.fills(segment, old @ledger.last)
+  proved require @can_spread(at, need, curve, segment) and need.level() > @pages[at].shift
+  proved require area == @pages[at].area_around(need)
+    and not need.has_both_ends(segment, @ledger.last)
+  claim terminates
+  claim @extends(old self) and (result == need.half(:left) or result == need.half(:right))
+  claim if (old self).can_halve(is_aligned, judge) {
+    @is_coarse() and result.fills(segment, @ledger.last)
+  }
+
+  claim if (old self).can_trust(is_aligned, judge) {
+    @passes_on(old self, curve, need, curve, result, judge)
+  }
+
+  proof window.halves_fill_as(need, @ledger.last)
+  proof window.halves_lie_apart(need, @pages[at].shift, @ledger.last)
+  (left, right) = (need.half(:left), need.half(:right))
+  (covered, rest) = if segment.first <= area.first { (left, right) } else { (right, left) }
+  prove if need.fills(segment, @ledger.last) { covered.is_node(@ledger.last) } by {
+    window.halves_lie_apart(need, 0, @ledger.last)
+  }
+
+  @sink(at, covered, curve, judge)
+  rest
+}
+
+// A segment's end has come to a leaf. Either it joins the leaf's pieces, and this returns none, or
+// the leaf is given a page for it to go on to, and this returns that.
+inline fn Tree.join_or_pass_leaf<Curve: Owned + Copy>(
+  edit self,
+  at: Size,
+  need: Window,
+  curve: Curve,
+  segment: Window,
+) -> Size? {
+  proved require @can_spread(at, need, curve, segment) and need.level() <= @pages[at].shift
+  proved require @pages[at].shift > 0 and @pages[at].child_at(need.first) == no_child
+  claim @extends(old self) and @keeps(old self)
+  claim if (old self).is_coarse() { @is_coarse() }
+  claim if result is some(child) {
+    @is_child(at, child, need)
+      and @pages[child].covers(need)
+      and @pages[at].child_at(need.first) != no_child
+  } else {
+    every x: u64 {
+      if need.has(x) { @needs(curve, x) }
+    }
+  }
+
+  // A piece is later divided as if it were the whole segment. If it ended just where its need does,
+  // each end that another curve had cut would take more copies on every level below.
+  part = segment.overlap(node_around(need.first, need.level(), @ledger.last))
+  proof window.fits_node(need, need.level())
+  proof window.part_of_node(part, need.first, need.level())
+  proof window.nodes_nest(need.first, need.level(), @pages[at].shift)
+  proof page.slot_around(@pages[at], need)
+  prove part.contains(need) and @can_enter(at, part)
+  if @follow_neighbor(at, need) is some(added) { return added }
+  room = @pages[at].find_room(part, applies_throughout: false) else return @add_child(at, need)
+  @add_piece(at, room, curve, applies_throughout: false)
+  none
 }
 
 // Finishes a segment whose walk has stopped, and carries down whatever pieces are in its way.
