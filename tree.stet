@@ -38,6 +38,9 @@ const root = 0
 // A whole-range curve that waits above the root.
 type Newest<Curve: Owned> { curve: Curve, need: Window }
 
+// A curve that has yet to be carried down from a page. It's known to apply all over `segment`.
+type Waiting<Curve: Owned> { page: Size, need: Window, segment: Window, curve: Curve }
+
 pub fn Tree.new(range: Span) -> Tree<Curve> {
   claim result.ledger.range == range and result.ledger.entries.is_empty()
   claim result.is_coarse()

@@ -78,18 +78,18 @@ spec fn Tree.can_contest(self, at: Size, node: Node, challenger: Curve, need: Wi
     and @ledger.has(challenger, @pages[at].area_around(need))
 }
 
-spec fn Tree.can_sink(self, each: Sinking<Curve>) -> Bool {
+spec fn Tree.can_sink(self, each: Waiting<Curve>) -> Bool {
   @can_start(each.page, each.need)
     and @ledger.has(each.curve, @pages[each.page].area_around(each.need))
 }
 
-spec fn Tree.can_spread(self, at: Size, need: Window, curve: Curve, segment: Window) -> Bool {
+spec fn Tree.can_walk(self, at: Size, need: Window, curve: Curve, segment: Window) -> Bool {
   @can_start(at, need) and segment.contains(need) and @ledger.has(curve, segment)
 }
 
 // A fork has to be halved at its page, and a slot that stops a segment has a page of its own.
 spec fn Tree.is_stopped_at(self, stop: Stop, curve: Curve, segment: Window) -> Bool {
-  @can_spread(stop.page, stop.need, curve, segment) and match stop.obstacle {
+  @can_walk(stop.page, stop.need, curve, segment) and match stop.obstacle {
     :fork => stop.need.level() > @pages[stop.page].shift
     :slot_with_pieces => stop.need.level() <= @pages[stop.page].shift
       and @pages[stop.page].child_at(stop.need.first) != no_child
@@ -97,20 +97,21 @@ spec fn Tree.is_stopped_at(self, stop: Stop, curve: Curve, segment: Window) -> B
 }
 
 // Each part can be carried down from its page, which is at least a page below this shift.
-spec fn Tree.are_below(self, parts: [Spreading<Curve>], shift: Int) -> Bool {
+spec fn Tree.are_below(self, parts: [Waiting<Curve>], shift: Int) -> Bool {
   every each in parts {
-    @can_spread(each.page, each.need, each.curve, each.segment)
+    @can_walk(each.page, each.need, each.curve, each.segment)
       and @pages[each.page].shift + page_levels <= shift
   }
 }
 
-spec fn Tree.are_aligned(self, parts: [Spreading<Curve>]) -> Bool {
+spec fn Tree.are_aligned(self, parts: [Waiting<Curve>]) -> Bool {
   every each in parts { each.need.fills(each.segment, @ledger.last) }
 }
 
 // The curve has come to a leaf that can be divided.
-spec fn Tree.is_blocked(self, each: Sinking<Curve>) -> Bool {
+spec fn Tree.is_blocked(self, each: Waiting<Curve>) -> Bool {
   @can_sink(each)
+    and each.segment == @pages[each.page].area_around(each.need)
     and each.need.level() <= @pages[each.page].shift
     and @pages[each.page].shift > 0
     and @pages[each.page].child_at(each.need.first) == no_child
@@ -228,7 +229,7 @@ spec fn Tree.passes_on_to(
   earlier: Tree<Curve>,
   came: Curve,
   need: Window,
-  waiting: [Spreading<Curve>],
+  waiting: [Waiting<Curve>],
   judge: Judge<Curve>,
 ) -> Bool {
   every x: u64 {
@@ -237,19 +238,12 @@ spec fn Tree.passes_on_to(
 }
 
 // Whether it serves an offset, counting some parts that are on their way down.
-spec fn Tree.serves_among(
-  self,
-  parts: [Spreading<Curve>],
-  offset: u64,
-  judge: Judge<Curve>,
-) -> Bool {
-  @serves(@ledger, offset, judge) or any each in parts {
-    each.need.has(offset) and is_best(@ledger, each.curve, offset, judge)
-  }
+spec fn Tree.serves_among(self, parts: [Waiting<Curve>], offset: u64, judge: Judge<Curve>) -> Bool {
+  @serves(@ledger, offset, judge) or has_best(parts, @ledger, offset, judge)
 }
 
 spec fn has_best<Curve: Owned>(
-  waiting: [Sinking<Curve>],
+  waiting: [Waiting<Curve>],
   ledger: Ledger<Curve>,
   offset: u64,
   judge: Judge<Curve>,
@@ -377,6 +371,26 @@ proof fn child_was_added<Curve: Owned>(
   claim finger.is_true(after)
 
   page.slot_offsets(was, offset)
+}
+
+// A curve that applies all over a slot also applies all over each node below that slot.
+proof fn can_sink_below_slot<Curve: Owned>(
+  curves: Tree<Curve>,
+  each: Waiting<Curve>,
+  offset: u64,
+  shift: Shift,
+) {
+  spec last = curves.ledger.last
+
+  require curves.can_walk(each.page, each.need, each.curve, each.segment)
+  require each.segment == node_at(offset, shift, last) and curves.pages[each.page].shift <= shift
+
+  claim curves.can_sink(each)
+  claim if each.need.fills(each.segment, last) { each.need.is_node(last) }
+
+  window.part_of_node(each.need, offset, shift)
+  window.nodes_nest(each.need.first, each.need.level(), shift)
+  window.nodes_nest(each.need.first, max(each.need.level(), curves.pages[each.page].shift), shift)
 }
 
 proof fn finger_moves_down<Curve: Owned>(curves: Tree<Curve>, moved: Finger) {

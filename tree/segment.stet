@@ -7,9 +7,6 @@
 // 4. `run_round` takes each of those through steps 1 and 3, which may leave more for a next round.
 part of tree
 
-// The same for a curve that may apply only in a segment.
-type Spreading<Curve: Owned> { page: Size, need: Window, segment: Window, curve: Curve }
-
 // Where a segment's walk has stopped, and where the segment is still needed.
 type Stop { page: Size, need: Window, obstacle: Obstacle }
 
@@ -63,7 +60,7 @@ simd fn Tree.walk_segment<Curve: Owned + Copy>(
   judge: Judge<Curve>,
 ) -> Stop? {
   spec is_aligned = top_need.fills(segment, old @ledger.last)
-  proved require @can_spread(top, top_need, curve, segment)
+  proved require @can_walk(top, top_need, curve, segment)
   claim terminates
   claim @extends(old self)
   claim if result is some(stop) {
@@ -114,6 +111,8 @@ simd fn Tree.walk_segment<Curve: Owned + Copy>(
       need = @pass_node(at, node_above(slot, level - shift), curve, need, judge)
       if need.is_empty() { return none }
       if need.level() < level { continue }
+      proof window.fits_node(came, level)
+      proof window.part_of_node(need, came.first, level)
       proof window.areas_nest(need, 0, came, 0, @ledger.last)
       proof window.areas_nest(came, 0, top_need, 0, @ledger.last)
       if area.first < segment.first and segment.last < area.last {
@@ -158,7 +157,7 @@ inline fn Tree.sink_covered_half<Curve: Owned + Copy>(
   judge: Judge<Curve>,
 ) -> Window {
   spec is_aligned = need.fills(segment, old @ledger.last)
-  proved require @can_spread(at, need, curve, segment) and need.level() > @pages[at].shift
+  proved require @can_walk(at, need, curve, segment) and need.level() > @pages[at].shift
   proved require area == @pages[at].area_around(need)
     and not need.has_both_ends(segment, @ledger.last)
   claim terminates
@@ -192,7 +191,7 @@ inline fn Tree.join_or_pass_leaf<Curve: Owned + Copy>(
   curve: Curve,
   segment: Window,
 ) -> Size? {
-  proved require @can_spread(at, need, curve, segment) and need.level() <= @pages[at].shift
+  proved require @can_walk(at, need, curve, segment) and need.level() <= @pages[at].shift
   proved require @pages[at].shift > 0 and @pages[at].child_at(need.first) == no_child
   claim @extends(old self) and @keeps(old self)
   claim if (old self).is_coarse() { @is_coarse() }
@@ -222,7 +221,7 @@ inline fn Tree.join_or_pass_leaf<Curve: Owned + Copy>(
 
 // Finishes a segment whose walk has stopped, and carries down whatever pieces are in its way.
 // They wait in a list, since a recursion would take stack for a curve or more on every level.
-simd fn Tree.finish_in_rounds<Curve: Owned + Copy>(
+inline fn Tree.finish_in_rounds<Curve: Owned + Copy>(
   edit self,
   stop: Stop,
   curve: Curve,
@@ -255,13 +254,13 @@ simd fn Tree.finish_in_rounds<Curve: Owned + Copy>(
 }
 
 // Gets a segment past what has stopped it, and returns what's left waiting.
-simd fn Tree.resolve_stop<Curve: Owned + Copy>(
+inline fn Tree.resolve_stop<Curve: Owned + Copy>(
   edit self,
   stop: Stop,
   curve: Curve,
   segment: Window,
   judge: Judge<Curve>,
-) -> List<Spreading<Curve>> {
+) -> List<Waiting<Curve>> {
   spec is_aligned = stop.need.fills(segment, old @ledger.last)
   proved require @is_stopped_at(stop, curve, segment)
   claim terminates
@@ -272,7 +271,10 @@ simd fn Tree.resolve_stop<Curve: Owned + Copy>(
   }
 
   match stop.obstacle {
-    :slot_with_pieces => @clear_slot(stop.page, stop.need, curve, segment)
+    :slot_with_pieces => @clear_slot(
+      Waiting { page: stop.page, need: stop.need, segment, curve },
+      only_throughout: false,
+    )
     :fork => {
       proof window.halves_fill_as(stop.need, @ledger.last)
       proof window.halves_lie_apart(stop.need, 0, @ledger.last)
@@ -292,9 +294,9 @@ inline fn Tree.walk_half_of_fork<Curve: Owned + Copy>(
   curve: Curve,
   segment: Window,
   judge: Judge<Curve>,
-) -> List<Spreading<Curve>> {
+) -> List<Waiting<Curve>> {
   spec is_aligned = top_need.fills(segment, old @ledger.last)
-  proved require @can_spread(top, top_need, curve, segment)
+  proved require @can_walk(top, top_need, curve, segment)
   proved require not top_need.has_both_ends(segment, @ledger.last)
   claim terminates
   claim @extends(old self) and @are_below(result, @pages[top].shift)
@@ -304,65 +306,16 @@ inline fn Tree.walk_half_of_fork<Curve: Owned + Copy>(
   }
 
   stop = @walk_segment(top, top_need, curve, segment, judge) else return []
-  @clear_slot(stop.page, stop.need, curve, segment)
-}
-
-// Takes all the pieces from the slot that has stopped a segment, and returns what has to go down
-// into its page. The segment comes last.
-simd fn Tree.clear_slot<Curve: Owned + Copy>(
-  edit self,
-  parent: Size,
-  need: Window,
-  curve: Curve,
-  segment: Window,
-) -> List<Spreading<Curve>> {
-  proved require @can_spread(parent, need, curve, segment) and need.level() <= @pages[parent].shift
-  proved require @pages[parent].child_at(need.first) != no_child
-  claim @extends(old self) and @are_below(result, @pages[parent].shift)
-  claim if (old self).is_coarse() and need.fills(segment, @ledger.last) {
-    @is_coarse() and @are_aligned(result)
-  }
-
-  claim every other: Curve {
-    every x: u64 {
-      if (old self).needs(other, x) or (need.has(x) and identical(other, curve)) {
-        @needs(other, x) or any each in result { each.need.has(x) and identical(each.curve, other) }
-      }
-    }
-  }
-
-  proof follow_link(self, parent, need)
-  shift = @pages[parent].shift
-  child = @pages[parent].children[slot_of(need.first, shift)]
-  slot_area = node_around(need.first, shift, @ledger.last)
-  pieces = @remove_pieces(parent, need, only_throughout: false)
-  spec removed = pieces
-  var parts = List<Spreading<Curve>>()
-  parts.reserve(pieces.size + 1)
-  for done, moved in take pieces {
-    invariant parts.size == done and every at, each in parts {
-      each.need == removed[at].place.need and identical(each.curve, removed[at].curve)
-    }
-
-    invariant if (old self).is_coarse() { @are_aligned(parts) }
-
-    part = moved.need_in(slot_area)
-    proof window.fits_node(part, part.level())
-    known = if moved.applies_throughout() { slot_area } else { part }
-    parts.push(Spreading { page: child, need: part, segment: known, curve: moved.curve })
-  }
-
-  parts.push(Spreading { page: child, need, segment, curve })
-  parts
+  @clear_slot(Waiting { page: stop.page, need: stop.need, segment, curve }, only_throughout: false)
 }
 
 // Carries each part down in turn, and returns what they leave waiting.
 simd fn Tree.run_round<Curve: Owned + Copy>(
   edit self,
-  parts: [Spreading<Curve>],
+  parts: [Waiting<Curve>],
   above: ProofOnly<Int>,
   judge: Judge<Curve>,
-) -> List<Spreading<Curve>> {
+) -> List<Waiting<Curve>> {
   spec is_aligned = (old self).are_aligned(parts)
   proved require @are_below(parts, above + page_levels)
   claim terminates
@@ -374,7 +327,7 @@ simd fn Tree.run_round<Curve: Owned + Copy>(
     }
   }
 
-  var waiting = List<Spreading<Curve>>()
+  var waiting = List<Waiting<Curve>>()
   for done, each in parts {
     invariant if (old self).can_halve(is_aligned, judge) { @is_coarse() and @are_aligned(waiting) }
     invariant if (old self).can_trust(is_aligned, judge) {

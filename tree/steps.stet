@@ -396,6 +396,61 @@ inline fn Tree.remove_pieces(
   removed
 }
 
+// Takes pieces out of the slot that has stopped a curve, and returns what has to go down into the
+// slot's page, with that curve last.
+simd fn Tree.clear_slot(
+  edit self,
+  take stopped: Waiting<Curve>,
+  only_throughout: Bool,
+) -> List<Waiting<Curve>> {
+  spec came = old stopped
+  spec came_area = (old @pages)[came.page].area_around(came.need)
+  proved require @can_walk(stopped.page, stopped.need, stopped.curve, stopped.segment)
+  proved require stopped.need.level() <= @pages[stopped.page].shift
+  proved require @pages[stopped.page].child_at(stopped.need.first) != no_child
+  claim @extends(old self) and @are_below(result, @pages[came.page].shift)
+  claim if (old self).is_coarse() and came.need.fills(came.segment, @ledger.last) {
+    @is_coarse() and @are_aligned(result)
+  }
+
+  claim if only_throughout and came.segment == came_area {
+    every each in result { each.segment == came_area }
+  }
+
+  claim every curve: Curve {
+    every x: u64 {
+      if (old self).needs(curve, x) or (came.need.has(x) and identical(curve, came.curve)) {
+        @needs(curve, x) or any each in result { each.need.has(x) and identical(each.curve, curve) }
+      }
+    }
+  }
+
+  Waiting { page: parent, need, segment, curve } = take stopped
+  proof follow_link(self, parent, need)
+  shift = @pages[parent].shift
+  child = @pages[parent].children[slot_of(need.first, shift)]
+  slot_area = node_around(need.first, shift, @ledger.last)
+  pieces = @remove_pieces(parent, need, only_throughout)
+  spec removed = pieces
+  var waiting = List<Waiting<Curve>>()
+  waiting.reserve(pieces.size + 1)
+  for done, moved in take pieces {
+    invariant waiting.size == done and every at, each in waiting {
+      each.need == removed[at].place.need and identical(each.curve, removed[at].curve)
+    }
+
+    invariant if (old self).is_coarse() { @are_aligned(waiting) }
+
+    part = moved.need_in(slot_area)
+    proof window.fits_node(part, part.level())
+    known = if moved.applies_throughout() { slot_area } else { part }
+    waiting.push(Waiting { page: child, need: part, segment: known, curve: moved.curve })
+  }
+
+  waiting.push(Waiting { page: child, need, segment, curve })
+  waiting
+}
+
 // When curves come in order, each slot fills much as the last one did. So if the slot that has a
 // window is empty, and next to a crowded page, this gives it a page of that size at once.
 inline fn Tree.follow_neighbor(edit self, parent: Size, within: Window) -> Size? {

@@ -2,9 +2,6 @@
 // from. These are never copied.
 part of tree
 
-// A curve that has yet to be carried down from a page.
-type Sinking<Curve: Owned> { page: Size, need: Window, curve: Curve }
-
 // Adds a curve that applies over the whole range.
 internal fn Tree.insert(edit self, take curve: Curve, judge: Judge<Curve>) {
   claim @ledger.follows(old @ledger, old curve, old @ledger.range)
@@ -59,7 +56,13 @@ fn Tree.root_curve(self) -> read Curve? {
 
 // Carries a curve down from the smallest node that covers where it's needed, all over which it has
 // to apply. Any full leaf that it comes to is divided.
-simd fn Tree.sink(edit self, top: Size, top_need: Window, take curve: Curve, judge: Judge<Curve>) {
+inline fn Tree.sink(
+  edit self,
+  top: Size,
+  top_need: Window,
+  take curve: Curve,
+  judge: Judge<Curve>,
+) {
   spec is_aligned = top_need.is_node(old @ledger.last)
   proved require @can_start(top, top_need) and @ledger.has(curve, @pages[top].area_around(top_need))
   claim terminates
@@ -80,7 +83,7 @@ simd fn Tree.descend(
   top_need: Window,
   take curve: Curve,
   judge: Judge<Curve>,
-) -> Sinking<Curve>? {
+) -> Waiting<Curve>? {
   spec is_aligned = top_need.is_node(old @ledger.last)
   proved require @can_start(top, top_need) and @ledger.has(curve, @pages[top].area_around(top_need))
   claim terminates
@@ -147,7 +150,8 @@ simd fn Tree.descend(
         @add_piece(at, room, challenger, applies_throughout: true)
         return none
       } else {
-        return Sinking { page: at, need, curve: challenger }
+        slot_area = node_around(need.first, shift, @ledger.last)
+        return Waiting { page: at, need, segment: slot_area, curve: challenger }
       }
     }
 
@@ -160,7 +164,10 @@ simd fn Tree.descend(
 
 // Divides the leaf that blocked a curve, and carries its pieces down, and then the curve. They may
 // fill other leaves in turn. They wait in a list, since a recursion could run out of stack.
-simd fn Tree.make_way(edit self, take first: Sinking<Curve>, judge: Judge<Curve>) {
+//
+// Segments have their own loop for this, `finish_in_rounds`, since they copy their curves, and a
+// whole-range curve needn't be Copy.
+simd fn Tree.make_way(edit self, take first: Waiting<Curve>, judge: Judge<Curve>) {
   spec is_aligned = (old first).need.is_node(old @ledger.last)
   proved require @is_blocked(first)
   claim terminates
@@ -231,8 +238,9 @@ simd fn Tree.make_way(edit self, take first: Sinking<Curve>, judge: Judge<Curve>
 }
 
 // Gives a page to the leaf that blocked a curve, and returns what has to go down into it, last
-// first. Pieces that don't apply throughout may have to be copied, so they stay in the slot.
-simd fn Tree.divide_leaf(edit self, take blocked: Sinking<Curve>) -> List<Sinking<Curve>> {
+// first. Pieces that don't apply throughout may have to be copied, which this curve's type needn't
+// allow. So they stay in the slot, until a segment comes to it.
+simd fn Tree.divide_leaf(edit self, take blocked: Waiting<Curve>) -> List<Waiting<Curve>> {
   spec came = (old blocked).curve
   spec came_need = (old blocked).need
   proved require @is_blocked(blocked)
@@ -250,34 +258,16 @@ simd fn Tree.divide_leaf(edit self, take blocked: Sinking<Curve>) -> List<Sinkin
     }
   }
 
-  (parent, within) = (blocked.page, blocked.need)
-  shift = @pages[parent].shift
-  slot_area = node_around(within.first, shift, @ledger.last)
-  child = @add_child(parent, within)
-  pieces = @remove_pieces(parent, within, only_throughout: true)
-  spec removed = pieces
-  var sinking = List<Sinking<Curve>>()
-  sinking.reserve(pieces.size + 1)
-  for done, moved in take pieces {
-    invariant sinking.size == done and every at, each in sinking {
-      each.need == removed[at].place.need and identical(each.curve, removed[at].curve)
-    }
-
-    invariant every each in sinking { @can_sink(each) }
-
-    proof window.part_of_node(moved.place.need, within.first, shift)
-    proof window.nodes_nest(
-      moved.place.need.first,
-      max(moved.place.need.level(), shift - page_levels),
-      shift,
-    )
-    sinking.push(Sinking { page: child, need: moved.need_in(slot_area), curve: moved.curve })
+  spec shift = @pages[blocked.page].shift
+  _ = @add_child(blocked.page, blocked.need)
+  var waiting = @clear_slot(blocked, only_throughout: true)
+  prove every each in waiting {
+    @can_sink(each)
+      and (each.need.is_node(@ledger.last) or not each.need.fills(each.segment, @ledger.last))
+  } by {
+    can_sink_below_slot(self, each, came_need.first, shift)
   }
 
-  proof window.areas_nest(within, shift - page_levels, within, shift, @ledger.last)
-  last = Sinking { page: child, need: within, curve: blocked.curve }
-  prove @can_sink(last)
-  sinking.push(last)
-  sinking.reverse()
-  sinking
+  waiting.reverse()
+  waiting
 }
