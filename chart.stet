@@ -99,7 +99,8 @@ fn Chart.trace(self, first: Int, last: Int, edit runs: List<Run>, start: ProofOn
     if rival.rank_at(to) < leader.rank_at(to) {
       turn = leader.last_lead_over(rival, from, to)
 
-      // Proved not to happen. The test lets an importer's check see that the loop ends.
+      // The turn always comes before `to`. That's proved, but `stet add` doesn't use claims, and
+      // without this test it would warn that the loop may not end.
       if not from <= turn < to { never }
       later_ends.push(to)
       to = turn

@@ -5,12 +5,17 @@ import ./plan { Plan }
 
 // The sum of the months' bills, or none if the plan isn't on offer in one of them. A single bill
 // can reach 2^126, so a few of them may not fit an i128.
+//
+// A month's bill is the cost of the cheapest band that has its quantity. That's because the cap is
+// a flat band of its own, which overlaps the tiers' bands, and a plan charges the lower of the two.
 internal fn total_bill<Label: Owned>(sold: Plan<Label>, months: [Int]) -> big.Integer? {
   proved require sold.is_valid()
   claim (result is not none) == sold.is_always_on_offer(months)
   claim if result is some(found) { found.value() == sold.total(months) }
 
-  bands = band.cut(sold, 0)  // These never meet another plan's, so any number will do.
+  // A band's plan number only breaks ties with other plans' bands. This compares just one plan's,
+  // and only by cost, so it never reads the number.
+  bands = band.cut(sold, number: 0)
   var total = big.Integer.from_int(0)
   for done, quantity in months {
     invariant sold.is_always_on_offer(months[..done])

@@ -96,7 +96,7 @@ internal inline fn Page.nodes_needed_at(self, offset: u64, shift: Shift) -> u16 
   masks.bitmask_x16(node => (@first_grains[node] <= grain) & (grain <= @last_grains[node]))
 }
 
-// The same, for any part of a window that lies within one slot.
+// Returns a bit for each node whose curve is needed anywhere in a window that lies within one slot.
 internal inline fn Page.nodes_needed_in(self, window: Window) -> u64 {
   proved require @covers(window) and window.level() <= @shift
   claim result <= u16.max_value()
@@ -185,7 +185,8 @@ internal inline fn Page.cheapest<Curve: Owned, Cost: Ordered, E>(
   slot = slot_of(offset, shift)
   proof pieces_are_found(self, offset)
 
-  // Only curves that are needed here are evaluated. A rule in proved.stet rests on this.
+  // Only pieces that are needed here are evaluated. `lowest_cost` in proved.stet rests on this, to
+  // claim that a cost function is only asked about curves that apply.
   prove every each in @pieces[@start(slot)..@end(slot)] {
     if each.has(within_slot(offset, shift)) { @needs(each.curve, offset) }
   }
@@ -208,7 +209,9 @@ internal inline fn Page.cheapest<Curve: Owned, Cost: Ordered, E>(
     }
 
     curve = @needed_curve(masks.first_set_bit(nodes))
-    prove @needs(curve, offset)  // So does this.
+
+    // Only nodes that are needed here are evaluated, which `lowest_cost` in proved.stet rests on.
+    prove @needs(curve, offset)
     best = lower(Cheapest { curve, cost: cost_of(curve) }, best)
     nodes = masks.clear_first_set_bit(nodes)
   }

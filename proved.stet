@@ -78,7 +78,7 @@ pub fn use_lines(first: Int, last: Int, line: Line<Int>, position: Int) -> i128?
   lines.cheapest(position)?.cost
 }
 
-// The same for a Book.
+// Has the claims of a Book proved here too, and not only for the demo and the benchmarks.
 pub fn use_book(first: Int, last: Int, sold: Plan<Int>, quantity: Int) -> i128? {
   var book = Book<Int>.new(first, last)
   book.add(sold)

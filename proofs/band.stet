@@ -31,7 +31,7 @@ spec fn Band.follows<Label: Owned>(self, sold: Plan<Label>) -> Bool {
   }
 }
 
-// The same, raised to the minimum.
+// It costs the plan's fee and charges, raised to the minimum.
 spec fn Band.is_uncapped<Label: Owned>(self, sold: Plan<Label>) -> Bool {
   every quantity: Int {
     if @has(quantity) {

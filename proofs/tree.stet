@@ -66,7 +66,7 @@ spec fn Tree.can_start(self, at: Size, need: Window) -> Bool {
   at < @pages.size and @pages[at].covers(need) and @pages[at].shift <= @pages[@finger.page].shift
 }
 
-// The same, for a window that lies in one of the page's slots.
+// Whether an insertion may start from this page, for a window that lies in one of its slots.
 spec fn Tree.can_enter(self, at: Size, need: Window) -> Bool {
   @can_start(at, need) and need.level() <= @pages[at].shift
 }
@@ -96,7 +96,7 @@ spec fn Tree.is_stopped_at(self, stop: Stop, curve: Curve, segment: Window) -> B
   }
 }
 
-// Each part can be carried down from its page, which is at least a page below this shift.
+// Each waiting curve can be walked down from its page, which is at least a page below this shift.
 spec fn Tree.are_below(self, parts: [Waiting<Curve>], shift: Int) -> Bool {
   every each in parts {
     @can_walk(each.page, each.need, each.curve, each.segment)
@@ -175,7 +175,7 @@ pub spec fn Tree.serves_own(self, ledger: Ledger<Curve>, judge: Judge<Curve>) ->
   }
 }
 
-// The same, of just the curve that waits above the root.
+// Wherever the curve that waits above the root is the best, a query would find one that's as good.
 spec fn Tree.serves_newest(self, ledger: Ledger<Curve>, judge: Judge<Curve>) -> Bool {
   every x: u64 {
     if @newest is some(newest) and is_best(ledger, newest.curve, x, judge) {
@@ -206,7 +206,8 @@ pub spec fn Tree.takes_in(
   @passes_on(earlier, curve, need, curve, nowhere, judge)
 }
 
-// The same, unless that's the curve that has yet to be placed.
+// Wherever the best curve was in the earlier tree, or was the one that came, one as good is either
+// in this tree, or is the one that goes on down.
 spec fn Tree.passes_on(
   self,
   earlier: Tree<Curve>,
@@ -223,7 +224,8 @@ spec fn Tree.passes_on(
   }
 }
 
-// The same, unless it's in one of the parts that are waiting.
+// Wherever the best curve was in the earlier tree, or was the one that came, one as good is either
+// in this tree, or waiting.
 spec fn Tree.passes_on_to(
   self,
   earlier: Tree<Curve>,
@@ -237,7 +239,7 @@ spec fn Tree.passes_on_to(
   }
 }
 
-// Whether it serves an offset, counting some parts that are on their way down.
+// Whether it serves an offset, counting some waiting curves.
 spec fn Tree.serves_among(self, parts: [Waiting<Curve>], offset: u64, judge: Judge<Curve>) -> Bool {
   @serves(@ledger, offset, judge) or has_best(parts, @ledger, offset, judge)
 }

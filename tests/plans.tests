@@ -62,7 +62,8 @@ pub fn plain_quote(plans: [Plan<Text>], quantity: Int) -> (Int, Text)? {
   best.map(((at, cost)) => (at, "{cost}"))
 }
 
-// The same for a history, among the plans that have a bill for every month.
+// The index of the earliest plan with the lowest total, and that total. Only plans that have a bill
+// for every month count.
 pub fn plain_choice(plans: [Plan<Text>], months: [Int]) -> (Int, Text)? {
   var totals = List<(Int, big.Integer)>()
   for at, sold in plans {

@@ -20,7 +20,8 @@ internal inline fn Tree.cheapest<Curve: Owned, Cost: Ordered, E>(
 
   proof needed_curves_apply(self, offset)
 
-  // Whichever page's curves are evaluated, they apply here. A rule in proved.stet rests on this.
+  // Whichever page's curves are evaluated, they apply here. `lowest_cost` in proved.stet rests on
+  // this, to claim that a cost function is only asked about curves that apply.
   prove every each in @pages {
     every curve: Curve {
       if each.needs(curve, offset) { @ledger.has_at(curve, offset) }

@@ -121,7 +121,8 @@ simd fn Tree.walk_segment<Curve: Owned + Copy>(
 
       need = @sink_covered_half(at, need, curve, segment, area, judge)
 
-      // A half is always lower. The test only lets an importer's check see that the loop ends.
+      // A half is always in a lower node. That's proved, but `stet add` doesn't use claims, and
+      // without this test it would warn that the loop may not end.
       if need.level() >= level { never }
       continue
     }
@@ -247,7 +248,10 @@ inline fn Tree.finish_in_rounds<Curve: Owned + Copy>(
     decreases above
 
     prove @pages[waiting[0].page].shift + page_levels <= above
-    if above < page_levels { never }  // As in `descend`.
+
+    // Whatever is waiting has a lower page to go to. That's proved, but `stet add` doesn't use
+    // claims, and without this test it would warn that the loop may not end.
+    if above < page_levels { never }
     above -= page_levels
     waiting = @run_round(waiting, proof_only(above), judge)
   }
@@ -285,8 +289,8 @@ inline fn Tree.resolve_stop<Curve: Owned + Copy>(
   }
 }
 
-// Returns what's left waiting. A half has only one of the segment's ends, so it can't fork again,
-// and only a slot can stop it.
+// Walks down one half of a fork, and returns what's left waiting. A half has only one of the
+// segment's ends, so it can't fork again, and only a slot can stop it.
 inline fn Tree.walk_half_of_fork<Curve: Owned + Copy>(
   edit self,
   top: Size,
@@ -309,7 +313,7 @@ inline fn Tree.walk_half_of_fork<Curve: Owned + Copy>(
   @clear_slot(Waiting { page: stop.page, need: stop.need, segment, curve }, only_throughout: false)
 }
 
-// Carries each part down in turn, and returns what they leave waiting.
+// Walks each waiting curve down in turn, and returns what they leave waiting for the next round.
 simd fn Tree.run_round<Curve: Owned + Copy>(
   edit self,
   parts: [Waiting<Curve>],

@@ -15,9 +15,9 @@ internal fn Tree.insert(edit self, take curve: Curve, judge: Judge<Curve>) {
   @sink(@aim(whole), whole, curve, judge)
 }
 
-// The same, for a judge that finds exactly where curves cross. Each curve waits above the root
-// until the next has come. If they come in order, its two neighbors leave it only a small window,
-// so it can skip nearly every level.
+// Adds a whole-range curve, for a judge that finds exactly where curves cross. Each curve waits
+// above the root until the next has come. If they come in order, its two neighbors leave it only a
+// small window, so it can skip nearly every level.
 internal inline fn Tree.insert_after_next(edit self, take curve: Curve, judge: Judge<Curve>) {
   claim @ledger.follows(old @ledger, old curve, old @ledger.range)
   claim if is_exact(@ledger, judge) and (old self).serves_own(@ledger, judge) {
@@ -130,7 +130,8 @@ simd fn Tree.descend(
       need = @contest(at, node, edit challenger, need, judge)
       if need.is_empty() { return none }
 
-      // Proved not to happen. The test lets an importer's check see that the loop ends.
+      // The loser always goes to a lower node. That's proved, but `stet add` doesn't use claims,
+      // and without this test it would warn that the loop may not end.
       if need.level() >= level { never }
       continue
     }
@@ -232,7 +233,8 @@ simd fn Tree.make_way(edit self, take first: Waiting<Curve>, judge: Judge<Curve>
       }
     }
 
-    // As in `descend`.
+    // Each pass adds a page or shortens the list. That's proved, but `stet add` doesn't use claims,
+    // and without this test it would warn that the loop may not end.
     if @pages.size < pages_before + Int(waiting.size >= waiting_before) { never }
   }
 }
