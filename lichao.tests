@@ -1,218 +1,222 @@
+// The tests that look inside `Lines` and an `Envelope`, at their judges and their trees. Those that
+// only make public calls are in tests/.
 import random
+import ./tests/helpers/entries { Insertion, Length, Order, add_line, draw_tangents }
 
-data Tariff { name: Text, fee: Int = 0, free_units: Int = 0, rate: Int }
-
-fn price(tariff: Tariff, units: Int) -> Int {
-  tariff.fee + max(units - tariff.free_units, 0) * tariff.rate
-}
-
-fn quote(tariffs: Envelope<Tariff>, units: Int) -> Text {
-  best = tariffs.cheapest(units, price) else return "nothing"
-  "{best.curve.name} {best.cost}"
-}
-
-test "each quantity gets its cheapest tariff" {
-  var tariffs = Envelope<Tariff>.new(0, 1000)
-  expect quote(tariffs, 5) == "nothing"
-  tariffs.insert(Tariff { name: "casual", rate: 10 }, price)
-  tariffs.insert(Tariff { name: "flat", fee: 2000, rate: 0 }, price)
-  tariffs.insert(Tariff { name: "regular", fee: 300, rate: 4 }, price)
-  expect quote(tariffs, 0) == "casual 0" and quote(tariffs, 49) == "casual 490"
-  expect quote(tariffs, 51) == "regular 504" and quote(tariffs, 1000) == "flat 2000"
-  expect quote(tariffs, -1) == "nothing" and quote(tariffs, 1001) == "nothing"
-}
-
-test "tariffs that are both free at first, and cross later" {
-  small = Tariff { name: "small", free_units: 100, rate: 2 }
-  large = Tariff { name: "large", free_units: 130, rate: 5 }
-  var tariffs = Envelope<Tariff>.new(0, each(150, 151, 199, 240, 300, 1000))
-  for tariff in each([small, large], [large, small]) { tariffs.insert(tariff, price) }
-  for units in 0..=tariffs.tree.ledger.range.last {
-    expect tariffs.cheapest(units, price)?.cost == min(price(small, units), price(large, units))
-  }
-}
-
-// These never cross, but they're equal along two stretches, so they can't be inserted whole.
-test "tariffs with the same allowance and cap can each be inserted as two segments" {
-  (cap, last) = (5000, 10_000)
-  dear = Tariff { name: "dear", free_units: 100, rate: 5 }
-  cheap = Tariff { name: "cheap", free_units: 100, rate: 2 }
-  var tariffs = Envelope<Tariff>.new(0, last)
-  for tariff in each([dear, cheap], [cheap, dear]) {
-    reaches_cap = tariff.free_units + cap / tariff.rate
-    tariffs.insert_segment(tariff, 0, reaches_cap - 1, (one, units) => min(price(one, units), cap))
-    tariffs.insert_segment(tariff, reaches_cap, last, (one, units) => min(price(one, units), cap))
+test "two lines share out a range, and each gets where it's the cheaper" (
+  holder: Line<Bool>,
+  challenger: Line<Bool>,
+  range: Span,
+  anywhere: Int,
+) {
+  ledger = Ledger<Line<Bool>>.new(range)
+  verdict = judge_lines(ledger, holder, challenger, ledger.whole()) else {
+    expect holder.slope == challenger.slope and holder.intercept == challenger.intercept
+    return
   }
 
-  for units in 0..=last {
-    best = tariffs.cheapest(units, (one, at) => min(price(one, at), cap))
-    expect best?.cost == min(price(cheap, units), cap)
+  var offsets: List<u64> = [range.offset_of(anywhere.clamp(range.first, range.last))]
+  for side in [verdict.holder, verdict.challenger] {
+    if not side.is_empty() { offsets.extend([side.first, side.last]) }
   }
-}
 
-// Rounded to cents first, these would be equal along many stretches.
-test "costs can be compared in thousandths of a cent, and the answer rounded" {
-  (dear, cheap) = (Tariff { name: "dear", rate: 23 }, Tariff { name: "cheap", rate: 22 })
-  var tariffs = Envelope<Tariff>.new(0, 1000)
-  for tariff in each([dear, cheap], [cheap, dear]) { tariffs.insert(tariff, price) }
-  expect quote(tariffs, 44) == "cheap 968"
-  for units in 0..=1000 {
-    cents = tariffs.cheapest(units, price).map(best => best.cost / 1000)
-    expect cents == min(23 * units / 1000, 22 * units / 1000)
+  for offset in offsets {
+    x = range.position_at(offset)
+    holder_wins = (holder.cost_at(x), holder.slope) < (challenger.cost_at(x), challenger.slope)
+    expect verdict.holder.has(offset) == holder_wins
+    expect verdict.challenger.has(offset) != holder_wins
   }
-}
-
-test "a range needs a position, and one is enough" {
-  expect Envelope<Tariff>.new(3, 2) fails EmptyRange { first: 3, last: 2 }
-  expect "{EmptyRange { first: 3, last: 2 }}" == "there are no positions from 3 to 2"
-  var tariffs = Envelope<Tariff>.new(3, 3)
-  for rate in [5, 2, 7] { tariffs.insert(Tariff { name: "at {rate}", rate }, price) }
-  expect quote(tariffs, 3) == "at 2 6"
-}
-
-test "a segment applies from its first position to its last, within the range" {
-  var tariffs = Envelope<Tariff>.new(0, 100)
-  tariffs.insert_segment(Tariff { name: "trial", rate: 1 }, -50, 10, price)
-  tariffs.insert_segment(Tariff { name: "bulk", rate: 2 }, 40, 500, price)
-  tariffs.insert_segment(Tariff { name: "lucky", rate: 0 }, 77, 77, price)
-  tariffs.insert_segment(Tariff { name: "beyond", rate: 0 }, 101, 200, price)
-  expect [-1, 10, 11, 39, 40, 76, 77, 100, 101].map(units => quote(tariffs, units)) == [
-    "nothing", "trial 10", "nothing", "nothing", "bulk 80", "bulk 152", "lucky 0", "bulk 200",
-    "nothing",
-  ]
 }
 
 test "a backward segment is refused, and changes nothing" {
-  var tariffs = Envelope<Tariff>.new(0, 100)
-  before = copy tariffs
-  expect tariffs.insert_segment(Tariff { name: "a", rate: 1 }, 9, 8, price) fails EmptyRange {
-    first: 9,
-    last: 8,
-  }
-
-  expect tree.are_same(tariffs.tree, before.tree)
+  var envelope = Envelope<Line<Text>>.new(0, 100)
+  before = copy envelope
+  line = Line { slope: 1, intercept: 0, label: "backward" }
+  expect envelope.insert_segment(line, 9, 8, Line.cost_at) fails EmptyRange { first: 9, last: 8 }
+  expect tree.are_same(envelope.tree, before.tree)
 }
 
 test "an entry that the root's curve always beats takes no memory" {
-  var tariffs = Envelope<Tariff>.new(0, 1 << 40)
-  tariffs.insert(Tariff { name: "cheap", rate: 1 }, price)
-  before = copy tariffs
-  tariffs.insert(Tariff { name: "dear", fee: 1, rate: 2 }, price)
-  tariffs.insert_segment(Tariff { name: "dear", fee: 1, rate: 2 }, 12_345, 1 << 39, price)
-  expect tree.are_same(tariffs.tree, before.tree)
+  var envelope = Envelope<Line<Text>>.new(0, 1 << 40)
+  envelope.insert(Line { slope: 1, intercept: 0, label: "cheap" }, Line.cost_at)
+  before = copy envelope
+  dear = Line { slope: 2, intercept: 1, label: "dear" }
+  envelope.insert(dear, Line.cost_at)
+  envelope.insert_segment(dear, 12_345, 1 << 39, Line.cost_at)
+  expect tree.are_same(envelope.tree, before.tree)
 }
 
-test "a cost can be any ordered value, so a tuple can break ties" {
-  var tariffs = Envelope<Tariff>.new(0, 20)
-  for name in each(["a", "b"], ["b", "a"]) {
-    tariffs.insert(Tariff { name, rate: 1 }, price_then_name)
-  }
-
-  expect tariffs.cheapest(each(0..=20), price_then_name)?.curve.name == "a"
-}
-
-fn price_then_name(tariff: Tariff, units: Int) -> (Int, Text) {
-  (price(tariff, units), tariff.name)
-}
-
-type Slope = rising | falling
-
-fn float_cost(slope: Slope, x: Int) -> F64 {
-  match slope {
-    :rising => F64(x) / 2.0
-    :falling => 1.5 - F64(x) / 4.0
-  }
-}
-
-test "a cost can be a float" {
-  var envelope = Envelope<Slope>.new(-10, 10)
-  for slope in each([Slope.rising, :falling], [Slope.falling, :rising]) {
-    envelope.insert(slope, float_cost)
-  }
-
-  answers = [-9, 1, 3, 10].filter_map(x => {
-    envelope.cheapest(x, float_cost).map(best => "{best.curve.name} {best.cost}")
-  })
-
-  expect answers == ["rising -4.5", "rising 0.5", "falling 0.75", "falling -1"]
-  expect envelope.cheapest(2, float_cost)?.cost == 1.0
-}
-
-// The numbers are small, so that curves often tie.
-type Small = Int where -12 <= it <= 12
-
-// Any two curves of one shape cross at most once. Two vees may be equal along a whole arm, and two
-// ramps along their flat parts.
-type Shape = line | parabola | vee | ramp
-data Sample { a: Small, b: Small }
-
-fn sample_cost(shape: Shape, sample: Sample, x: Int) -> Int {
-  match shape {
-    :line => sample.a * x + sample.b
-    :parabola => (x - sample.a) * (x - sample.a) + sample.b
-    :vee => (x - sample.a).abs() + sample.b
-    :ramp => max(x - sample.a, 0) * sample.b.abs()
-  }
-}
-
-// A whole-range curve has no ends.
-data Insertion { sample: Sample, ends: (Small, Small)? }
-
-fn Insertion.applies_at(self, x: Int) -> Bool {
-  (a, b) = @ends else return true
-  min(a, b) <= x <= max(a, b)
-}
-
-fn checked_cost(shape: Shape, entry: Insertion, x: Int) -> Int {
-  if not entry.applies_at(x) { panic("a curve was evaluated where it doesn't apply") }
-  sample_cost(shape, entry.sample, x)
-}
-
-fn add(edit envelope: Envelope<Insertion>, shape: Shape, entry: Insertion) {
-  if entry.ends is some((a, b)) {
-    envelope.insert_segment(
-      entry,
-      min(a, b),
-      max(a, b),
-      (curve, at) => checked_cost(shape, curve, at),
+// Lines take no function that could count their work. So this makes their calls on a bare tree, and
+// returns how many pairs were compared.
+fn add_counting(edit bare: Tree<Line<Int>>, insertion: Insertion) -> Int {
+  var pairs = 0
+  if insertion.ends is some((first, last)) {
+    bare.insert_segment(
+      insertion.line,
+      Span { first, last },
+      (ledger, holder, challenger, need) => {
+        pairs += 1
+        judge_lines(ledger, holder, challenger, need)
+      },
     )
   } else {
-    envelope.insert(entry, (curve, at) => checked_cost(shape, curve, at))
+    bare.insert_after_next(insertion.line, (ledger, holder, challenger, need) => {
+      pairs += 1
+      judge_lines(ledger, holder, challenger, need)
+    })
+  }
+
+  pairs
+}
+
+fn count_evaluated(bare: Tree<Line<Int>>, position: Int) -> Int {
+  var lines = 0
+  _ = bare.cheapest(bare.ledger.range.offset_of(position), line => {
+    lines += 1
+    line.cost_at(position)
+  })
+
+  lines
+}
+
+test "lines take work and room by the number of levels, however many there are" (
+  order: Order,
+  length: Length,
+  seed: u32,
+) {
+  set_time_limit(120s)
+  var rng = random.new(seed)
+  (count, gap) = (300, 1 << rng.below(20))
+  last = max(count * gap, Int.max_value() >> rng.below(63))
+  var lines = Lines<Int>.new(if rng.below(2) == 0 { 0 } else { -last }, last)
+  var bare = copy lines.tree, pairs = 0, allowed_pairs = 0, allowed_copies = 0
+  levels = bare.ledger.last.bit_width() + 1
+  for insertion in draw_tangents(order, length, count, gap, seed) {
+    add_line(edit lines, insertion)
+
+    // A line meets the root's, the one above the root, and then one for each level. It may be put
+    // off, along with a list of others.
+    is_whole = insertion.ends is none
+    compared = add_counting(edit bare, insertion)
+    pairs += compared
+    allowed_pairs += if is_whole { levels + 2 } else { levels * levels }
+    expect pairs <= allowed_pairs
+    if length is :whole { expect compared <= 100 * (levels + 2) }
+
+    allowed_copies += if is_whole { 1 } else { 2 * levels }
+    expect count_evaluated(bare, insertion.point) <= levels + 126
+    expect tree.count_lists(bare, bare.ledger.range.offset_of(insertion.point)) <= 2
+  }
+
+  // What was counted is what Lines does.
+  expect tree.are_same(bare, lines.tree)
+  expect tree.count_curves(bare) <= allowed_copies
+  expect tree.count_pages(bare) <= levels + count
+}
+
+test "lines that come in order meet only their neighbors, however deep the tree is" {
+  var bare = Tree<Line<Int>>.new(Span { first: 0, last: each(1 << 20, Int.max_value()) })
+  insertions = draw_tangents(each(Order.rising, :falling), :whole, 3000, 100, seed: 1)
+  var pairs = 0
+  for insertion in insertions { pairs += add_counting(edit bare, insertion) }
+  expect pairs <= 3 * insertions.size
+}
+
+test "a line that's repeated, or always beaten, takes no more room" {
+  var lines = Lines<Int>.new(Int.min_value(), Int.max_value())
+  for insertion in draw_tangents(:rising, :whole, 3, 10, seed: 1) {
+    add_line(edit lines, insertion)
+  }
+
+  (curves, pages) = (tree.count_curves(lines.tree), tree.count_pages(lines.tree))
+  extra = each(0, 1)
+  for label in 0..500 {
+    lines.insert(Line { slope: -40, intercept: 400 + extra * label, label })
+  }
+
+  expect (tree.count_curves(lines.tree), tree.count_pages(lines.tree)) == (curves, pages)
+}
+
+// A slot that's wider than 2^31 can't hold a part of a segment, so each end needs the pages above.
+test "a short segment that's alone in the widest range takes at most 16 pages" (starts: [Int]) {
+  var lines = Lines<Int>.new(Int.min_value(), Int.max_value())
+  for done, start in starts {
+    line = Line { slope: 0, intercept: done, label: done }
+    lines.insert_segment(line, start, start.checked_add(100) else start)
+    expect tree.count_pages(lines.tree) <= 1 + 16 * (done + 1)
   }
 }
 
-test "it agrees with evaluating every entry" (
-  shape: Shape,
-  a: Small,
-  b: Small,
-  entries: [Insertion],
-) {
-  (first, last) = (min(a, b), max(a, b))
-  var envelope = Envelope<Insertion>.new(first, last)
-  for done, entry in entries {
-    add(edit envelope, shape, entry)
-    for x in first - 1..=last + 1 {
-      applying = entries[..=done].filter(each => first <= x <= last and each.applies_at(x))
-      best = envelope.cheapest(x, (curve, at) => checked_cost(shape, curve, at))
-      expect best?.cost == applying.map(each => sample_cost(shape, each.sample, x)).min()
-      if best is some(found) {
-        expect applying.has(found.curve) and found.cost == checked_cost(shape, found.curve, x)
-      }
+test "a segment that's cut short in every page is stored at most twice for each level" {
+  var lines = Lines<Text>.new(0, (1 << 32) - 1)
+  lines.insert_segment(Line { slope: 0, intercept: 0, label: "long" }, 1, (1 << 28) - 2)
+
+  // Each of these covers the first two slots of a page, and wins from the first one's last offset.
+  for shift in 4..28 by 4 {
+    last = (2 << shift) - 1
+    lines.insert_segment(Line { slope: -2, intercept: last - 2, label: "rival" }, 0, last)
+  }
+
+  // These divide the leaves at its start, a page at a time, and then those where it was cut.
+  point = Line { slope: 0, intercept: -1, label: "point" }
+  for shift in reverse 0..28 by 4 {
+    for count in 0..98 {
+      at = (2 + count % 14) << shift
+      lines.insert_segment(point, at, at)
     }
   }
+
+  for shift in 4..=28 by 4 {
+    for _ in 0..98 {
+      lines.insert_segment(point, (1 << shift) - 2, (1 << shift) - 2)
+    }
+  }
+
+  levels = 33
+  expect tree.list_curves(lines.tree).count(line => line.label == "long") <= 2 * levels
 }
 
-test "insertion order never changes a cost" (shape: Shape, entries: [Insertion], seed: u32) {
-  var shuffled = copy entries, rng = random.new(seed)
-  rng.shuffle(edit shuffled)
-  expect lowest_costs(shape, shuffled) == lowest_costs(shape, entries)
+// The fewest nodes that make up a window, which is at most two for each level. A plain Li Chao tree
+// puts a copy of a segment in each.
+fn count_nodes(part: Window) -> Int {
+  if part == window.node_around(part.first, part.level(), u64.max_value()) { return 1 }
+  count_nodes(part.half(:left)) + count_nodes(part.half(:right))
 }
 
-fn lowest_costs(shape: Shape, entries: [Insertion]) -> List<Int?> {
-  var envelope = Envelope<Insertion>.new(-12, 12)
-  for entry in entries { add(edit envelope, shape, entry) }
-  List.filled_by(
-    25,
-    i => envelope.cheapest(i - 12, (curve, at) => checked_cost(shape, curve, at))?.cost,
-  )
+// The ends are often round numbers, so that a segment has few nodes, and a spare copy shows.
+fn draw_segment(bits: Int, edit rng: random.Rng) -> Span {
+  step = 1 << rng.below(bits)
+  first = rng.below(1 << bits).round_down(step)
+  Span { first, last: min(first + step * (1 + rng.below(4)), 1 << bits) - 1 }
+}
+
+test "no entry is stored more often than it would be in a plain tree" (seed: u32) {
+  set_time_limit(120s)
+  var rng = random.new(seed), allowed = List<Int>()
+  bits = 5 + rng.below(12)
+  range = Span { first: 0, last: (1 << bits) - 1 }
+  var lines = Lines<Int>.new(0, range.last), curves = Envelope<Line<Int>>.new(0, range.last)
+  for label in 0..400 {
+    is_whole = rng.below(8) == 0
+    span = if is_whole { range } else { draw_segment(bits, edit rng) }
+    point = span.first + rng.below(span.last - span.first + 1)
+    line = Line { slope: -2 * point, intercept: point * point, label }
+    if is_whole {
+      lines.insert(line)
+      curves.insert(line, Line.cost_at)
+      allowed.push(1)
+    } else {
+      lines.insert_segment(line, span.first, span.last)
+      curves.insert_segment(line, span.first, span.last, Line.cost_at)
+
+      // A segment that's just one node may be kept as its two halves.
+      allowed.push(max(count_nodes(try range.window_of(span)), 2))
+    }
+  }
+
+  for stored in [tree.list_curves(lines.tree), tree.list_curves(curves.tree)] {
+    var copies = List.filled(allowed.size, 0)
+    for line in stored { copies[line.label] += 1 }
+    for label, count in copies { expect count <= allowed[label] }
+  }
 }

@@ -6,7 +6,7 @@ set -e
 # Each plan has two tiers. A call's work is what it adds to that of filling the book.
 for bits in 21 50; do
   for count in 500 4000; do
-    stet eval tests/plans.tests --cost "fill_and_use(each(Work.all), $bits, $count)" |
+    stet eval tests/helpers/workloads.tests --cost "fill_and_use(each(Work.all), $bits, $count)" |
       awk -v load="$count plans in $bits bits" -v plans=$count -v levels=$((bits + 1)) '
         function limit(what, units, most) {
           if (units > 0 && units <= most) return

@@ -10,7 +10,7 @@ many=32000
 # Usage: check LENGTH BITS WORK_PER_LEVEL BYTES
 check() {
   for order in scattered rising falling inward repeated; do
-    stet eval tests/loads.tests --cost "fill_and_ask(:$order, :$1, $2, each($few, $many))" |
+    stet eval tests/helpers/workloads.tests --cost "fill_and_ask(:$order, :$1, $2, each($few, $many))" |
       awk -v load="$order $1 entries in $2 bits" -v levels=$(($2 + 1)) -v most_work="$3" -v most_bytes="$4" '
         function refuse(why) { print load ": " why; failed = 1 }
         /=> ok \(all 2 cases\)/ { ran = 1 }

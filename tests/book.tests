@@ -1,6 +1,8 @@
+// A Book's plans, quotes and tables, through its public calls.
 import lichao { Book, EmptyRange, Offer, Plan, Quote, Row }
 import random
-import ./plans { book_of, draw_plan, edges, mended, phone_book, plain_quote, plan }
+import ./helpers/plain_book { plain_quote }
+import ./helpers/sample_plans { book_of, draw_plan, edges, mended, phone_book, plan }
 
 const million = 1_000_000
 const lowest = Int.min_value()

@@ -1,6 +1,8 @@
+// A Book's choice of one plan for a history of months, through its public calls.
 import lichao { Book, EmptyHistory, Offer, Plan }
 import random
-import ./plans { book_of, draw_plan, edges, mended, phone_book, plain_choice, plan }
+import ./helpers/plain_book { plain_choice }
+import ./helpers/sample_plans { book_of, draw_plan, edges, mended, phone_book, plan }
 
 const million = 1_000_000
 const lowest = Int.min_value()

@@ -1,3 +1,4 @@
+// The answers of Lines, through its public calls.
 import big
 import lichao { EmptyRange, Line, Lines }
 import random

@@ -1,5 +1,7 @@
 // Curves that are equal along one stretch, wherever that lies.
 import lichao { Envelope }
+import random
+import ./helpers/patterns { are_allowed_together }
 
 type Curve = a | b | c | f | g | h
 
@@ -58,4 +60,52 @@ test "a single cheaper position at the end of a huge stretch" {
   envelope = envelope_of(:f, :g, (1 << 62) - 1)
   expect [0, p, p + 1].map(x => answer(envelope, x)) == ["g -1", "g -1", "f 0"]
   expect envelope.cheapest(1 << 61, cost)?.cost == 0
+}
+
+const positions = 40
+
+// A curve with a cost for each position, which applies from first to last.
+data Steps { costs: List<Int>, first: Int, last: Int }
+
+fn Steps.cost_at(self, x: Int) -> Int {
+  expect @first <= x <= @last
+  @costs[x]
+}
+
+// There are few costs, so two of these are often equal, along a stretch or at a single position.
+fn draw_steps(edit rng: random.Rng) -> Steps {
+  var cost = rng.below(5)
+  costs = List.filled_by(positions, _ => {
+    if rng.below(8) == 0 { cost = rng.below(5) }
+    cost
+  })
+
+  if rng.below(3) > 0 { return Steps { costs, first: 0, last: positions - 1 } }
+  (a, b) = (rng.below(positions), rng.below(positions))
+  Steps { costs, first: min(a, b), last: max(a, b) }
+}
+
+fn Steps.goes_with(self, other: Steps) -> Bool {
+  (first, last) = (max(@first, other.first), min(@last, other.last))
+  first > last or are_allowed_together(@costs[first..=last], other.costs[first..=last])
+}
+
+test "any curves that are allowed together give the lowest cost" (seed: u32) {
+  var rng = random.new(seed), curves = List<Steps>()
+  var envelope = Envelope<Steps>.new(0, positions - 1)
+  for _ in 0..60 {
+    added = draw_steps(edit rng)
+    if not curves.all(other => added.goes_with(other)) { continue }
+    curves.push(added)
+    if added.last - added.first == positions - 1 {
+      envelope.insert(added, Steps.cost_at)
+    } else {
+      envelope.insert_segment(added, added.first, added.last, Steps.cost_at)
+    }
+
+    for x in 0..positions {
+      applying = curves.filter(each => each.first <= x <= each.last)
+      expect envelope.cheapest(x, Steps.cost_at)?.cost == applying.map(each => each.costs[x]).min()
+    }
+  }
 }

@@ -39,15 +39,3 @@ pub fn add_line(edit lines: Lines<Int>, insertion: Insertion) {
   (first, last) = insertion.ends else return lines.insert(insertion.line)
   lines.insert_segment(insertion.line, first, last)
 }
-
-// test/work.sh measures this, to count all of the work and the memory, and not just the
-// comparisons.
-fn fill_and_ask(order: Order, length: Length, bits: Int, count: Int) {
-  var lines = Lines<Int>.new(0, (1 << bits) - 1)
-  for insertion in draw_tangents(order, length, count, 50, seed: 1) {
-    add_line(edit lines, insertion)
-    expect lines.cheapest(insertion.point)?.cost == insertion.line.cost_at(insertion.point)
-  }
-}
-
-expect fill_and_ask(:scattered, :mixed, 20, 100) succeeds
