@@ -1,7 +1,9 @@
 // The tests that look inside `Lines` and an `Envelope`, at their judges and their trees. Those that
 // only make public calls are in tests/.
 import random
-import ./tests/helpers/entries { Insertion, Length, Order, add_line, draw_tangents }
+import ./tests/helpers/entries {
+  Insertion, Length, Order, add_line, draw_tangents, point_of_tangent, tangent,
+}
 
 test "two lines share out a range, and each gets where it's the cheaper" (
   holder: Line<Bool>,
@@ -48,11 +50,11 @@ test "an entry that the root's curve always beats takes no memory" {
 
 // Lines take no function that could count their work. So this makes their calls on a bare tree, and
 // returns how many pairs were compared.
-fn add_counting(edit bare: Tree<Line<Int>>, insertion: Insertion) -> Int {
+fn add_counting(edit bare: Tree<Line<Int>>, insertion: Insertion<Line<Int>>) -> Int {
   var pairs = 0
   if insertion.ends is some((first, last)) {
     bare.insert_segment(
-      insertion.line,
+      insertion.curve,
       Span { first, last },
       (ledger, holder, challenger, need) => {
         pairs += 1
@@ -60,7 +62,7 @@ fn add_counting(edit bare: Tree<Line<Int>>, insertion: Insertion) -> Int {
       },
     )
   } else {
-    bare.insert_after_next(insertion.line, (ledger, holder, challenger, need) => {
+    bare.insert_after_next(insertion.curve, (ledger, holder, challenger, need) => {
       pairs += 1
       judge_lines(ledger, holder, challenger, need)
     })
@@ -92,7 +94,7 @@ test "lines take work and room by the number of levels, however many there are" 
   var bare = copy lines.tree, pairs = 0, allowed_pairs = 0, allowed_copies = 0
   levels = bare.ledger.last.bit_width() + 1
   for insertion in draw_tangents(order, length, count, gap, seed) {
-    add_line(edit lines, insertion)
+    add_line(edit lines, insertion.curve, insertion.ends)
 
     // A line meets the root's, the one above the root, and then one for each level. It may be put
     // off, along with a list of others.
@@ -104,8 +106,9 @@ test "lines take work and room by the number of levels, however many there are" 
     if length is :whole { expect compared <= 100 * (levels + 2) }
 
     allowed_copies += if is_whole { 1 } else { 2 * levels }
-    expect count_evaluated(bare, insertion.point) <= levels + 126
-    expect tree.count_lists(bare, bare.ledger.range.offset_of(insertion.point)) <= 2
+    point = point_of_tangent(insertion.curve)
+    expect count_evaluated(bare, point) <= levels + 126
+    expect tree.count_lists(bare, bare.ledger.range.offset_of(point)) <= 2
   }
 
   // What was counted is what Lines does.
@@ -125,14 +128,12 @@ test "lines that come in order meet only their neighbors, however deep the tree 
 test "a line that's repeated, or always beaten, takes no more room" {
   var lines = Lines<Int>.new(Int.min_value(), Int.max_value())
   for insertion in draw_tangents(:rising, :whole, 3, 10, seed: 1) {
-    add_line(edit lines, insertion)
+    add_line(edit lines, insertion.curve, insertion.ends)
   }
 
   (curves, pages) = (tree.count_curves(lines.tree), tree.count_pages(lines.tree))
   extra = each(0, 1)
-  for label in 0..500 {
-    lines.insert(Line { slope: -40, intercept: 400 + extra * label, label })
-  }
+  for label in 0..500 { lines.insert(tangent(20, label, extra * label)) }
 
   expect (tree.count_curves(lines.tree), tree.count_pages(lines.tree)) == (curves, pages)
 }
@@ -200,7 +201,7 @@ test "no entry is stored more often than it would be in a plain tree" (seed: u32
     is_whole = rng.below(8) == 0
     span = if is_whole { range } else { draw_segment(bits, edit rng) }
     point = span.first + rng.below(span.last - span.first + 1)
-    line = Line { slope: -2 * point, intercept: point * point, label }
+    line = tangent(point, label)
     if is_whole {
       lines.insert(line)
       curves.insert(line, Line.cost_at)

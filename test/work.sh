@@ -2,7 +2,7 @@
 # Bounds all the work and memory that Lines takes, through its public calls. `stet eval --cost`
 # counts them, and doesn't time anything, so a busy machine gets the same numbers.
 #
-# Each entry is inserted and then asked for. The memory includes the test's own 56 bytes for each.
+# Each entry is inserted and then asked for. The memory includes the test's own 48 bytes for each.
 set -e
 few=2000
 many=32000
@@ -29,7 +29,7 @@ check() {
 }
 
 for bits in 21 60; do
-  check whole $bits 130 180
-  check short $bits 250 300
-  check long $bits 250 300
+  check whole $bits 130 172
+  check short $bits 250 292
+  check long $bits 250 292
 done

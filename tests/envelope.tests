@@ -1,6 +1,7 @@
 // An Envelope's answers, through its public calls.
 import lichao { EmptyRange, Envelope }
 import random
+import ./helpers/entries { Insertion, add_curve, in_order }
 
 data Tariff { name: Text, fee: Int = 0, free_units: Int = 0, rate: Int }
 
@@ -138,46 +139,30 @@ fn sample_cost(shape: Shape, sample: Sample, x: Int) -> Int {
   }
 }
 
-// A whole-range curve has no ends.
-data Insertion { sample: Sample, ends: (Small, Small)? }
+// A sample, and its ends in either order if it has any.
+type Drawn = (Sample, (Small, Small)?)
 
-fn Insertion.applies_at(self, x: Int) -> Bool {
-  (a, b) = @ends else return true
-  min(a, b) <= x <= max(a, b)
+fn entries_of(drawn: [Drawn]) -> List<Insertion<Sample>> {
+  drawn.map(((curve, ends)) => {
+    Insertion { curve, ends: in_order(ends.map(((a, b)) => (Int(a), Int(b)))) }
+  })
 }
 
-fn checked_cost(shape: Shape, entry: Insertion, x: Int) -> Int {
+// The envelope holds each sample with its ends, so that this can tell where it's asked.
+fn checked_cost(shape: Shape, entry: Insertion<Sample>, x: Int) -> Int {
   if not entry.applies_at(x) { panic("a curve was evaluated where it doesn't apply") }
-  sample_cost(shape, entry.sample, x)
+  sample_cost(shape, entry.curve, x)
 }
 
-fn add(edit envelope: Envelope<Insertion>, shape: Shape, entry: Insertion) {
-  if entry.ends is some((a, b)) {
-    envelope.insert_segment(
-      entry,
-      min(a, b),
-      max(a, b),
-      (curve, at) => checked_cost(shape, curve, at),
-    )
-  } else {
-    envelope.insert(entry, (curve, at) => checked_cost(shape, curve, at))
-  }
-}
-
-test "it agrees with evaluating every entry" (
-  shape: Shape,
-  a: Small,
-  b: Small,
-  entries: [Insertion],
-) {
-  (first, last) = (min(a, b), max(a, b))
-  var envelope = Envelope<Insertion>.new(first, last)
+test "it agrees with evaluating every entry" (shape: Shape, a: Small, b: Small, drawn: [Drawn]) {
+  (first, last, entries) = (min(a, b), max(a, b), entries_of(drawn))
+  var envelope = Envelope<Insertion<Sample>>.new(first, last)
   for done, entry in entries {
-    add(edit envelope, shape, entry)
+    add_curve(edit envelope, entry, entry.ends, (curve, at) => checked_cost(shape, curve, at))
     for x in first - 1..=last + 1 {
       applying = entries[..=done].filter(each => first <= x <= last and each.applies_at(x))
       best = envelope.cheapest(x, (curve, at) => checked_cost(shape, curve, at))
-      expect best?.cost == applying.map(each => sample_cost(shape, each.sample, x)).min()
+      expect best?.cost == applying.map(each => sample_cost(shape, each.curve, x)).min()
       if best is some(found) {
         expect applying.has(found.curve) and found.cost == checked_cost(shape, found.curve, x)
       }
@@ -185,15 +170,18 @@ test "it agrees with evaluating every entry" (
   }
 }
 
-test "insertion order never changes a cost" (shape: Shape, entries: [Insertion], seed: u32) {
-  var shuffled = copy entries, rng = random.new(seed)
+test "insertion order never changes a cost" (shape: Shape, drawn: [Drawn], seed: u32) {
+  var shuffled = copy drawn, rng = random.new(seed)
   rng.shuffle(edit shuffled)
-  expect lowest_costs(shape, shuffled) == lowest_costs(shape, entries)
+  expect lowest_costs(shape, shuffled) == lowest_costs(shape, drawn)
 }
 
-fn lowest_costs(shape: Shape, entries: [Insertion]) -> List<Int?> {
-  var envelope = Envelope<Insertion>.new(-12, 12)
-  for entry in entries { add(edit envelope, shape, entry) }
+fn lowest_costs(shape: Shape, drawn: [Drawn]) -> List<Int?> {
+  var envelope = Envelope<Insertion<Sample>>.new(-12, 12)
+  for entry in entries_of(drawn) {
+    add_curve(edit envelope, entry, entry.ends, (curve, at) => checked_cost(shape, curve, at))
+  }
+
   List.filled_by(
     25,
     i => envelope.cheapest(i - 12, (curve, at) => checked_cost(shape, curve, at))?.cost,

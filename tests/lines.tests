@@ -2,6 +2,7 @@
 import big
 import lichao { EmptyRange, Line, Lines }
 import random
+import ./helpers/entries { Ends, Insertion, add_line, in_order, tangent }
 
 const lowest = Int.min_value()
 const highest = Int.max_value()
@@ -45,22 +46,16 @@ test "the most extreme costs are exact" {
 }
 
 // The plain version: a list that's searched in full, in numbers of any size.
-data Entry { slope: Int, intercept: Int, first: Int, last: Int }
-
-fn plain_cost(entry: Entry, position: Int) -> big.Integer? {
-  if not entry.first <= position <= entry.last { return none }
-  big.Integer.from_int(entry.slope).mul_int(position).add_int(entry.intercept)
+fn plain_cost(entry: Insertion<Line<Int>>, position: Int) -> big.Integer? {
+  if not entry.applies_at(position) { return none }
+  big.Integer.from_int(entry.curve.slope).mul_int(position).add_int(entry.curve.intercept)
 }
 
-fn expect_agreement(entries: [Entry], positions: [Int]) {
+// Each line is inserted with its index for a label.
+fn expect_agreement(entries: [Insertion<Line<Int>>], positions: [Int]) {
   var lines = Lines<Int>.new(lowest, highest)
   for label, entry in entries {
-    line = Line { slope: entry.slope, intercept: entry.intercept, label }
-    if entry.first == lowest and entry.last == highest {
-      lines.insert(line)
-    } else {
-      lines.insert_segment(line, entry.first, entry.last)
-    }
+    add_line(edit lines, Line { ..entry.curve, label }, entry.ends)
   }
 
   for position in positions {
@@ -75,19 +70,14 @@ fn expect_agreement(entries: [Entry], positions: [Int]) {
   }
 }
 
-test "it agrees with the plain version on any Ints" (
-  drawn: [(Int, Int, (Int, Int)?)],
-  positions: [Int],
-) {
+test "it agrees with the plain version on any Ints" (drawn: [(Int, Int, Ends)], positions: [Int]) {
   entries = drawn.map(((slope, intercept, ends)) => {
-    (a, b) = ends else (lowest, highest)
-    Entry { slope, intercept, first: min(a, b), last: max(a, b) }
+    Insertion { curve: Line { slope, intercept, label: 0 }, ends: in_order(ends) }
   })
 
   edges = entries.flat_map(entry => {
-    [entry.first.checked_sub(1), entry.first, entry.last, entry.last.checked_add(1)].filter_map(
-      x => x
-    )
+    (first, last) = entry.ends else (lowest, highest)
+    [first.checked_sub(1), first, last, last.checked_add(1)].filter_map(x => x)
   })
 
   expect_agreement(entries, positions + edges)
@@ -98,13 +88,8 @@ test "it agrees with the plain version on lines that all matter" {
   var rng = random.new(each(1, 2))
   var entries = List.filled_by(200, i => {
     touch = i - 100
-    (first, last) = if i % 3 == 0 {
-      (touch - rng.below(40), touch + rng.below(40))
-    } else {
-      (lowest, highest)
-    }
-
-    Entry { slope: -2 * touch, intercept: touch * touch, first, last }
+    ends: Ends = if i % 3 == 0 { (touch - rng.below(40), touch + rng.below(40)) } else { none }
+    Insertion { curve: tangent(touch, 0), ends }
   })
 
   rng.shuffle(edit entries)
@@ -117,8 +102,8 @@ test "it agrees with the plain version on lines that often tie" {
   var rng = random.new(each(0..30))
   entries = List.filled_by(60, _ => {
     (touch, a, b) = (rng.below(24) - 12, rng.below(40) - 20, rng.below(40) - 20)
-    (first, last) = if rng.below(3) == 0 { (min(a, b), max(a, b)) } else { (lowest, highest) }
-    Entry { slope: -2 * touch, intercept: touch * touch + rng.below(2), first, last }
+    ends = if rng.below(3) == 0 { in_order((a, b)) } else { none }
+    Insertion { curve: tangent(touch, 0, extra: rng.below(2)), ends }
   })
 
   expect_agreement(entries, List.filled_by(44, i => i - 22))

@@ -1,7 +1,7 @@
 // The jobs whose work and memory the scripts in test/ count.
 import lichao { Lines }
 import random
-import ./entries { Length, Order, add_line, draw_tangents }
+import ./entries { Length, Order, add_line, draw_tangents, point_of_tangent }
 import ./sample_plans { book_of, plan }
 
 // test/work.sh measures this, to count all of the work and the memory, and not just the
@@ -9,8 +9,9 @@ import ./sample_plans { book_of, plan }
 fn fill_and_ask(order: Order, length: Length, bits: Int, count: Int) {
   var lines = Lines<Int>.new(0, (1 << bits) - 1)
   for insertion in draw_tangents(order, length, count, 50, seed: 1) {
-    add_line(edit lines, insertion)
-    expect lines.cheapest(insertion.point)?.cost == insertion.line.cost_at(insertion.point)
+    add_line(edit lines, insertion.curve, insertion.ends)
+    point = point_of_tangent(insertion.curve)
+    expect lines.cheapest(point)?.cost == insertion.curve.cost_at(point)
   }
 }
 
