@@ -4,6 +4,7 @@ import random
 import ./tests/helpers/entries {
   Insertion, Length, Order, add_line, draw_tangents, point_of_tangent, tangent,
 }
+import ./tests/helpers/limits { query_limit }
 
 test "two lines share out a range, and each gets where it's the cheaper" (
   holder: Line<Bool>,
@@ -90,7 +91,8 @@ test "lines take work and room by the number of levels, however many there are" 
   var rng = random.new(seed)
   (count, gap) = (300, 1 << rng.below(20))
   last = max(count * gap, Int.max_value() >> rng.below(63))
-  var lines = Lines<Int>.new(if rng.below(2) == 0 { 0 } else { -last }, last)
+  first = if rng.below(2) == 0 { 0 } else { -last }
+  var lines = Lines<Int>.new(first, last)
   var bare = copy lines.tree, pairs = 0, allowed_pairs = 0, allowed_copies = 0
   levels = bare.ledger.last.bit_width() + 1
   for insertion in draw_tangents(order, length, count, gap, seed) {
@@ -107,7 +109,9 @@ test "lines take work and room by the number of levels, however many there are" 
 
     allowed_copies += if is_whole { 1 } else { 2 * levels }
     point = point_of_tangent(insertion.curve)
-    expect count_evaluated(bare, point) <= levels + 126
+
+    // Lines evaluates one more than an Envelope may, which is the line above the root.
+    expect count_evaluated(bare, point) <= query_limit(first, last) + 1
     expect tree.count_lists(bare, bare.ledger.range.offset_of(point)) <= 2
   }
 

@@ -1,23 +1,26 @@
 // Counts the calls of the cost function, to check the times that README.md promises.
 import lichao { Envelope, Line }
 import random
+import ./helpers/entries { Ends, add_curve }
+import ./helpers/limits { query_limit }
 
 // The distance from a point. Each of these is the cheapest at its own point, so none is dropped,
 // and points that are close together have to go all the way down the tree to be told apart.
 fn distance(point: Int, position: Int) -> i128 { (i128(position) - point).abs() }
 
-fn counted(edit calls: Int, point: Int, position: Int) -> i128 {
-  calls += 1
-  distance(point, position)
-}
-
 // When curves come as they do in the first two tests, a leaf's list is full at this many. They all
 // go down together, so one insertion may do the work that was put off by that many.
 const waiting = 33
 
-// The most curves that any query evaluates, as README.md gives it. 65 can overlap in a leaf, and 65
-// more in one slot above that. A leaf with so many takes the place of the five lowest levels.
-fn query_limit(levels: Int) -> Int { levels + 125 }
+fn count_insertion(edit envelope: Envelope<Int>, point: Int, ends: Ends) -> Int {
+  var calls = 0
+  add_curve(edit envelope, point, ends, (curve, x) => {
+    calls += 1
+    distance(curve, x)
+  })
+
+  calls
+}
 
 fn count_query<Curve: Owned>(
   envelope: Envelope<Curve>,
@@ -44,22 +47,17 @@ test "the work is bounded by the number of levels, however many curves there are
   var all_inserting = 0
   var all_segments = 0
   for done, point in points {
-    var inserting = 0, segment = 0, querying = 0
-    envelope.insert(point, (curve, x) => counted(edit inserting, curve, x))
+    inserting = count_insertion(edit envelope, point, none)
     all_inserting += inserting
     expect inserting <= 12 * levels * (waiting + 1) and all_inserting <= 12 * levels * (done + 1)
 
-    envelope.insert_segment(
-      point + 300,
-      first + 1,
-      last - 1,
-      (curve, x) => counted(edit segment, curve, x),
-    )
+    segment = count_insertion(edit envelope, point + 300, (first + 1, last - 1))
     all_segments += segment
     expect segment <= 12 * levels * (levels + waiting)
     expect all_segments <= 12 * levels * levels * (done + 1)
 
-    expect envelope.cheapest(point, (curve, x) => counted(edit querying, curve, x))?.cost == 0
+    expect envelope.cheapest(point, distance)?.cost == 0
+    querying = count_query(envelope, point, distance)
     expect querying <= levels + waiting
     longest_query = max(longest_query, querying)
   }
@@ -72,10 +70,9 @@ test "a query's work is bounded however many sliding segments overlap" {
   (width, levels) = (each(10, 70, 500), 11)
   var envelope = Envelope<Int>.new(0, 1023)
   for start in 0..600 {
-    var querying = 0
     envelope.insert_segment(start + width / 2, start, start + width, distance)
-    expect envelope.cheapest(start, (curve, x) => counted(edit querying, curve, x)) is not none
-    expect querying <= levels + waiting
+    expect envelope.cheapest(start, distance) is not none
+    expect count_query(envelope, start, distance) <= levels + waiting
   }
 }
 
@@ -94,8 +91,8 @@ fn spike(number: Int) -> Line<Int> {
 }
 
 test "a query can reach the limit" {
-  levels = 21
-  var envelope = Envelope<Line<Int>>.new(0, (1 << (levels - 1)) - 1)
+  range_last = (1 << 20) - 1
+  var envelope = Envelope<Line<Int>>.new(0, range_last)
   flat = Line { slope: 0, intercept: -1000, label: 0 }
 
   // The first of these make the pages down to the slot from 0 to 255, and the rest fill that slot.
@@ -109,13 +106,13 @@ test "a query can reach the limit" {
 
   // These lose all but 0 and 1 on their way down, so they fit in front.
   for number in 49..=81 { envelope.insert_segment(spike(number), 0, 256, Line.cost_at) }
-  expect count_query(envelope, 0, Line.cost_at) == query_limit(levels)
+  expect count_query(envelope, 0, Line.cost_at) == query_limit(0, range_last)
 
   // Whatever comes next, the count can't go up.
   last = each(0, 1, 180, 256, 5000, Int.max_value())
   for number in 82..300 {
     envelope.insert_segment(spike(number), 0, last, Line.cost_at)
-    expect count_query(envelope, 0, Line.cost_at) <= query_limit(levels)
+    expect count_query(envelope, 0, Line.cost_at) <= query_limit(0, range_last)
   }
 }
 
@@ -137,39 +134,36 @@ test "no query passes the limit, however curves pile up on one position" (seed: 
         envelope.insert_segment(curve, point - before, point + after + step % 2, distance)
       }
 
-      expect count_query(envelope, point, distance) <= query_limit(levels)
+      expect count_query(envelope, point, distance) <= query_limit(0, last)
     }
   }
 }
 
-// This is equal to a cost of 0 from -reach to reach. It's cheaper before that and just after, and
+// This is equal to a cost of 0 from -radius to radius. It's cheaper before that and just after, and
 // dearer from there on.
-fn terrace(reach: Int, x: Int) -> Int {
-  if x < -reach or x == reach + 1 { -1 } else if x <= reach { 0 } else { 1 }
+fn terrace(radius: Int, x: Int) -> Int {
+  if x < -radius or x == radius + 1 { -1 } else if x <= radius { 0 } else { 1 }
 }
 
 test "a stretch takes one search, however long it is" {
-  (reach, levels) = (1 << each(0..=62), 65)
+  (radius, levels) = (1 << each(0..=62), 65)
   var envelope = Envelope<Bool>.new(Int.min_value(), Int.max_value()), calls = 0
   for is_flat in each([true, false], [false, true]) {
     envelope.insert(is_flat, (flat, x) => {
       calls += 1
-      if flat { 0 } else { terrace(reach, x) }
+      if flat { 0 } else { terrace(radius, x) }
     })
   }
 
   expect calls <= 12 + 4 * levels
-  for x in [-reach - 1, -reach, reach, reach + 1, reach + 2] {
-    best = envelope.cheapest(x, (flat, at) => if flat { 0 } else { terrace(reach, at) })
-    expect best?.cost == min(terrace(reach, x), 0)
+  for x in [-radius - 1, -radius, radius, radius + 1, radius + 2] {
+    best = envelope.cheapest(x, (flat, at) => if flat { 0 } else { terrace(radius, at) })
+    expect best?.cost == min(terrace(radius, x), 0)
   }
 }
 
 test "inserting the same curve again stops at the root" {
   var envelope = Envelope<Int>.new(Int.min_value(), Int.max_value()), calls = 0
-  for _ in 0..100 {
-    envelope.insert(7, (curve, x) => counted(edit calls, curve, x))
-  }
-
+  for _ in 0..100 { calls += count_insertion(edit envelope, 7, none) }
   expect calls <= 12 * 100
 }
