@@ -3,18 +3,25 @@ import lichao { Envelope }
 import random
 import ./helpers/patterns { are_allowed_together }
 
-type Curve = a | b | c | f | g | h
+type Curve =
+  | steady          // The next two are each equal to this from 400 to 599.
+  | crosses_after   // It's cheaper on both sides of that stretch, and dearer from 800.
+  | crosses_before  // It's cheaper below 200, and dearer on both sides of the stretch.
+  | zero            // The next two are each compared with this.
+  | flickers        // It's equal at even positions, and from 400 to 600. It crosses at 800.
+  | dips_once       // It's equal from 2^60 until its dip, and dearer after that.
 
-const p = 3 << 60
+const dip = 3 << 60
 
 fn cost(curve: Curve, x: Int) -> Int {
   match curve {
-    :a => 10 * x
-    :b => x * if x < 400 { 8 } else if x < 600 { 10 } else if x < 800 { 9 } else { 12 }
-    :c => x * if x < 200 { 8 } else if x < 400 { 12 } else if x < 600 { 10 } else { 11 }
-    :f => 0
-    :g => if x < 1 << 60 or x == p { -1 } else if x < p { 0 } else { 1 }
-    :h => if x % 2 == 0 or 400 <= x <= 600 { 0 } else if x < 800 { -1 } else { 1 }
+    :steady => 10 * x
+    :crosses_after => x * if x < 400 { 8 } else if x < 600 { 10 } else if x < 800 { 9 } else { 12 }
+    :crosses_before => x
+      * if x < 200 { 8 } else if x < 400 { 12 } else if x < 600 { 10 } else { 11 }
+    :zero => 0
+    :flickers => if x % 2 == 0 or 400 <= x <= 600 { 0 } else if x < 800 { -1 } else { 1 }
+    :dips_once => if x < 1 << 60 or x == dip { -1 } else if x < dip { 0 } else { 1 }
   }
 }
 
@@ -31,34 +38,42 @@ fn answer(envelope: Envelope<Curve>, x: Int) -> Text {
 }
 
 test "a stretch before the crossing" {
-  envelope = envelope_of(:a, :b)
-  expect [399, 600, 700, 799, 800].map(x => answer(envelope, x))
-    == ["b 3192", "b 5400", "b 6300", "b 7191", "a 8000"]
+  envelope = envelope_of(:steady, :crosses_after)
+  expect [399, 600, 700, 799, 800].map(x => answer(envelope, x)) == [
+    "crosses_after 3192", "crosses_after 5400", "crosses_after 6300", "crosses_after 7191",
+    "steady 8000",
+  ]
   expect envelope.cheapest(500, cost)?.cost == 5000
 }
 
 test "a stretch after the crossing" {
-  envelope = envelope_of(:a, :c)
-  expect [100, 300, 700].map(x => answer(envelope, x)) == ["c 800", "a 3000", "a 7000"]
+  envelope = envelope_of(:steady, :crosses_before)
+  expect [100, 300, 700].map(x => answer(envelope, x))
+    == ["crosses_before 800", "steady 3000", "steady 7000"]
   expect envelope.cheapest(500, cost)?.cost == 5000
 }
 
 test "a stretch between two segments" {
   var envelope = Envelope<Curve>.new(0, 1000)
-  for curve in each([Curve.a, :b], [Curve.b, :a]) { envelope.insert_segment(curve, 100, 900, cost) }
+  for curve in each([Curve.steady, :crosses_after], [Curve.crosses_after, :steady]) {
+    envelope.insert_segment(curve, 100, 900, cost)
+  }
+
   expect [99, 100, 700, 900, 901].map(x => answer(envelope, x))
-    == ["nothing", "b 800", "b 6300", "a 9000", "nothing"]
+    == ["nothing", "crosses_after 800", "crosses_after 6300", "steady 9000", "nothing"]
 }
 
 test "a stretch among ties at single positions" {
-  envelope = envelope_of(:f, :h)
-  expect [399, 601, 799, 801].map(x => answer(envelope, x)) == ["h -1", "h -1", "h -1", "f 0"]
+  envelope = envelope_of(:zero, :flickers)
+  expect [399, 601, 799, 801].map(x => answer(envelope, x))
+    == ["flickers -1", "flickers -1", "flickers -1", "zero 0"]
   expect envelope.cheapest(500, cost)?.cost == 0
 }
 
 test "a single cheaper position at the end of a huge stretch" {
-  envelope = envelope_of(:f, :g, (1 << 62) - 1)
-  expect [0, p, p + 1].map(x => answer(envelope, x)) == ["g -1", "g -1", "f 0"]
+  envelope = envelope_of(:zero, :dips_once, (1 << 62) - 1)
+  expect [0, dip, dip + 1].map(x => answer(envelope, x))
+    == ["dips_once -1", "dips_once -1", "zero 0"]
   expect envelope.cheapest(1 << 61, cost)?.cost == 0
 }
 
