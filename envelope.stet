@@ -39,7 +39,13 @@ pub simd fn Envelope.insert<Curve: Owned, Cost: Ordered>(
     (ledger, holder, challenger, need) => judge_curves(ledger, holder, challenger, need, cost_at),
   )
   @entries = proof_only(@tree.ledger.entries)
-  prove_still_complete(proof_only(old @tree), @tree, cost_at)
+  prove_still_complete(
+    proof_only(old @tree),
+    @tree,
+    proof_only(old curve),
+    @tree.ledger.range,
+    cost_at,
+  )
 }
 
 // Adds a curve that applies only from first to last, both included. That may reach past the range.
@@ -62,13 +68,14 @@ pub simd fn Envelope.insert_segment<Curve: Owned + Copy, Cost: Ordered>(
     @is_complete(cost_at)
   }
 
+  segment = checked_span(first, last)
   @tree.insert_segment(
     curve,
-    checked_span(first, last),
+    segment,
     (ledger, holder, challenger, need) => judge_curves(ledger, holder, challenger, need, cost_at),
   )
   @entries = proof_only(@tree.ledger.entries)
-  prove_still_complete(proof_only(old @tree), @tree, cost_at)
+  prove_still_complete(proof_only(old @tree), @tree, proof_only(curve), segment, cost_at)
 }
 
 // Returns the lowest cost at a position, and a curve that has it. Returns none if no curve applies

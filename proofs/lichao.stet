@@ -113,15 +113,18 @@ proof fn newest_is_served<Label: Owned>(
 inline fn prove_still_complete<Curve: Owned, Cost: Ordered>(
   before: ProofOnly<Tree<Curve>>,
   after: Tree<Curve>,
+  curve: ProofOnly<Curve>,
+  span: Span,
   cost_at: fn(Curve, Int) -> Cost,
 ) {
-  spec added = after.ledger.entries[before.ledger.entries.size]
+  proved require after.ledger.follows(before.ledger, curve, span)
+
   proof if has_cheapest(before, cost_at) and all_are_compatible(after.ledger, cost_at) {
     curves_stay_complete(
       before,
       after,
-      added.curve,
-      Span { first: added.first, last: added.last },
+      curve,
+      span,
       (ledger, holder, challenger, need) => judge_curves(ledger, holder, challenger, need, cost_at),
       cost_at,
     )
