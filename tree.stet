@@ -3,6 +3,7 @@
 // A node holds at most one curve, which applies all over it. Every curve has a window where it's
 // needed, which shrinks as it meets others. One of the cheapest at an offset is always needed
 // there. The nodes are stored in pages, and a leaf is a slot of a page, which holds pieces.
+// DESIGN.md explains each of these words.
 part tree/query, tree/finger, tree/whole, tree/segment, tree/steps, proofs/tree
 
 import masks
