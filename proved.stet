@@ -119,6 +119,7 @@ pub proof fn order_of_months_is_ignored(book: Book<Int>, a: [Int], b: [Int]) {
   prove every sold in book.plans {
     sold.total(a) == sold.total(b) and sold.is_always_on_offer(a) == sold.is_always_on_offer(b)
   } by {
+    // A sum doesn't depend on the order of its terms.
     permutation_sum(a, b, quantity => sold.cost(quantity))
   }
 

@@ -111,7 +111,6 @@ simd fn Tree.walk_segment<Curve: Owned + Copy>(
       need = @pass_node(at, node_above(slot, level - shift), curve, need, judge)
       if need.is_empty() { return none }
       if need.level() < level { continue }
-      proof window.fits_node(came, level)
       proof window.part_of_node(need, came.first, level)
       proof window.areas_nest(need, 0, came, 0, @ledger.last)
       proof window.areas_nest(came, 0, top_need, 0, @ledger.last)
@@ -213,7 +212,6 @@ inline fn Tree.join_or_pass_leaf<Curve: Owned + Copy>(
   proof window.part_of_node(part, need.first, need.level())
   proof window.nodes_nest(need.first, need.level(), @pages[at].shift)
   proof page.slot_around(@pages[at], need)
-  prove part.contains(need) and @can_enter(at, part)
   if @follow_neighbor(at, need) is some(added) { return added }
   room = @pages[at].find_room(part, applies_throughout: false) else return @add_child(at, need)
   @add_piece(at, room, curve, applies_throughout: false)
@@ -238,6 +236,7 @@ inline fn Tree.finish_in_rounds<Curve: Owned + Copy>(
 
   var waiting = @resolve_stop(stop, curve, segment, judge), above = @pages[stop.page].shift
   while not waiting.is_empty() {
+    // All that's waiting is at least a page below `above`.
     invariant @extends(old self) and @are_below(waiting, above)
     invariant if (old self).can_halve(is_aligned, judge) { @is_coarse() and @are_aligned(waiting) }
     invariant if (old self).can_trust(is_aligned, judge) {

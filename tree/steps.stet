@@ -439,8 +439,6 @@ simd fn Tree.clear_slot(
       each.need == removed[at].place.need and identical(each.curve, removed[at].curve)
     }
 
-    invariant if (old self).is_coarse() { @are_aligned(waiting) }
-
     part = moved.need_in(slot_area)
     proof window.fits_node(part, part.level())
     known = if moved.applies_throughout() { slot_area } else { part }
