@@ -87,8 +87,9 @@ changes nothing: `:no_tiers`, `:first_tier_not_at_one`, `:tiers_not_rising`, `:m
 
 **A quote for the average month may name the wrong plan,** as the example's last two lines show. So
 give `choose_plan` a quantity for each month, in any order. Each month is billed by itself, even one
-of 0, and no allowance carries over. The winner needn't be the cheapest in any one month. A total is
-an exact `big.Integer`, whose `to_int()` and `to_i128()` give none if it doesn't fit.
+of 0, so the fee, tiers, minimum and cap apply afresh, and no allowance carries over. The winner
+needn't be the cheapest in any one month. A total is an exact `big.Integer`, whose `to_int()` and
+`to_i128()` give none if it doesn't fit.
 
 ## Lines
 Positions, slopes and intercepts may be any Ints. A cost is an exact `i128`, so it never overflows.
@@ -155,8 +156,8 @@ cheapest entry.
 Curves that never cross can still break the third rule, and the answer can then be far too high:
 - Two plans with the same free allowance and the same cap are equal at both ends. Put them in a
   `Book`, or insert each as two segments, one where it's below the cap and one for the rest.
-- So are curves that cost infinity, or some huge number, where they're not on offer. Insert each as
-  a segment for just where it's on offer.
+- Curves that cost infinity, or some huge number, where they're not on offer are equal on both sides
+  of their offers. Insert each as a segment for just where it's on offer.
 - **Rounding breaks it too, even to whole cents.** Rates of 23 and 22 thousandths of a cent, each
   rounded down, are equal along many stretches. At 44 units you may be told 1 cent, where the lowest
   is 0. Compare unrounded costs, and round the answer.
@@ -177,9 +178,10 @@ in a `List`, a `Text` or a `Frozen` doesn't count. So put a large array in a `Fr
 `rates: Frozen<List<Int>>`. That saves time and memory well below the limit too, since a segment may
 be copied twice for each level of the tree, and space for curves is set aside sixteen at a time.
 
-**A tier or a segment can take about 10 KB in a very wide range.** What matters is how far apart
-their ends are, and not the width itself. 100,000 plans of one tier took about 50 MB when their
-offers ended below 2³⁰, and about 950 MB when they ended anywhere up to the largest Int.
+**In a very wide range, a tier can take about 10 KB, and a segment about half that.** What matters
+is how far apart their ends are, and not the width itself. 100,000 plans of one tier took about
+50 MB when their offers ended below 2³⁰, and about 950 MB when they ended anywhere up to the largest
+Int.
 
 ## What's proved, and what's only tested
 This is proved of `Lines`, for all Ints, and of an `Envelope` that keeps the three rules:
@@ -204,7 +206,7 @@ This is proved of a `Book`, for all Ints, however its plans cross or tie:
   gets the same answer as a quote, and the order of the months never matters.
 - A plan is refused exactly when it has one of the five faults, and then nothing changes. Which
   fault is given is only tested. A range, a table or a history is refused exactly when it's empty.
-- Every call ends, and never panics or overflows.
+- Adding, quotes, tables and choices end, and never panic or overflow.
 
 The proofs have limits:
 - **They assume that your cost function always returns,** and has no effects.
